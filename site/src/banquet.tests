@@ -1,0 +1,61 @@
+import random
+import ./plans { Plan }
+import ./ticks { ticks_per_second }
+import ./building
+
+const an_evening = 600 * ticks_per_second
+
+fn house_of(plan: Plan, seed: Int) -> House {
+  var rng = random.new(seed)
+  House { building: plan.build(edit rng), rng }
+}
+
+fn run_until(edit banquet: Banquet, edit house: House, is_over: fn(Banquet) -> Bool) {
+  for _ in 0..an_evening {
+    if is_over(banquet) { return }
+    house.now += 1
+    banquet.step(edit house)
+  }
+
+  panic("it never happened")
+}
+
+fn is_any(banquet: Banquet, test: fn(Errand) -> Bool) -> Bool {
+  banquet.ledger.shares.any((_, share) => test(share.errand))
+}
+
+test "a banquet is declared in the end, and by then every job on its menu is done" {
+  (plan, chosen, token) = (each(Plan.all), each(Menu.supper, Menu.feast), each(1, 16, 256))
+  var house = house_of(plan, token), banquet = Banquet(chosen, token, :grill)
+  run_until(edit banquet, edit house, it => it.ledger.is_declared)
+  expect banquet.jobs_done == chosen.work
+  expect banquet.ledger.home == banquet.ledger.issued
+}
+
+test "a job with one grain waits until its plea has reached the hall, and a purse has come back" {
+  var house = house_of(:palace, 1), banquet = Banquet(:feast, 1, :grill)
+  run_until(edit banquet, edit house, it => is_any(it, errand => errand is :short(..)))
+  began_waiting = house.now
+  expect banquet.ledger.issued == 1
+
+  run_until(edit banquet, edit house, it => is_any(it, errand => errand is :purse(..)))
+  expect banquet.ledger.issued == 17 and banquet.jobs_done == 0
+
+  // The grill is about 50 paces from the desk, which is five seconds there and back.
+  run_until(edit banquet, edit house, it => it.jobs_done == 1)
+  expect house.now - began_waiting > 4 * ticks_per_second
+  expect banquet.ledger.issued == 17 and banquet.ledger.shares.size >= 2
+}
+
+test "gold that's shut in keeps the head waiter silent, even when all the work is done" {
+  var house = house_of(:bare, 1), banquet = Banquet(:supper, 256, :grill)
+  run_until(edit banquet, edit house, it => is_any(it, errand => errand is :at_bench(..)))
+  for exit in house.building.exits(:grill) { house.building.close(exit.passage) }
+
+  run_until(edit banquet, edit house, it => it.jobs_done == 16)
+  for _ in 0..60 * ticks_per_second { banquet.step(edit house) }
+  expect banquet.ledger.home == 0 and not banquet.ledger.is_declared
+
+  house.building.open(building.Passage.between(:grill, :hall))
+  run_until(edit banquet, edit house, it => it.ledger.is_declared)
+}

@@ -1,0 +1,27 @@
+// The things that a share of gold can be doing.
+import ./gold { ShareId }
+import ./kitchens { Booking }
+import ./menu { Work }
+import ./rooms { Room }
+import ./trip { Trip }
+
+// A job is an order on its way to a workstation, then at a bench there, and then perhaps short of
+// gold for its offspring. If so, its plea walks to the hall, and a purse is sent back. Takings are
+// the gold of a finished job, on its way home.
+pub type Errand =
+  | order(work: Work, trip: Trip)
+  | at_bench(work: Work, booking: Booking)
+  | short(offspring: List<Work>, room: Room, plea: Trip?)
+  | purse(job: ShareId, trip: Trip)
+  | takings(trip: Trip)
+
+pub fn Errand.is_job(self) -> Bool { self is :order(..) | :at_bench(..) | :short(..) }
+
+// The walk that it's taking, or that its plea is.
+pub fn Errand.trip(self) -> Trip? {
+  match self {
+    :order(_, trip) | :purse(_, trip) | :takings(trip) => trip
+    :short(_, _, plea) => plea
+    :at_bench(..) => none
+  }
+}

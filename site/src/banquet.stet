@@ -1,10 +1,12 @@
 // One banquet: its jobs walk, cook and multiply, and its gold finds its way home.
+import ./building { PassageId }
 import ./errand { Errand }
 import ./gold { Grains, Ledger, ShareId }
 import ./house { House }
 import ./kitchens { Booking }
 import ./menu { Menu, Work }
 import ./rooms { Room }
+import ./ticks { Tick }
 import ./trip { Trip }
 
 // These are in paces for each tick.
@@ -98,4 +100,15 @@ fn Banquet.deliver_purse(edit self, id: ShareId, job: ShareId, take trip: Trip, 
 fn Banquet.deliver_takings(edit self, id: ShareId, take trip: Trip, house: House) {
   trip.advance(house.building, gold_speed)
   if trip.has_arrived() { @ledger.bring_home(id) } else { @ledger.update(id, :takings(trip)) }
+}
+
+// Whether any of its jobs is being cooked, which is all that can be heard from the hall.
+pub fn Banquet.is_noisy(self, now: Tick) -> Bool {
+  @ledger.shares.any(
+    (_, share) => share.errand is :at_bench(_, booking) and booking.is_cooking(now)
+  )
+}
+
+pub fn Banquet.is_in(self, passage: PassageId) -> Bool {
+  @ledger.shares.any((_, share) => share.errand.trip()?.is_in(passage) == true)
 }

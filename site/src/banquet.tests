@@ -1,7 +1,6 @@
 import random
 import ./plans { Plan }
 import ./ticks { ticks_per_second }
-import ./building
 
 const an_evening = 600 * ticks_per_second
 

@@ -1,0 +1,54 @@
+// A table of guests: their banquet, and what the two waiters have told them about it.
+import ./banquet { Banquet }
+import ./house { House }
+import ./rival { Rival }
+import ./ticks { Tick, ticks_per_second }
+
+// There's a table for each livery, and a banquet's staff wear its color.
+pub table Livery | title: Str  | color: u32 {
+  ruby           | "Ruby"      | 0xff4d61
+  sapphire       | "Sapphire"  | 0x4d8dff
+  emerald        | "Emerald"   | 0x2fd57c
+  amethyst       | "Amethyst"  | 0xb070ff
+  turquoise      | "Turquoise" | 0x35dbe8
+  rose           | "Rose"      | 0xff8fd0
+}
+
+// The rival is right if no job is left, even while gold is still on its way home.
+pub type Verdict = too_soon(jobs_left: Int) | right_and_first | right_but_late
+
+pub data Announcement { at: Tick, verdict: Verdict }
+
+// How long the guests stay once both waiters have spoken.
+pub const farewell: Tick = 7 * ticks_per_second
+
+pub type Party {
+  pub readonly livery: Livery,
+  pub readonly banquet: Banquet,
+  pub readonly seated_at: Tick,
+  pub readonly declared_at: Tick? = none,
+  pub readonly rival: Rival = Rival(),
+  pub readonly announcement: Announcement? = none,
+}
+
+pub fn Party.new(livery: Livery, take banquet: Banquet, now: Tick) -> Party {
+  Party { livery, banquet, seated_at: now }
+}
+
+pub fn Party.step(edit self, edit house: House, patience: Tick) {
+  @banquet.step(edit house)
+  if @banquet.ledger.is_declared and @declared_at is none { @declared_at = house.now }
+  if @rival.listen(@banquet.is_noisy(house.now), patience) {
+    @announcement = Announcement { at: house.now, verdict: @judge() }
+  }
+}
+
+// Whether it would be true to say that everybody has finished. Only an onlooker can know this.
+fn Party.judge(self) -> Verdict {
+  jobs_left = @banquet.ledger.shares.count((_, share) => share.errand.is_job())
+  if jobs_left > 0 { return :too_soon(jobs_left) }
+  if @banquet.ledger.is_declared { :right_but_late } else { :right_and_first }
+}
+
+// When the guests go, which isn't known until both waiters have spoken.
+pub fn Party.leaves_at(self) -> Tick? { max(try @declared_at, (try @announcement).at) + farewell }

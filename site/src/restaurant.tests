@@ -1,0 +1,90 @@
+const quiet_night = Settings { has_walk_ins: false }
+
+fn Restaurant.run(edit self, seconds: Int, settings: Settings) {
+  for _ in 0..seconds * ticks_per_second { @step(settings) }
+}
+
+// The score after one feast, with a rival who waits for this many ticks of silence.
+fn score_of_feast(patience: Tick) -> Score {
+  var restaurant = Restaurant(:palace, 1)
+  expect restaurant.launch(:feast, 4096, :wine_cellar)
+  restaurant.run(300, Settings { ..quiet_night, patience })
+  expect restaurant.parties.is_empty()
+  restaurant.score
+}
+
+test "a hasty rival is fooled by the first orders in the corridors" {
+  expect score_of_feast(30) == Score { declared: 1, too_soon: 1 }
+}
+
+test "a very patient rival is right, but the head waiter has already spoken" {
+  expect score_of_feast(30 * ticks_per_second) == Score { declared: 1, right_but_late: 1 }
+}
+
+test "the rival is first if he speaks while the last gold is still walking home" {
+  var restaurant = Restaurant(:palace, 1)
+  expect restaurant.launch(:supper, 256, :wine_cellar)
+  while restaurant.parties[0].banquet.jobs_done < 16 {
+    restaurant.step(Settings { ..quiet_night, patience: 100_000 })
+  }
+
+  restaurant.run(60, Settings { ..quiet_night, patience: 5 })
+  expect restaurant.score == Score { declared: 1, right_and_first: 1 }
+}
+
+test "six parties can be seated, each at a table of its own" {
+  var restaurant = Restaurant(:palace, 1)
+  for _ in 0..6 { expect restaurant.launch(:supper, 256) }
+  expect not restaurant.launch(:supper, 256)
+  expect restaurant.parties.map(party => party.livery) == Livery.all
+}
+
+test "left alone, it stays busy, and the rival is sometimes right and sometimes wrong" {
+  var restaurant = Restaurant(:palace, 1)
+  restaurant.run(600, Settings {})
+  score = restaurant.score
+  expect score.declared >= 20 and score.too_soon >= 5 and score.right_and_first >= 5
+}
+
+type Meddling = launch(is_feast: Bool, token: u8, Room) | open(Room, Room) | close(u8) | wait
+
+fn Restaurant.meddle(edit self, meddling: Meddling) {
+  match meddling {
+    :launch(is_feast, token, room) => {
+      _ = @launch(if is_feast { :feast } else { :supper }, Int(token) + 1, room)
+    }
+    :open(from, to) => if from != to { @open_passage(Passage.between(from, to)) }
+    :close(pick) => @close_passage(Int(pick) % 40)
+    :wait => for _ in 0..3 * ticks_per_second { @checked_step() }
+  }
+}
+
+// The jobs are counted here, without looking at the gold.
+fn Restaurant.checked_step(edit self) {
+  @step(quiet_night)
+  for party in @parties {
+    is_all_done = party.banquet.jobs_done == party.banquet.menu.work
+    if party.declared_at is not none { expect is_all_done }
+    if party.announcement is some(said) and said.at == @house.now {
+      expect (said.verdict is :too_soon(_)) == not is_all_done
+    }
+  }
+}
+
+test "however passages come and go, each banquet is declared, and never early" (
+  meddlings: List<Meddling>,
+) {
+  var restaurant = Restaurant(:labyrinth, 1)
+  expect restaurant.launch(:supper, 4)
+  for meddling in meddlings {
+    restaurant.meddle(meddling)
+    restaurant.meddle(:wait)
+  }
+
+  for room in rooms.workstations() { restaurant.open_passage(Passage.between(:hall, room)) }
+  for _ in 0..200 {
+    if not restaurant.parties.is_empty() { restaurant.meddle(:wait) }
+  }
+
+  expect restaurant.parties.is_empty()
+}

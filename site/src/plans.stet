@@ -11,7 +11,7 @@ pub table Plan | title: Str {
   bare         | "Bare"
 }
 
-const short_cut_chance = 0.45
+const short_cut_chance = 0.8
 
 // Two workstations are neighbors if their centers are no farther apart than this.
 const neighborhood: F32 = 34

@@ -23,8 +23,8 @@ pub table Room  | title: Str      | trade: Trade | x: F32 | y: F32 {
   ice_house     | "Ice house"     | :water       | 78     | -49
   brewery       | "Brewery"       | :drink       | -72    | -25
   scullery      | "Scullery"      | :water       | -41    | -27
-  salads        | "Salads"        | :greens      | 42     | -26
-  mill          | "Mill"          | :baking      | 73     | -24
+  salads        | "Salads"        | :greens      | 43     | -26
+  mill          | "Mill"          | :baking      | 76     | -24
   confectionery | "Confectionery" | :sweets      | -80    | 1
   sauces        | "Sauces"        | :fire        | -49    | 0
   pastry        | "Pastry"        | :sweets      | 49     | 0

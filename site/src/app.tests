@@ -1,26 +1,126 @@
-import shading { vec2 }
-import test_tabs { open_tab, wait }
-import ./looking { color_of, is_blue, is_green, is_purple, is_red, open_restaurant, redraw }
+import shading { Vec2, vec2 }
+import test_tabs { BrowserTab, open_tab, wait }
+import ./errand { Errand }
+import ./looking {
+  color_of, is_blue, is_gold, is_green, is_near, is_purple, is_red, is_white, is_worn_by,
+  open_restaurant, redraw, watch_until,
+}
+import ./party { Livery }
+import ./restaurant { Restaurant }
 import ./rooms { Room }
+import ./trip { Trip }
 
 with test_tabs
 
 test "the hall, the workstations and a passage stand on a lawn" {
+  set_time_limit(2m)
   tab = open_restaurant()
   redraw(tab)
   expect is_blue(color_of(tab, vec2(-20, -6)))
-  expect is_red(color_of(tab, Room.grill.center() + vec2(-5.5, 0)))
+  expect is_red(color_of(tab, Room.smokehouse.center() + vec2(-5.5, 0)))
   expect is_blue(color_of(tab, Room.ice_house.center() + vec2(-5.5, 0)))
-  expect is_purple(color_of(tab, vec2(32, 0)))
+  expect is_purple(color_of(tab, vec2(-74.5, -37.5)))
   expect is_green(color_of(tab, vec2(32, 8)))
 }
 
+data Found { livery: Livery, at: Vec2 }
+
+// The first errand that `place` finds, and that has nobody else near it.
+fn find(restaurant: Restaurant, place: fn(Errand) -> Vec2?) -> Found? {
+  var everyone = List<Vec2>(), found = List<Found>()
+  for party in restaurant.parties {
+    for _, share in party.banquet.ledger.shares {
+      if share.errand.trip() is some(trip) {
+        everyone.push(trip.position(restaurant.house.building))
+      }
+
+      if place(share.errand) is some(at) { found.push(Found { livery: party.livery, at }) }
+    }
+  }
+
+  found.first_where(it => everyone.count(at => 0 < (at - it.at).length() < 5) == 0)
+}
+
+// Where a trip is, if it's out in a passage.
+fn on_the_way(trip: Trip?, restaurant: Restaurant) -> Vec2? {
+  at = (try trip).position(restaurant.house.building)
+  if rooms.room_at(at) is none { at } else { none }
+}
+
+// Waits for an errand that `place` finds, and draws it.
+fn spot(tab: BrowserTab, place: fn(Errand, Restaurant) -> Vec2?) -> Found {
+  twin = watch_until(tab, it => find(it, errand => place(errand, it)) is not none)
+  find(twin, errand => place(errand, twin)) else panic("it was waited for")
+}
+
+test "an order runs down a passage in its banquet's color, with gold about it" {
+  set_time_limit(2m)
+  tab = open_restaurant()
+  order =
+    spot(tab, (errand, it) => if errand is :order(_, trip) { on_the_way(trip, it) } else { none })
+  expect is_near(tab, order.at, 1.2, color => is_worn_by(color, order.livery))
+  expect is_near(tab, order.at, 1, color => is_white(color))
+  expect is_near(tab, order.at, 2.6, color => is_gold(color))
+}
+
+test "a job is cooked at its bench" {
+  set_time_limit(2m)
+  tab = open_restaurant()
+  cook = spot(tab, (errand, it) => {
+    :at_bench(_, booking) = errand else return none
+    if booking.bench != 1 or not (booking.start + 20 < it.house.now < booking.end - 20) {
+      return none
+    }
+
+    booking.room.center() + vec2(5.2, -2.8)
+  })
+
+  expect is_white(color_of(tab, cook.at))
+  expect is_near(tab, cook.at, 1, color => is_worn_by(color, cook.livery))
+}
+
+test "takings go home as loose gold, and leave a trail" {
+  set_time_limit(2m)
+  tab = open_restaurant()
+  takings =
+    spot(tab, (errand, it) => if errand is :takings(trip) { on_the_way(trip, it) } else { none })
+  expect is_near(tab, takings.at, 1.2, color => is_gold(color))
+
+  trail = spot(tab, (errand, it) => {
+    :takings(trip) = errand else return none
+    if trip.covered < 20 { return none }
+    on_the_way(Trip { ..trip, covered: trip.covered - 7 }, it)
+  })
+
+  expect is_near(tab, trail.at, 1.2, color => color.r > 150 and is_red(color))
+}
+
+test "a job that's short of gold stands and waits, its plea flies, and a purse comes back" {
+  set_time_limit(2m)
+  tab = open_restaurant()
+  plea = spot(tab, (errand, it) => if errand is :short(_, _, trip) {
+    on_the_way(trip, it)
+  } else {
+    none
+  })
+
+  expect is_near(tab, plea.at, 0.8, color => is_white(color))
+
+  purse =
+    spot(tab, (errand, it) => if errand is :purse(_, trip) { on_the_way(trip, it) } else { none })
+  expect is_near(tab, purse.at, 2.4, color => is_gold(color))
+
+  beggar = spot(tab, (errand, _) => if errand is :short(_, room, _) { room.center() } else { none })
+  expect is_near(tab, beggar.at, 2, color => is_worn_by(color, beggar.livery))
+}
+
 test "the picture comes back after the GPU has been lost" {
+  set_time_limit(2m)
   tab = open_restaurant()
   tab.lose_gpu(missing_for: 1s)
   wait(3s)
   redraw(tab)
-  expect is_red(color_of(tab, Room.grill.center() + vec2(-5.5, 0)))
+  expect is_red(color_of(tab, Room.smokehouse.center() + vec2(-5.5, 0)))
 }
 
 test "a browser without a GPU is told so" {

@@ -42,7 +42,8 @@ pub fn Banquet.step(edit self, edit house: House) {
 }
 
 fn Banquet.deliver_order(edit self, id: ShareId, work: Work, take trip: Trip, edit house: House) {
-  trip.advance(house.building, order_speed)
+  // Some runners are quicker than others, so those that set off together soon draw apart.
+  trip.advance(house.building, order_speed * (0.86 + F32(id % 5) * 0.07))
   if trip.has_arrived() {
     @ledger.update(id, :at_bench(work, house.book(trip.room)))
   } else {

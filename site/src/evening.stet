@@ -1,8 +1,12 @@
 // The page's restaurant, and the clock that drives it.
-import ./restaurant { Restaurant, Settings }
+import ./restaurant { Settings }
 import ./ticks { ticks_per_second }
+import ./world { World }
 
-pub var restaurant = Restaurant(:palace, 1)
+// The page opens on an evening that's already this far along, so that there's plenty to see.
+const head_start = 24 * ticks_per_second
+
+pub var world = World.after(head_start)
 pub var settings = Settings {}
 
 // The part of a tick that the last frame left over.
@@ -13,7 +17,7 @@ pub fn pass_time(milliseconds: F64) {
   // A hidden tab gets no frames, so the gap is limited.
   @spare_ticks += min(milliseconds, 250.0) / 1000.0 * ticks_per_second
   while @spare_ticks >= 1.0 {
-    @restaurant.step(@settings)
+    @world.step(@settings)
     @spare_ticks -= 1.0
   }
 }

@@ -35,12 +35,12 @@ task play {
     last_frame = now
     graphics.resize_to_display(canvas)
     @camera.window = vec2(F32(max(canvas.client_width, 1)), F32(max(canvas.client_height, 1)))
-    scenery.draw(canvas, @camera.view(), evening.restaurant)
+    scene.draw(canvas, @camera.view(), scenery, evening.world)
   }
 }
 
 pub view Stage() {
-  <div class="stage">
+  <div class="stage" data-tick={evening.world.restaurant.house.now}>
     <canvas
       role="img"
       aria-label="A restaurant seen from above. Errands carry gold between its workstations, and back to the head waiter in the hall."

@@ -25,8 +25,10 @@ pub fn Trip.advance(edit self, building: Building, paces: F32) {
   if @covered >= exit.length { self = Trip(exit.to, @goal) }
 }
 
-pub fn Trip.position(self, building: Building) -> Vec2 {
+// Where it is, or where it was `behind` paces ago in the same passage.
+pub fn Trip.position(self, building: Building, behind: F32 = 0) -> Vec2 {
   exit = @exit else return @room.center()
   passage = building.passages.get(exit.passage) else panic("a passage stands while it's in use")
-  passage.track.point_at(if passage.from == @room { @covered } else { exit.length - @covered })
+  along = @covered - behind
+  passage.track.point_at(if passage.from == @room { along } else { exit.length - along })
 }

@@ -21,14 +21,14 @@ fn floor_of(trade: Trade, center: Vec2) -> Floor {
   }
 
   match trade {
-    :fire => Floor { ..plain, color: srgb(0x8a4a38), tile: vec2(2, 1), stagger: 0.5 }
-    :baking => Floor { ..plain, color: srgb(0x94704a), tile: vec2(5, 0.9), stagger: 0.37 }
-    :water => Floor { ..plain, color: srgb(0x4a7f96), tile: vec2(1.3, 1.3), checker: 0.35 }
-    :greens => Floor { ..plain, color: srgb(0x5c7a52), tile: vec2(2.2, 1.7), stagger: 0.5 }
-    :drink => Floor { ..plain, color: srgb(0x66506e), tile: vec2(0.9, 4) }
+    :fire => Floor { ..plain, color: srgb(0x643c34), tile: vec2(2, 1), stagger: 0.5 }
+    :baking => Floor { ..plain, color: srgb(0x69533f), tile: vec2(5, 0.9), stagger: 0.37 }
+    :water => Floor { ..plain, color: srgb(0x3d5f74), tile: vec2(1.3, 1.3), checker: 0.35 }
+    :greens => Floor { ..plain, color: srgb(0x445a45), tile: vec2(2.2, 1.7), stagger: 0.5 }
+    :drink => Floor { ..plain, color: srgb(0x4e4058), tile: vec2(0.9, 4) }
     :sweets => Floor {
       ..plain,
-      color: srgb(0xa06c78),
+      color: srgb(0x72525e),
       facing: shading.direction(tau / 8),
       checker: 0.4,
     }
@@ -87,8 +87,8 @@ fn marble(point: Vec2, pixel_size: F32) -> Rgb {
     * ((1 + vein * 0.25) * (0.5 + 0.5 * smoothstep(hall_radius, hall_radius - 3, radius)))
 }
 
-const dark_lawn = srgb(0x15302f)
-const pale_lawn = srgb(0x1f443a)
+const dark_lawn = srgb(0x17352b)
+const pale_lawn = srgb(0x214a35)
 
 pub fn lawn(point: Vec2) -> Rgb {
   dark_lawn.mix(pale_lawn, noise(point * 0.07) * 0.7 + noise(point * 1.6) * 0.3)

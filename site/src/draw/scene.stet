@@ -1,17 +1,23 @@
-// Puts the picture together. The restaurant is painted in flat colors, and then lit by a second,
-// coarser picture of where the light falls.
+// Puts the picture together. The restaurant is painted in flat colors, and lit by a second, coarser
+// picture of where the light falls. Then whatever shines by itself is added on top.
 import browser
 import gpu
 import graphics { Frame, RenderPass }
-import shading { Camera2d, Rgb, exp, rgb }
+import shading { Camera2d, Rgb, exp }
 import ../restaurant { Restaurant }
-import ../rooms { Room }
-import ./colors
+import ../ticks { seconds }
+import ../world { World }
+import ./dust { Mote }
 import ./floors { Floor }
+import ./glitter
+import ./lights
+import ./people
 import ./shapes { Shape }
+import ./sightings { Sighting }
 import ./walls
 
-const moonlight = rgb(0.26, 0.32, 0.48)
+// The picture of the light has one pixel for this many, across and down.
+const light_coarseness = 4
 
 // The parts of the picture that never change, which stay on the GPU.
 pub type Scenery { floors: gpu.Buffer<Floor> }
@@ -20,36 +26,72 @@ pub fn Scenery.new() -> Scenery {
   Scenery { floors: gpu.Buffer.of(floors.workstation_floors()) }
 }
 
-pub fn Scenery.draw(self, canvas: HTMLCanvasElement, view: Camera2d, restaurant: Restaurant) {
+// What all the passes of one frame need. `pixel_size` is in paces.
+type Shot {
+  view: Camera2d,
+  pixel_size: F32,
+  time: F32,
+  errands: List<Sighting>,
+  motes: gpu.Buffer<Mote>,
+}
+
+pub fn draw(canvas: HTMLCanvasElement, view: Camera2d, scenery: Scenery, world: World) {
   var frame = Frame.new(canvas)
-  pixel_size = view.size.y / F32(frame.height)
+  restaurant = world.restaurant
+  shot = Shot {
+    view,
+    pixel_size: view.size.y / F32(frame.height),
+    time: seconds(restaurant.house.now),
+    errands: sightings.all(restaurant),
+    motes: gpu.Buffer.of(world.dust.motes),
+  }
+
   paint = frame.render_to_texture(frame.width, frame.height, shading.transparent, (edit pass) => {
-    pass.camera = view
-    @paint(edit pass, restaurant, pixel_size)
+    shot.paint(edit pass, scenery, restaurant)
   })
 
-  (width, height) = (frame.width / 4 + 1, frame.height / 4 + 1)
-  light = frame.render_to_texture(width, height, moonlight.opaque(), (edit pass) => {
-    pass.camera = view
-    shapes.draw(edit pass, gpu.Buffer.of(lamps()), :add, pixel_size * 4)
+  (width, height) = (frame.width / light_coarseness + 1, frame.height / light_coarseness + 1)
+  light = frame.render_to_texture(width, height, lights.moonlight.opaque(), (edit pass) => {
+    shot.light(edit pass, restaurant)
   })
 
   frame.render_to_screen(shading.black, (edit pass) => {
-    pass.camera = view
     pass.fill(
-      pixel => develop((pixel.sample(paint, pixel.uv) * pixel.sample(light, pixel.uv)).rgb())
+      pixel => develop(pixel.sample(paint, pixel.uv).rgb() * pixel.sample(light, pixel.uv).rgb())
     )
+    shot.shine(edit pass)
   })
 }
 
-fn Scenery.paint(self, edit pass: RenderPass, restaurant: Restaurant, pixel_size: F32) {
+fn Shot.paint(self, edit pass: RenderPass, scenery: Scenery, restaurant: Restaurant) {
+  pass.camera = @view
   pass.fill(pixel => floors.lawn(pixel.position_2d()))
-  shapes.draw(edit pass, gpu.Buffer.of(walls.shell(restaurant.house.building)), :alpha, pixel_size)
-  floors.draw(edit pass, @floors, pixel_size)
+  @cover(edit pass, walls.shell(restaurant.house.building))
+  floors.draw(edit pass, scenery.floors, @pixel_size)
+  @cover(edit pass, @errands.flat_map(seen => people.figure(seen, @time)))
 }
 
-fn lamps() -> List<Shape> {
-  Room.all.map(room => walls.outline(room, 1, colors.lamplight * 0.4).blurred(3))
+fn Shot.light(self, edit pass: RenderPass, restaurant: Restaurant) {
+  pass.camera = @view
+  @brighten(edit pass, lights.lamps(restaurant, @errands))
+  dust.draw(edit pass, @motes, @time, 5, 0.35)
+}
+
+fn Shot.shine(self, edit pass: RenderPass) {
+  pass.camera = @view
+  dust.draw(edit pass, @motes, @time, 2.2, 0.08)
+  dust.draw(edit pass, @motes, @time, max(0.26, @pixel_size * 2), 2.2)
+  @brighten(edit pass, @errands.flat_map(seen => lights.auras(seen, @time)))
+  grains = @errands.flat_map(seen => glitter.grains_of(seen, @time))
+  glitter.draw(edit pass, grains, @time, @pixel_size)
+}
+
+fn Shot.cover(self, edit pass: RenderPass, layer: [Shape]) {
+  shapes.draw(edit pass, gpu.Buffer.of(layer), :alpha, @pixel_size)
+}
+
+fn Shot.brighten(self, edit pass: RenderPass, layer: [Shape]) {
+  shapes.draw(edit pass, gpu.Buffer.of(layer), :add, @pixel_size)
 }
 
 // Lets bright colors fade gently toward white, as film does.

@@ -8,7 +8,7 @@ import ./shapes { Shape, box, disc, stroke }
 const passage_radius: F32 = 1.7
 const wall_width: F32 = 0.6
 const footing = srgb(0x081214)
-const boards = srgb(0x4a3440)
+const boards = srgb(0x4d3c42)
 
 // A room's floor, grown by `margin` on each side.
 pub fn outline(room: Room, margin: F32, color: Rgb) -> Shape {

@@ -1,0 +1,50 @@
+// Where the light falls. A workstation is dim until someone cooks there, so silence can be seen.
+import shading { Rgb, fract, smoothstep }
+import ../restaurant { Restaurant }
+import ../rooms { Room }
+import ./colors
+import ./shapes { Shape, glow, ring }
+import ./sightings { Sighting }
+import ./walls
+
+pub const moonlight: Rgb = shading.rgb(0.22, 0.28, 0.44)
+
+pub fn lamps(restaurant: Restaurant, sightings: [Sighting]) -> List<Shape> {
+  Room.all.map(night_light) + stove_lights(restaurant) + sightings.map(lantern)
+}
+
+fn night_light(room: Room) -> Shape {
+  walls.outline(room, 1.5, colors.lamplight * (if room == :hall { 0.75 } else { 0.2 })).blurred(3)
+}
+
+fn stove_lights(restaurant: Restaurant) -> List<Shape> {
+  var lights = List<Shape>()
+  for party in restaurant.parties {
+    for _, share in party.banquet.ledger.shares {
+      :at_bench(_, booking) = share.errand else continue
+      now = restaurant.house.now
+      heat = smoothstep(0, 14, F32(min(now - booking.start, booking.end - now)))
+      lights.push(walls.outline(booking.room, 2.5, colors.lamplight * (heat * 0.5)).blurred(5))
+    }
+  }
+
+  lights
+}
+
+// The more gold an errand has, the farther it shines.
+fn lantern(seen: Sighting) -> Shape {
+  color = if seen.doing == :going_home { colors.gold } else { colors.lamplight * 0.6 }
+  glow(seen.pose.at, 6.5 + F32(seen.grains).sqrt() * 0.6, color)
+}
+
+// The glows that are added over the lit picture, and tell the errands apart from far away.
+pub fn auras(seen: Sighting, time: F32) -> List<Shape> {
+  at = seen.pose.at
+  pulse = fract(time * 0.7 + F32(seen.id) * 0.3)
+  match seen.doing {
+    :going_home => [glow(at, 3.6, colors.gold * 0.4), ring(at, 0.95, 0.22, seen.color * 0.8)]
+    :carrying_purse => [glow(at, 5.5, colors.gold * 0.3)]
+    :begging => [ring(at, 2 + pulse * 3, 0.25, colors.linen).faded((1 - pulse) * 0.7)]
+    else => [glow(at, 4.5, seen.color * 0.16)]
+  }
+}

@@ -1,0 +1,18 @@
+// The restaurant, together with the dust that its errands have left behind them.
+import ./draw/dust { Dust }
+import ./restaurant { Restaurant, Settings }
+import ./ticks { Tick }
+
+pub data World { restaurant: Restaurant, dust: Dust = Dust() }
+
+// The usual evening, this long after the doors opened.
+pub fn World.after(ticks: Tick) -> World {
+  var world = World { restaurant: Restaurant(:palace, 1) }
+  for _ in 0..ticks { world.step(Settings {}) }
+  world
+}
+
+pub fn World.step(edit self, settings: Settings) {
+  @restaurant.step(settings)
+  @dust.step(@restaurant)
+}

@@ -2,8 +2,8 @@ import shading { Vec2, vec2 }
 import test_tabs { BrowserTab, open_tab, wait }
 import ./errand { Errand }
 import ./looking {
-  color_of, is_blue, is_gold, is_green, is_near, is_purple, is_red, is_white, is_worn_by,
-  open_restaurant, redraw, watch_until,
+  color_of, is_blue, is_dark, is_gold, is_orange, is_green, is_near, is_purple, is_red, is_white,
+  is_worn_by, open_restaurant, redraw, twin_of, watch_until,
 }
 import ./party { Livery }
 import ./restaurant { Restaurant }
@@ -112,6 +112,47 @@ test "a job that's short of gold stands and waits, its plea flies, and a purse c
 
   beggar = spot(tab, (errand, _) => if errand is :short(_, room, _) { room.center() } else { none })
   expect is_near(tab, beggar.at, 2, color => is_worn_by(color, beggar.livery))
+}
+
+test "the two waiters stand on the dais" {
+  set_time_limit(2m)
+  tab = open_restaurant()
+  redraw(tab)
+  expect is_near(tab, vec2(-1.9, -1.3), 0.6, color => is_white(color))
+  expect is_near(tab, vec2(-1.9, -1.3), 2, color => is_dark(color))
+  expect is_near(tab, vec2(4, 2.5), 1.5, color => is_orange(color))
+}
+
+test "a plate fills with the gold that's home, which is a whole token once it's declared" {
+  set_time_limit(2m)
+  tab = open_restaurant()
+
+  // The ruby table is at the top of the hall. Its plate fills clockwise, and is bare at the left.
+  twin = twin_of(tab)
+  ruby = twin.parties[0].banquet.ledger
+  expect 0.2 < F64(ruby.home) / F64(ruby.issued) < 0.75
+  redraw(tab)
+  expect is_near(tab, vec2(1.2, -17.8), 0.4, color => is_gold(color))
+  expect not is_near(tab, vec2(-1.2, -17.8), 0.4, color => not is_dark(color))
+
+  // Nobody is at the turquoise table, so it has no plate and no candles.
+  expect not is_near(tab, vec2(-13.9, 8), 0.4, color => is_dark(color) or not is_blue(color))
+
+  _ = watch_until(tab, it => it.parties[0].declared_at is some(at) and at + 100 < it.house.now)
+  expect not is_near(tab, vec2(-0.6, -16), 0.2, color => not is_gold(color))
+}
+
+test "when the rival speaks too soon, a job that he overlooked is ringed in red" {
+  set_time_limit(2m)
+  tab = open_restaurant()
+  twin =
+    watch_until(tab, it => it.parties[0].announcement is some(said) and said.at + 20 < it.house.now)
+  expect twin.parties[0].announcement?.verdict is some(:too_soon(_))
+  missed = twin.parties[0].banquet.ledger.shares.values().filter_map(share => {
+    if share.errand is :order(_, trip) { trip.position(twin.house.building) } else { none }
+  })
+
+  expect is_near(tab, missed[0] + vec2(3.6, 0), 0.8, color => color.r > 230 and is_red(color))
 }
 
 test "the picture comes back after the GPU has been lost" {

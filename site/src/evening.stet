@@ -4,7 +4,7 @@ import ./ticks { ticks_per_second }
 import ./world { World }
 
 // The page opens on an evening that's already this far along, so that there's plenty to see.
-const head_start = 24 * ticks_per_second
+const head_start = 30 * ticks_per_second
 
 pub var world = World.after(head_start)
 pub var settings = Settings {}

@@ -4,6 +4,7 @@ import test_tabs { BrowserTab, TestColor, css, open_blank_tab, wait }
 import ./camera { Camera }
 import ./party { Livery }
 import ./restaurant { Restaurant, Settings }
+import ./world
 
 // Drawing is slow without a real GPU, so frames are few, and are drawn only during `redraw`.
 pub fn open_restaurant() -> BrowserTab {
@@ -51,7 +52,7 @@ pub fn is_near(tab: BrowserTab, place: Vec2, radius: F32, matches: fn(TestColor)
 // A restaurant that has had the same evening as the page's, so that a test knows where to look.
 pub fn twin_of(tab: BrowserTab) -> Restaurant {
   now = tab.attribute(css(".stage"), "data-tick")?.to_int() else panic("the stage has a clock")
-  var twin = Restaurant(:palace, 1)
+  var twin = Restaurant(:palace, world.opening_seed)
   for _ in 0..now { twin.step(Settings {}) }
   twin
 }
@@ -96,3 +97,4 @@ pub fn is_green(color: TestColor) -> Bool { color.g > color.r + 10 and color.g +
 pub fn is_blue(color: TestColor) -> Bool { color.b > color.r + 10 and color.b > color.g }
 pub fn is_purple(color: TestColor) -> Bool { color.r > color.g and color.b > color.g + 10 }
 pub fn is_red(color: TestColor) -> Bool { color.r > color.g + 15 and color.r > color.b + 15 }
+pub fn is_orange(color: TestColor) -> Bool { color.r > 180 and 70 < color.g < 125 and color.b < 60 }

@@ -22,10 +22,12 @@ pub data Announcement { at: Tick, verdict: Verdict }
 // How long the guests stay once both waiters have spoken.
 pub const farewell: Tick = 7 * ticks_per_second
 
+// `homecomings` has the time at which each grain came home.
 pub type Party {
   pub readonly livery: Livery,
   pub readonly banquet: Banquet,
   pub readonly seated_at: Tick,
+  pub readonly homecomings: List<Tick> = [],
   pub readonly declared_at: Tick? = none,
   pub readonly rival: Rival = Rival(),
   pub readonly announcement: Announcement? = none,
@@ -37,6 +39,7 @@ pub fn Party.new(livery: Livery, take banquet: Banquet, now: Tick) -> Party {
 
 pub fn Party.step(edit self, edit house: House, patience: Tick) {
   @banquet.step(edit house)
+  @homecomings.grow_by(@banquet.ledger.home - @homecomings.size, house.now)
   if @banquet.ledger.is_declared and @declared_at is none { @declared_at = house.now }
   if @rival.listen(@banquet.is_noisy(house.now), patience) {
     @announcement = Announcement { at: house.now, verdict: @judge() }

@@ -3,11 +3,14 @@ import ./draw/dust { Dust }
 import ./restaurant { Restaurant, Settings }
 import ./ticks { Tick }
 
+// On this evening the rival blunders, and a banquet ends, soon after the page has opened.
+pub const opening_seed = 37
+
 pub data World { restaurant: Restaurant, dust: Dust = Dust() }
 
 // The usual evening, this long after the doors opened.
 pub fn World.after(ticks: Tick) -> World {
-  var world = World { restaurant: Restaurant(:palace, 1) }
+  var world = World { restaurant: Restaurant(:palace, opening_seed) }
   for _ in 0..ticks { world.step(Settings {}) }
   world
 }

@@ -42,7 +42,7 @@ pub fn draw(edit pass: RenderPass, grains: [Grain], time: F32, pixel_size: F32) 
 // A bead of gold in a faint halo, which now and then flashes a star. `offset` is in its own radii.
 fn Grain.color_at(self, offset: Vec2, time: F32, pixel_size: F32) -> Rgba {
   distance = offset.length()
-  softness = min(pixel_size / @radius * 0.6, 0.7)
+  softness = pixel_size * 0.6 / max(@radius, pixel_size * 0.8)
   bead = smoothstep(1 + softness, 1 - softness, distance)
   flash = max(sin(time * (1.5 + @phase * 2) + @phase * 90), 0).powi(24)
   highlight = smoothstep(1.1, 0, (offset + 0.35).length())

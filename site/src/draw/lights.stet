@@ -5,16 +5,23 @@ import ../rooms { Room }
 import ./colors
 import ./shapes { Shape, glow, ring }
 import ./sightings { Sighting }
+import ./tables
 import ./walls
 
 pub const moonlight: Rgb = shading.rgb(0.22, 0.28, 0.44)
 
 pub fn lamps(restaurant: Restaurant, sightings: [Sighting]) -> List<Shape> {
-  Room.all.map(night_light) + stove_lights(restaurant) + sightings.map(lantern)
+  candles = restaurant.parties.map(party => tables.candlelight(party, restaurant.house.now))
+  spotlight = glow(shading.Vec2.zero(), 14, colors.lamplight * 0.6)
+  Room.all.map(night_light)
+    + stove_lights(restaurant)
+    + sightings.map(lantern)
+    + candles
+    + [spotlight]
 }
 
 fn night_light(room: Room) -> Shape {
-  walls.outline(room, 1.5, colors.lamplight * (if room == :hall { 0.75 } else { 0.2 })).blurred(3)
+  walls.outline(room, 1.5, colors.lamplight * (if room == :hall { 0.3 } else { 0.2 })).blurred(3)
 }
 
 fn stove_lights(restaurant: Restaurant) -> List<Shape> {

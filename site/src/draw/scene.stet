@@ -5,31 +5,38 @@ import gpu
 import graphics { Frame, RenderPass }
 import shading { Camera2d, Rgb, exp }
 import ../restaurant { Restaurant }
-import ../ticks { seconds }
+import ../ticks { Tick, seconds }
 import ../world { World }
 import ./dust { Mote }
 import ./floors { Floor }
 import ./glitter
+import ./hall
 import ./lights
 import ./people
 import ./shapes { Shape }
 import ./sightings { Sighting }
+import ./tables
+import ./waiters
 import ./walls
 
 // The picture of the light has one pixel for this many, across and down.
 const light_coarseness = 4
 
 // The parts of the picture that never change, which stay on the GPU.
-pub type Scenery { floors: gpu.Buffer<Floor> }
+pub type Scenery { floors: gpu.Buffer<Floor>, furniture: gpu.Buffer<Shape> }
 
 pub fn Scenery.new() -> Scenery {
-  Scenery { floors: gpu.Buffer.of(floors.workstation_floors()) }
+  Scenery {
+    floors: gpu.Buffer.of(floors.workstation_floors()),
+    furniture: gpu.Buffer.of(hall.furniture()),
+  }
 }
 
 // What all the passes of one frame need. `pixel_size` is in paces.
 type Shot {
   view: Camera2d,
   pixel_size: F32,
+  now: Tick,
   time: F32,
   errands: List<Sighting>,
   motes: gpu.Buffer<Mote>,
@@ -41,6 +48,7 @@ pub fn draw(canvas: HTMLCanvasElement, view: Camera2d, scenery: Scenery, world: 
   shot = Shot {
     view,
     pixel_size: view.size.y / F32(frame.height),
+    now: restaurant.house.now,
     time: seconds(restaurant.house.now),
     errands: sightings.all(restaurant),
     motes: gpu.Buffer.of(world.dust.motes),
@@ -57,9 +65,9 @@ pub fn draw(canvas: HTMLCanvasElement, view: Camera2d, scenery: Scenery, world: 
 
   frame.render_to_screen(shading.black, (edit pass) => {
     pass.fill(
-      pixel => develop(pixel.sample(paint, pixel.uv).rgb() * pixel.sample(light, pixel.uv).rgb())
+      pixel => develop(pixel.sample(paint, pixel.uv).rgb(), pixel.sample(light, pixel.uv).rgb())
     )
-    shot.shine(edit pass)
+    shot.shine(edit pass, restaurant)
   })
 }
 
@@ -68,6 +76,8 @@ fn Shot.paint(self, edit pass: RenderPass, scenery: Scenery, restaurant: Restaur
   pass.fill(pixel => floors.lawn(pixel.position_2d()))
   @cover(edit pass, walls.shell(restaurant.house.building))
   floors.draw(edit pass, scenery.floors, @pixel_size)
+  shapes.draw(edit pass, scenery.furniture, :alpha, @pixel_size)
+  @cover(edit pass, restaurant.parties.flat_map(party => tables.guests_and_plate(party, @now)))
   @cover(edit pass, @errands.flat_map(seen => people.figure(seen, @time)))
 }
 
@@ -77,13 +87,19 @@ fn Shot.light(self, edit pass: RenderPass, restaurant: Restaurant) {
   dust.draw(edit pass, @motes, @time, 5, 0.35)
 }
 
-fn Shot.shine(self, edit pass: RenderPass) {
+fn Shot.shine(self, edit pass: RenderPass, restaurant: Restaurant) {
   pass.camera = @view
   dust.draw(edit pass, @motes, @time, 2.2, 0.08)
   dust.draw(edit pass, @motes, @time, max(0.26, @pixel_size * 2), 2.2)
   @brighten(edit pass, @errands.flat_map(seen => lights.auras(seen, @time)))
-  grains = @errands.flat_map(seen => glitter.grains_of(seen, @time))
-  glitter.draw(edit pass, grains, @time, @pixel_size)
+  @brighten(edit pass, waiters.signals(restaurant, @errands))
+
+  // The waiters are drawn over the glow, which is brightest just where they stand.
+  @cover(edit pass, waiters.figures(restaurant))
+  out = @errands.flat_map(seen => glitter.grains_of(seen, @time))
+  home = restaurant.parties.flat_map(party => tables.grains_at_home(party, @now))
+  glitter.draw(edit pass, home + out, @time, @pixel_size)
+  @cover(edit pass, restaurant.parties.flat_map(party => tables.celebration(party, @now)))
 }
 
 fn Shot.cover(self, edit pass: RenderPass, layer: [Shape]) {
@@ -94,5 +110,8 @@ fn Shot.brighten(self, edit pass: RenderPass, layer: [Shape]) {
   shapes.draw(edit pass, gpu.Buffer.of(layer), :add, @pixel_size)
 }
 
-// Lets bright colors fade gently toward white, as film does.
-fn develop(light: Rgb) -> Rgb { light.map(amount => 1 - exp(amount * -1.3)) }
+// A crowd's lanterns are held short of a glare, and bright colors fade gently to white, as on film.
+fn develop(paint: Rgb, light: Rgb) -> Rgb {
+  glare = 1 + (light.r + light.g + light.b) * 0.1
+  (paint * light / glare).map(amount => 1 - exp(amount * -1.55))
+}

@@ -4,6 +4,7 @@ import ../errand { Errand }
 import ../gold { Share, ShareId }
 import ../house { House }
 import ../kitchens { Bench, Booking }
+import ../party { Livery }
 import ../restaurant { Restaurant }
 import ../rooms { Room }
 import ../ticks { Tick }
@@ -17,18 +18,18 @@ pub type Doing = running | queuing | cooking | begging | carrying_purse | going_
 // behind it, through `wake` to `tail`.
 pub data Pose { at: Vec2, facing: Vec2, haste: F32 = 0, wake: Vec2, tail: Vec2 }
 
-pub data Sighting { id: ShareId, doing: Doing, grains: Int, color: Rgb, pose: Pose }
+pub data Sighting { id: ShareId, doing: Doing, livery: Livery, grains: Int, color: Rgb, pose: Pose }
 
 pub fn all(restaurant: Restaurant) -> List<Sighting> {
   var sightings = List<Sighting>()
   for party in restaurant.parties {
-    color = srgb(party.livery.color)
+    (livery, color) = (party.livery, srgb(party.livery.color))
     for id, share in party.banquet.ledger.shares {
       (doing, pose) = find(id, share, restaurant.house)
-      sightings.push(Sighting { id, doing, grains: share.grains, color, pose })
+      sightings.push(Sighting { id, doing, livery, grains: share.grains, color, pose })
       if share.errand is :short(_, _, some(plea)) {
         flight = traveling(id, plea, 0, restaurant.house)
-        sightings.push(Sighting { id, doing: :pleading, grains: 0, color, pose: flight })
+        sightings.push(Sighting { id, doing: :pleading, livery, grains: 0, color, pose: flight })
       }
     }
   }

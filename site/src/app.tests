@@ -114,6 +114,19 @@ test "a job that's short of gold stands and waits, its plea flies, and a purse c
   expect is_near(tab, beggar.at, 2, color => is_worn_by(color, beggar.livery))
 }
 
+test "a workstation is furnished, and there's a pond in the garden" {
+  set_time_limit(2m)
+  tab = open_restaurant()
+  redraw(tab)
+  expect is_near(
+    tab,
+    Room.mushrooms.center() + vec2(5.2, -5.1),
+    2.5,
+    color => color.r > 80 and is_red(color),
+  )
+  expect is_blue(color_of(tab, vec2(3.7, -34)))
+}
+
 test "the two waiters stand on the dais" {
   set_time_limit(2m)
   tab = open_restaurant()

@@ -8,7 +8,7 @@ import ./ticks { Tick, ticks_per_second }
 pub table Livery | title: Str  | color: u32 {
   ruby           | "Ruby"      | 0xff4d61
   sapphire       | "Sapphire"  | 0x4d8dff
-  emerald        | "Emerald"   | 0x2fd57c
+  emerald        | "Emerald"   | 0x24c470
   amethyst       | "Amethyst"  | 0xb070ff
   turquoise      | "Turquoise" | 0x35dbe8
   rose           | "Rose"      | 0xff8fd0

@@ -1,5 +1,5 @@
 // People, seen from above.
-import shading { Rgb, Vec2, sin, srgb, vec2 }
+import shading { Rgb, Vec2, fract, sin, srgb, vec2 }
 import ./colors
 import ./shapes { Shape, box, disc, stroke }
 import ./sightings { Sighting }
@@ -46,11 +46,20 @@ pub fn figure(seen: Sighting, time: F32) -> List<Shape> {
   match seen.doing {
     :running | :queuing => Person { ..cook, hands: stride }.shapes()
     :cooking => Person { ..cook, hands: vec2(swing, -swing) * 0.3 + 1.2 }.shapes()
+      + steam(cook.spot(2.3, 0), time + F32(seen.id))
     :begging => Person { ..cook, hands: vec2(1.2, 1.2) }.shapes() + bowl(cook.spot(1.5, 0))
     :carrying_purse => porter(Person { ..cook, coat: colors.ink, hair: seen.color, hands: stride })
     :pleading => letter(seen, swing)
     :going_home => []
   }
+}
+
+fn steam(from: Vec2, time: F32) -> List<Shape> {
+  List.filled_by(4, k => {
+    age = fract(time * 0.8 + F32(k) / 4)
+    at = from + vec2(sin(age * 4 + F32(k) * 2) * 0.8 + age, age * -3.5)
+    disc(at, 0.4 + age * 1.2, colors.linen).blurred(0.7).faded(age * (1 - age) * 1.6)
+  })
 }
 
 fn bowl(at: Vec2) -> List<Shape> {

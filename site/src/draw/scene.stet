@@ -5,10 +5,13 @@ import gpu
 import graphics { Frame, RenderPass }
 import shading { Camera2d, Rgb, exp }
 import ../restaurant { Restaurant }
+import ../rooms
 import ../ticks { Tick, seconds }
 import ../world { World }
 import ./dust { Mote }
 import ./floors { Floor }
+import ./furniture
+import ./garden
 import ./glitter
 import ./hall
 import ./lights
@@ -23,12 +26,19 @@ import ./walls
 const light_coarseness = 4
 
 // The parts of the picture that never change, which stay on the GPU.
-pub type Scenery { floors: gpu.Buffer<Floor>, furniture: gpu.Buffer<Shape> }
+pub type Scenery {
+  plants: gpu.Buffer<Shape>,
+  floors: gpu.Buffer<Floor>,
+  furniture: gpu.Buffer<Shape>,
+}
 
 pub fn Scenery.new() -> Scenery {
   Scenery {
+    plants: gpu.Buffer.of(garden.plants()),
     floors: gpu.Buffer.of(floors.workstation_floors()),
-    furniture: gpu.Buffer.of(hall.furniture()),
+    furniture: gpu.Buffer.of(
+      hall.furniture() + rooms.workstations().flat_map(furniture.of_workstation)
+    ),
   }
 }
 
@@ -74,6 +84,7 @@ pub fn draw(canvas: HTMLCanvasElement, view: Camera2d, scenery: Scenery, world: 
 fn Shot.paint(self, edit pass: RenderPass, scenery: Scenery, restaurant: Restaurant) {
   pass.camera = @view
   pass.fill(pixel => floors.lawn(pixel.position_2d()))
+  shapes.draw(edit pass, scenery.plants, :alpha, @pixel_size)
   @cover(edit pass, walls.shell(restaurant.house.building))
   floors.draw(edit pass, scenery.floors, @pixel_size)
   shapes.draw(edit pass, scenery.furniture, :alpha, @pixel_size)

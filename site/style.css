@@ -2,10 +2,77 @@
 
 @palette { color: #e8b23c; gray: cool }
 
-:root { --font-size: 14px; --font-heading: "Iowan Old Style", Palatino, Georgia, serif; }
-html, body { margin: 0; height: 100%; overflow: hidden; background: #0a1118; }
-main { display: grid; height: 100dvh; }
+:root {
+  --font-size: 14px;
+  --font-heading: "Iowan Old Style", "Palatino Linotype", Palatino, Georgia, serif;
+  --night: #0d131c;
+  --edge: #2a3140;
+  --gold: #ffc53d;
+  --linen: #f3ead8;
+  --rival: #ff9a5c;
+}
 
-.stage { position: relative; overflow: hidden; }
+html, body { margin: 0; height: 100%; overflow: hidden; background: var(--night); }
+
+main {
+  display: grid;
+  grid-template: "stage panel" minmax(0, 1fr) / minmax(0, 1fr) 300px;
+  height: 100dvh;
+  background: var(--night);
+}
+
+/* The picture, and the words over it */
+
+.stage { grid-area: stage; position: relative; overflow: hidden; user-select: none; }
 .stage canvas { position: absolute; inset: 0; width: 100%; height: 100%; touch-action: none; }
 .stage .alert { position: absolute; inset: 1rem 1rem auto; }
+
+.room-name, .speech { position: absolute; pointer-events: none; white-space: nowrap; font-family: var(--font-heading); }
+.room-name { translate: -50% -15%; font-size: 11px; letter-spacing: 0.04em; color: #e6dcc6; opacity: 0.85; text-shadow: 0 0 3px #000, 0 1px 2px #000, 0 0 6px #000; }
+
+.speech { padding: 3px 10px; border-radius: 12px; color: #21170a; background: var(--bubble); box-shadow: 0 2px 10px #000a; }
+.speech::after { content: ""; position: absolute; left: calc(50% - 6px); border: 6px solid transparent; }
+.speech.head-waiter { --bubble: var(--linen); translate: -50% calc(-100% - 6px); }
+.speech.head-waiter::after { top: 100%; border-top-color: var(--bubble); }
+.speech.rival { --bubble: var(--rival); translate: -50% 6px; }
+.speech.rival::after { bottom: 100%; border-bottom-color: var(--bubble); }
+
+/* The panel */
+
+.panel { grid-area: panel; display: flex; flex-direction: column; gap: 12px; padding: 16px; overflow-y: auto; border-left: 1px solid var(--edge); font-variant-numeric: tabular-nums; }
+.panel h1 { margin: 0 0 4px; font-size: 23px; font-weight: 500; color: var(--gold); }
+.panel p { margin: 0; font-size: 12.5px; line-height: 1.4; }
+
+.scores { display: grid; grid-template-columns: 1fr 1fr; gap: 12px; margin: 0; }
+.scores div { padding-top: 6px; border-top: 2px solid var(--tone); }
+.scores .head-waiter { --tone: var(--gold); }
+.scores .rival { --tone: var(--rival); }
+.scores dt { font-family: var(--font-heading); font-size: 15px; color: var(--tone); }
+.scores dd { margin: 0; font-size: 12.5px; line-height: 1.3; }
+.scores b { font-size: 22px; font-weight: 500; }
+
+.banquets { display: grid; gap: 8px; margin: 0; padding: 0; list-style: none; }
+.banquet { margin: 0; padding: 7px 10px 8px; border-radius: 8px; background: color-mix(in srgb, var(--livery) 9%, var(--night)); }
+.banquet.finished { box-shadow: inset 0 0 0 1px var(--gold); }
+.banquet header { display: flex; justify-content: space-between; align-items: baseline; gap: 8px; white-space: nowrap; }
+.banquet h2 { margin: 0; font-family: var(--font-heading); overflow: hidden; text-overflow: ellipsis; font-size: 15px; font-weight: 500; color: var(--livery); }
+.banquet .count { font-size: 12px; color: var(--gold); }
+.banquet .hearsay { color: var(--muted-foreground); }
+.banquet .blunder { color: var(--rival); }
+
+.ruby { --livery: #ff6b7c; }
+.sapphire { --livery: #6ba1ff; }
+.emerald { --livery: #35d384; }
+.amethyst { --livery: #bd87ff; }
+.turquoise { --livery: #35dbe8; }
+.rose { --livery: #ff8fd0; }
+
+.gold-bar { display: flex; height: 7px; margin: 4px 0 5px; border-radius: 4px; overflow: hidden; }
+.gold-bar .home { background: var(--gold); }
+.gold-bar .returning { background: repeating-linear-gradient(120deg, var(--gold) 0 2px, #4a3a16 2px 5px); }
+.gold-bar .at-work { background: color-mix(in srgb, var(--livery) 55%, var(--night)); }
+
+@media (max-width: 760px) {
+  main { grid-template: "stage" 50dvh "panel" minmax(0, 1fr) / minmax(0, 1fr); }
+  .panel { border-left: none; }
+}

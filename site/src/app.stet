@@ -1,6 +1,7 @@
-// The page: the restaurant fills the window.
-import ./stage { Stage }
+// The page: the restaurant, with a panel beside it.
+import ./page/panel { Panel }
+import ./page/stage { Stage }
 
 view Page() {
-  <main class="dark"><Stage/></main>
+  <main class="dark"><Stage/><Panel/></main>
 }

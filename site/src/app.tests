@@ -1,9 +1,9 @@
 import shading { Vec2, vec2 }
-import test_tabs { BrowserTab, open_tab, wait }
+import test_tabs { BrowserTab, css, open_tab, wait }
 import ./errand { Errand }
 import ./looking {
   color_of, is_blue, is_dark, is_gold, is_orange, is_green, is_near, is_purple, is_red, is_white,
-  is_worn_by, open_restaurant, redraw, twin_of, watch_until,
+  is_worn_by, open_restaurant, pixel_of, redraw, twin_of, watch_until,
 }
 import ./party { Livery }
 import ./restaurant { Restaurant }
@@ -166,6 +166,38 @@ test "when the rival speaks too soon, a job that he overlooked is ringed in red"
   })
 
   expect is_near(tab, missed[0] + vec2(3.6, 0), 0.8, color => color.r > 230 and is_red(color))
+}
+
+test "the panel and the waiters tell of the ruby feast's false end, and then of its true one" {
+  set_time_limit(2m)
+  tab = open_restaurant()
+  expect tab.texts(css(".banquet h2"))
+    == ["Ruby feast", "Sapphire feast", "Emerald coronation", "Amethyst supper"]
+  expect tab.count(css(".speech")) == 0
+
+  twin = watch_until(tab, it => it.parties[0].announcement is not none)
+  ruby = twin.parties[0].banquet.ledger
+  expect ruby.home < ruby.issued
+  expect tab.texts(css(".ruby .count")) == ["{ruby.home} of {ruby.issued} home"]
+  expect tab.texts(css(".ruby p")) == ["1 job out", "Rival spoke too soon, and missed 1 job"]
+  expect tab.texts(css(".speech")) == ["Rival: Not a sound. Ruby is finished! …Oh."]
+  expect tab.texts(css(".scores dd"))
+    == ["0 right", "never too soon", "1 too soon", "0 first, 0 late"]
+
+  _ = watch_until(tab, it => it.parties[0].declared_at is not none)
+  expect tab.texts(css(".ruby .count")) == ["{ruby.issued} of {ruby.issued} home"]
+  expect tab.texts(css(".ruby .progress")) == ["Finished. Every grain is home."]
+  expect tab.texts(css(".speech"))
+    == ["Head waiter: All {ruby.issued} grains are home. Ruby is finished."]
+  expect tab.texts(css(".scores .head-waiter b")) == ["1"]
+}
+
+test "a room's name is just below it" {
+  set_time_limit(2m)
+  tab = open_restaurant()
+  name = tab.bounding_box(css(".room-name", text: "Grill"))
+  (x, y) = pixel_of(tab, Room.grill.center() + vec2(0, 6.5))
+  expect (name.x + name.width / 2.0 - x).abs() < 2.0 and 0.0 <= name.y - y < 10.0
 }
 
 test "the picture comes back after the GPU has been lost" {

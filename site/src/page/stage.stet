@@ -3,9 +3,10 @@ import browser
 import gpu
 import graphics
 import shading { vec2 }
-import ./camera { Camera }
-import ./draw/scene { Scenery }
+import ../camera { Camera }
+import ../draw/scene { Scenery }
 import ./evening
+import ./labels { Labels }
 
 var screen: HTMLCanvasElement? = none
 var has_gpu: Bool? = none
@@ -46,6 +47,7 @@ pub view Stage() {
       aria-label="A restaurant seen from above. Errands carry gold between its workstations, and back to the head waiter in the hall."
       on.mount={@screen = element}
     ></canvas>
+    if @has_gpu == true { <Labels camera={@camera}/> }
     if @has_gpu == false {
       <p class="alert warning">"This page needs a browser with WebGPU."</p>
     }

@@ -1,7 +1,7 @@
 // The page's restaurant, and the clock that drives it.
-import ./restaurant { Settings }
-import ./ticks { ticks_per_second }
-import ./world { World }
+import ../restaurant { Settings }
+import ../ticks { ticks_per_second }
+import ../world { World }
 
 // The page opens on an evening that's already this far along, so that there's plenty to see.
 const head_start = 30 * ticks_per_second

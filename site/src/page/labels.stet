@@ -1,0 +1,39 @@
+// The words over the picture: the names of the rooms, and what the waiters are saying.
+import shading { Vec2, vec2 }
+import ../camera { Camera }
+import ../report
+import ../rooms { hall_radius, station_reach }
+import ./evening
+
+// Below this many pixels to a pace, the names would be wider than their rooms.
+const legible_scale: F32 = 3.4
+
+pub view Labels(camera: Camera) {
+  live declaration = report.head_waiter_says(evening.world.restaurant)
+  live announcement = report.rival_says(evening.world.restaurant)
+
+  if camera.pixels_per_pace() >= legible_scale {
+    for room in rooms.workstations() {
+      <Pinned class="room-name" at={camera.to_pixels(room.center() + vec2(0, station_reach.y + 1))}>
+        {room.title}
+      </Pinned>
+    }
+  }
+  if @declaration is some(words) {
+    <Pinned
+      class="speech head-waiter"
+      at={camera.to_pixels(vec2(0, -hall_radius))}
+    >
+      <b>"Head waiter: "</b>{words}
+    </Pinned>
+  }
+  if @announcement is some(words) {
+    <Pinned class="speech rival" at={camera.to_pixels(vec2(0, hall_radius))}>
+      <b>"Rival: "</b>{words}
+    </Pinned>
+  }
+}
+
+view Pinned(at: Vec2, children: view(), ...span) {
+  <span style.left="{at.x.round()}px" style.top="{at.y.round()}px" ...>children()</span>
+}

@@ -1,0 +1,60 @@
+// The panel beside the picture, with the waiters' scores and a card for each banquet.
+import ../party { Party }
+import ../report
+import ./evening
+
+pub view Panel() {
+  live restaurant = evening.world.restaurant
+
+  <aside class="panel">
+    <hgroup>
+      <h1>"Is Everybody Finished"</h1>
+      <p>
+        "Every job carries a share of one gold token. The head waiter counts the gold that comes home. His rival only listens for silence."
+      </p>
+    </hgroup>
+    <dl class="scores">
+      <div class="head-waiter">
+        <dt>"Head waiter"</dt>
+        <dd><b>{@restaurant.score.declared}</b>" right"</dd>
+        <dd class="muted">"never too soon"</dd>
+      </div>
+      <div class="rival">
+        <dt>"Rival"</dt>
+        <dd><b>{@restaurant.score.too_soon}</b>" too soon"</dd>
+        <dd class="muted">
+          "{@restaurant.score.right_and_first} first, {@restaurant.score.right_but_late} late"
+        </dd>
+      </div>
+    </dl>
+    <ul class="banquets" aria-label="Banquets">
+      for party in @restaurant.parties key party.livery { <Card party={party}/> }
+    </ul>
+    if @restaurant.parties.is_empty() { <p class="muted">"The tables are empty."</p> }
+  </aside>
+}
+
+view Card(party: Party) {
+  live ledger = party.banquet.ledger
+  live gold = report.whereabouts(@ledger)
+
+  <li class="banquet {party.livery.name}" class.finished={@ledger.is_declared}>
+    <header>
+      <h2>"{party.livery.title} {party.banquet.menu.name}"</h2>
+      <span class="count">"{@gold.home.with_commas()} of {@ledger.issued.with_commas()} home"</span>
+    </header>
+    <div
+      class="gold-bar"
+      role="img"
+      aria-label="{@gold.home} home, {@gold.returning} returning, {@gold.at_work} at work"
+    >
+      <div class="home" style.flex-grow={@gold.home}></div>
+      <div class="returning" style.flex-grow={@gold.returning}></div>
+      <div class="at-work" style.flex-grow={@gold.at_work}></div>
+    </div>
+    <p class="progress">{report.progress(party, evening.world.restaurant.house.building)}</p>
+    <p class="hearsay" class.blunder={party.announcement?.verdict is some(:too_soon(_))}>
+      {report.rival_view(party)}
+    </p>
+  </li>
+}

@@ -1,0 +1,41 @@
+import ./restaurant { Settings }
+
+fn Restaurant.run_until(edit self, is_over: fn(Party) -> Bool) {
+  while not is_over(@parties[0]) { @step(Settings { has_walk_ins: false }) }
+}
+
+test "a job that's short of gold and shut in is reported, and fools the rival" {
+  var restaurant = Restaurant(:bare, 1)
+  expect restaurant.launch(:supper, 1, :grill)
+  expect rival_view(restaurant.parties[0]) == "Rival has heard nothing yet"
+  restaurant.run_until(party => party.rival.quiet == 0)
+  expect rival_view(restaurant.parties[0]) == "Rival hears pots and pans"
+  expect progress(restaurant.parties[0], restaurant.house.building) == "1 job out"
+
+  restaurant.close_passage(restaurant.house.building.exits(:grill)[0].passage)
+  restaurant.run_until(party => party.rival.quiet == 90)
+  expect rival_view(restaurant.parties[0]) == "Rival has heard silence for 1.5 s"
+  expect progress(restaurant.parties[0], restaurant.house.building)
+    == "1 job out, 1 short of gold, 1 with no way through"
+  expect rival_says(restaurant) is none
+
+  restaurant.run_until(party => party.announcement is not none)
+  expect rival_view(restaurant.parties[0]) == "Rival spoke too soon, and missed 1 job"
+  expect rival_says(restaurant) == "Not a sound. Ruby is finished! …Oh."
+  expect head_waiter_says(restaurant) is none
+}
+
+test "the gold is at work, then returning, and then home" {
+  var restaurant = Restaurant(:palace, 1)
+  expect restaurant.launch(:supper, 1024, :grill)
+  expect whereabouts(restaurant.parties[0].banquet.ledger)
+    == Whereabouts { home: 0, returning: 0, at_work: 1024 }
+
+  restaurant.run_until(party => party.banquet.jobs_done == 16)
+  gold = whereabouts(restaurant.parties[0].banquet.ledger)
+  expect gold.at_work == 0 and gold.returning > 0
+  expect progress(restaurant.parties[0], restaurant.house.building) == "No jobs left"
+
+  restaurant.run_until(party => party.declared_at is not none)
+  expect head_waiter_says(restaurant) == "All 1,024 grains are home. Ruby is finished."
+}

@@ -25,6 +25,8 @@ main {
 
 .stage { grid-area: stage; position: relative; overflow: hidden; user-select: none; }
 .stage canvas { position: absolute; inset: 0; width: 100%; height: 100%; touch-action: none; }
+.stage canvas.pointing { cursor: pointer; }
+.stage .hint { position: absolute; top: 6px; left: 50%; translate: -50%; width: max-content; max-width: 94%; margin: 0; padding: 3px 12px; border-radius: 14px; font-size: 13px; text-align: center; color: var(--linen); background: #0d131cc0; pointer-events: none; }
 .stage .alert { position: absolute; inset: 1rem 1rem auto; }
 
 .room-name, .speech { position: absolute; pointer-events: none; white-space: nowrap; font-family: var(--font-heading); }

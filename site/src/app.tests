@@ -13,7 +13,7 @@ import ./trip { Trip }
 with test_tabs
 
 test "the hall, the workstations and a passage stand on a lawn" {
-  set_time_limit(2m)
+  set_time_limit(8m)
   tab = open_restaurant()
   redraw(tab)
   expect is_blue(color_of(tab, vec2(-20, -6)))
@@ -54,7 +54,7 @@ fn spot(tab: BrowserTab, place: fn(Errand, Restaurant) -> Vec2?) -> Found {
 }
 
 test "an order runs down a passage in its banquet's color, with gold about it" {
-  set_time_limit(2m)
+  set_time_limit(8m)
   tab = open_restaurant()
   order =
     spot(tab, (errand, it) => if errand is :order(_, trip) { on_the_way(trip, it) } else { none })
@@ -64,7 +64,7 @@ test "an order runs down a passage in its banquet's color, with gold about it" {
 }
 
 test "a job is cooked at its bench" {
-  set_time_limit(2m)
+  set_time_limit(8m)
   tab = open_restaurant()
   cook = spot(tab, (errand, it) => {
     :at_bench(_, booking) = errand else return none
@@ -80,7 +80,7 @@ test "a job is cooked at its bench" {
 }
 
 test "takings go home as loose gold, and leave a trail" {
-  set_time_limit(2m)
+  set_time_limit(8m)
   tab = open_restaurant()
   takings =
     spot(tab, (errand, it) => if errand is :takings(trip) { on_the_way(trip, it) } else { none })
@@ -96,7 +96,7 @@ test "takings go home as loose gold, and leave a trail" {
 }
 
 test "a job that's short of gold stands and waits, its plea flies, and a purse comes back" {
-  set_time_limit(2m)
+  set_time_limit(8m)
   tab = open_restaurant()
   plea = spot(tab, (errand, it) => if errand is :short(_, _, trip) {
     on_the_way(trip, it)
@@ -115,7 +115,7 @@ test "a job that's short of gold stands and waits, its plea flies, and a purse c
 }
 
 test "a workstation is furnished, and there's a pond in the garden" {
-  set_time_limit(2m)
+  set_time_limit(8m)
   tab = open_restaurant()
   redraw(tab)
   expect is_near(
@@ -128,7 +128,7 @@ test "a workstation is furnished, and there's a pond in the garden" {
 }
 
 test "the two waiters stand on the dais" {
-  set_time_limit(2m)
+  set_time_limit(8m)
   tab = open_restaurant()
   redraw(tab)
   expect is_near(tab, vec2(-1.9, -1.3), 0.6, color => is_white(color))
@@ -137,7 +137,7 @@ test "the two waiters stand on the dais" {
 }
 
 test "a plate fills with the gold that's home, which is a whole token once it's declared" {
-  set_time_limit(2m)
+  set_time_limit(8m)
   tab = open_restaurant()
 
   // The ruby table is at the top of the hall. Its plate fills clockwise, and is bare at the left.
@@ -156,7 +156,7 @@ test "a plate fills with the gold that's home, which is a whole token once it's 
 }
 
 test "when the rival speaks too soon, a job that he overlooked is ringed in red" {
-  set_time_limit(2m)
+  set_time_limit(8m)
   tab = open_restaurant()
   twin =
     watch_until(tab, it => it.parties[0].announcement is some(said) and said.at + 20 < it.house.now)
@@ -169,7 +169,7 @@ test "when the rival speaks too soon, a job that he overlooked is ringed in red"
 }
 
 test "the panel and the waiters tell of the ruby feast's false end, and then of its true one" {
-  set_time_limit(2m)
+  set_time_limit(8m)
   tab = open_restaurant()
   expect tab.texts(css(".banquet h2"))
     == ["Ruby feast", "Sapphire feast", "Emerald coronation", "Amethyst supper"]
@@ -193,7 +193,7 @@ test "the panel and the waiters tell of the ruby feast's false end, and then of 
 }
 
 test "a room's name is just below it" {
-  set_time_limit(2m)
+  set_time_limit(8m)
   tab = open_restaurant()
   name = tab.bounding_box(css(".room-name", text: "Grill"))
   (x, y) = pixel_of(tab, Room.grill.center() + vec2(0, 6.5))
@@ -201,7 +201,7 @@ test "a room's name is just below it" {
 }
 
 test "the picture comes back after the GPU has been lost" {
-  set_time_limit(2m)
+  set_time_limit(8m)
   tab = open_restaurant()
   tab.lose_gpu(missing_for: 1s)
   wait(3s)

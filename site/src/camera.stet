@@ -2,6 +2,8 @@
 import shading { Camera2d, Vec2, vec2 }
 import ./rooms { grounds_reach }
 
+pub const closest_zoom: F32 = 8
+
 // `window` is the canvas's size in CSS pixels. At a zoom of 1, the whole restaurant just fits in
 // it.
 pub data Camera { window: Vec2 = vec2(960, 660), center: Vec2 = Vec2.zero(), zoom: F32 = 1 }
@@ -21,4 +23,25 @@ pub fn Camera.to_place(self, pixel: Vec2) -> Vec2 {
 
 pub fn Camera.view(self) -> Camera2d {
   Camera2d { top_left: @to_place(Vec2.zero()), size: @window / @pixels_per_pace() }
+}
+
+// Zooms about a pixel that has just been dragged by `shift`, so that the same place stays under it.
+// The camera can't stray from the grounds, and at a zoom of 1 it's back in their middle.
+pub fn Camera.follow(edit self, pixel: Vec2, shift: Vec2, scale: F32) {
+  held = @to_place(pixel - shift)
+  @zoom = (@zoom * scale).clamp(1, closest_zoom)
+  leeway = grounds_reach * (1 - 1 / @zoom)
+  @center = (@center + held - @to_place(pixel)).min(leeway).max(leeway * -1)
+}
+
+test "zooming in keeps the same place under the pointer, and zooming out shows everything again" {
+  var camera = Camera {}
+  pixel = vec2(700, 200)
+  place = camera.to_place(pixel)
+  camera.follow(pixel, Vec2.zero(), 3)
+  expect camera.zoom == 3 and (camera.to_pixels(place) - pixel).length() < 0.01
+  camera.follow(pixel, vec2(40, 0), 1)
+  expect (camera.to_pixels(place) - vec2(740, 200)).length() < 0.01
+  camera.follow(pixel, Vec2.zero(), 0)
+  expect camera == Camera {}
 }

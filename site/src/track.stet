@@ -1,5 +1,5 @@
 // The line down the middle of a passage.
-import shading { Vec2 }
+import shading { Vec2, saturate }
 
 // `marks` has the distance along the track to each point.
 pub type Track { pub readonly points: List<Vec2>, marks: List<F32> }
@@ -26,6 +26,18 @@ pub fn Track.point_at(self, distance: F32) -> Vec2 {
   if next == @points.size { return @points[next - 1] }
   progress = (distance - @marks[next - 1]) / (@marks[next] - @marks[next - 1])
   @points[next - 1].mix(@points[next], progress)
+}
+
+// How far a place is from the nearest part of the track.
+pub fn Track.distance_to(self, place: Vec2) -> F32 {
+  var least = (place - @points[0]).length()
+  for k in 1..@points.size {
+    (from, span) = (@points[k - 1], @points[k] - @points[k - 1])
+    progress = saturate((place - from).dot(span) / span.length_squared())
+    least = min(least, (from + span * progress - place).length())
+  }
+
+  least
 }
 
 // A point on the Bézier curve that goes from `from` to `to`, and is pulled toward the other two.

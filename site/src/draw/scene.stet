@@ -15,6 +15,7 @@ import ./garden
 import ./glitter
 import ./hall
 import ./lights
+import ./marks { Mark }
 import ./people
 import ./shapes { Shape }
 import ./sightings { Sighting }
@@ -52,7 +53,7 @@ type Shot {
   motes: gpu.Buffer<Mote>,
 }
 
-pub fn draw(canvas: HTMLCanvasElement, view: Camera2d, scenery: Scenery, world: World) {
+pub fn draw(canvas: HTMLCanvasElement, view: Camera2d, scenery: Scenery, world: World, mark: Mark) {
   var frame = Frame.new(canvas)
   restaurant = world.restaurant
   shot = Shot {
@@ -78,6 +79,7 @@ pub fn draw(canvas: HTMLCanvasElement, view: Camera2d, scenery: Scenery, world: 
       pixel => develop(pixel.sample(paint, pixel.uv).rgb(), pixel.sample(light, pixel.uv).rgb())
     )
     shot.shine(edit pass, restaurant)
+    shot.cover(edit pass, mark.shapes(restaurant.house.building))
   })
 }
 

@@ -8,6 +8,7 @@ import ./shapes { Shape, box, disc, stroke }
 const passage_radius: F32 = 1.7
 const wall_width: F32 = 0.6
 const footing = srgb(0x081214)
+const condemned = srgb(0xa02a1c)
 const boards = srgb(0x4d3c42)
 
 // A room's floor, grown by `margin` on each side.
@@ -35,7 +36,12 @@ pub fn shell(building: Building) -> List<Shape> {
 
   for passage in passages { add_strokes(edit shapes, passage, passage_radius, boards) }
   for passage in passages {
-    add_strokes(edit shapes, passage, passage_radius - 0.55, colors.carpet)
+    add_strokes(
+      edit shapes,
+      passage,
+      passage_radius - 0.55,
+      if passage.is_open { colors.carpet } else { condemned },
+    )
   }
 
   shapes

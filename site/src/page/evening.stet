@@ -1,5 +1,8 @@
 // The page's restaurant, and the clock that drives it.
+import widgets/toasts
+import ../building { Passage, PassageId }
 import ../restaurant { Settings }
+import ../rooms { Room }
 import ../ticks { ticks_per_second }
 import ../world { World }
 
@@ -21,3 +24,13 @@ pub fn pass_time(milliseconds: F64) {
     @spare_ticks -= 1.0
   }
 }
+
+pub fn launch(first_stop: Room?) {
+  if not @world.restaurant.launch(:feast, @settings.token, first_stop) {
+    toasts.show("Every table is taken. Wait for a banquet to finish.")
+  }
+}
+
+pub fn open_passage(take passage: Passage) { @world.restaurant.open_passage(passage) }
+
+pub fn close_passage(id: PassageId) { @world.restaurant.close_passage(id) }

@@ -20,10 +20,7 @@ pub view Labels(camera: Camera) {
     }
   }
   if @declaration is some(words) {
-    <Pinned
-      class="speech head-waiter"
-      at={camera.to_pixels(vec2(0, -hall_radius))}
-    >
+    <Pinned class="speech head-waiter" at={camera.to_pixels(vec2(0, -hall_radius))}>
       <b>"Head waiter: "</b>{words}
     </Pinned>
   }

@@ -3,14 +3,17 @@ import browser
 import gpu
 import graphics
 import shading { vec2 }
-import ../camera { Camera }
+import extra/gestures
+import extra/zoomable/buttons
+import ../camera { closest_zoom }
+import ../draw/marks { Mark }
 import ../draw/scene { Scenery }
 import ./evening
 import ./labels { Labels }
+import ./pointer
 
 var screen: HTMLCanvasElement? = none
 var has_gpu: Bool? = none
-var camera = Camera {}
 
 // A browser may take its GPU away, as after a long sleep, and then have none for a while.
 task find_gpu {
@@ -35,8 +38,22 @@ task play {
     evening.pass_time(now - last_frame)
     last_frame = now
     graphics.resize_to_display(canvas)
-    @camera.window = vec2(F32(max(canvas.client_width, 1)), F32(max(canvas.client_height, 1)))
-    scene.draw(canvas, @camera.view(), scenery, evening.world)
+    pointer.resize(vec2(F32(max(canvas.client_width, 1)), F32(max(canvas.client_height, 1))))
+    scene.draw(canvas, pointer.camera.view(), scenery, evening.world, pointer.mark)
+  }
+}
+
+fn steer(event: KeyEvent) {
+  window = pointer.camera.window
+  if gestures.key(event, window.x, window.y) is some(motion) { pointer.move_camera(motion) }
+}
+
+fn hint(mark: Mark) -> Text {
+  match mark {
+    :nothing => "Click a room to launch a banquet. Drag between rooms to draw a passage."
+    :target(:room(room)) => "{room.title}: click to launch a banquet, or drag to draw a passage."
+    :target(:passage(_)) => "Click to close this passage."
+    :sketch(_) => "Draw on to another room. The longer the passage, the longer the silence."
   }
 }
 
@@ -45,9 +62,26 @@ pub view Stage() {
     <canvas
       role="img"
       aria-label="A restaurant seen from above. Errands carry gold between its workstations, and back to the head waiter in the hall."
+      tabindex="0"
+      class.pointing={pointer.mark is :target(_)}
       on.mount={@screen = element}
+      on.pointerdown={pointer.press(event)}
+      on.pointermove={pointer.move(event)}
+      on.pointerup={pointer.lift(event)}
+      on.pointercancel={pointer.cancel(event)}
+      on.pointerleave={pointer.leave()}
+      on.wheel.prevent={pointer.move_camera(gestures.wheel(event, always_zooms: true))}
+      on.keydown={steer(event)}
     ></canvas>
-    if @has_gpu == true { <Labels camera={@camera}/> }
+    if @has_gpu == true {
+      <Labels camera={pointer.camera}/>
+      <p class="hint">{hint(pointer.mark)}</p>
+      <buttons.Buttons
+        can_zoom_in={pointer.camera.zoom < closest_zoom}
+        can_zoom_out={pointer.camera.zoom > 1}
+        on.zoom={pointer.zoom_by(value)}
+      />
+    }
     if @has_gpu == false {
       <p class="alert warning">"This page needs a browser with WebGPU."</p>
     }

@@ -16,7 +16,7 @@ html, body { margin: 0; height: 100%; overflow: hidden; background: var(--night)
 
 main {
   display: grid;
-  grid-template: "stage panel" minmax(0, 1fr) / minmax(0, 1fr) 300px;
+  grid-template: "stage panel" minmax(0, 1fr) "toolbar panel" auto / minmax(0, 1fr) 300px;
   height: 100dvh;
   background: var(--night);
 }
@@ -39,6 +39,13 @@ main {
 .speech.rival { --bubble: var(--rival); translate: -50% 6px; }
 .speech.rival::after { bottom: 100%; border-bottom-color: var(--bubble); }
 
+/* The controls */
+
+.toolbar { grid-area: toolbar; display: flex; flex-wrap: wrap; justify-content: space-between; gap: 8px 16px; padding: 8px 12px; border-top: 1px solid var(--edge); }
+.toolbar .group { display: flex; align-items: center; gap: 6px; white-space: nowrap; }
+.toolbar .zoom > * { position: static; }
+.toolbar select { width: auto; }
+
 /* The panel */
 
 .panel { grid-area: panel; display: flex; flex-direction: column; gap: 12px; padding: 16px; overflow-y: auto; border-left: 1px solid var(--edge); font-variant-numeric: tabular-nums; }
@@ -52,6 +59,10 @@ main {
 .scores dt { font-family: var(--font-heading); font-size: 15px; color: var(--tone); }
 .scores dd { margin: 0; font-size: 12.5px; line-height: 1.3; }
 .scores b { font-size: 22px; font-weight: 500; }
+
+.patience { gap: 2px; font-size: 12.5px; font-weight: 400; }
+.patience b { color: var(--rival); }
+.patience input { accent-color: var(--rival); --primary: var(--rival); }
 
 .banquets { display: grid; gap: 8px; margin: 0; padding: 0; list-style: none; }
 .banquet { margin: 0; padding: 7px 10px 8px; border-radius: 8px; background: color-mix(in srgb, var(--livery) 9%, var(--night)); }
@@ -75,6 +86,7 @@ main {
 .gold-bar .at-work { background: color-mix(in srgb, var(--livery) 55%, var(--night)); }
 
 @media (max-width: 760px) {
-  main { grid-template: "stage" 50dvh "panel" minmax(0, 1fr) / minmax(0, 1fr); }
+  main { grid-template: "stage" 46dvh "toolbar" auto "panel" minmax(0, 1fr) / minmax(0, 1fr); }
   .panel { border-left: none; }
+  .toolbar { flex-wrap: nowrap; overflow-x: auto; }
 }

@@ -1,8 +1,10 @@
-// The page: the restaurant, with a panel beside it.
+// The page: the restaurant, with its controls below and a panel beside it.
 import widgets/toasts
+import widgets/tooltips
 import ./page/panel { Panel }
 import ./page/stage { Stage }
+import ./page/toolbar { Toolbar }
 
 view Page() {
-  <main class="dark"><Stage/><Panel/><toasts.ToastList/></main>
+  <main class="dark"><Stage/><Toolbar/><Panel/><tooltips.Tooltips/><toasts.ToastList/></main>
 }

@@ -10,7 +10,7 @@ import ./world
 pub fn open_restaurant() -> BrowserTab {
   tab = open_blank_tab()
   tab.add_gpu()
-  tab.resize(1200, 640)
+  tab.resize(1200, 700)
   tab.set_gpu_drawing(false)
   tab.set_frame_rate(5)
   tab.visit("/")

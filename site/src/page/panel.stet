@@ -1,6 +1,7 @@
 // The panel beside the picture, with the waiters' scores and a card for each banquet.
 import ../party { Party }
 import ../report
+import ../ticks { seconds }
 import ./evening
 
 pub view Panel() {
@@ -27,10 +28,26 @@ pub view Panel() {
         </dd>
       </div>
     </dl>
+    <label class="patience">
+      <span>
+        "The rival speaks after " <b>"{seconds(evening.patience).to_fixed(1)} s"</b> " of silence"
+      </span>
+      <input
+        type="range"
+        aria-label="The rival's patience"
+        min="30"
+        max="720"
+        step="30"
+        value={evening.patience}
+        on.input={evening.choose_patience(value)}
+      />
+    </label>
     <ul class="banquets" aria-label="Banquets">
       for party in @restaurant.parties key party.livery { <Card party={party}/> }
     </ul>
-    if @restaurant.parties.is_empty() { <p class="muted">"The tables are empty."</p> }
+    if @restaurant.parties.is_empty() {
+      <p class="muted">"The tables are empty. Click a room to launch a banquet."</p>
+    }
   </aside>
 }
 

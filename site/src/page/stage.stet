@@ -4,8 +4,6 @@ import gpu
 import graphics
 import shading { vec2 }
 import extra/gestures
-import extra/zoomable/buttons
-import ../camera { closest_zoom }
 import ../draw/marks { Mark }
 import ../draw/scene { Scenery }
 import ./evening
@@ -76,11 +74,6 @@ pub view Stage() {
     if @has_gpu == true {
       <Labels camera={pointer.camera}/>
       <p class="hint">{hint(pointer.mark)}</p>
-      <buttons.Buttons
-        can_zoom_in={pointer.camera.zoom < closest_zoom}
-        can_zoom_out={pointer.camera.zoom > 1}
-        on.zoom={pointer.zoom_by(value)}
-      />
     }
     if @has_gpu == false {
       <p class="alert warning">"This page needs a browser with WebGPU."</p>

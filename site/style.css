@@ -32,6 +32,8 @@ main {
 .room-name, .speech { position: absolute; pointer-events: none; white-space: nowrap; font-family: var(--font-heading); }
 .room-name { translate: -50% -15%; font-size: 11px; letter-spacing: 0.04em; color: #e6dcc6; opacity: 0.85; text-shadow: 0 0 3px #000, 0 1px 2px #000, 0 0 6px #000; }
 
+.share { position: absolute; translate: -50% -100%; padding: 0 4px; border-radius: 7px; font-size: 11px; line-height: 14px; font-weight: 600; color: var(--gold); background: #0d131cd0; pointer-events: none; }
+
 .speech { padding: 3px 10px; border-radius: 12px; color: #21170a; background: var(--bubble); box-shadow: 0 2px 10px #000a; }
 .speech::after { content: ""; position: absolute; left: calc(50% - 6px); border: 6px solid transparent; }
 .speech.head-waiter { --bubble: var(--linen); translate: -50% calc(-100% - 6px); }
@@ -65,8 +67,12 @@ main {
 .patience input { accent-color: var(--rival); --primary: var(--rival); }
 
 .banquets { display: grid; gap: 8px; margin: 0; padding: 0; list-style: none; }
-.banquet { margin: 0; padding: 7px 10px 8px; border-radius: 8px; background: color-mix(in srgb, var(--livery) 9%, var(--night)); }
+.banquet { position: relative; margin: 0; padding: 7px 10px 8px; border-radius: 8px; background: color-mix(in srgb, var(--livery) 9%, var(--night)); }
 .banquet.finished { box-shadow: inset 0 0 0 1px var(--gold); }
+.banquet:hover { background: color-mix(in srgb, var(--livery) 16%, var(--night)); }
+.banquet:has([aria-pressed=true]) { outline: 2px solid var(--livery); }
+.banquet button { font: inherit; color: inherit; background: none; }
+.banquet button::after { content: ""; position: absolute; inset: 0; }
 .banquet header { display: flex; justify-content: space-between; align-items: baseline; gap: 8px; white-space: nowrap; }
 .banquet h2 { margin: 0; font-family: var(--font-heading); overflow: hidden; text-overflow: ellipsis; font-size: 15px; font-weight: 500; color: var(--livery); }
 .banquet .count { font-size: 12px; color: var(--gold); }

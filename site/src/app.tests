@@ -192,6 +192,31 @@ test "the panel and the waiters tell of the ruby feast's false end, and then of 
   expect tab.texts(css(".scores .head-waiter b")) == ["1"]
 }
 
+test "following a banquet hides the others' gold, and shows shares that add up to its token" {
+  set_time_limit(8m)
+  tab = open_restaurant()
+  tab.click("Pause")
+  twin = twin_of(tab)
+  other = twin.parties[1].banquet.ledger.shares.values()
+    .filter_map(share => {
+      if share.errand is :order(_, trip) { on_the_way(trip, twin) } else { none }
+    })[0]
+
+  redraw(tab)
+  expect is_near(tab, other, 2.4, color => is_gold(color))
+  tab.click("Amethyst supper")
+  redraw(tab)
+  expect not is_near(tab, other, 2.4, color => is_gold(color))
+
+  tab.click("Ruby feast")
+  shares = tab.texts(css(".share")).filter_map(text => text.to_int())
+  home = twin.parties[0].banquet.ledger.home
+  expect shares.size > 1 and home > 0 and home + shares.sum() == 256
+
+  tab.click("Ruby feast")
+  expect tab.count(css(".share")) == 0
+}
+
 test "a room's name is just below it" {
   set_time_limit(8m)
   tab = open_restaurant()

@@ -3,6 +3,7 @@ import gpu
 import graphics { RenderPass }
 import math { tau }
 import shading { Quad, Rgb, Vec2, direction, random, saturate, sin, smoothstep }
+import ../party { Livery }
 import ../restaurant { Restaurant }
 import ../ticks { Tick, seconds }
 import ./colors
@@ -11,7 +12,7 @@ import ./sightings { Sighting }
 const ticks_between_motes: Tick = 3
 const mote_seconds: F32 = 4
 
-pub data Mote { at: Vec2, drift: Vec2, color: Rgb, born: F32 }
+pub data Mote { livery: Livery, at: Vec2, drift: Vec2, color: Rgb, born: F32 }
 
 pub type Dust { pub readonly motes: List<Mote> = [] }
 
@@ -31,7 +32,13 @@ fn shed(seen: Sighting, now: Tick, seed: Int) -> Mote {
   drift = direction(random(seed) * tau) * random(seed + 1).sqrt()
   color = if seen.doing == :running { seen.color } else { colors.gold }
   richness = 0.55 + F32(seen.grains).log2() * 0.13
-  Mote { at: seen.pose.tail, drift, color: color * richness, born: seconds(now) }
+  Mote {
+    livery: seen.livery,
+    at: seen.pose.tail,
+    drift,
+    color: color * richness,
+    born: seconds(now),
+  }
 }
 
 // Draws each mote as a spot of this radius, which is small for a sparkle and large for its light.

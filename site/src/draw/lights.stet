@@ -1,5 +1,5 @@
 // Where the light falls. A workstation is dim until someone cooks there, so silence can be seen.
-import shading { Rgb, fract, smoothstep }
+import shading { Rgb, fract }
 import ../restaurant { Restaurant }
 import ../rooms { Room }
 import ./colors
@@ -14,7 +14,7 @@ pub fn lamps(restaurant: Restaurant, sightings: [Sighting]) -> List<Shape> {
   candles = restaurant.parties.map(party => tables.candlelight(party, restaurant.house.now))
   spotlight = glow(shading.Vec2.zero(), 14, colors.lamplight * 0.6)
   Room.all.map(night_light)
-    + stove_lights(restaurant)
+    + sightings.filter_map(stove_light)
     + sightings.map(lantern)
     + candles
     + [spotlight]
@@ -24,18 +24,10 @@ fn night_light(room: Room) -> Shape {
   walls.outline(room, 1.5, colors.lamplight * (if room == :hall { 0.3 } else { 0.2 })).blurred(3)
 }
 
-fn stove_lights(restaurant: Restaurant) -> List<Shape> {
-  var lights = List<Shape>()
-  for party in restaurant.parties {
-    for _, share in party.banquet.ledger.shares {
-      :at_bench(_, booking) = share.errand else continue
-      now = restaurant.house.now
-      heat = smoothstep(0, 14, F32(min(now - booking.start, booking.end - now)))
-      lights.push(walls.outline(booking.room, 2.5, colors.lamplight * (heat * 0.5)).blurred(5))
-    }
-  }
-
-  lights
+fn stove_light(seen: Sighting) -> Shape? {
+  if seen.heat == 0 { return none }
+  room = try rooms.room_at(seen.pose.at)
+  walls.outline(room, 2.5, colors.lamplight * (seen.heat * 0.5)).blurred(5)
 }
 
 // The more gold an errand has, the farther it shines.

@@ -4,6 +4,7 @@ import browser
 import gpu
 import graphics { Frame, RenderPass }
 import shading { Camera2d, Rgb, exp }
+import ../party { Livery }
 import ../restaurant { Restaurant }
 import ../rooms
 import ../ticks { Tick, seconds }
@@ -43,26 +44,37 @@ pub fn Scenery.new() -> Scenery {
   }
 }
 
-// What all the passes of one frame need. `pixel_size` is in paces.
+// What all the passes of one frame need. `pixel_size` is in paces. While one banquet is followed,
+// the errands of the others are only `ghosts`.
 type Shot {
   view: Camera2d,
   pixel_size: F32,
   now: Tick,
   time: F32,
   errands: List<Sighting>,
+  ghosts: List<Sighting>,
   motes: gpu.Buffer<Mote>,
 }
 
-pub fn draw(canvas: HTMLCanvasElement, view: Camera2d, scenery: Scenery, world: World, mark: Mark) {
+pub fn draw(
+  canvas: HTMLCanvasElement,
+  view: Camera2d,
+  scenery: Scenery,
+  world: World,
+  mark: Mark,
+  followed: Livery?,
+) {
   var frame = Frame.new(canvas)
   restaurant = world.restaurant
+  everyone = sightings.all(restaurant)
   shot = Shot {
     view,
     pixel_size: view.size.y / F32(frame.height),
     now: restaurant.house.now,
     time: seconds(restaurant.house.now),
-    errands: sightings.all(restaurant),
-    motes: gpu.Buffer.of(world.dust.motes),
+    errands: everyone.filter(seen => is_shown(seen.livery, followed)),
+    ghosts: everyone.filter(seen => not is_shown(seen.livery, followed)),
+    motes: gpu.Buffer.of(world.dust.motes.filter(mote => is_shown(mote.livery, followed))),
   }
 
   paint = frame.render_to_texture(frame.width, frame.height, shading.transparent, (edit pass) => {
@@ -83,6 +95,8 @@ pub fn draw(canvas: HTMLCanvasElement, view: Camera2d, scenery: Scenery, world: 
   })
 }
 
+fn is_shown(livery: Livery, followed: Livery?) -> Bool { followed is none or followed == livery }
+
 fn Shot.paint(self, edit pass: RenderPass, scenery: Scenery, restaurant: Restaurant) {
   pass.camera = @view
   pass.fill(pixel => floors.lawn(pixel.position_2d()))
@@ -91,6 +105,7 @@ fn Shot.paint(self, edit pass: RenderPass, scenery: Scenery, restaurant: Restaur
   floors.draw(edit pass, scenery.floors, @pixel_size)
   shapes.draw(edit pass, scenery.furniture, :alpha, @pixel_size)
   @cover(edit pass, restaurant.parties.flat_map(party => tables.guests_and_plate(party, @now)))
+  @cover(edit pass, @ghosts.flat_map(seen => people.figure(seen, @time)).map(it => it.faded(0.15)))
   @cover(edit pass, @errands.flat_map(seen => people.figure(seen, @time)))
 }
 

@@ -18,7 +18,16 @@ pub type Doing = running | queuing | cooking | begging | carrying_purse | going_
 // behind it, through `wake` to `tail`.
 pub data Pose { at: Vec2, facing: Vec2, haste: F32 = 0, wake: Vec2, tail: Vec2 }
 
-pub data Sighting { id: ShareId, doing: Doing, livery: Livery, grains: Int, color: Rgb, pose: Pose }
+// `heat` rises to 1 as a job begins to cook, and falls to 0 as it ends.
+pub data Sighting {
+  id: ShareId,
+  doing: Doing,
+  livery: Livery,
+  grains: Int,
+  color: Rgb,
+  pose: Pose,
+  heat: F32 = 0,
+}
 
 pub fn all(restaurant: Restaurant) -> List<Sighting> {
   var sightings = List<Sighting>()
@@ -26,7 +35,8 @@ pub fn all(restaurant: Restaurant) -> List<Sighting> {
     (livery, color) = (party.livery, srgb(party.livery.color))
     for id, share in party.banquet.ledger.shares {
       (doing, pose) = find(id, share, restaurant.house)
-      sightings.push(Sighting { id, doing, livery, grains: share.grains, color, pose })
+      heat = heat_of(share.errand, restaurant.house.now)
+      sightings.push(Sighting { id, doing, livery, grains: share.grains, color, pose, heat })
       if share.errand is :short(_, _, some(plea)) {
         flight = traveling(id, plea, 0, restaurant.house)
         sightings.push(Sighting { id, doing: :pleading, livery, grains: 0, color, pose: flight })
@@ -49,6 +59,11 @@ fn find(id: ShareId, share: Share<Errand>, house: House) -> (Doing, Pose) {
       (doing, standing(place_in_kitchen(id, booking, house.now), vec2(0, -1)))
     }
   }
+}
+
+fn heat_of(errand: Errand, now: Tick) -> F32 {
+  :at_bench(_, booking) = errand else return 0
+  smoothstep(0, 14, F32(min(now - booking.start, booking.end - now)))
 }
 
 // Each errand keeps a little to one side, so that it doesn't hide another.

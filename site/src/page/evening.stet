@@ -3,6 +3,7 @@ import widgets/toasts
 import ../building { Passage, PassageId }
 import ../gold { Grains }
 import ../menu { Menu }
+import ../party { Livery }
 import ../plans { Plan }
 import ../restaurant { Restaurant, Settings }
 import ../rooms { Room }
@@ -33,6 +34,9 @@ pub var has_walk_ins = true
 pub var speed = Speed.usual
 pub var is_paused = false
 
+// The banquet that's being followed, while the others fade from the picture.
+pub var followed: Livery? = none
+
 // The part of a tick that the last frame left over.
 var spare_ticks = 0.25
 
@@ -46,6 +50,7 @@ pub fn pass_time(milliseconds: F64) {
   while @spare_ticks >= 1.0 {
     @world.step(settings)
     @spare_ticks -= 1.0
+    if @world.restaurant.parties.all(party => party.livery != @followed) { @followed = none }
   }
 }
 
@@ -60,7 +65,7 @@ pub fn close_passage(id: PassageId) { @world.restaurant.close_passage(id) }
 
 // Empties the restaurant, and lays its passages again.
 pub fn start_afresh(chosen: Plan) {
-  @plan = chosen
+  (@plan, @followed) = (chosen, none)
   @world = World { restaurant: Restaurant(chosen, Random.below(1_000_000)) }
 }
 
@@ -70,3 +75,7 @@ pub fn choose_speed(chosen: Speed) { (@speed, @is_paused) = (chosen, false) }
 pub fn choose_patience(ticks: Tick) { @patience = ticks }
 pub fn allow_walk_ins(is_allowed: Bool) { @has_walk_ins = is_allowed }
 pub fn toggle_pause() { @is_paused = not @is_paused }
+
+pub fn toggle_following(livery: Livery) {
+  @followed = if @followed == livery { none } else { livery }
+}

@@ -1,6 +1,9 @@
-// The words over the picture: the names of the rooms, and what the waiters are saying.
+// The words over the picture: the names of the rooms, the shares of gold, and what the waiters are
+// saying.
 import shading { Vec2, vec2 }
 import ../camera { Camera }
+import ../draw/sightings
+import ../party { Livery }
 import ../report
 import ../rooms { hall_radius, station_reach }
 import ./evening
@@ -19,6 +22,7 @@ pub view Labels(camera: Camera) {
       </Pinned>
     }
   }
+  if evening.followed is some(livery) { <Shares livery={livery} camera={camera}/> }
   if @declaration is some(words) {
     <Pinned class="speech head-waiter" at={camera.to_pixels(vec2(0, -hall_radius))}>
       <b>"Head waiter: "</b>{words}
@@ -27,6 +31,18 @@ pub view Labels(camera: Camera) {
   if @announcement is some(words) {
     <Pinned class="speech rival" at={camera.to_pixels(vec2(0, hall_radius))}>
       <b>"Rival: "</b>{words}
+    </Pinned>
+  }
+}
+
+// Each errand's count of grains. With the grains that are home, they add up to those issued.
+view Shares(livery: Livery, camera: Camera) {
+  live errands = sightings.all(evening.world.restaurant)
+    .filter(seen => seen.livery == livery and seen.grains > 0)
+
+  for seen in @errands key seen.id {
+    <Pinned class="share" at={camera.to_pixels(seen.pose.at - vec2(0, 1.5))}>
+      {seen.grains.with_commas()}
     </Pinned>
   }
 }

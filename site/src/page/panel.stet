@@ -47,6 +47,10 @@ pub view Panel() {
     </ul>
     if @restaurant.parties.is_empty() {
       <p class="muted">"The tables are empty. Click a room to launch a banquet."</p>
+    } else {
+      <p class="muted">
+        "Choose a banquet to follow it alone, and to see what each errand carries."
+      </p>
     }
   </aside>
 }
@@ -57,7 +61,15 @@ view Card(party: Party) {
 
   <li class="banquet {party.livery.name}" class.finished={@ledger.is_declared}>
     <header>
-      <h2>"{party.livery.title} {party.banquet.menu.name}"</h2>
+      <h2>
+        <button
+          class="plain"
+          aria-pressed={evening.followed == party.livery}
+          on.click={evening.toggle_following(party.livery)}
+        >
+          "{party.livery.title} {party.banquet.menu.name}"
+        </button>
+      </h2>
       <span class="count">"{@gold.home.with_commas()} of {@ledger.issued.with_commas()} home"</span>
     </header>
     <div

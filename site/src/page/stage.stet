@@ -37,7 +37,14 @@ task play {
     last_frame = now
     graphics.resize_to_display(canvas)
     pointer.resize(vec2(F32(max(canvas.client_width, 1)), F32(max(canvas.client_height, 1))))
-    scene.draw(canvas, pointer.camera.view(), scenery, evening.world, pointer.mark)
+    scene.draw(
+      canvas,
+      pointer.camera.view(),
+      scenery,
+      evening.world,
+      pointer.mark,
+      evening.followed,
+    )
   }
 }
 

@@ -16,6 +16,9 @@ var sketch: Sketch? = none
 // The pixel that a mouse is resting on.
 var hover: Vec2? = none
 
+// From any closer, the hall can fill the canvas, and there'd be no lawn left to drag.
+pub live can_draw = @camera.zoom <= 2.5
+
 pub live mark: Mark = if @sketch is some(sketch) {
   :sketch(sketch)
 } else if @hover is some(pixel)
@@ -42,7 +45,7 @@ pub fn zoom_by(factor: F64) { @camera.follow(@camera.window / 2, Vec2.zero(), F3
 pub fn press(event: PointerEvent) {
   if event.button != 0 { return }
   @pointers.press(event)
-  @sketch = if @pointers.count() == 1 {
+  @sketch = if @pointers.count() == 1 and @can_draw {
     Sketch.starting_at(@camera.to_place(pixel_under(event)))
   } else {
     none

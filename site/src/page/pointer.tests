@@ -86,3 +86,18 @@ test "the wheel zooms in, a drag on the lawn pans, and the names keep up" {
   tab.click("Show all")
   expect tab.bounding_box(name) == whole
 }
+
+test "from close up, a drag in the hall pans too" {
+  set_time_limit(8m)
+  tab = open_restaurant()
+  tab.click("Zoom in")
+  tab.click("Zoom in")
+  expect tab.texts(css(".hint")) == ["Drag to look around. Zoom out to draw passages."]
+  name = css(".room-name", text: "Pastry")
+  before = tab.bounding_box(name)
+  tab.point_at(css("canvas"), 450.0, 300.0)
+  tab.pointer_down()
+  tab.point_at(css("canvas"), 50.0, 300.0)
+  tab.pointer_up()
+  expect (tab.bounding_box(name).x - (before.x - 400.0)).abs() < 1.5
+}

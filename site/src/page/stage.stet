@@ -53,8 +53,9 @@ fn steer(event: KeyEvent) {
   if gestures.key(event, window.x, window.y) is some(motion) { pointer.move_camera(motion) }
 }
 
-fn hint(mark: Mark) -> Text {
+fn hint(mark: Mark, can_draw: Bool) -> Text {
   match mark {
+    :nothing | :target(:room(_)) if not can_draw => "Drag to look around. Zoom out to draw passages."
     :nothing => "Click a room to launch a banquet. Drag between rooms to draw a passage."
     :target(:room(room)) => "{room.title}: click to launch a banquet, or drag to draw a passage."
     :target(:passage(_)) => "Click to close this passage."
@@ -80,7 +81,7 @@ pub view Stage() {
     ></canvas>
     if @has_gpu == true {
       <Labels camera={pointer.camera}/>
-      <p class="hint">{hint(pointer.mark)}</p>
+      <p class="hint">{hint(pointer.mark, pointer.can_draw)}</p>
     }
     if @has_gpu == false {
       <p class="alert warning">"This page needs a browser with WebGPU."</p>

@@ -54,6 +54,8 @@ main {
 .panel h1 { margin: 0 0 4px; font-size: 23px; font-weight: 500; color: var(--gold); }
 .panel p { margin: 0; font-size: 12.5px; line-height: 1.4; }
 
+.panel .link { font-size: inherit; }
+
 .scores { display: grid; grid-template-columns: 1fr 1fr; gap: 12px; margin: 0; }
 .scores div { padding-top: 6px; border-top: 2px solid var(--tone); }
 .scores .head-waiter { --tone: var(--gold); }
@@ -91,8 +93,18 @@ main {
 .gold-bar .returning { background: repeating-linear-gradient(120deg, var(--gold) 0 2px, #4a3a16 2px 5px); }
 .gold-bar .at-work { background: color-mix(in srgb, var(--livery) 55%, var(--night)); }
 
+/* The guide */
+
+dialog.guide { width: min(42rem, 94vw); max-width: none; }
+.guide h2, .guide h3 { font-family: var(--font-heading); font-weight: 500; color: var(--gold); }
+.sights { display: grid; grid-template-columns: max-content 1fr; align-items: baseline; gap: 6px 14px; }
+.sights dt { color: var(--gold); }
+.sights dd { margin: 0; }
+
 @media (max-width: 760px) {
-  main { grid-template: "stage" 46dvh "toolbar" auto "panel" minmax(0, 1fr) / minmax(0, 1fr); }
+  main { grid-template: "stage" 42dvh "toolbar" auto "panel" minmax(0, 1fr) / minmax(0, 1fr); }
   .panel { border-left: none; }
-  .toolbar { flex-wrap: nowrap; overflow-x: auto; }
+  .toolbar { gap: 6px; padding: 6px 8px; }
+  .toolbar .zoom { display: none; }
+  .stage .hint { font-size: 11px; }
 }

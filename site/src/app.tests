@@ -239,3 +239,25 @@ test "a browser without a GPU is told so" {
   wait(100ms)
   expect tab.is_visible("This page needs a browser with WebGPU.")
 }
+
+test "the keys launch, pause and open the guide" {
+  set_time_limit(8m)
+  tab = open_restaurant()
+  tab.press("l")
+  expect tab.count(css(".banquet")) == 5
+  tab.press("p")
+  expect tab.is_visible("Play")
+  tab.press("?")
+  expect tab.is_visible("Things to try")
+  tab.click("Back to the restaurant")
+  expect not tab.is_visible("Things to try")
+}
+
+test "the page fits a phone" {
+  set_time_limit(8m)
+  tab = open_restaurant()
+  tab.resize(390, 800)
+  wait(200ms)
+  expect not tab.overflows_horizontally(css("html"))
+  expect tab.bounding_box(css("canvas")).width == 390.0
+}

@@ -1,51 +1,28 @@
 // The panel beside the picture, with the waiters' scores and a card for each banquet.
 import ../party { Party }
 import ../report
+import ../restaurant { Score }
 import ../ticks { seconds }
 import ./evening
+import ./guide
 
 pub view Panel() {
-  live restaurant = evening.world.restaurant
+  live parties = evening.world.restaurant.parties
 
   <aside class="panel">
     <hgroup>
       <h1>"Is Everybody Finished"</h1>
       <p>
-        "Every job carries a share of one gold token. The head waiter counts the gold that comes home. His rival only listens for silence."
+        "Every job carries a share of one gold token. The head waiter counts the gold that comes home. His rival only listens for silence. "
+        <button class="link" on.click={guide.open()}>"How it works"</button>
       </p>
     </hgroup>
-    <dl class="scores">
-      <div class="head-waiter">
-        <dt>"Head waiter"</dt>
-        <dd><b>{@restaurant.score.declared}</b>" right"</dd>
-        <dd class="muted">"never too soon"</dd>
-      </div>
-      <div class="rival">
-        <dt>"Rival"</dt>
-        <dd><b>{@restaurant.score.too_soon}</b>" too soon"</dd>
-        <dd class="muted">
-          "{@restaurant.score.right_and_first} first, {@restaurant.score.right_but_late} late"
-        </dd>
-      </div>
-    </dl>
-    <label class="patience">
-      <span>
-        "The rival speaks after " <b>"{seconds(evening.patience).to_fixed(1)} s"</b> " of silence"
-      </span>
-      <input
-        type="range"
-        aria-label="The rival's patience"
-        min="30"
-        max="720"
-        step="30"
-        value={evening.patience}
-        on.input={evening.choose_patience(value)}
-      />
-    </label>
+    <Scores score={evening.world.restaurant.score}/>
+    <Patience/>
     <ul class="banquets" aria-label="Banquets">
-      for party in @restaurant.parties key party.livery { <Card party={party}/> }
+      for party in @parties key party.livery { <Card party={party}/> }
     </ul>
-    if @restaurant.parties.is_empty() {
+    if @parties.is_empty() {
       <p class="muted">"The tables are empty. Click a room to launch a banquet."</p>
     } else {
       <p class="muted">
@@ -53,6 +30,38 @@ pub view Panel() {
       </p>
     }
   </aside>
+}
+
+view Scores(score: Score) {
+  <dl class="scores">
+    <div class="head-waiter">
+      <dt>"Head waiter"</dt>
+      <dd><b>{score.declared}</b>" right"</dd>
+      <dd class="muted">"never too soon"</dd>
+    </div>
+    <div class="rival">
+      <dt>"Rival"</dt>
+      <dd><b>{score.too_soon}</b>" too soon"</dd>
+      <dd class="muted">"{score.right_and_first} first, {score.right_but_late} late"</dd>
+    </div>
+  </dl>
+}
+
+view Patience() {
+  <label class="patience">
+    <span>
+      "The rival speaks after " <b>"{seconds(evening.patience).to_fixed(1)} s"</b> " of silence"
+    </span>
+    <input
+      type="range"
+      aria-label="The rival's patience"
+      min="30"
+      max="720"
+      step="30"
+      value={evening.patience}
+      on.input={evening.choose_patience(value)}
+    />
+  </label>
 }
 
 view Card(party: Party) {

@@ -55,7 +55,8 @@ fn steer(event: KeyEvent) {
 
 fn hint(mark: Mark, can_draw: Bool) -> Text {
   match mark {
-    :nothing | :target(:room(_)) if not can_draw => "Drag to look around. Zoom out to draw passages."
+    :nothing | :target(:room(_)) if not can_draw =>
+      "Drag to look around. Zoom out to draw passages."
     :nothing => "Click a room to launch a banquet. Drag between rooms to draw a passage."
     :target(:room(room)) => "{room.title}: click to launch a banquet, or drag to draw a passage."
     :target(:passage(_)) => "Click to close this passage."

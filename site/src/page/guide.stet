@@ -1,0 +1,72 @@
+// The guide to what's in the picture, and the keyboard's shortcuts.
+import widgets/dialog
+import widgets/shortcuts { Command }
+import ./evening
+
+type Action = launch | pause | guide
+
+const commands: List<Command<Action>> = [
+  Command { id: :launch, label: "Launch a banquet", keys: "l" },
+  Command { id: :pause, label: "Pause or play", keys: "p" },
+  Command { id: :guide, label: "Open this guide", keys: "?" },
+]
+
+var listener = shortcuts.Listener()
+var is_open = false
+
+pub fn open() { @is_open = true }
+
+pub fn press_key(event: KeyEvent) {
+  match @listener.press(event, commands) else return {
+    :launch => evening.launch(none)
+    :pause => evening.toggle_pause()
+    :guide => open()
+  }
+}
+
+pub view Guide() {
+  if @is_open {
+    <dialog.Dialog class="guide" aria-label="How it works" on.close={@is_open = false}>
+      <h2>"How it works"</h2>
+      <p>
+        "How can you know that work is over, when it's spread about and any job may start others? The head waiter's answer is called weight throwing, or credit recovery."
+      </p>
+      <Sights/>
+      <h3>"Things to try"</h3>
+      <ul>
+        <li>
+          "Find a patience at which the rival is never too soon. Then close a passage, and draw a long, winding one in its place."
+        </li>
+        <li>
+          "Shut a busy room in. The head waiter won't speak until you've drawn its gold a way home."
+        </li>
+        <li>"Launch a coronation on 16 grains, and watch the pleas fly."</li>
+      </ul>
+      <shortcuts.Sheet commands={commands}/>
+      <footer>
+        <button class="primary" on.click={@is_open = false}>"Back to the restaurant"</button>
+      </footer>
+    </dialog.Dialog>
+  }
+}
+
+view Sights() {
+  <dl class="sights">
+    <dt>"A cook in color"</dt>
+    <dd>
+      "is a job, and the beads about it are its grains of gold. When it's done, it divides them among its offspring."
+    </dd>
+    <dt>"A stream of gold"</dt>
+    <dd>"comes from a job that had no offspring. It flows home, and fills its table's plate."</dd>
+    <dt>"A cook with a bowl"</dt>
+    <dd>
+      "has fewer grains than offspring. It sends a letter to the hall, and waits for a porter to bring more."
+    </dd>
+    <dt>"A full plate"</dt>
+    <dd>"proves that nobody is working, since every job holds at least a grain."</dd>
+    <dt>"A red ring"</dt>
+    <dd>
+      "marks a job that the rival missed. He hears only cooking, and not a corridor, a queue or a wait."
+    </dd>
+  </dl>
+}

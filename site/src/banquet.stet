@@ -3,7 +3,6 @@ import ./building { PassageId }
 import ./errand { Errand }
 import ./gold { Grains, Ledger, ShareId }
 import ./house { House }
-import ./kitchens { Booking }
 import ./menu { Menu, Work }
 import ./rooms { Room }
 import ./ticks { Tick }
@@ -23,6 +22,10 @@ pub type Banquet {
   pub readonly ledger: Ledger<Errand>,
   pub readonly jobs_done: Int = 0,
 }
+  // No job is dropped or done twice.
+  claim @jobs_done + gold.work_in(@ledger.shares) == @menu.work
+  // So the guests are never told that it's over while any of the menu is still to be cooked.
+  claim if @ledger.is_declared { @jobs_done == @menu.work }
 
 // The whole token leaves the hall with the first order.
 pub fn Banquet.new(menu: Menu, token: Grains, first_stop: Room) -> Banquet {
@@ -30,66 +33,82 @@ pub fn Banquet.new(menu: Menu, token: Grains, first_stop: Room) -> Banquet {
 }
 
 pub fn Banquet.step(edit self, edit house: House) {
-  for id, share in copy @ledger.shares {
-    match share.errand {
-      :order(work, trip) => @deliver_order(id, work, trip, edit house)
-      :at_bench(work, booking) => @cook(id, work, booking, edit house)
-      :short(offspring, room, plea) => @wait_for_gold(id, offspring, room, plea, edit house)
-      :purse(job, trip) => @deliver_purse(id, job, trip, house)
-      :takings(trip) => @deliver_takings(id, trip, house)
+  for id in @ledger.shares.keys() { @run_errand(id, edit house) }
+}
+
+fn Banquet.run_errand(edit self, id: ShareId, edit house: House) {
+  share = @ledger.shares.get(id) else panic("an errand is only ended in its own turn")
+  match copy share.errand {
+    :order(work, trip) => @ledger.update(id, carry_order(id, work, trip, edit house))
+    :at_bench(work, booking) => if house.now >= booking.end {
+      @finish(id, work, booking.room, edit house)
     }
+    :short(offspring, room, some(plea)) => @carry_plea(id, offspring, room, plea, house)
+    :short(offspring, room, none) => if @ledger.grains_of(id) >= offspring.size {
+      _ = @spawn(id, offspring, room, edit house)
+    }
+    :purse(job, trip) => @carry_purse(id, job, trip, house)
+    :takings(trip) => @carry_takings(id, trip, house)
   }
 }
 
-fn Banquet.deliver_order(edit self, id: ShareId, work: Work, take trip: Trip, edit house: House) {
+spec fn Banquet.work_of(self, id: ShareId) -> Int? { @ledger.shares.get(id)?.errand.work_left() }
+
+fn carry_order(id: ShareId, work: Work, take trip: Trip, edit house: House) -> Errand {
   // Some runners are quicker than others, so those that set off together soon draw apart.
   trip.advance(house.building, order_speed * (0.86 + F32(id % 5) * 0.07))
-  if trip.has_arrived() {
-    @ledger.update(id, :at_bench(work, house.book(trip.room)))
-  } else {
-    @ledger.update(id, :order(work, trip))
-  }
+  if trip.has_arrived() { :at_bench(work, house.book(trip.room)) } else { :order(work, trip) }
 }
 
-fn Banquet.cook(edit self, id: ShareId, work: Work, booking: Booking, edit house: House) {
-  if house.now < booking.end { return }
+fn Banquet.finish(edit self, id: ShareId, work: Work, room: Room, edit house: House) {
+  proved require @work_of(id) == work
+
   offspring = menu.offspring_of(work, edit house.rng)
   if offspring.is_empty() {
     @jobs_done += 1
-    @ledger.update(id, :takings(Trip(booking.room, :hall)))
-  } else if not @spawn(id, offspring, booking.room, edit house) {
-    @ledger.update(id, :short(offspring, booking.room, Trip(booking.room, :hall)))
+    @ledger.update(id, :takings(Trip(room, :hall)))
+  } else if not @spawn(id, offspring, room, edit house) {
+    @ledger.update(id, :short(offspring, room, Trip(room, :hall)))
   }
 }
 
 // Finishes a job by sending out its offspring. Returns false if it has too little gold for that.
 fn Banquet.spawn(edit self, id: ShareId, offspring: [Work], room: Room, edit house: House) -> Bool {
+  proved require @work_of(id) == 1 + offspring.sum()
+  claim if not result { identical(self, old self) }
+
   trips = house.dispatch(room, offspring.size)
-  orders = List.filled_by(offspring.size, k => Errand.order(offspring[k], trips[k]))
+  var orders = List<Errand>()
+  for k, work in offspring {
+    invariant orders.sum(order => order.work_left()) == offspring[..k].sum()
+
+    orders.push(:order(work, trips[k]))
+  }
+
   if not @ledger.divide(id, orders) { return false }
   @jobs_done += 1
   true
 }
 
 // The job keeps its own grains while its plea is away, so the banquet can't be declared meanwhile.
-fn Banquet.wait_for_gold(
+fn Banquet.carry_plea(
   edit self,
   id: ShareId,
   offspring: List<Work>,
   room: Room,
-  take plea: Trip?,
-  edit house: House,
+  take plea: Trip,
+  house: House,
 ) {
-  if edit plea is some(trip) {
-    trip.advance(house.building, plea_speed)
-    if trip.has_arrived() { @ledger.issue(purse_grains, :purse(id, Trip(:hall, room))) }
-    @ledger.update(id, :short(offspring, room, if trip.has_arrived() { none } else { trip }))
-  } else if @ledger.grains_of(id) >= offspring.size {
-    _ = @spawn(id, offspring, room, edit house)
-  }
+  proved require @work_of(id) == 1 + offspring.sum()
+
+  plea.advance(house.building, plea_speed)
+  @ledger.update(id, :short(offspring, room, if plea.has_arrived() { none } else { plea }))
+  if plea.has_arrived() { @ledger.issue(purse_grains, :purse(id, Trip(:hall, room))) }
 }
 
-fn Banquet.deliver_purse(edit self, id: ShareId, job: ShareId, take trip: Trip, house: House) {
+fn Banquet.carry_purse(edit self, id: ShareId, job: ShareId, take trip: Trip, house: House) {
+  proved require @work_of(id) == 0
+
   trip.advance(house.building, gold_speed)
   if trip.has_arrived() {
     @ledger.hand_over(id, job)
@@ -98,7 +117,9 @@ fn Banquet.deliver_purse(edit self, id: ShareId, job: ShareId, take trip: Trip, 
   }
 }
 
-fn Banquet.deliver_takings(edit self, id: ShareId, take trip: Trip, house: House) {
+fn Banquet.carry_takings(edit self, id: ShareId, take trip: Trip, house: House) {
+  proved require @work_of(id) == 0
+
   trip.advance(house.building, gold_speed)
   if trip.has_arrived() { @ledger.bring_home(id) } else { @ledger.update(id, :takings(trip)) }
 }

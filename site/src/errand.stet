@@ -1,5 +1,5 @@
 // The things that a share of gold can be doing.
-import ./gold { ShareId }
+import ./gold { Laden, ShareId }
 import ./kitchens { Booking }
 import ./menu { Work }
 import ./rooms { Room }
@@ -14,6 +14,16 @@ pub type Errand =
   | short(offspring: List<Work>, room: Room, plea: Trip?)
   | purse(job: ShareId, trip: Trip)
   | takings(trip: Trip)
+
+pub Errand is Laden {
+  spec fn work_left(self) -> Int {
+    match self {
+      :order(work, _) | :at_bench(work, _) => work
+      :short(offspring, _, _) => 1 + offspring.sum()
+      :purse(..) | :takings(_) => 0
+    }
+  }
+}
 
 pub fn Errand.is_job(self) -> Bool { self is :order(..) | :at_bench(..) | :short(..) }
 

@@ -6,10 +6,16 @@ pub type Grains = Int where it >= 1
 
 pub type ShareId = Int
 
+// How many jobs an errand still stands for. The gold never depends on this. It's only here so that
+// a banquet can prove that no work goes missing.
+pub trait Laden {
+  spec work_left(self) -> Int
+}
+
 pub data Share<Errand> { grains: Grains, errand: Errand }
 
 // The head waiter sees only `issued` and `home`. The shares are what's really out in the building.
-pub type Ledger<Errand: Copy + Owned> {
+pub type Ledger<Errand: Laden + Copy + Owned> {
   pub readonly issued: Grains,
   pub readonly home: Int = 0,
   pub readonly shares: Map<ShareId, Share<Errand>>,
@@ -24,16 +30,26 @@ pub type Ledger<Errand: Copy + Owned> {
   claim @is_declared == @shares.is_empty()
   claim every id, _ in @shares { id < @next_id }
 
-spec fn total<Errand: Copy + Owned>(shares: Map<ShareId, Share<Errand>>) -> Int {
+spec fn total<Errand: Laden + Copy + Owned>(shares: Map<ShareId, Share<Errand>>) -> Int {
   shares.values().sum(share => share.grains)
 }
 
-spec fn grains_in<Errand: Copy + Owned>(shares: Map<ShareId, Share<Errand>>, id: ShareId) -> Int {
+pub spec fn work_in<Errand: Laden + Copy + Owned>(shares: Map<ShareId, Share<Errand>>) -> Int {
+  shares.values().sum(share => share.errand.work_left())
+}
+
+spec fn grains_in<Errand: Laden + Copy + Owned>(
+  shares: Map<ShareId, Share<Errand>>,
+  id: ShareId,
+) -> Int {
   shares.get(id)?.grains else 0
 }
 
 // Issues a token, and gives all of it to the first errand.
-pub fn Ledger.new<Errand: Copy + Owned>(token: Grains, take first: Errand) -> Ledger<Errand> {
+pub fn Ledger.new<Errand: Laden + Copy + Owned>(
+  token: Grains,
+  take first: Errand,
+) -> Ledger<Errand> {
   claim result.issued == token and result.home == 0 and result.shares.size == 1
 
   var shares = Map<ShareId, Share<Errand>>()
@@ -42,12 +58,12 @@ pub fn Ledger.new<Errand: Copy + Owned>(token: Grains, take first: Errand) -> Le
 }
 
 // How many grains an errand carries, which is 0 once it's over.
-pub fn Ledger.grains_of<Errand: Copy + Owned>(self, id: ShareId) -> Int {
+pub fn Ledger.grains_of<Errand: Laden + Copy + Owned>(self, id: ShareId) -> Int {
   @shares.get(id)?.grains else 0
 }
 
 // Records what an errand is doing now. No gold moves.
-pub fn Ledger.update<Errand: Copy + Owned>(edit self, id: ShareId, take errand: Errand) {
+pub fn Ledger.update<Errand: Laden + Copy + Owned>(edit self, id: ShareId, take errand: Errand) {
   require @shares.has(id)
   claim @issued == old @issued and @home == old @home
   claim every other: ShareId { @grains_of(other) == (old self).grains_of(other) }
@@ -57,9 +73,14 @@ pub fn Ledger.update<Errand: Copy + Owned>(edit self, id: ShareId, take errand: 
 
 // Replaces a job with its offspring, which share its gold as evenly as whole grains allow. If there
 // isn't a grain for each, this changes nothing and returns false.
-pub fn Ledger.divide<Errand: Copy + Owned>(edit self, id: ShareId, offspring: [Errand]) -> Bool {
+pub fn Ledger.divide<Errand: Laden + Copy + Owned>(
+  edit self,
+  id: ShareId,
+  offspring: [Errand],
+) -> Bool {
   require @shares.has(id) and offspring.size >= 1
   spec inheritance = (old self).grains_of(id)
+  spec parent_work = (old @shares).get(id)?.errand.work_left() else 0
   claim result == (inheritance >= offspring.size)
   claim if not result { identical(self, old self) }
   claim @issued == old @issued and @home == old @home
@@ -75,6 +96,10 @@ pub fn Ledger.divide<Errand: Copy + Owned>(edit self, id: ShareId, offspring: [E
     other == id or @grains_of(other) == (old self).grains_of(other)
   }
 
+  claim if result {
+    work_in(@shares) == work_in(old @shares) - parent_work + offspring.sum(it => it.work_left())
+  }
+
   grains = @grains_of(id)
   if grains < offspring.size { return false }
   (each_gets, left_over) = (grains / offspring.size, grains % offspring.size)
@@ -83,6 +108,7 @@ pub fn Ledger.divide<Errand: Copy + Owned>(edit self, id: ShareId, offspring: [E
   for k, errand in offspring {
     invariant @next_id == first_child + k and @shares.size == before.size + k
     invariant every other, _ in @shares { other < @next_id }
+    invariant work_in(@shares) == work_in(before) + offspring[..k].sum(it => it.work_left())
     invariant total(@shares) == total(before) + each_gets * k + min(k, left_over)
     invariant every child in first_child..@next_id {
       0 <= grains_in(@shares, child) - each_gets <= 1
@@ -100,7 +126,7 @@ pub fn Ledger.divide<Errand: Copy + Owned>(edit self, id: ShareId, offspring: [E
 }
 
 // Issues more gold, for a courier to carry out. It's counted before it leaves the hall.
-pub fn Ledger.issue<Errand: Copy + Owned>(edit self, grains: Grains, take courier: Errand) {
+pub fn Ledger.issue<Errand: Laden + Copy + Owned>(edit self, grains: Grains, take courier: Errand) {
   require not @is_declared
   claim @issued == old @issued + grains and @home == old @home
   claim @grains_of(old @next_id) == grains
@@ -112,7 +138,7 @@ pub fn Ledger.issue<Errand: Copy + Owned>(edit self, grains: Grains, take courie
 }
 
 // Ends a courier's errand, and adds its gold to a job's.
-pub fn Ledger.hand_over<Errand: Copy + Owned>(edit self, courier: ShareId, job: ShareId) {
+pub fn Ledger.hand_over<Errand: Laden + Copy + Owned>(edit self, courier: ShareId, job: ShareId) {
   require @shares.has(courier) and @shares.has(job) and courier != job
   claim @issued == old @issued and @home == old @home and not @shares.has(courier)
   claim @grains_of(job) == (old self).grains_of(job) + (old self).grains_of(courier)
@@ -125,7 +151,7 @@ pub fn Ledger.hand_over<Errand: Copy + Owned>(edit self, courier: ShareId, job: 
 }
 
 // Ends an errand at the head waiter's desk. He counts its gold, and that's all that he goes by.
-pub fn Ledger.bring_home<Errand: Copy + Owned>(edit self, id: ShareId) {
+pub fn Ledger.bring_home<Errand: Laden + Copy + Owned>(edit self, id: ShareId) {
   require @shares.has(id)
   claim @issued == old @issued and @home == old @home + (old self).grains_of(id)
   claim not @shares.has(id)

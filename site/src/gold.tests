@@ -1,16 +1,22 @@
-fn holdings(ledger: Ledger<Text>) -> List<Text> {
-  ledger.shares.values().map(share => "{share.errand} {share.grains}").sorted()
+type Dish = menu | bread | fish | soup | roast | salt | purse
+
+Dish is Laden {
+  spec fn work_left(self) -> Int { 1 }
+}
+
+fn holdings(ledger: Ledger<Dish>) -> List<Text> {
+  ledger.shares.values().map(share => "{share.errand.name} {share.grains}").sorted()
 }
 
 test "offspring share their parent's gold, and the odd grains aren't lost" {
-  var ledger = Ledger.new<Text>(11, "menu")
-  expect ledger.divide(0, ["bread", "fish", "soup"])
+  var ledger = Ledger.new<Dish>(11, :menu)
+  expect ledger.divide(0, [:bread, :fish, :soup])
   expect holdings(ledger) == ["bread 4", "fish 4", "soup 3"]
 }
 
 test "the head waiter waits for the very last grain" {
-  var ledger = Ledger.new<Text>(3, "menu")
-  expect ledger.divide(0, ["roast", "salt"])
+  var ledger = Ledger.new<Dish>(3, :menu)
+  expect ledger.divide(0, [:roast, :salt])
   ledger.bring_home(1)
   expect ledger.home == 2 and not ledger.is_declared
   ledger.bring_home(2)
@@ -18,12 +24,12 @@ test "the head waiter waits for the very last grain" {
 }
 
 test "a job with too little gold can divide once more has reached it" {
-  var ledger = Ledger.new<Text>(1, "menu")
-  expect not ledger.divide(0, ["bread", "soup"])
-  ledger.issue(4, "purse")
+  var ledger = Ledger.new<Dish>(1, :menu)
+  expect not ledger.divide(0, [:bread, :soup])
+  ledger.issue(4, :purse)
   expect ledger.issued == 5
-  expect not ledger.divide(0, ["bread", "soup"])
+  expect not ledger.divide(0, [:bread, :soup])
   ledger.hand_over(1, 0)
-  expect ledger.divide(0, ["bread", "soup"])
+  expect ledger.divide(0, [:bread, :soup])
   expect holdings(ledger) == ["bread 3", "soup 2"]
 }

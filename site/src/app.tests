@@ -1,5 +1,6 @@
 import shading { Vec2, vec2 }
 import test_tabs { BrowserTab, css, open_tab, wait }
+import ./draw/sightings
 import ./errand { Errand }
 import ./looking {
   color_of, is_blue, is_dark, is_gold, is_orange, is_green, is_near, is_purple, is_red, is_white,
@@ -79,6 +80,23 @@ test "a job is cooked at its bench" {
   expect is_near(tab, cook.at, 1, color => is_worn_by(color, cook.livery))
 }
 
+test "a workstation is bright while someone cooks there, and dim when it's silent" {
+  set_time_limit(8m)
+  tab = open_restaurant()
+  wall = Room.mill.center() + vec2(8.95, 4)
+  _ = watch_until(tab, it => is_cooking_in(it, :mill))
+  busy = color_of(tab, wall)
+  _ = watch_until(tab, it => sightings.all(it).all(seen => (seen.pose.at - wall).length() > 25))
+  expect busy.r > color_of(tab, wall).r + 25
+}
+
+fn is_cooking_in(restaurant: Restaurant, room: Room) -> Bool {
+  now = restaurant.house.now
+  restaurant.parties.any(party => party.banquet.ledger.shares.any((_, share) => {
+    share.errand is :at_bench(_, it) and it.room == room and it.start + 15 < now < it.end - 15
+  }))
+}
+
 test "takings go home as loose gold, and leave a trail" {
   set_time_limit(8m)
   tab = open_restaurant()
@@ -148,11 +166,18 @@ test "a plate fills with the gold that's home, which is a whole token once it's 
   expect is_near(tab, vec2(1.2, -17.8), 0.4, color => is_gold(color))
   expect not is_near(tab, vec2(-1.2, -17.8), 0.4, color => not is_dark(color))
 
+  // The chairs are brown, so anything white on one is a guest.
+  seats = List.filled_by(9, k => vec2(0, -16) + shading.direction(F32(k) * 0.698 + 0.3) * 6.2)
+  expect seats.any(seat => is_near(tab, seat, 0.3, color => is_white(color)))
+
   // Nobody is at the turquoise table, so it has no plate and no candles.
   expect not is_near(tab, vec2(-13.9, 8), 0.4, color => is_dark(color) or not is_blue(color))
 
   _ = watch_until(tab, it => it.parties[0].declared_at is some(at) and at + 100 < it.house.now)
   expect not is_near(tab, vec2(-0.6, -16), 0.2, color => not is_gold(color))
+
+  // There's confetti over the garden.
+  expect is_near(tab, vec2(0, -29), 3, color => is_worn_by(color, :ruby))
 }
 
 test "when the rival speaks too soon, a job that he overlooked is ringed in red" {

@@ -101,3 +101,22 @@ test "from close up, a drag in the hall pans too" {
   tab.pointer_up()
   expect (tab.bounding_box(name).x - (before.x - 400.0)).abs() < 1.5
 }
+
+test "a closed passage turns red, and stands until its last runner has left" {
+  set_time_limit(8m)
+  tab = open_restaurant()
+  tab.click("Walk-ins")
+  tab.type("Floor plan", "Bare")
+  click_at(tab, Room.pastry.center())
+  wait(200ms)
+  click_at(tab, vec2(36, 0))
+  point_at(tab, vec2(36, 12))
+  redraw(tab)
+  expect is_red(color_of(tab, vec2(36, 0)))
+
+  wait(10s)
+  redraw(tab)
+  expect not is_red(color_of(tab, vec2(36, 0))) and not is_purple(color_of(tab, vec2(36, 0)))
+  wait(20s)
+  expect tab.has_text(css(".ruby .progress"), "with no way through")
+}

@@ -127,9 +127,15 @@ test "a job that's short of gold stands and waits, its plea flies, and a purse c
   purse =
     spot(tab, (errand, it) => if errand is :purse(_, trip) { on_the_way(trip, it) } else { none })
   expect is_near(tab, purse.at, 2.4, color => is_gold(color))
+  expect is_near(tab, purse.at, 1, color => is_worn_by(color, purse.livery))
 
   beggar = spot(tab, (errand, _) => if errand is :short(_, room, _) { room.center() } else { none })
   expect is_near(tab, beggar.at, 2, color => is_worn_by(color, beggar.livery))
+
+  // It holds its bowl out toward the bottom of the picture.
+  seen =
+    sightings.all(twin_of(tab)).first_where(it => it.doing == :begging) else panic("it's there")
+  expect is_near(tab, seen.pose.at + vec2(0, 2.15), 0.25, color => is_white(color))
 }
 
 test "a workstation is furnished, and there's a pond in the garden" {

@@ -58,3 +58,15 @@ test "gold that's shut in keeps the head waiter silent, even when all the work i
   house.building.open(building.Passage.between(:grill, :hall))
   run_until(edit banquet, edit house, it => it.ledger.is_declared)
 }
+
+test "a job makes no noise in a corridor or a queue, but does at its bench" {
+  var house = house_of(:bare, 1), banquet = Banquet(:supper, 256, :grill)
+  for _ in 0..2 { _ = house.kitchens.book(:grill, 0, 1000) }
+  while house.now < 999 {
+    house.now += 1
+    banquet.step(edit house)
+    expect not banquet.is_noisy(house.now)
+  }
+
+  expect is_any(banquet, errand => errand is :at_bench(..)) and banquet.is_noisy(1000)
+}

@@ -42,8 +42,8 @@ pub fn auras(seen: Sighting, time: F32) -> List<Shape> {
   pulse = fract(time * 0.7 + F32(seen.id) * 0.3)
   match seen.doing {
     :going_home => [glow(at, 3.6, colors.gold * 0.4), ring(at, 0.95, 0.22, seen.color * 0.8)]
-    :carrying_purse => [glow(at, 5.5, colors.gold * 0.3)]
+    :carrying_purse => [ring(at, 2.7, 0.5, colors.gold * 0.6).blurred(0.6)]
     :begging => [ring(at, 2 + pulse * 3, 0.25, colors.linen).faded((1 - pulse) * 0.7)]
-    else => [glow(at, 4.5, seen.color * 0.16)]
+    else => [glow(at, 4.5, seen.color * 0.1)]
   }
 }

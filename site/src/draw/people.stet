@@ -48,7 +48,7 @@ pub fn figure(seen: Sighting, time: F32) -> List<Shape> {
     :cooking => Person { ..cook, hands: vec2(swing, -swing) * 0.3 + 1.2 }.shapes()
       + steam(cook.spot(2.3, 0), time + F32(seen.id))
     :begging => Person { ..cook, hands: vec2(1.2, 1.2) }.shapes() + bowl(cook.spot(1.5, 0))
-    :carrying_purse => porter(Person { ..cook, coat: colors.ink, hair: seen.color, hands: stride })
+    :carrying_purse => porter(Person { ..cook, hair: dark_hair, size: 1.15, hands: stride })
     :pleading => letter(seen, swing)
     :going_home => []
   }
@@ -67,7 +67,7 @@ fn bowl(at: Vec2) -> List<Shape> {
 }
 
 fn porter(person: Person) -> List<Shape> {
-  person.shapes() + [disc(person.spot(-1.1, 0), 1, leather).raised()]
+  person.shapes() + [disc(person.spot(-1.25, 0), 1.1, leather).raised()]
 }
 
 // A plea for more gold is a letter, sealed in its banquet's color.

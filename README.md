@@ -22,18 +22,19 @@ These are proved, whatever is launched, drawn or closed:
 - A banquet's grains at home and its grains out with errands always add up to the amount issued. Every errand in its ledger holds at least one grain.
 - The ledger is declared finished just when every grain is home, which is just when no errand is left.
 - No job is dropped or counted twice, so a banquet that has been declared has done every job on its menu.
-- A job's gold is divided just when there's a grain for each of its offspring, and then their shares differ by one at most. Otherwise nothing changes.
-- The rival speaks once at most. He does so as soon as he has heard the banquet, and has then been told of silence for as long as his patience.
+- Asked to divide a job's gold, the ledger does so just when there's a grain for each of its offspring, and their shares then differ by one at most. Otherwise it changes nothing.
+- The rival announces each banquet once at most, and does so as soon as a noise has been followed by a silence as long as his patience.
 - The figures behind a card's bar, for the gold at home, returning and at work, add up to the amount issued.
 
 These are only tested:
 
 - A job with too little gold waits while its plea goes to the hall, and until a purse of 16 new grains has come back.
-- Every banquet ends, as long as its errands have a way through. They take the shortest way, but for an order to the next room, which takes any passage there.
+- Every banquet ends, as long as its errands have a way through. Gold goes home by the shortest way.
+- The code doesn't panic. The proofs speak only of calls that return.
 - What the rival hears, which is only cooking, and whether he's judged to be right. He's right if no job is left, even while gold is still on its way.
 - The picture and the words match the ledger, and each grain is drawn once. The trails are only light, and aren't gold. Tests in a browser look for each kind of errand, the plates, the waiters and the passages, on a GPU that's drawn in software. It hasn't been tried on a real one.
 
-Where the brief is silent, I chose these. A job gives all of its gold to its offspring, and keeps none. There are six tables, and guests who come by themselves take four at most. Whoever is in a passage when it's closed walks on to its end. The page always opens half a minute into the same evening.
+Where the brief is silent, I chose these. A job gives all of its gold to its offspring, and keeps none. Most orders take a passage to a next room, chosen at random, and a few cross the building. There are six tables, and guests who come by themselves take four at most. Whoever is in a passage when it's closed walks on to its end. The page always opens half a minute into the same evening.
 
 ## The code
 

@@ -33,6 +33,9 @@ pub fn Banquet.new(menu: Menu, token: Grains, first_stop: Room) -> Banquet {
 }
 
 pub fn Banquet.step(edit self, edit house: House) {
+  claim house.now == old house.now
+  claim if old @ledger.is_declared { identical(self, old self) }
+
   for id in @ledger.shares.keys() { @run_errand(id, edit house) }
 }
 

@@ -32,12 +32,32 @@ pub type Party {
   pub readonly rival: Rival = Rival(),
   pub readonly announcement: Announcement? = none,
 }
+  // The head waiter's words, his score and the guests' leaving all go by `declared_at`. It's set
+  // just when every grain is home.
+  claim (@declared_at is not none) == (@banquet.ledger.home == @banquet.ledger.issued)
+  // So the guests are never told that it's over while an errand is out, or a job is still to do.
+  claim if @declared_at is not none {
+    @banquet.ledger.shares.is_empty() and @banquet.jobs_done == @banquet.menu.work
+  }
+  // Their plate has a grain on it for each that's home.
+  claim @homecomings.size == @banquet.ledger.home
 
 pub fn Party.new(livery: Livery, take banquet: Banquet, now: Tick) -> Party {
+  proved require banquet.ledger.home == 0
+
   Party { livery, banquet, seated_at: now }
 }
 
 pub fn Party.step(edit self, edit house: House, patience: Tick) {
+  claim house.now == old house.now
+
+  // The head waiter speaks in the tick in which the last grain comes home, and never again.
+  claim if old @declared_at is none {
+    @declared_at is none or @declared_at == house.now
+  } else {
+    @declared_at == old @declared_at
+  }
+
   @banquet.step(edit house)
   @homecomings.grow_by(@banquet.ledger.home - @homecomings.size, house.now)
   if @banquet.ledger.is_declared and @declared_at is none { @declared_at = house.now }
@@ -54,4 +74,11 @@ fn Party.judge(self) -> Verdict {
 }
 
 // When the guests go, which isn't known until both waiters have spoken.
-pub fn Party.leaves_at(self) -> Tick? { max(try @declared_at, (try @announcement).at) + farewell }
+pub fn Party.leaves_at(self) -> Tick? {
+  claim (result is none) == (@declared_at is none or @announcement is none)
+  claim if result is some(time) and @declared_at is some(declared) and @announcement is some(said) {
+    time > declared and time > said.at
+  }
+
+  max(try @declared_at, (try @announcement).at) + farewell
+}

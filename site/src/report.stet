@@ -27,6 +27,9 @@ pub fn whereabouts(ledger: Ledger<Errand>) -> Whereabouts {
 
 // What's keeping the head waiter from speaking.
 pub fn progress(party: Party, building: Building) -> Text {
+  claim (result == "Finished. Every grain is home.")
+    == (party.banquet.ledger.home == party.banquet.ledger.issued)
+
   ledger = party.banquet.ledger
   if ledger.is_declared { return "Finished. Every grain is home." }
   errands = ledger.shares.values().map(share => share.errand)
@@ -62,6 +65,22 @@ pub fn rival_view(party: Party) -> Text {
 const speech: Tick = 5 * ticks_per_second
 
 pub fn head_waiter_says(restaurant: Restaurant) -> Text? {
+  // Whatever he says is true of the party that he names.
+  claim if result is some(words) {
+    any party in restaurant.parties {
+      party.banquet.ledger.home == party.banquet.ledger.issued
+        and words
+          == "All {party.banquet.ledger.home.with_commas()} grains are home. {party.livery.title} is finished."
+    }
+  }
+
+  // He does speak when a banquet is declared.
+  claim every party in restaurant.parties {
+    if party.declared_at == restaurant.house.now and restaurant.house.now >= 0 {
+      result is not none
+    }
+  }
+
   party = try latest(restaurant, it => it.declared_at)
   "All {party.banquet.ledger.issued.with_commas()} grains are home. {party.livery.title} is finished."
 }

@@ -4,6 +4,8 @@ fn Restaurant.run_until(edit self, is_over: fn(Party) -> Bool) {
   while not is_over(@parties[0]) { @step(Settings { has_walk_ins: false }) }
 }
 
+fn grains_out(party: Party) -> Int { party.banquet.ledger.issued - party.banquet.ledger.home }
+
 test "a job that's short of gold and shut in is reported, and fools the rival" {
   var restaurant = Restaurant(:bare, 1)
   expect restaurant.launch(:supper, 1, :grill)
@@ -38,4 +40,23 @@ test "the gold is at work, then returning, and then home" {
 
   restaurant.run_until(party => party.declared_at is not none)
   expect head_waiter_says(restaurant) == "All 1,024 grains are home. Ruby is finished."
+}
+
+test "the head waiter says nothing, and scores nothing, while one last grain is out" {
+  var close_calls = 0
+  for seed in 0..10 {
+    var restaurant = Restaurant(:palace, seed)
+    expect restaurant.launch(:supper, 16, :grill)
+    restaurant.run_until(party => party.banquet.jobs_done == 16 and grains_out(party) <= 1)
+    if grains_out(restaurant.parties[0]) == 1 {
+      close_calls += 1
+      expect head_waiter_says(restaurant) is none and restaurant.score.declared == 0
+      expect restaurant.parties[0].leaves_at() is none
+    }
+
+    restaurant.run_until(party => grains_out(party) == 0)
+    expect head_waiter_says(restaurant) is not none and restaurant.score.declared == 1
+  }
+
+  expect close_calls > 0
 }

@@ -26,6 +26,8 @@ pub type Banquet {
   claim @jobs_done + gold.work_in(@ledger.shares) == @menu.work
   // So the guests are never told that it's over while any of the menu is still to be cooked.
   claim if @ledger.is_declared { @jobs_done == @menu.work }
+  // The menu never changes, and a job that's done stays done.
+  claim every method { @menu == old @menu and @jobs_done >= old @jobs_done }
 
 // The whole token leaves the hall with the first order.
 pub fn Banquet.new(menu: Menu, token: Grains, first_stop: Room) -> Banquet {

@@ -41,6 +41,12 @@ pub type Party {
   }
   // Their plate has a grain on it for each that's home.
   claim @homecomings.size == @banquet.ledger.home
+  // The rival has a verdict just when he has spoken.
+  claim (@announcement is not none) == @rival.has_spoken
+  // He's never called right while any of the menu is still to be cooked.
+  claim if @announcement is some(said) and said.verdict is not :too_soon(_) {
+    @banquet.jobs_done == @banquet.menu.work
+  }
 
 pub fn Party.new(livery: Livery, take banquet: Banquet, now: Tick) -> Party {
   proved require banquet.ledger.home == 0
@@ -58,19 +64,47 @@ pub fn Party.step(edit self, edit house: House, patience: Tick) {
     @declared_at == old @declared_at
   }
 
+  // The rival hears cooking, and nothing else.
+  claim (@rival.quiet == 0) == any _, share in @banquet.ledger.shares {
+    share.errand is :at_bench(_, booking) and booking.start <= house.now < booking.end
+  }
+
+  claim @rival.has_spoken == (old @rival.has_spoken or @rival.has_waited(patience))
+
+  // He's judged by how things stand as he speaks, and the verdict is never changed.
+  claim if old @announcement is some(said) {
+    @announcement == said
+  } else if @announcement is some(said) {
+    said.at == house.now and is_fair(said.verdict, @banquet)
+  }
+
   @banquet.step(edit house)
   @homecomings.grow_by(@banquet.ledger.home - @homecomings.size, house.now)
   if @banquet.ledger.is_declared and @declared_at is none { @declared_at = house.now }
   if @rival.listen(@banquet.is_noisy(house.now), patience) {
-    @announcement = Announcement { at: house.now, verdict: @judge() }
+    @announcement = Announcement { at: house.now, verdict: judge(@banquet) }
   }
 }
 
 // Whether it would be true to say that everybody has finished. Only an onlooker can know this.
-fn Party.judge(self) -> Verdict {
-  jobs_left = @banquet.ledger.shares.count((_, share) => share.errand.is_job())
+fn judge(banquet: Banquet) -> Verdict {
+  claim is_fair(result, banquet)
+
+  jobs_left = banquet.ledger.shares.count((_, share) => share.errand.is_job())
   if jobs_left > 0 { return :too_soon(jobs_left) }
-  if @banquet.ledger.is_declared { :right_but_late } else { :right_and_first }
+  if banquet.ledger.is_declared { :right_but_late } else { :right_and_first }
+}
+
+// What each verdict means, going by the menu and the gold.
+spec fn is_fair(verdict: Verdict, banquet: Banquet) -> Bool {
+  is_all_cooked = banquet.jobs_done == banquet.menu.work
+  match verdict {
+    :too_soon(jobs_left) => not is_all_cooked
+      and jobs_left >= 1
+      and jobs_left == banquet.ledger.shares.values().count(share => share.errand.work_left() > 0)
+    :right_and_first => is_all_cooked and banquet.ledger.home < banquet.ledger.issued
+    :right_but_late => is_all_cooked and banquet.ledger.home == banquet.ledger.issued
+  }
 }
 
 // When the guests go, which isn't known until both waiters have spoken.

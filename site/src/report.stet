@@ -86,6 +86,16 @@ pub fn head_waiter_says(restaurant: Restaurant) -> Text? {
 }
 
 pub fn rival_says(restaurant: Restaurant) -> Text? {
+  // He owns up just when he spoke too soon of the party that he names.
+  claim if result is some(words) {
+    any party in restaurant.parties {
+      party.announcement is some(said)
+        and words
+          == "Not a sound. {party.livery.title} is finished!"
+            + (if said.verdict is :too_soon(_) { " …Oh." } else { "" })
+    }
+  }
+
   party = try latest(restaurant, it => it.announcement?.at)
   boast = "Not a sound. {party.livery.title} is finished!"
   if party.announcement?.verdict is some(:too_soon(_)) { "{boast} …Oh." } else { boast }

@@ -4,6 +4,12 @@ import ./ticks { Tick }
 
 // `quiet` is how long it is since he last heard the banquet, and is none until he first has.
 pub type Rival { pub readonly quiet: Tick? = none, pub readonly has_spoken: Bool = false }
+  claim if @quiet is some(ticks) { ticks >= 0 }
+
+// Whether a noise has been followed by a silence of at least this many ticks.
+pub spec fn Rival.has_waited(self, patience: Tick) -> Bool {
+  @quiet is some(ticks) and ticks >= max(patience, 1)
+}
 
 pub fn Rival.new() -> Rival { Rival {} }
 

@@ -107,6 +107,18 @@ spec fn is_fair(verdict: Verdict, banquet: Banquet) -> Bool {
   }
 }
 
+// Whether all that the waiters have said was said by this time.
+pub spec fn Party.has_heard_all_by(self, now: Tick) -> Bool {
+  (@declared_at else now) <= now and (@announcement?.at else now) <= now
+}
+
+// Whether both waiters have spoken, and the farewell has passed by this time.
+pub spec fn Party.is_over_by(self, now: Tick) -> Bool {
+  @declared_at is some(declared)
+    and @announcement is some(said)
+    and now >= max(declared, said.at) + farewell
+}
+
 // When the guests go, which isn't known until both waiters have spoken.
 pub fn Party.leaves_at(self) -> Tick? {
   claim (result is none) == (@declared_at is none or @announcement is none)

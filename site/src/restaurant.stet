@@ -30,11 +30,43 @@ const walk_in_tables = 4
 const walk_in_gap: Tick = 6 * ticks_per_second
 const walk_in_menus: List<Menu> = [:supper, :feast, :feast, :feast, :coronation]
 
+// `departed` has the parties that have left, and is kept only for the proofs.
 pub type Restaurant {
   pub readonly house: House,
   pub readonly parties: List<Party> = [],
   pub readonly score: Score = Score {},
   next_livery: Size = 0,
+  departed: ProofOnly<List<Party>> = proof_only([]),
+}
+  // Each banquet of the evening counts once for each waiter who has spoken of it.
+  claim is_score_of(@score, @departed + @parties)
+  // Nobody leaves until every grain is home, and the rival has had his say.
+  claim every party in @departed {
+    party.banquet.ledger.home == party.banquet.ledger.issued and party.announcement is not none
+  }
+  // Nor does anybody stay on after the farewell.
+  claim every party in @parties {
+    party.has_heard_all_by(@house.now) and not party.is_over_by(@house.now)
+  }
+  // No two parties share a table.
+  claim every later, party in @parties {
+    every earlier in 0..later { @parties[earlier].livery != party.livery }
+  }
+  // A party that has been seated is never forgotten.
+  claim every method { @ever_seated() >= old @ever_seated() }
+
+spec fn Restaurant.ever_seated(self) -> Int { @departed.size + @parties.size }
+
+spec fn is_score_of(score: Score, parties: [Party]) -> Bool {
+  score.declared == parties.count(it => it.banquet.ledger.home == it.banquet.ledger.issued)
+    and score.too_soon == parties.count(it => it.announcement?.verdict is some(:too_soon(_)))
+    and score.right_and_first == parties.count(it => it.announcement?.verdict == :right_and_first)
+    and score.right_but_late == parties.count(it => it.announcement?.verdict == :right_but_late)
+}
+
+proof fn order_is_ignored(score: Score, parties: [Party], shuffled: [Party]) {
+  require is_score_of(score, parties) and is_permutation(parties, shuffled)
+  claim is_score_of(score, shuffled)
 }
 
 pub fn Restaurant.new(plan: Plan, seed: Int) -> Restaurant {
@@ -45,6 +77,17 @@ pub fn Restaurant.new(plan: Plan, seed: Int) -> Restaurant {
 // Seats a party, whose first order goes to `first_stop`, or else to any workstation that can be
 // reached. Returns false if every table is taken.
 pub fn Restaurant.launch(edit self, menu: Menu, token: Grains, first_stop: Room? = none) -> Bool {
+  claim result == any livery: Livery {
+    every party in old @parties { party.livery != livery }
+  }
+
+  claim if result {
+    @parties.size == old @parties.size + 1
+      and identical(@parties[..old @parties.size], old @parties)
+  } else {
+    identical(self, old self)
+  }
+
   livery = @free_livery() else return false
   stop = first_stop else @house.workstation_reached_from(:hall) else :bakery
   @parties.push(Party(livery, Banquet(menu, token, stop), @house.now))
@@ -66,17 +109,40 @@ pub fn Restaurant.close_passage(edit self, id: PassageId) {
 }
 
 pub fn Restaurant.step(edit self, settings: Settings) {
+  // Guests come by themselves only if they may, and one party at a time.
+  claim @ever_seated() == old @ever_seated()
+    or (@ever_seated() == old @ever_seated() + 1
+      and settings.has_walk_ins
+      and old @parties.size < walk_in_tables)
+
   if settings.has_walk_ins and @house.now % walk_in_gap == 0 and @parties.size < walk_in_tables {
     _ = @launch(@house.rng.choice(walk_in_menus) else panic("there are menus"), settings.token)
   }
 
   @house.now += 1
-  for edit party in @parties {
+  spec (now, before) = (@house.now, @parties)
+  for k, edit party in @parties {
+    invariant @house.now == now and @parties.size == before.size
+    invariant every i, it in @parties {
+      it.livery == before[i].livery
+        and it.has_heard_all_by(if i < k { now } else { now - 1 })
+        and not it.is_over_by(now - 1)
+    }
+
+    invariant is_score_of(@score, @departed + @parties)
+
+    spec was = party
     party.step(edit @house, settings.patience)
     @score.count(party, @house.now)
+    prove (party.declared_at == now) == (party.declared_at is not none and was.declared_at is none)
+    prove (party.announcement?.at == now)
+      == (party.announcement is not none and was.announcement is none)
   }
 
+  spec everyone = @departed + @parties
+  @departed = proof_only(@departed + @parties.filter(party => party.is_over_by(now)))
   @parties.retain(party => party.leaves_at() != @house.now)
+  proof order_is_ignored(@score, everyone, @departed + @parties)
   @demolish_empty_passages()
 }
 

@@ -42,7 +42,21 @@ pub fn Building.demolish(edit self, is_in_use: fn(PassageId) -> Bool) {
   @passages.retain((id, passage) => passage.is_open or is_in_use(id))
 }
 
+// Whether it's open, and runs between these two rooms in either direction.
+pub spec fn Passage.joins(self, one: Room, other: Room) -> Bool {
+  @is_open and ((@from == one and @to == other) or (@from == other and @to == one))
+}
+
+// Whether an exit really leads out of this room, and is as long as it says.
+pub spec fn Building.has_exit(self, room: Room, exit: Exit) -> Bool {
+  @passages.get(exit.passage) is some(passage)
+    and passage.joins(room, exit.to)
+    and identical(exit.length, passage.track.length())
+}
+
 pub fn Building.exits(self, room: Room) -> List<Exit> {
+  claim every exit in result { @has_exit(room, exit) }
+
   var exits = List<Exit>()
   for id, passage in @passages {
     if passage.is_open and (passage.from == room or passage.to == room) {
@@ -58,6 +72,8 @@ pub fn Building.distance(self, from: Room, to: Room) -> F32? { @distances[Int(fr
 
 // The first passage of the shortest way between two different rooms, if there is a way.
 pub fn Building.way(self, from: Room, to: Room) -> Exit? {
+  claim if result is some(exit) { @has_exit(from, exit) }
+
   choices = @exits(from).filter_map(exit => some((exit, exit.length + try @distance(exit.to, to))))
   choices.min_by(((_, length)) => length)?.0
 }

@@ -20,6 +20,10 @@ pub fn House.book(edit self, room: Room) -> Booking {
 
 // Chooses where each of a job's offspring goes. They take different passages while there are any.
 pub fn House.dispatch(edit self, from: Room, count: Size) -> List<Trip> {
+  claim result.size == count
+  claim every trip in result { trip.starts_at(from, @building) }
+  claim identical(self, House { ..old self, rng: @rng })
+
   var exits = @building.exits(from).filter(exit => exit.to != :hall)
   @rng.shuffle(edit exits)
 

@@ -26,8 +26,51 @@ pub type Banquet {
   claim @jobs_done + gold.work_in(@ledger.shares) == @menu.work
   // So the guests are never told that it's over while any of the menu is still to be cooked.
   claim if @ledger.is_declared { @jobs_done == @menu.work }
+  // Only a job that lacks gold has a plea, and one purse would be enough for it.
+  claim every id, share in @ledger.shares {
+    if share.errand is :short(offspring, _, plea) {
+      offspring.size <= purse_grains
+        and if plea is some(trip) { lacks_gold(@ledger, id) and trip.goal == :hall }
+    }
+  }
+  // A purse is bound for the room of a job that still lacks gold, and whose plea is over.
+  claim every _, share in @ledger.shares {
+    if share.errand is :purse(job, trip) {
+      share.grains == purse_grains
+        and awaits_purse(@ledger, job)
+        and @ledger.errand_of(job) is some(:short(_, room, _))
+        and trip.goal == room
+    }
+  }
+  // No job waits for a purse that isn't coming.
+  claim every job, _ in @ledger.shares {
+    if awaits_purse(@ledger, job) {
+      any purse, _ in @ledger.shares { is_purse_for(@ledger, purse, job) }
+    }
+  }
+  // No job has two purses on their way to it.
+  claim every one, share in @ledger.shares {
+    every other, _ in @ledger.shares {
+      if share.errand is :purse(job, _) and is_purse_for(@ledger, other, job) { one == other }
+    }
+  }
   // The menu never changes, and a job that's done stays done.
   claim every method { @menu == old @menu and @jobs_done >= old @jobs_done }
+
+// Whether it's a job with fewer grains than offspring.
+spec fn lacks_gold(ledger: Ledger<Errand>, id: ShareId) -> Bool {
+  ledger.shares.get(id) is some(share)
+    and share.errand is :short(offspring, _, _)
+    and share.grains < offspring.size
+}
+
+spec fn awaits_purse(ledger: Ledger<Errand>, id: ShareId) -> Bool {
+  lacks_gold(ledger, id) and ledger.errand_of(id) is some(:short(_, _, none))
+}
+
+spec fn is_purse_for(ledger: Ledger<Errand>, id: ShareId, job: ShareId) -> Bool {
+  ledger.errand_of(id) is some(:purse(to, _)) and to == job
+}
 
 // The whole token leaves the hall with the first order.
 pub fn Banquet.new(menu: Menu, token: Grains, first_stop: Room) -> Banquet {
@@ -42,6 +85,30 @@ pub fn Banquet.step(edit self, edit house: House) {
 }
 
 fn Banquet.run_errand(edit self, id: ShareId, edit house: House) {
+  spec was = old @ledger
+
+  // Gold is issued just when a plea ends: one purse, which is for the job that pleaded.
+  claim if was.errand_of(id) is some(:short(_, _, some(_)))
+      and @ledger.errand_of(id) is not some(:short(_, _, some(_))) {
+    @ledger.issued == was.issued + purse_grains and is_purse_for(@ledger, was.next_id, id)
+  } else {
+    @ledger.issued == was.issued
+  }
+
+  // A job waits for as long as it lacks gold, and no longer.
+  claim if was.errand_of(id) is some(:short(..)) {
+    if lacks_gold(was, id) {
+      lacks_gold(@ledger, id) and @jobs_done == old @jobs_done
+    } else {
+      not @ledger.shares.has(id) and @jobs_done == old @jobs_done + 1
+    }
+  }
+
+  // One purse is enough.
+  claim if was.errand_of(id) is some(:purse(job, _)) and not @ledger.shares.has(id) {
+    not lacks_gold(@ledger, job)
+  }
+
   share = @ledger.shares.get(id) else panic("an errand is only ended in its own turn")
   match copy share.errand {
     :order(work, trip) => @ledger.update(id, carry_order(id, work, trip, edit house))
@@ -66,7 +133,7 @@ fn carry_order(id: ShareId, work: Work, take trip: Trip, edit house: House) -> E
 }
 
 fn Banquet.finish(edit self, id: ShareId, work: Work, room: Room, edit house: House) {
-  proved require @work_of(id) == work
+  proved require @ledger.errand_of(id) is some(:at_bench(it, _)) and it == work
 
   offspring = menu.offspring_of(work, edit house.rng)
   if offspring.is_empty() {
@@ -79,13 +146,15 @@ fn Banquet.finish(edit self, id: ShareId, work: Work, room: Room, edit house: Ho
 
 // Finishes a job by sending out its offspring. Returns false if it has too little gold for that.
 fn Banquet.spawn(edit self, id: ShareId, offspring: [Work], room: Room, edit house: House) -> Bool {
-  proved require @work_of(id) == 1 + offspring.sum()
+  proved require @work_of(id) == 1 + offspring.sum() and not lacks_gold(@ledger, id)
+  claim result == (old @ledger.grains_of(id) >= offspring.size)
   claim if not result { identical(self, old self) }
 
   trips = house.dispatch(room, offspring.size)
   var orders = List<Errand>()
   for k, work in offspring {
     invariant orders.sum(order => order.work_left()) == offspring[..k].sum()
+    invariant orders.size == k and every order in orders { order is :order(..) }
 
     orders.push(:order(work, trips[k]))
   }
@@ -104,7 +173,7 @@ fn Banquet.carry_plea(
   take plea: Trip,
   house: House,
 ) {
-  proved require @work_of(id) == 1 + offspring.sum()
+  proved require identical(@ledger.errand_of(id), Errand.short(offspring, room, plea))
 
   plea.advance(house.building, plea_speed)
   @ledger.update(id, :short(offspring, room, if plea.has_arrived() { none } else { plea }))
@@ -112,7 +181,7 @@ fn Banquet.carry_plea(
 }
 
 fn Banquet.carry_purse(edit self, id: ShareId, job: ShareId, take trip: Trip, house: House) {
-  proved require @work_of(id) == 0
+  proved require identical(@ledger.errand_of(id), Errand.purse(job, trip))
 
   trip.advance(house.building, gold_speed)
   if trip.has_arrived() {
@@ -123,7 +192,7 @@ fn Banquet.carry_purse(edit self, id: ShareId, job: ShareId, take trip: Trip, ho
 }
 
 fn Banquet.carry_takings(edit self, id: ShareId, take trip: Trip, house: House) {
-  proved require @work_of(id) == 0
+  proved require identical(@ledger.errand_of(id), Errand.takings(trip))
 
   trip.advance(house.building, gold_speed)
   if trip.has_arrived() { @ledger.bring_home(id) } else { @ledger.update(id, :takings(trip)) }

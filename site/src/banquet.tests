@@ -46,6 +46,22 @@ test "a job with one grain waits until its plea has reached the hall, and a purs
   expect banquet.ledger.issued == 17 and banquet.ledger.shares.size >= 2
 }
 
+test "the gold that's issued is the token, and a purse for each job that ran short" (seed: u8) {
+  token = each(1, 3, 16, 1024)
+  var house = house_of(:palace, seed), banquet = Banquet(:feast, token, :grill)
+  var beggars = Set<ShareId>()
+  run_until(edit banquet, edit house, it => {
+    for id, share in it.ledger.shares {
+      if share.errand is :short(..) { beggars.add(id) }
+    }
+
+    it.ledger.is_declared
+  })
+
+  expect banquet.ledger.issued == token + 16 * beggars.size
+  if token < 16 { expect beggars.size > 0 }
+}
+
 test "gold that's shut in keeps the head waiter silent, even when all the work is done" {
   var house = house_of(:bare, 1), banquet = Banquet(:supper, 256, :grill)
   run_until(edit banquet, edit house, it => is_any(it, errand => errand is :at_bench(..)))

@@ -45,6 +45,11 @@ spec fn grains_in<Errand: Laden + Copy + Owned>(
   shares.get(id)?.grains else 0
 }
 
+// What an errand is doing, which is none once it's over.
+pub spec fn Ledger.errand_of<Errand: Laden + Copy + Owned>(self, id: ShareId) -> Errand? {
+  @shares.get(id)?.errand
+}
+
 // Issues a token, and gives all of it to the first errand.
 pub fn Ledger.new<Errand: Laden + Copy + Owned>(
   token: Grains,
@@ -67,6 +72,8 @@ pub fn Ledger.update<Errand: Laden + Copy + Owned>(edit self, id: ShareId, take 
   require @shares.has(id)
   claim @issued == old @issued and @home == old @home
   claim every other: ShareId { @grains_of(other) == (old self).grains_of(other) }
+  claim work_in(@shares)
+    == work_in(old @shares) - (old @shares)[id].errand.work_left() + errand.work_left()
 
   @shares[id] = Share { grains: @grains_of(id), errand }
 }
@@ -92,8 +99,12 @@ pub fn Ledger.divide<Errand: Laden + Copy + Owned>(
     0 <= @grains_of(child) - inheritance / offspring.size <= 1
   }
 
-  claim every other in 0..(old @next_id) {
-    other == id or @grains_of(other) == (old self).grains_of(other)
+  claim if result {
+    every k, errand in offspring { identical(@errand_of(old @next_id + k), errand) }
+  }
+
+  claim every other: ShareId {
+    other == id or other >= old @next_id or identical(@shares.get(other), (old @shares).get(other))
   }
 
   claim if result {
@@ -114,8 +125,12 @@ pub fn Ledger.divide<Errand: Laden + Copy + Owned>(
       0 <= grains_in(@shares, child) - each_gets <= 1
     }
 
-    invariant every other in 0..first_child {
-      grains_in(@shares, other) == grains_in(before, other)
+    invariant every j in 0..k {
+      identical(@shares.get(first_child + j)?.errand, offspring[j])
+    }
+
+    invariant every other: ShareId {
+      other >= first_child or identical(@shares.get(other), before.get(other))
     }
 
     @shares[@next_id] = Share { grains: each_gets + (if k < left_over { 1 } else { 0 }), errand }
@@ -155,6 +170,7 @@ pub fn Ledger.bring_home<Errand: Laden + Copy + Owned>(edit self, id: ShareId) {
   require @shares.has(id)
   claim @issued == old @issued and @home == old @home + (old self).grains_of(id)
   claim not @shares.has(id)
+  claim work_in(@shares) == work_in(old @shares) - (old @shares)[id].errand.work_left()
   claim every other: ShareId {
     other == id or @grains_of(other) == (old self).grains_of(other)
   }

@@ -1,10 +1,19 @@
 // The page: the restaurant, with its controls below and a panel beside it.
 import widgets/toasts
 import widgets/tooltips
+import ./banquet { Banquet }
+import ./gold { Ledger }
 import ./page/guide { Guide }
 import ./page/panel { Panel }
 import ./page/stage { Stage }
 import ./page/toolbar { Toolbar }
+
+// A ledger changes only in an errand's turn, where the claims on `run_errand` cover it.
+claim never uses Ledger.update except [Banquet.run_errand]
+claim never uses Ledger.divide except [Banquet.run_errand]
+claim never uses Ledger.issue except [Banquet.run_errand]
+claim never uses Ledger.hand_over except [Banquet.run_errand]
+claim never uses Ledger.bring_home except [Banquet.run_errand]
 
 view Page() {
   <main class="dark" on.keydown={guide.press_key(event)}>

@@ -7,25 +7,27 @@ import ./menu { Menu, Work }
 import ./rooms { Room }
 import ./ticks { Tick }
 import ./trip { Trip }
-
-// These are in paces for each tick.
-const order_speed: F32 = 0.2
-const gold_speed: F32 = 0.27
-const plea_speed: F32 = 0.45
+import ./turn { gold_speed, is_turn, plea_speed, runner_speed }
 
 // One purse is always enough for a job's offspring.
 pub const purse_grains = 16
 claim purse_grains >= menu.most_offspring
 
+// `purses` has the purse that was sent to each job, and is kept only for the proofs.
 pub type Banquet {
   pub readonly menu: Menu,
   pub readonly ledger: Ledger<Errand>,
   pub readonly jobs_done: Int = 0,
+  purses: ProofOnly<SpecMap<ShareId, ShareId>> = proof_only(SpecMap<ShareId, ShareId>()),
 }
   // No job is dropped or done twice.
   claim @jobs_done + gold.work_in(@ledger.shares) == @menu.work
   // So the guests are never told that it's over while any of the menu is still to be cooked.
   claim if @ledger.is_declared { @jobs_done == @menu.work }
+  // Takings are bound for the hall.
+  claim every _, share in @ledger.shares {
+    if share.errand is :takings(trip) { trip.goal == :hall }
+  }
   // Only a job that lacks gold has a plea, and one purse would be enough for it.
   claim every id, share in @ledger.shares {
     if share.errand is :short(offspring, _, plea) {
@@ -45,14 +47,12 @@ pub type Banquet {
   // No job waits for a purse that isn't coming.
   claim every job, _ in @ledger.shares {
     if awaits_purse(@ledger, job) {
-      any purse, _ in @ledger.shares { is_purse_for(@ledger, purse, job) }
+      @purses.get(job) is some(purse) and is_purse_for(@ledger, purse, job)
     }
   }
   // No job has two purses on their way to it.
-  claim every one, share in @ledger.shares {
-    every other, _ in @ledger.shares {
-      if share.errand is :purse(job, _) and is_purse_for(@ledger, other, job) { one == other }
-    }
+  claim every id, share in @ledger.shares {
+    if share.errand is :purse(job, _) { @purses.get(job) == id }
   }
   // The menu never changes, and a job that's done stays done.
   claim every method { @menu == old @menu and @jobs_done >= old @jobs_done }
@@ -74,18 +74,88 @@ spec fn is_purse_for(ledger: Ledger<Errand>, id: ShareId, job: ShareId) -> Bool 
 
 // The whole token leaves the hall with the first order.
 pub fn Banquet.new(menu: Menu, token: Grains, first_stop: Room) -> Banquet {
+  claim result.menu == menu and result.ledger.issued == token and result.ledger.home == 0
+  claim every _, share in result.ledger.shares {
+    share.grains == token
+      and share.errand is :order(_, trip)
+      and trip.is_at(:hall)
+      and trip.goal == first_stop
+  }
+
   Banquet { menu, ledger: Ledger.new(token, Errand.order(menu.work, Trip(:hall, first_stop))) }
 }
 
 pub fn Banquet.step(edit self, edit house: House) {
-  claim house.now == old house.now
-  claim if old @ledger.is_declared { identical(self, old self) }
+  spec was = old @ledger
+  spec building = old house.building
+  spec now = old house.now
+  claim house.now == now and identical(house.building, building)
+  claim if was.is_declared { identical(self, old self) }
 
-  for id in @ledger.shares.keys() { @run_errand(id, edit house) }
+  // Each errand has one turn in a tick.
+  claim every id, share in was.shares {
+    is_turn(id, share.errand, @ledger.errand_of(id), building, now)
+  }
+
+  // The head waiter counts no gold but the takings that were within a step of his desk.
+  claim @ledger.home
+    <= was.home + was.shares.values().sum(share => turn.grains_near_desk(share, building))
+
+  ids = @ledger.shares.keys()
+  for k, id in ids {
+    invariant house.now == now and identical(house.building, building)
+    invariant @ledger.next_id >= was.next_id
+    invariant every j in 0..k {
+      is_turn(ids[j], was.shares[ids[j]].errand, @ledger.errand_of(ids[j]), building, now)
+    }
+
+    invariant every j in k..ids.size { identical(@ledger.errand_of(ids[j]), was.errand_of(ids[j])) }
+    invariant every j in k..ids.size {
+      if was.errand_of(ids[j]) is some(:takings(_)) {
+        @ledger.grains_of(ids[j]) == was.grains_of(ids[j])
+      }
+    }
+
+    invariant @ledger.home
+      <= was.home + was.shares.values()[..k].sum(share => turn.grains_near_desk(share, building))
+
+    @run_errand(id, edit house)
+  }
 }
 
 fn Banquet.run_errand(edit self, id: ShareId, edit house: House) {
   spec was = old @ledger
+  spec building = old house.building
+  claim house.now == old house.now and identical(house.building, building)
+  claim @ledger.next_id >= was.next_id
+  claim was.errand_of(id) is some(errand)
+    and is_turn(id, errand, @ledger.errand_of(id), building, house.now)
+
+  // An errand keeps its gold until it's over. Then takings go to the head waiter, and a purse to
+  // its job.
+  claim @is_over(id) or @ledger.grains_of(id) == was.grains_of(id)
+  claim if @is_over(id) and was.errand_of(id) is some(:takings(_)) {
+    @ledger.home == was.home + was.grains_of(id)
+  } else {
+    @ledger.home == was.home
+  }
+
+  claim every other in 0..was.next_id {
+    if @is_over(id) and is_purse_for(was, id, other) {
+      @ledger.grains_of(other) == was.grains_of(other) + was.grains_of(id)
+    } else if other != id {
+      @ledger.grains_of(other) == was.grains_of(other)
+    }
+  }
+
+  // The other errands go on as they were, and a new one starts where its gold was.
+  claim every other in 0..was.next_id {
+    other == id or identical(@ledger.errand_of(other), was.errand_of(other))
+  }
+
+  claim every new in was.next_id..@ledger.next_id {
+    turn.may_start(was.shares[id].errand, @ledger.errand_of(new), building)
+  }
 
   // Gold is issued just when a plea ends: one purse, which is for the job that pleaded.
   claim if was.errand_of(id) is some(:short(_, _, some(_)))
@@ -100,12 +170,12 @@ fn Banquet.run_errand(edit self, id: ShareId, edit house: House) {
     if lacks_gold(was, id) {
       lacks_gold(@ledger, id) and @jobs_done == old @jobs_done
     } else {
-      not @ledger.shares.has(id) and @jobs_done == old @jobs_done + 1
+      @is_over(id) and @jobs_done == old @jobs_done + 1
     }
   }
 
   // One purse is enough.
-  claim if was.errand_of(id) is some(:purse(job, _)) and not @ledger.shares.has(id) {
+  claim if was.errand_of(id) is some(:purse(job, _)) and @is_over(id) {
     not lacks_gold(@ledger, job)
   }
 
@@ -124,11 +194,12 @@ fn Banquet.run_errand(edit self, id: ShareId, edit house: House) {
   }
 }
 
+spec fn Banquet.is_over(self, id: ShareId) -> Bool { not @ledger.shares.has(id) }
+
 spec fn Banquet.work_of(self, id: ShareId) -> Int? { @ledger.shares.get(id)?.errand.work_left() }
 
 fn carry_order(id: ShareId, work: Work, take trip: Trip, edit house: House) -> Errand {
-  // Some runners are quicker than others, so those that set off together soon draw apart.
-  trip.advance(house.building, order_speed * (0.86 + F32(id % 5) * 0.07))
+  trip.advance(house.building, runner_speed(id))
   if trip.has_arrived() { :at_bench(work, house.book(trip.room)) } else { :order(work, trip) }
 }
 
@@ -154,7 +225,9 @@ fn Banquet.spawn(edit self, id: ShareId, offspring: [Work], room: Room, edit hou
   var orders = List<Errand>()
   for k, work in offspring {
     invariant orders.sum(order => order.work_left()) == offspring[..k].sum()
-    invariant orders.size == k and every order in orders { order is :order(..) }
+    invariant orders.size == k and every order in orders {
+      order is :order(_, trip) and trip.starts_at(room, house.building)
+    }
 
     orders.push(:order(work, trips[k]))
   }
@@ -177,7 +250,10 @@ fn Banquet.carry_plea(
 
   plea.advance(house.building, plea_speed)
   @ledger.update(id, :short(offspring, room, if plea.has_arrived() { none } else { plea }))
-  if plea.has_arrived() { @ledger.issue(purse_grains, :purse(id, Trip(:hall, room))) }
+  if plea.has_arrived() {
+    @purses = proof_only(@purses.with_entry(id, @ledger.next_id))
+    @ledger.issue(purse_grains, :purse(id, Trip(:hall, room)))
+  }
 }
 
 fn Banquet.carry_purse(edit self, id: ShareId, job: ShareId, take trip: Trip, house: House) {

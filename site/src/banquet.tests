@@ -75,6 +75,57 @@ test "gold that's shut in keeps the head waiter silent, even when all the work i
   run_until(edit banquet, edit house, it => it.ledger.is_declared)
 }
 
+test "a job goes on waiting while its plea, or its purse, has no way through" {
+  is_plea_cut_off = each(true, false)
+  var house = house_of(:bare, 1), banquet = Banquet(:supper, 1, :grill)
+  run_until(edit banquet, edit house, it => {
+    is_any(it, errand => if is_plea_cut_off { errand is :short(..) } else { errand is :purse(..) })
+  })
+
+  for exit in house.building.exits(:grill) { house.building.close(exit.passage) }
+  a_minute_on = house.now + 60 * ticks_per_second
+  while house.now < a_minute_on {
+    house.now += 1
+    banquet.step(edit house)
+  }
+
+  expect banquet.jobs_done == 0 and banquet.ledger.grains_of(0) == 1
+  expect banquet.ledger.issued == if is_plea_cut_off { 1 } else { 17 }
+
+  house.building.open(building.Passage.between(:grill, :hall))
+  run_until(edit banquet, edit house, it => it.jobs_done == 1)
+  expect banquet.ledger.issued == 17
+}
+
+// This goes by where errands stand on the floor, which the proofs don't look at.
+test "gold changes hands only within a step of the desk, or of the job that it's for" (seed: u8) {
+  var house = house_of(:palace, seed), banquet = Banquet(:supper, 1, :mill)
+  for _ in 0..an_evening {
+    before = copy banquet.ledger.shares
+    house.now += 1
+    banquet.step(edit house)
+    for id, share in before {
+      trip = share.errand.trip() else continue
+      if banquet.ledger.shares.get(id)?.errand.trip() is not none { continue }
+      meeting = match share.errand {
+        :order(..) => trip.goal
+        :purse(job, _) => if before[job].errand is :short(_, room, _) {
+          room
+        } else {
+          panic("it waits")
+        }
+        else => Room.hall
+      }
+
+      expect (trip.position(house.building) - meeting.center()).length() < 0.5
+    }
+
+    if banquet.ledger.is_declared { break }
+  }
+
+  expect banquet.ledger.is_declared
+}
+
 test "a job makes no noise in a corridor or a queue, but does at its bench" {
   var house = house_of(:bare, 1), banquet = Banquet(:supper, 256, :grill)
   for _ in 0..2 { _ = house.kitchens.book(:grill, 0, 1000) }

@@ -28,7 +28,8 @@ pub type Ledger<Errand: Laden + Copy + Owned> {
   claim @is_declared == (@home == @issued)
   // So he never speaks while an errand is out, and never keeps the guests waiting once none is.
   claim @is_declared == @shares.is_empty()
-  claim every id, _ in @shares { id < @next_id }
+  claim every id, _ in @shares { 0 <= id < @next_id }
+  claim @next_id >= 0
 
 spec fn total<Errand: Laden + Copy + Owned>(shares: Map<ShareId, Share<Errand>>) -> Int {
   shares.values().sum(share => share.grains)
@@ -118,7 +119,7 @@ pub fn Ledger.divide<Errand: Laden + Copy + Owned>(
   spec (first_child, before) = (@next_id, @shares)
   for k, errand in offspring {
     invariant @next_id == first_child + k and @shares.size == before.size + k
-    invariant every other, _ in @shares { other < @next_id }
+    invariant every other, _ in @shares { 0 <= other < @next_id }
     invariant work_in(@shares) == work_in(before) + offspring[..k].sum(it => it.work_left())
     invariant total(@shares) == total(before) + each_gets * k + min(k, left_over)
     invariant every child in first_child..@next_id {

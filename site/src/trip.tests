@@ -63,3 +63,63 @@ test "a trip arrives just when passages join its ends" (
   _ = walk(edit trip, building_of(passages))
   expect trip.has_arrived() == reached.has(to)
 }
+
+// With only six rooms, passages often run side by side or make a ring.
+type Corner = Int where 0 <= it < 6
+type Alteration = open(from: Corner, to: Corner, bend: i8) | close(pick: u8)
+
+// `shortest` tries every way, so it can manage only a few passages.
+type Alterations = List<Alteration> where it.size <= 24
+
+data Corridor { id: PassageId, from: Room, to: Room, length: F32 }
+
+// The shortest of all the ways that pass through no room twice.
+fn shortest(corridors: [Corridor], from: Room, to: Room) -> F32? {
+  if from == to { return 0 }
+  onward = corridors.filter(it => it.from != from and it.to != from)
+  lengths = corridors.filter(it => it.from == from or it.to == from).filter_map(it => {
+    some(it.length + try shortest(onward, if it.from == from { it.to } else { it.from }, to))
+  })
+
+  lengths.min_by(length => length)
+}
+
+// How far a trip walks, or none if it's stranded.
+fn paces_walked(building: Building, from: Room, to: Room) -> F32? {
+  var trip = Trip(from, to), walked: F32 = 0
+  for _ in 0..10_000 {
+    if trip.has_arrived() { return walked }
+    if trip.is_stranded(building) { return none }
+    before = trip.position(building)
+    trip.advance(building, 1)
+    walked += if trip.exit is not none { 1 } else { (trip.position(building) - before).length() }
+  }
+
+  panic("it walks in circles")
+}
+
+test "as passages are drawn and closed, each trip is as short as any way that's open" (
+  alterations: Alterations,
+) {
+  var building = Building([]), corridors = List<Corridor>(), drawn = 0
+  for alteration in alterations {
+    match alteration {
+      :open(one, other, bend) => if one != other {
+        (from, to) = (Room.all[one], Room.all[other])
+        track = Track([from.center(), vec2(F32(bend), 20), to.center()])
+        corridors.push(Corridor { id: drawn, from, to, length: track.length() })
+        building.open(Passage { from, to, track })
+        drawn += 1
+      }
+      :close(pick) => if not corridors.is_empty() {
+        building.close(corridors.remove(Int(pick) % corridors.size).id)
+      }
+    }
+
+    for from in Room.all[..6] {
+      (walked, best) = (paces_walked(building, from, :hall), shortest(corridors, from, :hall))
+      expect (walked is none) == (best is none)
+      expect ((walked else 0) - (best else 0)).abs() < 0.1
+    }
+  }
+}

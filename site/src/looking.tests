@@ -7,8 +7,9 @@ import ./restaurant { Restaurant, Settings }
 import ./world
 
 // Drawing is slow without a real GPU, so frames are few, and are drawn only during `redraw`.
-pub fn open_restaurant() -> BrowserTab {
+pub fn open_restaurant(has_touch_screen: Bool = false) -> BrowserTab {
   tab = open_blank_tab()
+  if has_touch_screen { tab.add_touch_screen() }
   tab.add_gpu()
   tab.resize(1200, 700)
   tab.set_gpu_drawing(false)

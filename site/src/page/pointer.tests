@@ -120,3 +120,131 @@ test "a closed passage turns red, and stands until its last runner has left" {
   wait(20s)
   expect tab.has_text(css(".ruby .progress"), "with no way through")
 }
+
+// These take places as they are while the whole restaurant is in view.
+fn finger_down(tab: BrowserTab, place: Vec2, finger: Int = 1) {
+  (x, y) = pixel_of(tab, place)
+  tab.finger_down(css("canvas"), x, y, finger: finger)
+}
+
+fn finger_move(tab: BrowserTab, place: Vec2, finger: Int = 1) {
+  (x, y) = pixel_of(tab, place)
+  tab.finger_move(css("canvas"), x, y, finger: finger)
+}
+
+fn tap_at(tab: BrowserTab, place: Vec2) {
+  finger_down(tab, place)
+  tab.finger_up()
+}
+
+// Starts afresh with no guests, and with only the hall's own passages.
+fn open_bare_restaurant() -> BrowserTab {
+  tab = open_restaurant(has_touch_screen: true)
+  tab.click("Walk-ins")
+  tab.type("Floor plan", "Bare")
+  tab
+}
+
+// How far across the page a room's name is centered.
+fn name_x(tab: BrowserTab, room: Room) -> F64 {
+  name = tab.bounding_box(css(".room-name", text: room.title))
+  name.x + name.width / 2.0
+}
+
+fn has_passage_at(tab: BrowserTab, place: Vec2) -> Bool {
+  redraw(tab)
+  is_purple(color_of(tab, place))
+}
+
+// This is on the lawn, halfway from the pastry to the wine cellar.
+const between_rooms = vec2(64.5, 1)
+
+test "a finger draws a passage, and a tap closes it or launches a banquet" {
+  set_time_limit(8m)
+  tab = open_bare_restaurant()
+  pastry = name_x(tab, :pastry)
+  expect not has_passage_at(tab, between_rooms)
+
+  finger_down(tab, Room.pastry.center())
+  finger_move(tab, Room.wine_cellar.center())
+  tab.finger_up()
+  expect has_passage_at(tab, between_rooms)
+  expect tab.count(css(".banquet")) == 0 and name_x(tab, :pastry) == pastry
+
+  tap_at(tab, between_rooms)
+  expect not has_passage_at(tab, between_rooms)
+
+  tap_at(tab, Room.pastry.center())
+  expect tab.texts(css(".banquet header > *")) == ["Ruby feast", "0 of 256 home"]
+
+  // A finger that has lifted isn't resting on anything.
+  expect tab.texts(css(".hint"))
+    == ["Click a room to launch a banquet. Drag between rooms to draw a passage."]
+}
+
+test "a pinch zooms about the fingers, and neither launches nor draws, even from inside rooms" {
+  set_time_limit(8m)
+  tab = open_bare_restaurant()
+  (sauces, pastry) = (name_x(tab, :sauces), name_x(tab, :pastry))
+
+  // Each finger crosses to the next room out, and what was under it goes along.
+  finger_down(tab, Room.sauces.center())
+  finger_down(tab, Room.pastry.center(), finger: 2)
+  finger_move(tab, vec2(-80, 0))
+  finger_move(tab, vec2(80, 0), finger: 2)
+  spread = name_x(tab, :pastry) - name_x(tab, :sauces)
+  expect (spread - (pastry - sauces) * 80.0 / 49.0).abs() < 2.0
+  tab.finger_up(finger: 2)
+  tab.finger_up()
+
+  // Pinching in goes no farther than the whole restaurant.
+  finger_down(tab, vec2(-80, 0))
+  finger_down(tab, vec2(80, 0), finger: 2)
+  finger_move(tab, vec2(-10, 0))
+  finger_move(tab, vec2(10, 0), finger: 2)
+  tab.finger_up()
+  tab.finger_up(finger: 2)
+  expect name_x(tab, :sauces) == sauces and name_x(tab, :pastry) == pastry
+  expect tab.count(css(".banquet")) == 0 and not has_passage_at(tab, between_rooms)
+
+  // Nor is a tap with two fingers a tap.
+  finger_down(tab, Room.sauces.center())
+  finger_down(tab, Room.pastry.center(), finger: 2)
+  tab.finger_up()
+  tab.finger_up(finger: 2)
+  expect tab.count(css(".banquet")) == 0
+}
+
+test "a pinch keeps what's between the fingers in place, and one finger then pans" {
+  set_time_limit(8m)
+  tab = open_bare_restaurant()
+  (pastry, cellar) = (name_x(tab, :pastry), name_x(tab, :wine_cellar))
+  finger_down(tab, vec2(39, 0))
+  finger_down(tab, vec2(59, 0), finger: 2)
+  finger_move(tab, vec2(79, 0), finger: 2)
+  finger_move(tab, vec2(19, 0))
+  expect (name_x(tab, :pastry) - pastry).abs() < 2.0
+  expect (name_x(tab, :wine_cellar) - pastry - (cellar - pastry) * 3.0).abs() < 4.0
+
+  // The first finger stays down, and moves right by as much as lay between those two rooms.
+  tab.finger_up(finger: 2)
+  finger_move(tab, vec2(50, 0))
+  tab.finger_up()
+  expect (name_x(tab, :pastry) - cellar).abs() < 2.0
+}
+
+test "a touch that's interrupted does nothing, and the next one starts afresh" {
+  set_time_limit(8m)
+  tab = open_bare_restaurant()
+  drawing = "Draw on to another room. The longer the passage, the longer the silence."
+  finger_down(tab, Room.pastry.center())
+  finger_move(tab, vec2(66, 1))
+  expect tab.is_visible(drawing)
+
+  tab.cancel_touch()
+  expect not tab.is_visible(drawing) and not has_passage_at(tab, between_rooms)
+  expect tab.count(css(".banquet")) == 0
+
+  tap_at(tab, Room.wine_cellar.center())
+  expect tab.count(css(".banquet")) == 1
+}

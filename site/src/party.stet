@@ -112,6 +112,12 @@ pub spec fn Party.has_heard_all_by(self, now: Tick) -> Bool {
   (@declared_at else now) <= now and (@announcement?.at else now) <= now
 }
 
+// Whether the rival has spoken if his patience has run out, and didn't speak just now unless it
+// has.
+pub spec fn Party.keeps_to(self, patience: Tick, now: Tick) -> Bool {
+  if @rival.has_waited(patience) { @announcement is not none } else { @announcement?.at != now }
+}
+
 // Whether both waiters have spoken, and the farewell has passed by this time.
 pub spec fn Party.is_over_by(self, now: Tick) -> Bool {
   @declared_at is some(declared)

@@ -13,11 +13,14 @@ pub fn whereabouts(ledger: Ledger<Errand>) -> Whereabouts {
   // The three figures account for every grain.
   claim result.home == ledger.home
   claim result.home + result.returning + result.at_work == ledger.issued
+  claim result.returning
+    == ledger.shares.values().filter(it => it.errand is :takings(_)).sum(it => it.grains)
 
   var returning = 0, at_work = 0
   shares = ledger.shares.values()
   for k, share in shares {
     invariant returning + at_work == shares[..k].sum(it => it.grains)
+    invariant returning == shares[..k].filter(it => it.errand is :takings(_)).sum(it => it.grains)
 
     if share.errand is :takings(_) { returning += share.grains } else { at_work += share.grains }
   }

@@ -88,6 +88,12 @@ pub fn Restaurant.launch(edit self, menu: Menu, token: Grains, first_stop: Room?
     identical(self, old self)
   }
 
+  claim if result {
+    @parties.last() is some(party)
+      and party.banquet.menu == menu
+      and party.banquet.ledger.issued == token
+  }
+
   livery = @free_livery() else return false
   stop = first_stop else @house.workstation_reached_from(:hall) else :bakery
   @parties.push(Party(livery, Banquet(menu, token, stop), @house.now))
@@ -115,6 +121,9 @@ pub fn Restaurant.step(edit self, settings: Settings) {
       and settings.has_walk_ins
       and old @parties.size < walk_in_tables)
 
+  // The rival goes by the patience that he has been given.
+  claim every party in @parties { party.keeps_to(settings.patience, @house.now) }
+
   if settings.has_walk_ins and @house.now % walk_in_gap == 0 and @parties.size < walk_in_tables {
     _ = @launch(@house.rng.choice(walk_in_menus) else panic("there are menus"), settings.token)
   }
@@ -128,6 +137,8 @@ pub fn Restaurant.step(edit self, settings: Settings) {
         and it.has_heard_all_by(if i < k { now } else { now - 1 })
         and not it.is_over_by(now - 1)
     }
+
+    invariant every it in @parties[..k] { it.keeps_to(settings.patience, now) }
 
     invariant is_score_of(@score, @departed + @parties)
 

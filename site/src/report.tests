@@ -60,3 +60,44 @@ test "the head waiter says nothing, and scores nothing, while one last grain is 
 
   expect close_calls > 0
 }
+
+test "a job is still said to be short of gold while its purse is on the way" {
+  var restaurant = Restaurant(:bare, 1)
+  expect restaurant.launch(:supper, 1, :grill)
+  restaurant.run_until(party => party.banquet.ledger.issued > 1)
+  expect progress(restaurant.parties[0], restaurant.house.building) == "1 job out, 1 short of gold"
+  expect whereabouts(restaurant.parties[0].banquet.ledger)
+    == Whereabouts { home: 0, returning: 0, at_work: 17 }
+}
+
+test "a rival who's right is said to be first while gold is out, and late once it's home" {
+  (is_first, words) =
+    each((true, "Rival was right, and spoke first"), (false, "Rival was right, but late"))
+  var restaurant = Restaurant(:palace, 1)
+  expect restaurant.launch(:supper, 256, :wine_cellar)
+  while restaurant.parties[0].banquet.jobs_done < 16
+      or (not is_first and grains_out(restaurant.parties[0]) > 0) {
+    restaurant.step(Settings { has_walk_ins: false, patience: 100_000 })
+  }
+
+  restaurant.step(Settings { has_walk_ins: false, patience: 1 })
+  expect rival_view(restaurant.parties[0]) == words
+  expect rival_says(restaurant) == "Not a sound. Ruby is finished!"
+}
+
+test "the head waiter's words name the latest banquet to end, and last for five seconds" {
+  var restaurant = Restaurant(:palace, 1), words: Text? = none, until = 0, interruptions = 0
+  for _ in 0..600 * ticks_per_second {
+    restaurant.step(Settings { token: 16 })
+    now = restaurant.house.now
+    if restaurant.parties.first_where(party => party.declared_at == now) is some(party) {
+      if now < until { interruptions += 1 }
+      words = "All {party.banquet.ledger.home} grains are home. {party.livery.title} is finished."
+      until = now + 300
+    }
+
+    expect head_waiter_says(restaurant) == if now < until { words } else { none }
+  }
+
+  expect interruptions > 0
+}

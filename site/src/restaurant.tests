@@ -46,6 +46,22 @@ test "left alone, it stays busy, and the rival is sometimes right and sometimes 
   expect score.declared >= 20 and score.too_soon >= 5 and score.right_and_first >= 5
 }
 
+test "guests who come by themselves take four tables at most, and get the chosen token" {
+  var restaurant = Restaurant(:palace, 1), busiest = 0
+  for _ in 0..120 * ticks_per_second {
+    restaurant.step(Settings { token: 1000 })
+    busiest = max(busiest, restaurant.parties.size)
+    for party in restaurant.parties {
+      if party.seated_at + 1 == restaurant.house.now { expect party.banquet.ledger.issued == 1000 }
+      for _, share in party.banquet.ledger.shares {
+        if share.errand is :at_bench(_, booking) { expect booking.room != :hall }
+      }
+    }
+  }
+
+  expect busiest == 4
+}
+
 type Meddling = launch(is_feast: Bool, token: u8, Room) | open(Room, Room) | close(u8) | wait
 
 fn Restaurant.meddle(edit self, meddling: Meddling) {
@@ -62,6 +78,7 @@ fn Restaurant.meddle(edit self, meddling: Meddling) {
 // The jobs are counted here, without looking at the gold.
 fn Restaurant.checked_step(edit self) {
   @step(quiet_night)
+  @check_passages()
   for party in @parties {
     is_all_done = party.banquet.jobs_done == party.banquet.menu.work
     if party.declared_at is not none { expect is_all_done }
@@ -69,6 +86,37 @@ fn Restaurant.checked_step(edit self) {
       expect (said.verdict is :too_soon(_)) == not is_all_done
     }
   }
+}
+
+// A closed passage stands just as long as somebody is in it. The picture would panic if it went
+// any sooner.
+fn Restaurant.check_passages(self) {
+  var in_use = Set<PassageId>()
+  for party in @parties {
+    for _, share in party.banquet.ledger.shares {
+      if share.errand is :order(_, trip)
+            | :purse(_, trip)
+            | :takings(trip)
+            | :short(_, _, some(trip))
+          and trip.exit is some(exit) {
+        in_use.add(exit.passage)
+      }
+    }
+  }
+
+  for id in in_use { expect @house.building.passages.has(id) }
+  for id, passage in @house.building.passages { expect passage.is_open or in_use.has(id) }
+}
+
+test "each passage is pulled down as its last walker leaves, when all of them close at once" {
+  var restaurant = Restaurant(:palace, 1)
+  for _ in 0..6 { expect restaurant.launch(:coronation, 4) }
+  restaurant.run(30, quiet_night)
+  for id in restaurant.house.building.passages.keys() { restaurant.close_passage(id) }
+  expect restaurant.house.building.passages.size > 10
+
+  for _ in 0..3 { restaurant.meddle(:wait) }
+  expect restaurant.house.building.passages.is_empty() and restaurant.score.declared == 0
 }
 
 test "however passages come and go, each banquet is declared, and never early" (

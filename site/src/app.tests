@@ -7,8 +7,9 @@ import ./looking {
   is_worn_by, open_restaurant, pixel_of, redraw, twin_of, watch_until,
 }
 import ./party { Livery }
-import ./restaurant { Restaurant, Score }
+import ./restaurant { Restaurant }
 import ./rooms { Room }
+import ./score { Score }
 import ./trip { Trip }
 
 with test_tabs

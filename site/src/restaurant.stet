@@ -8,6 +8,7 @@ import ./menu { Menu }
 import ./party { Livery, Party }
 import ./plans { Plan }
 import ./rooms { Room }
+import ./score { Score, count_keeps_up, is_score_of, order_is_ignored }
 import ./ticks { Tick, ticks_per_second }
 
 // `patience` is how long a silence the rival waits for. With `has_walk_ins`, guests come unasked.
@@ -15,14 +16,6 @@ pub data Settings {
   token: Grains = 256,
   patience: Tick = 3 * ticks_per_second,
   has_walk_ins: Bool = true,
-}
-
-// `declared` is the head waiter's count, and the rest are the rival's.
-pub data Score {
-  declared: Int = 0,
-  too_soon: Int = 0,
-  right_and_first: Int = 0,
-  right_but_late: Int = 0,
 }
 
 // Walk-ins leave some tables free for whoever is playing.
@@ -56,18 +49,6 @@ pub type Restaurant {
   claim every method { @ever_seated() >= old @ever_seated() }
 
 spec fn Restaurant.ever_seated(self) -> Int { @departed.size + @parties.size }
-
-spec fn is_score_of(score: Score, parties: [Party]) -> Bool {
-  score.declared == parties.count(it => it.banquet.ledger.home == it.banquet.ledger.issued)
-    and score.too_soon == parties.count(it => it.announcement?.verdict is some(:too_soon(_)))
-    and score.right_and_first == parties.count(it => it.announcement?.verdict == :right_and_first)
-    and score.right_but_late == parties.count(it => it.announcement?.verdict == :right_but_late)
-}
-
-proof fn order_is_ignored(score: Score, parties: [Party], shuffled: [Party]) {
-  require is_score_of(score, parties) and is_permutation(parties, shuffled)
-  claim is_score_of(score, shuffled)
-}
 
 pub fn Restaurant.new(plan: Plan, seed: Int) -> Restaurant {
   var rng = random.new(seed)
@@ -142,12 +123,10 @@ pub fn Restaurant.step(edit self, settings: Settings) {
 
     invariant is_score_of(@score, @departed + @parties)
 
-    spec was = party
+    spec (counted, parties) = (@score, @departed + @parties)
     party.step(edit @house, settings.patience)
     @score.count(party, @house.now)
-    prove (party.declared_at == now) == (party.declared_at is not none and was.declared_at is none)
-    prove (party.announcement?.at == now)
-      == (party.announcement is not none and was.announcement is none)
+    proof count_keeps_up(counted, @score, parties, @departed.size + k, party, now)
   }
 
   spec everyone = @departed + @parties
@@ -159,15 +138,4 @@ pub fn Restaurant.step(edit self, settings: Settings) {
 
 fn Restaurant.demolish_empty_passages(edit self) {
   @house.building.demolish(id => @parties.any(party => party.banquet.is_in(id)))
-}
-
-fn Score.count(edit self, party: Party, now: Tick) {
-  if party.declared_at == now { @declared += 1 }
-  if party.announcement is some(announcement) and announcement.at == now {
-    match announcement.verdict {
-      :too_soon(_) => @too_soon += 1
-      :right_and_first => @right_and_first += 1
-      :right_but_late => @right_but_late += 1
-    }
-  }
 }

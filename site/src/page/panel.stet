@@ -1,7 +1,7 @@
 // The panel beside the picture, with the waiters' scores and a card for each banquet.
 import ../party { Party }
 import ../report
-import ../restaurant { Score }
+import ../score { Score }
 import ../ticks { seconds }
 import ./evening
 import ./guide

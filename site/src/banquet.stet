@@ -174,6 +174,12 @@ fn Banquet.run_errand(edit self, id: ShareId, edit house: House) {
     }
   }
 
+  // Jobs are done one at a time, and only once they've been cooked.
+  claim @jobs_done == old @jobs_done
+    or (@jobs_done == old @jobs_done + 1
+      and was.errand_of(id) is some(:at_bench(..) | :short(..))
+      and @ledger.errand_of(id) is none | some(:takings(_)))
+
   // One purse is enough.
   claim if was.errand_of(id) is some(:purse(job, _)) and @is_over(id) {
     not lacks_gold(@ledger, job)

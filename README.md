@@ -17,24 +17,46 @@ An enormous restaurant, seen from above at night, in which jobs spawn more jobs 
 
 ## The rules
 
-These are proved, whatever is launched, drawn or closed:
+These are proved, whatever is launched, drawn or closed.
+
+**The gold**
 
 - A banquet's grains at home and its grains out with errands always add up to the amount issued. Every errand in its ledger holds at least one grain.
-- The ledger is declared finished just when every grain is home, which is just when no errand is left.
+- A job divides its gold just when there's a grain for each of its offspring, and their shares then differ by one at most.
+- Gold changes hands only where its carrier has arrived. Takings are counted in the hall, a purse is handed over in its job's room, and offspring set out from their parent's.
+- An errand gets to another room only by walking the whole length of a passage, which was open when it set off.
+- The figures behind a card's bar are the gold at home, the gold that's returning, and all the rest.
+
+**A job with too little gold**
+
+- It waits for as long as it has fewer grains than offspring, and divides in its next turn once it has enough.
+- Meanwhile either its plea is on the way to the hall, or just one purse is on the way back. That purse is enough.
+- After the token, gold is issued only as such a plea reaches the hall, and it's one purse for each plea. No job pleads twice.
+
+**The head waiter**
+
+- He declares a banquet finished in the tick when its last grain comes home, which is when its last errand ends. He does that once.
 - No job is dropped or counted twice, so a banquet that has been declared has done every job on its menu.
-- Asked to divide a job's gold, the ledger does so just when there's a grain for each of its offspring, and their shares then differ by one at most. Otherwise it changes nothing.
-- The rival announces each banquet once at most, and does so as soon as a noise has been followed by a silence as long as his patience.
-- The figures behind a card's bar, for the gold at home, returning and at work, add up to the amount issued.
+- His words are true of the banquet that he names, and a card's words are "Finished" just when every grain is home.
+- The guests stay until every grain is home and the rival has spoken, and leave after the farewell. No two parties share a table, and a launch is refused only if every table is taken.
 
-These are only tested:
+**The rival and the score**
 
-- A job with too little gold waits while its plea goes to the hall, and until a purse of 16 new grains has come back.
-- Every banquet ends, as long as its errands have a way through. Gold goes home by the shortest way.
-- The code doesn't panic. The proofs speak only of calls that return.
-- What the rival hears, which is only cooking, and whether he's judged to be right. He's right if no job is left, even while gold is still on its way.
-- The picture and the words match the ledger, and each grain is drawn once. The trails are only light, and aren't gold. Tests in a browser look for each kind of errand, the plates, the waiters and the passages, on a GPU that's drawn in software. It hasn't been tried on a real one.
+- He hears a banquet just when one of its jobs is being cooked. He announces it once at most, and does so as soon as a noise has been followed by a silence as long as his patience.
+- He's "too soon" just when a job is left as he speaks, and the jobs that he missed are those that are out. Otherwise he's first if some gold is still on its way, and late if it's all home. A verdict never changes.
+- Each banquet counts once in the head waiter's score when it's declared, and once in the rival's, under its verdict, when he has spoken.
 
-Where the brief is silent, I chose these. A job gives all of its gold to its offspring, and keeps none. Most orders take a passage to a next room, chosen at random, and a few cross the building. There are six tables, and guests who come by themselves take four at most. Whoever is in a passage when it's closed walks on to its end. The page always opens half a minute into the same evening.
+The proofs stop at the restaurant's state and a few of its sentences, and speak only of calls that return. They say where an errand may go, and not that it gets there. So these are only tested:
+
+- Errands keep moving, and every banquet ends, as long as its errands have a way through. Gold goes home by the shortest way, which is compared with every other as passages come and go.
+- A passage is as long as it was drawn, and an errand is shown where it has walked to. A closed passage stands until its last walker has left.
+- The code doesn't panic. That the ledger is asked only about errands that it has, and issues nothing once it's declared, is checked on every call.
+- Which banquet a waiter speaks of when several have just ended, how long his words last, and the rest of a card's words.
+- The page passes on what's chosen, and shows the scores, figures and words that it's given.
+- The mouse, taps, drawing with a finger, pinches and an interrupted touch. The fingers are Chromium's simulated ones.
+- The picture matches the ledger, and each grain is drawn once. The trails are only light, and aren't gold. Tests in a browser look for each kind of errand, the plates, the waiters and the passages, on a GPU that's drawn in software. It hasn't been tried on a real one.
+
+Where the brief is silent, I chose these. A job gives all of its gold to its offspring, and keeps none. A purse has 16 grains. Most orders take a passage to a next room, chosen at random, and a few cross the building. There are six tables, and guests who come by themselves take four at most. Whoever is in a passage when it's closed walks on to its end. The page always opens half a minute into the same evening.
 
 ## The code
 
@@ -44,7 +66,8 @@ It's all in site/src.
 |-|-|
 | gold.stet | The ledger, and the claims about gold. Start here. |
 | banquet, errand, menu, kitchens, house | What errands do, a tick at a time |
-| rival, party, restaurant, report | The rival, the score and what's said about them |
+| turn.stet | What an errand may do in its turn, which banquet.stet is proved against |
+| rival, party, score, restaurant, report | The rival, the score and what's said about them |
 | rooms, building, plans, track, trip, sketch, target | The rooms, the passages and the ways through them |
 | draw/ | The picture, which scene.stet puts together, mostly out of the one shape in shapes.stet |
 | page/ | The page's state, its pointer and its views |

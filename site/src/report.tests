@@ -101,3 +101,30 @@ test "the head waiter's words name the latest banquet to end, and last for five 
 
   expect interruptions > 0
 }
+
+// Two suppers are shut in the grill, so that all their gold will go home together.
+fn two_suppers_shut_in(settings: Settings) -> Restaurant {
+  var restaurant = Restaurant(:bare, 1)
+  for _ in 0..2 { expect restaurant.launch(:supper, 256, :grill) }
+  restaurant.step(settings)
+  restaurant.close_passage(restaurant.house.building.exits(:grill)[0].passage)
+  while restaurant.parties.any(party => party.banquet.jobs_done < 16) { restaurant.step(settings) }
+  restaurant
+}
+
+test "the head waiter declares both of two banquets that end in the same tick" {
+  var restaurant = two_suppers_shut_in(Settings { has_walk_ins: false })
+  restaurant.open_passage(building.Passage.between(:grill, :hall))
+  restaurant.run_until(party => party.declared_at is not none)
+  expect restaurant.score.declared == 2
+  words = head_waiter_says(restaurant) else ""
+  expect words.contains("Ruby is finished.") and words.contains("Sapphire is finished.")
+}
+
+test "the rival announces both of two banquets when his patience is cut short" {
+  var restaurant = two_suppers_shut_in(Settings { has_walk_ins: false, patience: 100_000 })
+  restaurant.step(Settings { has_walk_ins: false, patience: 1 })
+  expect restaurant.score.right_and_first == 2
+  words = rival_says(restaurant) else ""
+  expect words.contains("Ruby is finished!") and words.contains("Sapphire is finished!")
+}

@@ -2,7 +2,7 @@
 import ./building { Building }
 import ./errand { Errand }
 import ./gold { Ledger }
-import ./party { Party }
+import ./party { Party, farewell }
 import ./restaurant { Restaurant }
 import ./ticks { Tick, seconds, ticks_per_second }
 
@@ -64,44 +64,60 @@ pub fn rival_view(party: Party) -> Text {
   }
 }
 
-// How long a waiter's words stay in the air.
+// How long a waiter's words stay in the air. The guests are still there when they fade.
 const speech: Tick = 5 * ticks_per_second
+claim 0 < speech <= farewell
 
-pub fn head_waiter_says(restaurant: Restaurant) -> Text? {
-  // Whatever he says is true of the party that he names.
-  claim if result is some(words) {
-    any party in restaurant.parties {
-      party.banquet.ledger.home == party.banquet.ledger.issued
-        and words
-          == "All {party.banquet.ledger.home.with_commas()} grains are home. {party.livery.title} is finished."
-    }
-  }
-
-  // He does speak when a banquet is declared.
-  claim every party in restaurant.parties {
-    if party.declared_at == restaurant.house.now and restaurant.house.now >= 0 {
-      result is not none
-    }
-  }
-
-  party = try latest(restaurant, it => it.declared_at)
-  "All {party.banquet.ledger.issued.with_commas()} grains are home. {party.livery.title} is finished."
+spec fn is_in_the_air(spoken_at: Tick?, now: Tick) -> Bool {
+  spoken_at is some(at) and now < at + speech
 }
 
-pub fn rival_says(restaurant: Restaurant) -> Text? {
-  // He owns up just when he spoke too soon of the party that he names.
-  claim if result is some(words) {
+// A sentence for each banquet that he has lately declared, in the order that he did.
+pub fn head_waiter_says(restaurant: Restaurant) -> List<Text> {
+  // Whatever he says is true of the party that he names.
+  claim every words in result {
     any party in restaurant.parties {
-      party.announcement is some(said)
-        and words
-          == "Not a sound. {party.livery.title} is finished!"
-            + (if said.verdict is :too_soon(_) { " …Oh." } else { "" })
+      party.banquet.ledger.home == party.banquet.ledger.issued
+        and is_in_the_air(party.declared_at, restaurant.house.now)
+        and words == declaration_of(party)
     }
   }
 
-  party = try latest(restaurant, it => it.announcement?.at)
+  // Every party hears him out, whatever he has to say to the others.
+  claim every party in restaurant.parties {
+    if is_in_the_air(party.declared_at, restaurant.house.now) { result.has(declaration_of(party)) }
+  }
+
+  party = latest(restaurant, it => it.declared_at) else return []
+  [
+    "All {party.banquet.ledger.issued.with_commas()} grains are home. {party.livery.title} is finished.",
+  ]
+}
+
+spec fn declaration_of(party: Party) -> Text {
+  "All {party.banquet.ledger.home.with_commas()} grains are home. {party.livery.title} is finished."
+}
+
+pub fn rival_says(restaurant: Restaurant) -> List<Text> {
+  claim every words in result {
+    any party in restaurant.parties {
+      is_in_the_air(party.announcement?.at, restaurant.house.now) and words == boast_of(party)
+    }
+  }
+
+  claim every party in restaurant.parties {
+    if is_in_the_air(party.announcement?.at, restaurant.house.now) { result.has(boast_of(party)) }
+  }
+
+  party = latest(restaurant, it => it.announcement?.at) else return []
   boast = "Not a sound. {party.livery.title} is finished!"
-  if party.announcement?.verdict is some(:too_soon(_)) { "{boast} …Oh." } else { boast }
+  [if party.announcement?.verdict is some(:too_soon(_)) { "{boast} …Oh." } else { boast }]
+}
+
+// He owns up just when he spoke too soon of the party that he names.
+spec fn boast_of(party: Party) -> Text {
+  "Not a sound. {party.livery.title} is finished!"
+    + (if party.announcement?.verdict is some(:too_soon(_)) { " …Oh." } else { "" })
 }
 
 // The party that was spoken of last, unless that was a while ago.

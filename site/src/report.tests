@@ -19,12 +19,12 @@ test "a job that's short of gold and shut in is reported, and fools the rival" {
   expect rival_view(restaurant.parties[0]) == "Rival has heard silence for 1.5 s"
   expect progress(restaurant.parties[0], restaurant.house.building)
     == "1 job out, 1 short of gold, 1 with no way through"
-  expect rival_says(restaurant) is none
+  expect rival_says(restaurant).is_empty()
 
   restaurant.run_until(party => party.announcement is not none)
   expect rival_view(restaurant.parties[0]) == "Rival spoke too soon, and missed 1 job"
-  expect rival_says(restaurant) == "Not a sound. Ruby is finished! …Oh."
-  expect head_waiter_says(restaurant) is none
+  expect rival_says(restaurant) == ["Not a sound. Ruby is finished! …Oh."]
+  expect head_waiter_says(restaurant).is_empty()
 }
 
 test "the gold is at work, then returning, and then home" {
@@ -39,7 +39,7 @@ test "the gold is at work, then returning, and then home" {
   expect progress(restaurant.parties[0], restaurant.house.building) == "No jobs left"
 
   restaurant.run_until(party => party.declared_at is not none)
-  expect head_waiter_says(restaurant) == "All 1,024 grains are home. Ruby is finished."
+  expect head_waiter_says(restaurant) == ["All 1,024 grains are home. Ruby is finished."]
 }
 
 test "the head waiter says nothing, and scores nothing, while one last grain is out" {
@@ -50,12 +50,12 @@ test "the head waiter says nothing, and scores nothing, while one last grain is 
     restaurant.run_until(party => party.banquet.jobs_done == 16 and grains_out(party) <= 1)
     if grains_out(restaurant.parties[0]) == 1 {
       close_calls += 1
-      expect head_waiter_says(restaurant) is none and restaurant.score.declared == 0
+      expect head_waiter_says(restaurant).is_empty() and restaurant.score.declared == 0
       expect restaurant.parties[0].leaves_at() is none
     }
 
     restaurant.run_until(party => grains_out(party) == 0)
-    expect head_waiter_says(restaurant) is not none and restaurant.score.declared == 1
+    expect head_waiter_says(restaurant).size == 1 and restaurant.score.declared == 1
   }
 
   expect close_calls > 0
@@ -82,24 +82,26 @@ test "a rival who's right is said to be first while gold is out, and late once i
 
   restaurant.step(Settings { has_walk_ins: false, patience: 1 })
   expect rival_view(restaurant.parties[0]) == words
-  expect rival_says(restaurant) == "Not a sound. Ruby is finished!"
+  expect rival_says(restaurant) == ["Not a sound. Ruby is finished!"]
 }
 
-test "the head waiter's words name the latest banquet to end, and last for five seconds" {
-  var restaurant = Restaurant(:palace, 1), words: Text? = none, until = 0, interruptions = 0
+test "each of the head waiter's sentences lasts for five seconds, and a new one comes last" {
+  var restaurant = Restaurant(:palace, 1), spoken = List<(Tick, Text)>(), overlaps = 0
   for _ in 0..600 * ticks_per_second {
     restaurant.step(Settings { token: 16 })
     now = restaurant.house.now
-    if restaurant.parties.first_where(party => party.declared_at == now) is some(party) {
-      if now < until { interruptions += 1 }
+    spoken.retain(((at, _)) => now < at + 300)
+    for party in restaurant.parties {
+      if party.declared_at != now { continue }
+      overlaps += spoken.size
       words = "All {party.banquet.ledger.home} grains are home. {party.livery.title} is finished."
-      until = now + 300
+      spoken.push((now, words))
     }
 
-    expect head_waiter_says(restaurant) == if now < until { words } else { none }
+    expect head_waiter_says(restaurant) == spoken.map(((_, words)) => words)
   }
 
-  expect interruptions > 0
+  expect overlaps > 0
 }
 
 // Two suppers are shut in the grill, so that all their gold will go home together.
@@ -117,14 +119,16 @@ test "the head waiter declares both of two banquets that end in the same tick" {
   restaurant.open_passage(building.Passage.between(:grill, :hall))
   restaurant.run_until(party => party.declared_at is not none)
   expect restaurant.score.declared == 2
-  words = head_waiter_says(restaurant) else ""
-  expect words.contains("Ruby is finished.") and words.contains("Sapphire is finished.")
+  expect head_waiter_says(restaurant) == [
+    "All 256 grains are home. Ruby is finished.",
+    "All 256 grains are home. Sapphire is finished.",
+  ]
 }
 
 test "the rival announces both of two banquets when his patience is cut short" {
   var restaurant = two_suppers_shut_in(Settings { has_walk_ins: false, patience: 100_000 })
   restaurant.step(Settings { has_walk_ins: false, patience: 1 })
   expect restaurant.score.right_and_first == 2
-  words = rival_says(restaurant) else ""
-  expect words.contains("Ruby is finished!") and words.contains("Sapphire is finished!")
+  expect rival_says(restaurant)
+    == ["Not a sound. Ruby is finished!", "Not a sound. Sapphire is finished!"]
 }

@@ -12,8 +12,8 @@ import ./evening
 const legible_scale: F32 = 3.4
 
 pub view Labels(camera: Camera) {
-  live declaration = report.head_waiter_says(evening.world.restaurant)
-  live announcement = report.rival_says(evening.world.restaurant)
+  live declarations = report.head_waiter_says(evening.world.restaurant)
+  live announcements = report.rival_says(evening.world.restaurant)
 
   if camera.pixels_per_pace() >= legible_scale {
     for room in rooms.workstations() {
@@ -23,15 +23,23 @@ pub view Labels(camera: Camera) {
     }
   }
   if evening.followed is some(livery) { <Shares livery={livery} camera={camera}/> }
-  if @declaration is some(words) {
+  if not @declarations.is_empty() {
     <Pinned class="speech head-waiter" at={camera.to_pixels(vec2(0, -hall_radius))}>
-      <b>"Head waiter: "</b>{words}
+      <Speech speaker="Head waiter" sentences={@declarations}/>
     </Pinned>
   }
-  if @announcement is some(words) {
+  if not @announcements.is_empty() {
     <Pinned class="speech rival" at={camera.to_pixels(vec2(0, hall_radius))}>
-      <b>"Rival: "</b>{words}
+      <Speech speaker="Rival" sentences={@announcements}/>
     </Pinned>
+  }
+}
+
+view Speech(speaker: Str, sentences: [Text]) {
+  <b>"{speaker}: "</b>
+  for k, sentence in sentences key k {
+    if k > 0 { <br/> }
+    {sentence}
   }
 }
 

@@ -88,10 +88,9 @@ pub fn head_waiter_says(restaurant: Restaurant) -> List<Text> {
     if is_in_the_air(party.declared_at, restaurant.house.now) { result.has(declaration_of(party)) }
   }
 
-  party = latest(restaurant, it => it.declared_at) else return []
-  [
-    "All {party.banquet.ledger.issued.with_commas()} grains are home. {party.livery.title} is finished.",
-  ]
+  spoken_to(restaurant, it => it.declared_at).map(party => {
+    "All {party.banquet.ledger.issued.with_commas()} grains are home. {party.livery.title} is finished."
+  })
 }
 
 spec fn declaration_of(party: Party) -> Text {
@@ -109,9 +108,10 @@ pub fn rival_says(restaurant: Restaurant) -> List<Text> {
     if is_in_the_air(party.announcement?.at, restaurant.house.now) { result.has(boast_of(party)) }
   }
 
-  party = latest(restaurant, it => it.announcement?.at) else return []
-  boast = "Not a sound. {party.livery.title} is finished!"
-  [if party.announcement?.verdict is some(:too_soon(_)) { "{boast} …Oh." } else { boast }]
+  spoken_to(restaurant, it => it.announcement?.at).map(party => {
+    boast = "Not a sound. {party.livery.title} is finished!"
+    if party.announcement?.verdict is some(:too_soon(_)) { "{boast} …Oh." } else { boast }
+  })
 }
 
 // He owns up just when he spoke too soon of the party that he names.
@@ -120,8 +120,9 @@ spec fn boast_of(party: Party) -> Text {
     + (if party.announcement?.verdict is some(:too_soon(_)) { " …Oh." } else { "" })
 }
 
-// The party that was spoken of last, unless that was a while ago.
-fn latest(restaurant: Restaurant, spoken_at: fn(Party) -> Tick?) -> Party? {
-  party = try restaurant.parties.max_by(it => spoken_at(it) else -1)
-  if restaurant.house.now - (try spoken_at(party)) < speech { party } else { none }
+// The parties that have lately been spoken to, in that order.
+fn spoken_to(restaurant: Restaurant, spoken_at: fn(Party) -> Tick?) -> List<Party> {
+  restaurant.parties
+    .filter(it => spoken_at(it) is some(at) and restaurant.house.now - at < speech)
+    .sorted_by(it => spoken_at(it) else panic("it has been spoken to"))
 }

@@ -1,4 +1,4 @@
-import test_tabs { BrowserTab, css, wait }
+import test_tabs { BrowserTab, becomes_true, css, wait }
 import ../looking {
   color_of, is_blue, is_gold, is_near, is_purple, is_red, open_restaurant, pixel_of, redraw,
 }
@@ -247,4 +247,25 @@ test "a touch that's interrupted does nothing, and the next one starts afresh" {
 
   tap_at(tab, Room.wine_cellar.center())
   expect tab.count(css(".banquet")) == 1
+}
+
+test "two banquets that are shut in together, and then let out, are both declared" {
+  set_time_limit(8m)
+  tab = open_bare_restaurant()
+  tab.type("Menu", "Supper, 16 jobs")
+  tab.type("Token", "1,024 grains")
+  for _ in 0..2 { click_at(tab, Room.pastry.center()) }
+  wait(200ms)
+  click_at(tab, vec2(36, 0))
+  tab.click("4×")
+  expect becomes_true(120s, () => tab.count(css(".progress"), showing: "No jobs left") == 2)
+
+  point_at(tab, Room.pastry.center())
+  tab.pointer_down()
+  point_at(tab, Room.hall.center())
+  tab.pointer_up()
+  expect becomes_true(5s, () => tab.count(css(".speech.head-waiter")) == 1)
+  expect tab.texts(css(".speech.head-waiter")) == [
+    "Head waiter: All 1,024 grains are home. Ruby is finished. All 1,024 grains are home. Sapphire is finished.",
+  ]
 }

@@ -132,3 +132,13 @@ test "the rival announces both of two banquets when his patience is cut short" {
   expect rival_says(restaurant)
     == ["Not a sound. Ruby is finished!", "Not a sound. Sapphire is finished!"]
 }
+
+test "a banquet that was launched while the hall was shut in says which room it needs" {
+  var restaurant = Restaurant(:bare, 1)
+  for id in restaurant.house.building.passages.keys() { restaurant.close_passage(id) }
+  expect restaurant.launch(:supper, 256)
+  restaurant.open_passage(building.Passage.between(:hall, :pastry))
+  restaurant.step(Settings { has_walk_ins: false })
+  expect progress(restaurant.parties[0], restaurant.house.building)
+    == "1 job out, 1 with no way through to Bakery"
+}

@@ -1,4 +1,6 @@
+import ./plans { Plan }
 import ./restaurant { Settings }
+import ./rooms { Room }
 
 fn Restaurant.run_until(edit self, is_over: fn(Party) -> Bool) {
   while not is_over(@parties[0]) { @step(Settings { has_walk_ins: false }) }
@@ -141,4 +143,40 @@ test "a banquet that was launched while the hall was shut in says which room it 
   restaurant.step(Settings { has_walk_ins: false })
   expect progress(restaurant.parties[0], restaurant.house.building)
     == "1 job out, 1 with no way through to Bakery"
+}
+
+type Closures = List<u8> where it.size <= 30
+
+// This player sees where errands are standing, and reads the rest from the card.
+fn Restaurant.follow_the_card(edit self) {
+  party = copy @parties[0]
+  words = progress(party, @house.building)
+  for _, share in party.banquet.ledger.shares {
+    trip = share.errand.trip() else continue
+    if trip.exit is not none { continue }
+    for room in Room.all {
+      if words.contains(room.title) and @house.building.distance(trip.room, room) is none {
+        @open_passage(building.Passage.between(trip.room, room))
+      }
+    }
+  }
+}
+
+test "whatever is closed, joining stranded errands to the rooms on their card ends the banquet" (
+  before: Closures,
+  after: Closures,
+  plan: Plan,
+  first_stop: Room?,
+) {
+  var restaurant = Restaurant(plan, 1)
+  for pick in before { restaurant.close_passage(Int(pick) % 40) }
+  expect restaurant.launch(:supper, 4, first_stop)
+  for second in 0..600 {
+    if after.get(second) is some(pick) { restaurant.close_passage(Int(pick) % 40) }
+    for _ in 0..ticks_per_second { restaurant.step(Settings { has_walk_ins: false }) }
+    if restaurant.parties.is_empty() { break }
+    restaurant.follow_the_card()
+  }
+
+  expect restaurant.score.declared == 1
 }

@@ -4,6 +4,7 @@ import ./errand { Errand }
 import ./gold { Ledger }
 import ./party { Party, farewell }
 import ./restaurant { Restaurant }
+import ./rooms { Room }
 import ./ticks { Tick, seconds, ticks_per_second }
 
 // Where a banquet's grains are. A purse on its way to a job counts as being at work.
@@ -38,13 +39,17 @@ pub fn progress(party: Party, building: Building) -> Text {
   errands = ledger.shares.values().map(share => share.errand)
   jobs = errands.count(errand => errand.is_job())
   short = errands.count(errand => errand is :short(..))
-  stranded = errands.count(errand => errand.trip()?.is_stranded(building) == true)
+  stranded = errands.filter_map(errand => errand.trip()).filter(trip => trip.is_stranded(building))
 
   var parts: List<Text> = [
     if jobs == 0 { "No jobs left" } else { "{jobs.with_noun("job", "jobs")} out" },
   ]
   if short > 0 { parts.push("{short} short of gold") }
-  if stranded > 0 { parts.push("{stranded} with no way through") }
+  if not stranded.is_empty() {
+    goals = Room.all.filter(room => stranded.any(trip => trip.goal == room)).map(room => room.title)
+    parts.push("{stranded.size} with no way through to {goals.join(" or ")}")
+  }
+
   parts.join(", ")
 }
 

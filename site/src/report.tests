@@ -1,6 +1,5 @@
 import ./plans { Plan }
 import ./restaurant { Settings }
-import ./rooms { Room }
 
 fn Restaurant.run_until(edit self, is_over: fn(Party) -> Bool) {
   while not is_over(@parties[0]) { @step(Settings { has_walk_ins: false }) }
@@ -20,7 +19,7 @@ test "a job that's short of gold and shut in is reported, and fools the rival" {
   restaurant.run_until(party => party.rival.quiet == 90)
   expect rival_view(restaurant.parties[0]) == "Rival has heard silence for 1.5 s"
   expect progress(restaurant.parties[0], restaurant.house.building)
-    == "1 job out, 1 short of gold, 1 with no way through"
+    == "1 job out, 1 short of gold, 1 with no way through to Hall"
   expect rival_says(restaurant).is_empty()
 
   restaurant.run_until(party => party.announcement is not none)

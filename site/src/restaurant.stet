@@ -76,6 +76,8 @@ pub fn Restaurant.launch(edit self, menu: Menu, token: Grains, first_stop: Room?
   }
 
   livery = @free_livery() else return false
+
+  // If the hall is shut in, the order waits there for a way to the bakery, as its card will say.
   stop = first_stop else @house.workstation_reached_from(:hall) else :bakery
   @parties.push(Party(livery, Banquet(menu, token, stop), @house.now))
   @next_livery = Int(livery) + 1

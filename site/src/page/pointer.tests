@@ -260,12 +260,34 @@ test "two banquets that are shut in together, and then let out, are both declare
   tab.click("4×")
   expect becomes_true(120s, () => tab.count(css(".progress"), showing: "No jobs left") == 2)
 
-  point_at(tab, Room.pastry.center())
-  tab.pointer_down()
-  point_at(tab, Room.hall.center())
-  tab.pointer_up()
+  draw_passage(tab, :pastry, :hall)
   expect becomes_true(5s, () => tab.count(css(".speech.head-waiter")) == 1)
   expect tab.texts(css(".speech.head-waiter")) == [
     "Head waiter: All 1,024 grains are home. Ruby is finished. All 1,024 grains are home. Sapphire is finished.",
   ]
+}
+
+fn draw_passage(tab: BrowserTab, from: Room, to: Room) {
+  point_at(tab, from.center())
+  tab.pointer_down()
+  point_at(tab, to.center())
+  tab.pointer_up()
+}
+
+test "a passage that was drawn outlasts the key that launches, while the floor plan has the focus" {
+  set_time_limit(8m)
+  tab = open_bare_restaurant()
+  draw_passage(tab, :pastry, :wine_cellar)
+  draw_passage(tab, :pastry, :rotisserie)
+  draw_passage(tab, :rotisserie, :oyster_bar)
+  drawn = [between_rooms, vec2(45, 13.5), vec2(56.5, 27)]
+  expect drawn.all(place => can_close(tab, place))
+  tab.press_in("Floor plan", "l")
+  tab.press("escape")
+  expect drawn.all(place => can_close(tab, place)) and tab.value("Floor plan") == "bare"
+}
+
+fn can_close(tab: BrowserTab, place: Vec2) -> Bool {
+  point_at(tab, place)
+  tab.is_visible("Click to close this passage.")
 }

@@ -291,3 +291,29 @@ fn can_close(tab: BrowserTab, place: Vec2) -> Bool {
   point_at(tab, place)
   tab.is_visible("Click to close this passage.")
 }
+
+test "no key on any control, and no reload, loses a player's passages without asking" {
+  set_time_limit(8m)
+  tab = open_bare_restaurant()
+  is_drawn = each(true, false)
+  place = if is_drawn { between_rooms } else { vec2(36, 0) }
+  if is_drawn { draw_passage(tab, :pastry, :wine_cellar) } else { click_at(tab, place) }
+  expect can_close(tab, place) == is_drawn
+
+  // This goes through the toolbar and the panel. Escape says no to any question.
+  tab.press("p")
+  tab.focus("Launch")
+  while tab.count(css(".banquet :focus")) == 0 {
+    for key in ["up", "l", "p", "enter", "space"] {
+      tab.press(key)
+      tab.press("escape")
+    }
+
+    tab.press("tab")
+  }
+
+  tab.press_in(css("canvas"), "0")
+  expect can_close(tab, place) == is_drawn and tab.value("Floor plan") == "bare"
+  tab.reload()
+  expect tab.browser_messages() == ["Leave site?"]
+}

@@ -1,4 +1,5 @@
 // The page: the restaurant, with its controls below and a panel beside it.
+import widgets/dialog
 import widgets/toasts
 import widgets/tooltips
 import ./banquet { Banquet }
@@ -17,6 +18,6 @@ claim never uses Ledger.bring_home except [Banquet.run_errand]
 
 view Page() {
   <main class="dark" on.keydown={guide.press_key(event)}>
-    <Stage/><Toolbar/><Panel/><Guide/><tooltips.Tooltips/><toasts.ToastList/>
+    <Stage/><Toolbar/><Panel/><Guide/><dialog.ConfirmDialog/><tooltips.Tooltips/><toasts.ToastList/>
   </main>
 }

@@ -1,4 +1,6 @@
 // The page's restaurant, the choices that have been made for it, and the clock that drives it.
+import router
+import widgets/dialog
 import widgets/toasts
 import ../building { Passage, PassageId }
 import ../gold { Grains }
@@ -37,6 +39,9 @@ pub var is_paused = false
 // The banquet that's being followed, while the others fade from the picture.
 pub var followed: Livery? = none
 
+// Whether the player has drawn or closed a passage since the floor plan was laid.
+var has_own_passages = false
+
 // The part of a tick that the last frame left over.
 var spare_ticks = 0.25
 
@@ -60,13 +65,40 @@ pub fn launch(first_stop: Room?) {
   }
 }
 
-pub fn open_passage(take passage: Passage) { @world.restaurant.open_passage(passage) }
-pub fn close_passage(id: PassageId) { @world.restaurant.close_passage(id) }
+pub fn open_passage(take passage: Passage) {
+  @world.restaurant.open_passage(passage)
+  @has_own_passages = true
+}
+
+pub fn close_passage(id: PassageId) {
+  @world.restaurant.close_passage(id)
+  @has_own_passages = true
+}
+
+const loss = "The passages that you've drawn and closed won't be kept."
 
 // Empties the restaurant, and lays its passages again.
-pub fn start_afresh(chosen: Plan) {
-  (@plan, @followed) = (chosen, none)
+pub action start_afresh(chosen: Plan) {
+  skip if running
+
+  if @has_own_passages and not await agrees_to_loss() { return }
+  (@plan, @followed, @has_own_passages) = (chosen, none, false)
   @world = World { restaurant: Restaurant(chosen, Random.below(1_000_000)) }
+}
+
+fn agrees_to_loss() -> Bool {
+  await dialog.confirm(
+    "Start afresh?",
+    detail: loss,
+    accept: "Lay new passages",
+    is_destructive: true,
+  )
+}
+
+task ask_before_leaving {
+  run while @has_own_passages
+
+  await router.ask_before_leaving(loss)
 }
 
 pub fn choose_menu(chosen: Menu) { @menu = chosen }

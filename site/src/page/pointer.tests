@@ -317,3 +317,19 @@ test "no key on any control, and no reload, loses a player's passages without as
   tab.reload()
   expect tab.browser_messages() == ["Leave site?"]
 }
+
+test "once the player agrees, a new floor plan is laid, and there's nothing more to ask" {
+  set_time_limit(8m)
+  tab = open_bare_restaurant()
+  draw_passage(tab, :pastry, :wine_cellar)
+  tab.click("Start afresh")
+  tab.click("Lay new passages")
+  expect not can_close(tab, between_rooms)
+
+  click_at(tab, vec2(36, 0))
+  tab.type("Floor plan", "Palace")
+  tab.click("Lay new passages")
+  expect can_close(tab, vec2(36, 0)) and tab.value("Floor plan") == "palace"
+  tab.reload()
+  expect tab.browser_messages().is_empty()
+}

@@ -333,3 +333,33 @@ test "once the player agrees, a new floor plan is laid, and there's nothing more
   tab.reload()
   expect tab.browser_messages().is_empty()
 }
+
+// Holds a key down until it has been heard this many times.
+fn hold(tab: BrowserTab, key: Str, times: Int) {
+  if times <= 0 { return }
+  tab.key_down(key)
+  for _ in 1..times { tab.key_repeat(key) }
+  tab.key_up(key)
+}
+
+test "the keys alone draw a passage, close it, and launch a banquet in a room" {
+  set_time_limit(8m)
+  tab = open_bare_restaurant()
+
+  // A step is three paces, and the pastry and the wine cellar are 49 and 80 east of the desk.
+  tab.focus(css("canvas"))
+  hold(tab, "right", 16)
+  tab.press("space")
+  hold(tab, "right", 11)
+  tab.press("space")
+  expect has_passage_at(tab, between_rooms)
+
+  hold(tab, "left", 5)
+  tab.press("enter")
+  expect not has_passage_at(tab, between_rooms)
+
+  // The wine cellar is now shut in. A key that's held launches only one banquet.
+  hold(tab, "right", 5)
+  hold(tab, "enter", 3)
+  expect tab.texts(css(".progress")) == ["1 job out, 1 with no way through to Wine cellar"]
+}

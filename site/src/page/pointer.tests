@@ -1,6 +1,7 @@
-import test_tabs { BrowserTab, becomes_true, css, wait }
+import test_tabs { BrowserTab, becomes_true, css, role, wait }
 import ../looking {
   color_of, is_blue, is_gold, is_near, is_purple, is_red, open_restaurant, pixel_of, redraw,
+  twin_of,
 }
 import ../rooms { Room }
 
@@ -362,4 +363,41 @@ test "the keys alone draw a passage, close it, and launch a banquet in a room" {
   hold(tab, "right", 5)
   hold(tab, "enter", 3)
   expect tab.texts(css(".progress")) == ["1 job out, 1 with no way through to Wine cellar"]
+}
+
+// Steers the ring to the nearest place to `goal` that whole steps can reach.
+fn steer_to(tab: BrowserTab, edit ring: Vec2, goal: Vec2) {
+  steps = ((goal - ring) / 3).map(it => it.round())
+  (across, down) = (steps.x.to_int_clamped(-99, 99), steps.y.to_int_clamped(-99, 99))
+  hold(tab, if across > 0 { "right" } else { "left" }, across.abs())
+  hold(tab, if down > 0 { "down" } else { "up" }, down.abs())
+  ring += steps * 3
+}
+
+test "the keys can point at every room and passage, and show every tip" {
+  set_time_limit(8m)
+  tab = open_restaurant()
+  tab.click("Pause")
+  var stops = Room.all.map(room => (room.center(), "{room.title}: press Enter to launch"))
+  for _, passage in twin_of(tab).house.building.passages {
+    stops.push((passage.track.points[7], "Press Enter to close this passage."))
+  }
+
+  tab.press_in("Launch", "shift+tab")
+  var ring = Vec2.zero()
+  while stops.min_by(((place, _)) => (place - ring).length()) is some((place, words)) {
+    steer_to(tab, edit ring, place)
+    expect tab.has_text(css(".hint"), words)
+    stops.retain(((other, _)) => other != place)
+  }
+
+  var tips = Set<Text>()
+  while tab.count(css(".banquet :focus")) == 0 {
+    tab.press("tab")
+    wait(1s)
+    for tip in tab.texts(role(:tooltip)) { tips.add(tip) }
+  }
+
+  expect tips.has("Guests come by themselves")
+    and tips.size == tab.count(css("[data-tip]:not(:disabled)"))
 }

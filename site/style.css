@@ -34,6 +34,8 @@ main {
 
 .share { position: absolute; translate: -50% -100%; padding: 0 4px; border-radius: 7px; font-size: 11px; line-height: 14px; font-weight: 600; color: var(--gold); background: #0d131cd0; pointer-events: none; }
 
+.ring { position: absolute; translate: -50% -50%; width: 18px; height: 18px; border: 2px solid #fff; border-radius: 50%; box-shadow: 0 0 0 2px #000, inset 0 0 0 2px #000; pointer-events: none; }
+
 .speech { padding: 3px 10px; border-radius: 12px; color: #21170a; background: var(--bubble); box-shadow: 0 2px 10px #000a; }
 .speech::after { content: ""; position: absolute; left: calc(50% - 6px); border: 6px solid transparent; }
 .speech.head-waiter { --bubble: var(--linen); translate: -50% calc(-100% - 6px); }

@@ -26,12 +26,16 @@ pub fn Camera.view(self) -> Camera2d {
 }
 
 // Zooms about a pixel that has just been dragged by `shift`, so that the same place stays under it.
-// The camera can't stray from the grounds, and at a zoom of 1 it's back in their middle.
 pub fn Camera.follow(edit self, pixel: Vec2, shift: Vec2, scale: F32) {
   held = @to_place(pixel - shift)
   @zoom = (@zoom * scale).clamp(1, closest_zoom)
+  @look_at(@center + held - @to_place(pixel))
+}
+
+// The camera can't stray from the grounds, and at a zoom of 1 it's back in their middle.
+pub fn Camera.look_at(edit self, place: Vec2) {
   leeway = grounds_reach * (1 - 1 / @zoom)
-  @center = (@center + held - @to_place(pixel)).min(leeway).max(leeway * -1)
+  @center = place.min(leeway).max(leeway * -1)
 }
 
 test "zooming in keeps the same place under the pointer, and zooming out shows everything again" {

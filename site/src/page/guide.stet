@@ -2,6 +2,7 @@
 import widgets/dialog
 import widgets/shortcuts { Command }
 import ./evening
+import ./keys
 
 type Action = launch | pause | guide
 
@@ -43,6 +44,10 @@ pub view Guide() {
         <li>"Launch a coronation on 16 grains, and watch the pleas fly."</li>
       </ul>
       <shortcuts.Sheet commands={commands}/>
+      <p>
+        "While the picture has the focus, + and − zoom, 0 shows everything, and a ring stands in for the mouse."
+      </p>
+      <shortcuts.Sheet commands={keys.commands}/>
       <footer>
         <button class="primary" on.click={@is_open = false}>"Back to the restaurant"</button>
       </footer>

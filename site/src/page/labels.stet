@@ -1,5 +1,5 @@
 // The words over the picture: the names of the rooms, the shares of gold, and what the waiters are
-// saying.
+// saying. The keys' ring is here too.
 import shading { Vec2, vec2 }
 import ../camera { Camera }
 import ../draw/sightings
@@ -11,7 +11,7 @@ import ./evening
 // Below this many pixels to a pace, the names would be wider than their rooms.
 const legible_scale: F32 = 3.4
 
-pub view Labels(camera: Camera) {
+pub view Labels(camera: Camera, ring: Vec2?) {
   live declarations = report.head_waiter_says(evening.world.restaurant)
   live announcements = report.rival_says(evening.world.restaurant)
 
@@ -32,6 +32,9 @@ pub view Labels(camera: Camera) {
     <Pinned class="speech rival" at={camera.to_pixels(vec2(0, hall_radius))}>
       <Speech speaker="Rival" sentences={@announcements}/>
     </Pinned>
+  }
+  if ring is some(place) {
+    <Pinned class="ring" at={camera.to_pixels(place)}>""</Pinned>
   }
 }
 

@@ -1,9 +1,11 @@
 // What the pointer does on the canvas. A tap launches a banquet or closes a passage. A drag from a
-// room draws passages, and any other drag, a pinch or the wheel moves the camera.
+// room draws passages, and any other drag, a pinch or the wheel moves the camera. The keys have
+// a pointer of their own, the ring, which can do all the same things.
 import shading { Vec2, vec2 }
 import extra/gestures { Motion }
 import ../camera { Camera }
 import ../draw/marks { Mark }
+import ../rooms { grounds_reach }
 import ../sketch { Sketch }
 import ../target
 import ./evening
@@ -16,13 +18,21 @@ var sketch: Sketch? = none
 // The pixel that a mouse is resting on.
 var hover: Vec2? = none
 
+// The place that the keys are pointing at, while they're in use.
+pub var ring: Vec2? = none
+
+// In paces, while the whole restaurant is in view. Any longer, and it could step over a passage.
+const ring_step: F32 = 3
+
+live pointed_at = @ring else @hover.map(pixel => @camera.to_place(pixel))
+
 // From any closer, the hall can fill the canvas, and there'd be no lawn left to drag.
 pub live can_draw = @camera.zoom <= 2.5
 
 pub live mark: Mark = if @sketch is some(sketch) {
   :sketch(sketch)
-} else if @hover is some(pixel)
-    and target.at(@camera.to_place(pixel), evening.world.restaurant.house.building) is some(found) {
+} else if @pointed_at is some(place)
+    and target.at(place, evening.world.restaurant.house.building) is some(found) {
   :target(found)
 } else {
   :nothing
@@ -45,6 +55,7 @@ pub fn zoom_by(factor: F64) { @camera.follow(@camera.window / 2, Vec2.zero(), F3
 pub fn press(event: PointerEvent) {
   if event.button != 0 { return }
   @pointers.press(event)
+  @ring = none
   @sketch = if @pointers.count() == 1 and @can_draw {
     Sketch.starting_at(@camera.to_place(pixel_under(event)))
   } else {
@@ -54,20 +65,24 @@ pub fn press(event: PointerEvent) {
 
 pub fn move(event: PointerEvent) {
   @hover = if @pointers.count() == 0 and not event.touch { pixel_under(event) } else { none }
+  if @sketch is none { @ring = none }
   motion = @pointers.move(event) else return
+  if @sketch is none { move_camera(motion) } else { draw_to(@camera.to_place(pixel_under(event))) }
+}
+
+fn draw_to(place: Vec2) {
   if edit @sketch is some(drawing) {
-    for passage in drawing.draw_to(@camera.to_place(pixel_under(event))) {
-      evening.open_passage(passage)
-    }
-  } else {
-    move_camera(motion)
+    for passage in drawing.draw_to(place) { evening.open_passage(passage) }
   }
 }
 
 pub fn lift(event: PointerEvent) {
   @sketch = none
-  if not @pointers.lift(event) { return }
-  match target.at(@camera.to_place(pixel_under(event)), evening.world.restaurant.house.building) {
+  if @pointers.lift(event) { tap(@camera.to_place(pixel_under(event))) }
+}
+
+fn tap(place: Vec2) {
+  match target.at(place, evening.world.restaurant.house.building) {
     some(:room(:hall)) => evening.launch(none)
     some(:room(room)) => evening.launch(room)
     some(:passage(id)) => evening.close_passage(id)
@@ -81,3 +96,29 @@ pub fn cancel(event: PointerEvent) {
 }
 
 pub fn leave() { @hover = none }
+
+// Moves the ring by whole steps, and keeps it in view. It first appears in the middle.
+pub fn move_ring(steps: Vec2) {
+  if @pointers.count() > 0 { return }
+  stepped = (@ring else @camera.center) + steps * (ring_step / @camera.zoom)
+  place = stepped.min(grounds_reach).max(grounds_reach * -1)
+  @ring = place
+  @camera.look_at(place)
+  draw_to(place)
+}
+
+pub fn show_ring() { move_ring(Vec2.zero()) }
+
+pub fn hide_ring() {
+  if @ring is not none { (@ring, @sketch) = (none, none) }
+}
+
+pub fn tap_at_ring() {
+  if @ring is some(place) and @sketch is none { tap(place) }
+}
+
+pub fn toggle_drawing() {
+  if @ring is some(place) {
+    @sketch = if @sketch is none { Sketch.starting_at(place) } else { none }
+  }
+}

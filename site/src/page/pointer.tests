@@ -366,12 +366,12 @@ test "the keys alone draw a passage, close it, and launch a banquet in a room" {
 }
 
 // Steers the ring to the nearest place to `goal` that whole steps can reach.
-fn steer_to(tab: BrowserTab, edit ring: Vec2, goal: Vec2) {
-  steps = ((goal - ring) / 3).map(it => it.round())
+fn steer_to(tab: BrowserTab, edit at: Vec2, goal: Vec2) {
+  steps = ((goal - at) / 3).map(it => it.round())
   (across, down) = (steps.x.to_int_clamped(-99, 99), steps.y.to_int_clamped(-99, 99))
   hold(tab, if across > 0 { "right" } else { "left" }, across.abs())
   hold(tab, if down > 0 { "down" } else { "up" }, down.abs())
-  ring += steps * 3
+  at += steps * 3
 }
 
 test "the keys can point at every room and passage, and show every tip" {
@@ -384,9 +384,9 @@ test "the keys can point at every room and passage, and show every tip" {
   }
 
   tab.press_in("Launch", "shift+tab")
-  var ring = Vec2.zero()
-  while stops.min_by(((place, _)) => (place - ring).length()) is some((place, words)) {
-    steer_to(tab, edit ring, place)
+  var at = Vec2.zero()
+  while stops.min_by(((place, _)) => (place - at).length()) is some((place, words)) {
+    steer_to(tab, edit at, place)
     expect tab.has_text(css(".hint"), words)
     stops.retain(((other, _)) => other != place)
   }
@@ -400,4 +400,24 @@ test "the keys can point at every room and passage, and show every tip" {
 
   expect tips.has("Guests come by themselves")
     and tips.size == tab.count(css("[data-tip]:not(:disabled)"))
+}
+
+test "the camera keeps the ring in view, and a mouse or a finger puts it away" {
+  set_time_limit(8m)
+  tab = open_bare_restaurant()
+  tap_at(tab, between_rooms)
+  expect tab.is_focused(css("canvas")) and tab.count(css(".ring")) == 0
+
+  for _ in 0..3 { tab.press("+") }
+  pastry = name_x(tab, :pastry)
+  hold(tab, "right", 150)
+  (shown, canvas) = (tab.bounding_box(css(".ring")), tab.bounding_box(css("canvas")))
+  expect shown.overlaps(canvas) and name_x(tab, :pastry) < pastry - 400.0
+
+  point_at(tab, between_rooms)
+  expect tab.count(css(".ring")) == 0
+  tab.press("left")
+  expect tab.count(css(".ring")) == 1
+  tab.press("tab")
+  expect tab.count(css(".ring")) == 0
 }

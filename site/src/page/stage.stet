@@ -7,6 +7,7 @@ import extra/gestures
 import ../draw/marks { Mark }
 import ../draw/scene { Scenery }
 import ./evening
+import ./keys
 import ./labels { Labels }
 import ./pointer
 
@@ -48,9 +49,9 @@ task play {
   }
 }
 
-fn steer(event: KeyEvent) {
-  window = pointer.camera.window
-  if gestures.key(event, window.x, window.y) is some(motion) { pointer.move_camera(motion) }
+// A click or a tap gives the canvas the focus too, and that shouldn't bring up the ring.
+fn take_focus() {
+  if not Window.find("canvas:focus-visible", "role").is_empty() { pointer.show_ring() }
 }
 
 fn hint(mark: Mark, can_draw: Bool) -> Text {
@@ -61,6 +62,16 @@ fn hint(mark: Mark, can_draw: Bool) -> Text {
     :target(:room(room)) => "{room.title}: click to launch a banquet, or drag to draw a passage."
     :target(:passage(_)) => "Click to close this passage."
     :sketch(_) => "Draw on to another room. The longer the passage, the longer the silence."
+  }
+}
+
+fn ring_hint(mark: Mark) -> Text {
+  match mark {
+    :nothing => "Take the ring to a room or a passage with the arrow keys."
+    :target(:room(room)) =>
+      "{room.title}: press Enter to launch a banquet, or Space to draw a passage."
+    :target(:passage(_)) => "Press Enter to close this passage."
+    :sketch(_) => "Draw on to another room with the arrow keys, and press Space to stop."
   }
 }
 
@@ -78,11 +89,21 @@ pub view Stage() {
       on.pointercancel={pointer.cancel(event)}
       on.pointerleave={pointer.leave()}
       on.wheel.prevent={pointer.move_camera(gestures.wheel(event, always_zooms: true))}
-      on.keydown={steer(event)}
+      on.keydown={keys.press(event)}
+      on.focus={take_focus()}
+      on.blur={pointer.hide_ring()}
     ></canvas>
     if @has_gpu == true {
-      <Labels camera={pointer.camera}/>
-      <p class="hint">{hint(pointer.mark, pointer.can_draw)}</p>
+      <Labels camera={pointer.camera} ring={pointer.ring}/>
+      <p class="hint">
+        {
+          if pointer.ring is none {
+            hint(pointer.mark, pointer.can_draw)
+          } else {
+            ring_hint(pointer.mark)
+          }
+        }
+      </p>
     }
     if @has_gpu == false {
       <p class="alert warning">"This page needs a browser with WebGPU."</p>

@@ -69,10 +69,11 @@ view FloorPlan() {
     >
       <Icon name={icons.rotate_ccw}/>
     </button>
-    <label data-tip="Guests come by themselves">
+    <label>
       <input
         type="checkbox"
         role="switch"
+        data-tip="Guests come by themselves"
         checked={evening.has_walk_ins}
         on.change={evening.allow_walk_ins(checked)}
       />

@@ -319,3 +319,17 @@ test "the page fits a phone" {
   expect not tab.overflows_horizontally(css("html"))
   expect tab.bounding_box(css("canvas")).width == 390.0
 }
+
+test "a small phone shows the whole of the token's menu" {
+  tab = open_tab("/")
+  tab.resize(360, 740)
+  token = tab.bounding_box("Token")
+  expect token.x + token.width <= 360.0
+}
+
+test "the guide opens at its beginning on a phone" {
+  tab = open_tab("/")
+  tab.resize(390, 800)
+  tab.click("How it works")
+  expect tab.bounding_box(css(".guide h2")).y >= 0.0
+}

@@ -1,5 +1,5 @@
 import shading { Vec2, vec2 }
-import test_tabs { BrowserTab, css, open_tab, wait }
+import test_tabs { BoundingBox, BrowserTab, css, open_tab, wait }
 import ./draw/sightings
 import ./errand { Errand }
 import ./looking {
@@ -7,6 +7,7 @@ import ./looking {
   is_worn_by, open_restaurant, pixel_of, redraw, twin_of, watch_until,
 }
 import ./party { Livery }
+import ./report
 import ./restaurant { Restaurant }
 import ./rooms { Room }
 import ./score { Score }
@@ -332,4 +333,30 @@ test "the guide opens at its beginning on a phone" {
   tab.resize(390, 800)
   tab.click("How it works")
   expect tab.bounding_box(css(".guide h2")).y >= 0.0
+}
+
+fn is_inside(box: BoundingBox, frame: BoundingBox) -> Bool {
+  frame.x <= box.x
+    and box.x + box.width <= frame.x + frame.width
+    and frame.y <= box.y
+    and box.y + box.height <= frame.y + frame.height
+}
+
+test "the controls, the waiters' words and the guide's title are whole in a window of any shape" {
+  set_time_limit(8m)
+  tab = open_restaurant()
+  _ = watch_until(tab, it => not report.head_waiter_says(it).is_empty())
+  tab.click("Pause")
+  for (width, height) in [(320, 568), (360, 740), (390, 800), (667, 375), (761, 900), (844, 390)] {
+    tab.resize(width, height)
+    wait(200ms)
+    window = BoundingBox { x: 0, y: 0, width: F64(width), height: F64(height) }
+    for box in tab.bounding_boxes(css(".toolbar :is(button, select, label), .speech, .hint")) {
+      expect is_inside(box, window)
+    }
+
+    tab.press("?")
+    expect is_inside(tab.bounding_box(css(".guide h2")), window)
+    tab.press("escape")
+  }
 }

@@ -106,7 +106,8 @@ dialog.guide { width: min(42rem, 94vw); max-width: none; }
 @media (max-width: 760px) {
   main { grid-template: "stage" 42dvh "toolbar" auto "panel" minmax(0, 1fr) / minmax(0, 1fr); }
   .panel { border-left: none; }
-  .toolbar { gap: 6px; padding: 6px 8px; }
+  .toolbar { align-items: center; justify-content: start; gap: 6px; padding: 6px 8px; }
+  .toolbar .group { display: contents; }
   .toolbar .zoom { display: none; }
-  .stage .hint { font-size: 11px; }
+  .stage .hint, .speech { font-size: 11px; }
 }

@@ -28,7 +28,8 @@ pub fn press_key(event: KeyEvent) {
 pub view Guide() {
   if @is_open {
     <dialog.Dialog class="guide" aria-label="How it works" on.close={@is_open = false}>
-      <h2>"How it works"</h2>
+      // Otherwise the focus would start at the button, and scroll the guide to its end.
+      <h2 tabindex="-1" autofocus>"How it works"</h2>
       <p>
         "How can you know that work is over, when it's spread about and any job may start others? The head waiter's answer is called weight throwing, or credit recovery."
       </p>

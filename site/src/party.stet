@@ -69,6 +69,7 @@ pub fn Party.step(edit self, edit house: House, patience: Tick) {
     share.errand is :at_bench(_, booking) and booking.start <= house.now < booking.end
   }
 
+  claim @rival.is_a_tick_after(old @rival)
   claim @rival.has_spoken == (old @rival.has_spoken or @rival.has_waited(patience))
 
   // He's judged by how things stand as he speaks, and the verdict is never changed.

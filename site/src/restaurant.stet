@@ -37,7 +37,8 @@ pub type Restaurant {
   claim every party in @departed {
     party.banquet.ledger.home == party.banquet.ledger.issued and party.announcement is not none
   }
-  // Nor does anybody stay on after the farewell.
+  // They go after the farewell, and no sooner or later.
+  claim every party in @departed { party.is_over_by(@house.now) }
   claim every party in @parties {
     party.has_heard_all_by(@house.now) and not party.is_over_by(@house.now)
   }
@@ -104,7 +105,14 @@ pub fn Restaurant.step(edit self, settings: Settings) {
       and settings.has_walk_ins
       and old @parties.size < walk_in_tables)
 
-  // The rival goes by the patience that he has been given.
+  // The rival measures a silence by the clock, and goes by the patience that he has been given.
+  claim @house.now == old @house.now + 1
+  claim every party in @parties {
+    every was in old @parties {
+      if was.livery == party.livery { party.rival.is_a_tick_after(was.rival) }
+    }
+  }
+
   claim every party in @parties { party.keeps_to(settings.patience, @house.now) }
 
   if settings.has_walk_ins and @house.now % walk_in_gap == 0 and @parties.size < walk_in_tables {
@@ -122,6 +130,9 @@ pub fn Restaurant.step(edit self, settings: Settings) {
     }
 
     invariant every it in @parties[..k] { it.keeps_to(settings.patience, now) }
+    invariant every i, it in @parties {
+      if i < k { it.rival.is_a_tick_after(before[i].rival) } else { it.rival == before[i].rival }
+    }
 
     invariant is_score_of(@score, @departed + @parties)
 

@@ -11,6 +11,11 @@ pub spec fn Rival.has_waited(self, patience: Tick) -> Bool {
   @quiet is some(ticks) and ticks >= max(patience, 1)
 }
 
+// Whether he has listened for just one tick more than he had.
+pub spec fn Rival.is_a_tick_after(self, before: Rival) -> Bool {
+  @quiet == 0 or @quiet == before.quiet.map(ticks => ticks + 1)
+}
+
 pub fn Rival.new() -> Rival { Rival {} }
 
 // Listens for one tick, and returns whether he announces the end. He does that only once.

@@ -42,6 +42,8 @@ pub fn Building.demolish(edit self, is_in_use: fn(PassageId) -> Bool) {
   @passages.retain((id, passage) => passage.is_open or is_in_use(id))
 }
 
+pub spec fn Building.is_open(self, id: PassageId) -> Bool { @passages.get(id)?.is_open == true }
+
 // Whether it's open, and runs between these two rooms in either direction.
 pub spec fn Passage.joins(self, one: Room, other: Room) -> Bool {
   @is_open and ((@from == one and @to == other) or (@from == other and @to == one))

@@ -76,7 +76,7 @@ pub fn Ledger.update<Errand: Laden + Copy + Owned>(edit self, id: ShareId, take 
   claim work_in(@shares)
     == work_in(old @shares) - (old @shares)[id].errand.work_left() + errand.work_left()
 
-  @shares[id] = Share { grains: @grains_of(id), errand }
+  @shares[id] = Share { grains: @shares[id].grains, errand }
 }
 
 // Replaces a job with its offspring, which share its gold as evenly as whole grains allow. If there

@@ -76,6 +76,13 @@ pub fn Restaurant.launch(edit self, menu: Menu, token: Grains, first_stop: Room?
       and party.banquet.ledger.issued == token
   }
 
+  // Its first order is for the room that was chosen.
+  claim if result and first_stop is some(room) and @parties.last() is some(party) {
+    every _, share in party.banquet.ledger.shares {
+      share.errand is :order(_, trip) and trip.goal == room
+    }
+  }
+
   livery = @free_livery() else return false
 
   // If the hall is shut in, the order waits there for a way to the bakery, as its card will say.
@@ -94,6 +101,11 @@ fn Restaurant.free_livery(self) -> Livery? {
 pub fn Restaurant.open_passage(edit self, take passage: Passage) { @house.building.open(passage) }
 
 pub fn Restaurant.close_passage(edit self, id: PassageId) {
+  // That passage is no longer open, and every other that was open still is.
+  claim every other: PassageId {
+    @house.building.is_open(other) == (other != id and (old @house.building).is_open(other))
+  }
+
   @house.building.close(id)
   @demolish_empty_passages()
 }

@@ -14,7 +14,7 @@ pub const plea_speed: F32 = 0.45
 pub fn runner_speed(id: ShareId) -> F32 { order_speed * (0.86 + F32(id % 5) * 0.07) }
 
 // All that can become of an errand in one turn, where none means that it's over. It never jumps,
-// and its walk doesn't end until it has reached the right room.
+// and its walk doesn't end until it has reached the right room. No job skips its cooking.
 pub spec fn is_turn(
   id: ShareId,
   before: Errand,
@@ -25,8 +25,9 @@ pub spec fn is_turn(
   match before {
     :order(_, trip) => match after {
       some(:order(_, on)) => trip.can_walk_to(on, building, runner_speed(id))
-      some(:at_bench(_, booking)) =>
-        booking.room == trip.goal and trip.can_reach(trip.goal, building, runner_speed(id))
+      some(:at_bench(_, booking)) => booking.room == trip.goal
+        and trip.can_reach(trip.goal, building, runner_speed(id))
+        and now <= booking.start < booking.end
       else => false
     }
     :at_bench(_, booking) if now < booking.end => identical(after, before)

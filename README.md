@@ -10,10 +10,13 @@ An enormous restaurant, seen from above at night, in which jobs spawn more jobs 
 
 - **Click a room** to launch a banquet there. Choose its menu and the size of its token below the picture.
 - **Drag from room to room** to draw a passage. It's as long and as slow as you draw it.
-- **Click a passage** to close it, and see gold stranded until you draw it another way home.
+- **Click a passage** to close it, and see gold stranded until you draw it another way home. A banquet's card names the rooms that its errands can't reach.
 - **Choose a banquet's card** to follow it alone, with each errand's grains counted.
 - **Set the rival's patience,** and try to make him both safe and quick.
 - Zoom and pan, pause or change the pace, or start afresh in a palace, a labyrinth or a bare restaurant. "How it works" explains the picture and lists the keys.
+- **With no mouse,** tab to the picture. The arrows move a ring, Enter clicks there, and Space starts and stops drawing.
+
+Nothing is saved. Once you've drawn or closed a passage, the page asks before it starts afresh, and has the browser ask before you leave.
 
 ## The rules
 
@@ -24,7 +27,7 @@ These are proved, whatever is launched, drawn or closed.
 - A banquet's grains at home and its grains out with errands always add up to the amount issued. Every errand in its ledger holds at least one grain.
 - A job divides its gold just when there's a grain for each of its offspring, and their shares then differ by one at most.
 - Gold changes hands only where its carrier has arrived. Takings are counted in the hall, a purse is handed over in its job's room, and offspring set out from their parent's.
-- An errand gets to another room only by walking the whole length of a passage, which was open when it set off.
+- An errand gets to another room only by walking the whole length of a passage, which was open when it set off. Closing a passage closes that one, and no other.
 - The figures behind a card's bar are the gold at home, the gold that's returning, and all the rest.
 
 **A job with too little gold**
@@ -36,14 +39,15 @@ These are proved, whatever is launched, drawn or closed.
 **The head waiter**
 
 - He declares a banquet finished in the tick when its last grain comes home, which is when its last errand ends. He does that once.
-- No job is dropped or counted twice, so a banquet that has been declared has done every job on its menu.
-- His words are true of the banquet that he names, and a card's words are "Finished" just when every grain is home.
-- The guests stay until every grain is home and the rival has spoken, and leave after the farewell. No two parties share a table, and a launch is refused only if every table is taken.
+- No job is dropped, counted twice or done without being cooked, so a banquet that has been declared has done every job on its menu.
+- His words name every banquet that he has declared in the last five seconds, and no other. They're true of each, and a card's words are "Finished" just when every grain is home.
+- The guests stay until every grain is home and the rival has spoken, and leave after the farewell. No two parties share a table, and a launch is refused only if every table is taken. Its first order is for the room that was chosen.
 
 **The rival and the score**
 
 - He hears a banquet just when one of its jobs is being cooked. He announces it once at most, and does so as soon as a noise has been followed by a silence as long as his patience.
 - He's "too soon" just when a job is left as he speaks, and the jobs that he missed are those that are out. Otherwise he's first if some gold is still on its way, and late if it's all home. A verdict never changes.
+- His words too name just the banquets that he has announced in the last five seconds, and he owns up to each that was too soon.
 - Each banquet counts once in the head waiter's score when it's declared, and once in the rival's, under its verdict, when he has spoken.
 
 The proofs stop at the restaurant's state and a few of its sentences, and speak only of calls that return. They say where an errand may go, and not that it gets there. So these are only tested:
@@ -51,12 +55,13 @@ The proofs stop at the restaurant's state and a few of its sentences, and speak 
 - Errands keep moving, and every banquet ends, as long as its errands have a way through. Gold goes home by the shortest way, which is compared with every other as passages come and go.
 - A passage is as long as it was drawn, and an errand is shown where it has walked to. A closed passage stands until its last walker has left.
 - The code doesn't panic. That the ledger is asked only about errands that it has, and issues nothing once it's declared, is checked on every call.
-- Which banquet a waiter speaks of when several have just ended, how long his words last, and the rest of a card's words.
+- The order of the head waiter's sentences, and the rest of a card's words. Joining stranded errands to the rooms on their card frees a banquet.
 - The page passes on what's chosen, and shows the scores, figures and words that it's given.
-- The mouse, taps, drawing with a finger, pinches and an interrupted touch. The fingers are Chromium's simulated ones.
+- The page asks before a player's passages are lost, and its controls fit windows from 320 pixels wide.
+- The keys, the mouse, taps, drawing with a finger, pinches and an interrupted touch. The fingers are Chromium's simulated ones.
 - The picture matches the ledger, and each grain is drawn once. The trails are only light, and aren't gold. Tests in a browser look for each kind of errand, the plates, the waiters and the passages, on a GPU that's drawn in software. It hasn't been tried on a real one.
 
-Where the brief is silent, I chose these. A job gives all of its gold to its offspring, and keeps none. A purse has 16 grains. Most orders take a passage to a next room, chosen at random, and a few cross the building. There are six tables, and guests who come by themselves take four at most. Whoever is in a passage when it's closed walks on to its end. The page always opens half a minute into the same evening.
+Where the brief is silent, I chose these. A job gives all of its gold to its offspring, and keeps none. A purse has 16 grains. Most orders take a passage to a next room, chosen at random, and a few cross the building. There are six tables, and guests who come by themselves take four at most. Whoever is in a passage when it's closed walks on to its end. An order keeps its room even when there's no way to it, and one that's launched to no room while the hall is shut in is for the bakery. The page always opens half a minute into the same evening.
 
 ## The code
 
@@ -70,6 +75,6 @@ It's all in site/src.
 | rival, party, score, restaurant, report | The rival, the score and what's said about them |
 | rooms, building, plans, track, trip, sketch, target | The rooms, the passages and the ways through them |
 | draw/ | The picture, which scene.stet puts together, mostly out of the one shape in shapes.stet |
-| page/ | The page's state, its pointer and its views |
+| page/ | The page's state, its pointer, its keys and its views |
 
 The page uses Stet's look, icons, gestures, zoom buttons, dialog, toasts, tooltips and shortcuts. It leaves out `Zoomable` itself, which would enlarge the canvas's pixels and take the drags that draw passages. It leaves out extra/data_table too, since the banquets are at most six cards, with nothing to sort or filter.

@@ -21,7 +21,7 @@ var hover: Vec2? = none
 // The place that the keys are pointing at, while they're in use.
 pub var ring: Vec2? = none
 
-// In paces, while the whole restaurant is in view. Any longer, and it could step over a passage.
+// In paces, while the whole restaurant is in view. It's too short to step over a passage.
 const ring_step: F32 = 3
 
 live pointed_at = @ring else @hover.map(pixel => @camera.to_place(pixel))

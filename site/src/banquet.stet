@@ -205,6 +205,8 @@ spec fn Banquet.is_over(self, id: ShareId) -> Bool { not @ledger.shares.has(id) 
 spec fn Banquet.work_of(self, id: ShareId) -> Int? { @ledger.shares.get(id)?.errand.work_left() }
 
 fn carry_order(id: ShareId, work: Work, take trip: Trip, edit house: House) -> Errand {
+  claim is_turn(id, Errand.order(work, old trip), result, old house.building, old house.now)
+
   trip.advance(house.building, runner_speed(id))
   if trip.has_arrived() { :at_bench(work, house.book(trip.room)) } else { :order(work, trip) }
 }

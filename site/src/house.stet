@@ -15,6 +15,8 @@ const far_order_chance = 0.12
 pub data House { building: Building, kitchens: Kitchens = Kitchens(), now: Tick = 0, rng: Rng }
 
 pub fn House.book(edit self, room: Room) -> Booking {
+  claim result.room == room and @now <= result.start < result.end
+
   @kitchens.book(room, @now, @rng.between(quickest_job, slowest_job))
 }
 

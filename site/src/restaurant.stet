@@ -154,6 +154,10 @@ pub fn Restaurant.step(edit self, settings: Settings) {
     proof count_keeps_up(counted, @score, parties, @departed.size + k, party, now)
   }
 
+  prove every later, party in @parties {
+    every earlier in 0..later { @parties[earlier].livery != party.livery }
+  }
+
   spec everyone = @departed + @parties
   @departed = proof_only(@departed + @parties.filter(party => party.is_over_by(now)))
   @parties.retain(party => party.leaves_at() != @house.now)

@@ -3,8 +3,8 @@ import test_tabs { BoundingBox, BrowserTab, css, open_tab, wait }
 import ./draw/sightings
 import ./errand { Errand }
 import ./looking {
-  color_of, is_blue, is_dark, is_gold, is_orange, is_green, is_near, is_purple, is_red, is_white,
-  is_worn_by, open_restaurant, pixel_of, redraw, twin_of, watch_until,
+  color_of, is_blue, is_dark, is_gold, is_orange, is_green, is_inside, is_near, is_purple, is_red,
+  is_white, is_worn_by, open_restaurant, pixel_of, redraw, twin_of, watch_until,
 }
 import ./party { Livery }
 import ./report
@@ -333,13 +333,6 @@ test "the guide opens at its beginning on a phone" {
   tab.resize(390, 800)
   tab.click("How it works")
   expect tab.bounding_box(css(".guide h2")).y >= 0.0
-}
-
-fn is_inside(box: BoundingBox, frame: BoundingBox) -> Bool {
-  frame.x <= box.x
-    and box.x + box.width <= frame.x + frame.width
-    and frame.y <= box.y
-    and box.y + box.height <= frame.y + frame.height
 }
 
 test "the controls, the waiters' words and the guide's title are whole in a window of any shape" {

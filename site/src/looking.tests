@@ -1,9 +1,10 @@
-// Helpers for tests that look at the picture.
+// Helpers for tests that look at the picture, and point at it.
 import shading { Vec2, vec2 }
-import test_tabs { BrowserTab, TestColor, css, open_blank_tab, wait }
+import test_tabs { BoundingBox, BrowserTab, TestColor, css, open_blank_tab, wait }
 import ./camera { Camera }
 import ./party { Livery }
 import ./restaurant { Restaurant, Settings }
+import ./rooms { Room }
 import ./world
 
 // Drawing is slow without a real GPU, so frames are few, and are drawn only during `redraw`.
@@ -19,6 +20,14 @@ pub fn open_restaurant(has_touch_screen: Bool = false) -> BrowserTab {
   tab
 }
 
+// Starts afresh with no guests, and with only the hall's own passages.
+pub fn open_bare_restaurant() -> BrowserTab {
+  tab = open_restaurant(has_touch_screen: true)
+  tab.click("Walk-ins")
+  tab.type("Floor plan", "Bare")
+  tab
+}
+
 pub fn redraw(tab: BrowserTab) {
   tab.set_gpu_drawing(true)
   wait(200ms)
@@ -30,6 +39,36 @@ pub fn pixel_of(tab: BrowserTab, place: Vec2) -> (F64, F64) {
   canvas = tab.bounding_box(css("canvas"))
   pixel = Camera { window: vec2(F32(canvas.width), F32(canvas.height)) }.to_pixels(place)
   (pixel.x, pixel.y)
+}
+
+pub fn point_at(tab: BrowserTab, place: Vec2) {
+  (x, y) = pixel_of(tab, place)
+  tab.point_at(css("canvas"), x, y)
+}
+
+pub fn click_at(tab: BrowserTab, place: Vec2) {
+  point_at(tab, place)
+  tab.pointer_down()
+  tab.pointer_up()
+}
+
+pub fn draw_passage(tab: BrowserTab, from: Room, to: Room) {
+  point_at(tab, from.center())
+  tab.pointer_down()
+  point_at(tab, to.center())
+  tab.pointer_up()
+}
+
+pub fn can_close(tab: BrowserTab, place: Vec2) -> Bool {
+  point_at(tab, place)
+  tab.is_visible("Click to close this passage.")
+}
+
+pub fn is_inside(box: BoundingBox, frame: BoundingBox) -> Bool {
+  frame.x <= box.x
+    and box.x + box.width <= frame.x + frame.width
+    and frame.y <= box.y
+    and box.y + box.height <= frame.y + frame.height
 }
 
 pub fn color_of(tab: BrowserTab, place: Vec2) -> TestColor {

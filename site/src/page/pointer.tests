@@ -1,22 +1,11 @@
 import test_tabs { BrowserTab, becomes_true, css, role, wait }
 import ../looking {
-  color_of, is_blue, is_gold, is_near, is_purple, is_red, open_restaurant, pixel_of, redraw,
-  twin_of,
+  can_close, click_at, color_of, draw_passage, is_blue, is_gold, is_near, is_purple, is_red,
+  open_bare_restaurant, open_restaurant, pixel_of, point_at, redraw, twin_of,
 }
 import ../rooms { Room }
 
 with test_tabs
-
-fn point_at(tab: BrowserTab, place: Vec2) {
-  (x, y) = pixel_of(tab, place)
-  tab.point_at(css("canvas"), x, y)
-}
-
-fn click_at(tab: BrowserTab, place: Vec2) {
-  point_at(tab, place)
-  tab.pointer_down()
-  tab.pointer_up()
-}
 
 test "a click on a room sends a whole token there, until the tables run out" {
   set_time_limit(8m)
@@ -136,14 +125,6 @@ fn finger_move(tab: BrowserTab, place: Vec2, finger: Int = 1) {
 fn tap_at(tab: BrowserTab, place: Vec2) {
   finger_down(tab, place)
   tab.finger_up()
-}
-
-// Starts afresh with no guests, and with only the hall's own passages.
-fn open_bare_restaurant() -> BrowserTab {
-  tab = open_restaurant(has_touch_screen: true)
-  tab.click("Walk-ins")
-  tab.type("Floor plan", "Bare")
-  tab
 }
 
 // How far across the page a room's name is centered.
@@ -268,13 +249,6 @@ test "two banquets that are shut in together, and then let out, are both declare
   ]
 }
 
-fn draw_passage(tab: BrowserTab, from: Room, to: Room) {
-  point_at(tab, from.center())
-  tab.pointer_down()
-  point_at(tab, to.center())
-  tab.pointer_up()
-}
-
 test "a passage that was drawn outlasts the key that launches, while the floor plan has the focus" {
   set_time_limit(8m)
   tab = open_bare_restaurant()
@@ -286,11 +260,6 @@ test "a passage that was drawn outlasts the key that launches, while the floor p
   tab.press_in("Floor plan", "l")
   tab.press("escape")
   expect drawn.all(place => can_close(tab, place)) and tab.value("Floor plan") == "bare"
-}
-
-fn can_close(tab: BrowserTab, place: Vec2) -> Bool {
-  point_at(tab, place)
-  tab.is_visible("Click to close this passage.")
 }
 
 test "no key on any control, and no reload, loses a player's passages without asking" {

@@ -4,7 +4,7 @@ import test_tabs { BoundingBox, BrowserTab, TestColor, css, open_blank_tab, wait
 import ./camera { Camera }
 import ./party { Livery }
 import ./restaurant { Restaurant, Settings }
-import ./rooms { Room }
+import ./rooms { Room, hall_radius, station_reach }
 import ./world
 
 // Drawing is slow without a real GPU, so frames are few, and are drawn only during `redraw`.
@@ -28,6 +28,12 @@ pub fn open_bare_restaurant() -> BrowserTab {
   tab
 }
 
+// The page takes in its new size at the next frame.
+pub fn resize(tab: BrowserTab, width: Int, height: Int) {
+  tab.resize(width, height)
+  wait(200ms)
+}
+
 pub fn redraw(tab: BrowserTab) {
   tab.set_gpu_drawing(true)
   wait(200ms)
@@ -39,6 +45,14 @@ pub fn pixel_of(tab: BrowserTab, place: Vec2) -> (F64, F64) {
   canvas = tab.bounding_box(css("canvas"))
   pixel = Camera { window: vec2(F32(canvas.width), F32(canvas.height)) }.to_pixels(place)
   (pixel.x, pixel.y)
+}
+
+// Where a room and its walls are in the window, while the whole restaurant is in view.
+pub fn box_of(room: Room, canvas: BoundingBox) -> BoundingBox {
+  camera = Camera { window: vec2(F32(canvas.width), F32(canvas.height)) }
+  reach = (if room == :hall { vec2(hall_radius, hall_radius) } else { station_reach }) + 1
+  (corner, size) = (camera.to_pixels(room.center() - reach), reach * 2 * camera.pixels_per_pace())
+  BoundingBox { x: canvas.x + corner.x, y: canvas.y + corner.y, width: size.x, height: size.y }
 }
 
 pub fn point_at(tab: BrowserTab, place: Vec2) {

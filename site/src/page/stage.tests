@@ -1,5 +1,5 @@
-import test_tabs { BrowserTab, css }
-import ../looking { box_of, open_bare_restaurant, resize }
+import test_tabs { BoundingBox, BrowserTab, css }
+import ../looking { box_of, is_inside, open_bare_restaurant, point_at, resize, windows }
 import ../rooms { Room }
 
 with test_tabs
@@ -15,4 +15,41 @@ test "the hint leaves the top row of rooms in view" {
   (width, height) = each((1200, 700), (844, 390))
   resize(tab, width, height)
   expect rooms_under_hint(tab) == []
+}
+
+// Brings up each of the hints that go with the whole restaurant, the longest among them.
+fn with_each_hint(tab: BrowserTab, look: fn()) {
+  for place in [vec2(32, 12), vec2(36, 0), Room.confectionery.center()] {
+    point_at(tab, place)
+    look()
+  }
+
+  tab.pointer_down()
+  point_at(tab, vec2(-64, 12))
+  look()
+  tab.pointer_up()
+
+  // The ring starts in the hall, and goes by its eastern passage to the lawn.
+  for key in ["0", "space"] + List.filled(9, "right") + ["space", "down", "down"] {
+    tab.press_in(css("canvas"), key)
+    if key != "right" { look() }
+  }
+}
+
+test "in any window, every hint is whole, covers no room, and leaves the picture where it is" {
+  set_time_limit(8m)
+  tab = open_bare_restaurant()
+  for (width, height) in windows {
+    resize(tab, width, height)
+    window = BoundingBox { x: 0, y: 0, width: F64(width), height: F64(height) }
+    canvas = tab.bounding_box(css("canvas"))
+    var hints = Set<Text>()
+    with_each_hint(tab, () => {
+      hints.add(tab.texts(css(".hint"))[0])
+      expect rooms_under_hint(tab) == [] and is_inside(tab.bounding_box(css(".hint")), window)
+      expect tab.bounding_box(css("canvas")) == canvas
+    })
+
+    expect hints.size == 8
+  }
 }

@@ -23,11 +23,16 @@ main {
 
 /* The picture, and the words over it */
 
-.stage { grid-area: stage; position: relative; overflow: hidden; user-select: none; }
+.stage { grid-area: stage; container-type: inline-size; display: flex; flex-direction: column; user-select: none; }
+.picture { flex: 1; position: relative; overflow: hidden; }
 .stage canvas { position: absolute; inset: 0; width: 100%; height: 100%; touch-action: none; }
 .stage canvas.pointing { cursor: pointer; }
-.stage .hint { position: absolute; top: 6px; left: 50%; translate: -50%; width: max-content; max-width: 94%; margin: 0; padding: 3px 12px; border-radius: 14px; font-size: 13px; text-align: center; color: var(--linen); background: #0d131cc0; pointer-events: none; }
 .stage .alert { position: absolute; inset: 1rem 1rem auto; }
+
+/* The hint's strip is as tall as the longest hint, so that the picture stays still as they change. */
+.hint { display: grid; place-content: center; min-height: 22px; margin: 0; padding: 0 8px; font-size: 13px; line-height: 14px; text-align: center; color: var(--linen); }
+@container (width < 560px) { .hint { min-height: 18px; font-size: 11px; } }
+@container (width < 460px) { .hint { min-height: 30px; } }
 
 .room-name, .speech { position: absolute; pointer-events: none; white-space: nowrap; font-family: var(--font-heading); }
 .room-name { translate: -50% -15%; font-size: 11px; letter-spacing: 0.04em; color: #e6dcc6; opacity: 0.85; text-shadow: 0 0 3px #000, 0 1px 2px #000, 0 0 6px #000; }
@@ -109,5 +114,5 @@ dialog.guide { width: min(42rem, 94vw); max-width: none; }
   .toolbar { align-items: center; justify-content: start; gap: 6px; padding: 6px 8px; }
   .toolbar .group { display: contents; }
   .toolbar .zoom { display: none; }
-  .stage .hint, .speech { font-size: 11px; }
+  .speech { font-size: 11px; }
 }

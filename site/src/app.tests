@@ -281,7 +281,8 @@ test "a room's name is just below it" {
   tab = open_restaurant()
   name = tab.bounding_box(css(".room-name", text: "Grill"))
   (x, y) = pixel_of(tab, Room.grill.center() + vec2(0, 6.5))
-  expect (name.x + name.width / 2.0 - x).abs() < 2.0 and 0.0 <= name.y - y < 10.0
+  top = tab.bounding_box(css("canvas")).y
+  expect (name.x + name.width / 2.0 - x).abs() < 2.0 and 0.0 <= name.y - top - y < 10.0
 }
 
 test "the picture comes back after the GPU has been lost" {

@@ -77,6 +77,23 @@ fn ring_hint(mark: Mark) -> Text {
 
 pub view Stage() {
   <div class="stage" data-tick={evening.world.restaurant.house.now}>
+    if @has_gpu == true {
+      <p class="hint">
+        {
+          if pointer.ring is none {
+            hint(pointer.mark, pointer.can_draw)
+          } else {
+            ring_hint(pointer.mark)
+          }
+        }
+      </p>
+    }
+    <Picture/>
+  </div>
+}
+
+view Picture() {
+  <div class="picture">
     <canvas
       role="img"
       aria-label="A restaurant seen from above. Errands carry gold between its workstations, and back to the head waiter in the hall."
@@ -93,18 +110,7 @@ pub view Stage() {
       on.focus={take_focus()}
       on.blur={pointer.hide_ring()}
     ></canvas>
-    if @has_gpu == true {
-      <Labels camera={pointer.camera} ring={pointer.ring}/>
-      <p class="hint">
-        {
-          if pointer.ring is none {
-            hint(pointer.mark, pointer.can_draw)
-          } else {
-            ring_hint(pointer.mark)
-          }
-        }
-      </p>
-    }
+    if @has_gpu == true { <Labels camera={pointer.camera} ring={pointer.ring}/> }
     if @has_gpu == false {
       <p class="alert warning">"This page needs a browser with WebGPU."</p>
     }

@@ -1,6 +1,6 @@
 // Helpers for tests that look at the picture, and point at it.
 import shading { Vec2, vec2 }
-import test_tabs { BoundingBox, BrowserTab, TestColor, css, open_blank_tab, wait }
+import test_tabs { BoundingBox, BrowserTab, TestColor, becomes_true, css, open_blank_tab, wait }
 import ./camera { Camera }
 import ./party { Livery }
 import ./restaurant { Restaurant, Settings }
@@ -82,6 +82,31 @@ pub fn draw_passage(tab: BrowserTab, from: Room, to: Room) {
 pub fn can_close(tab: BrowserTab, place: Vec2) -> Bool {
   point_at(tab, place)
   tab.is_visible("Click to close this passage.")
+}
+
+// This is on the grill's passage in a bare restaurant.
+pub const by_the_grill = vec2(15, -31)
+
+// Launches six suppers at the grill, and closes its passage while their first orders are in it.
+pub fn shut_six_suppers_in(tab: BrowserTab) {
+  tab.type("Menu", "Supper, 16 jobs")
+  for _ in 0..6 { click_at(tab, Room.grill.center()) }
+  wait(200ms)
+  click_at(tab, by_the_grill)
+}
+
+pub fn wait_for_last_job(tab: BrowserTab) {
+  tab.click("4×")
+  expect becomes_true(120s, () => tab.texts(css(".progress")).all(it => it.contains("No jobs left")))
+  tab.click("1×")
+}
+
+// Opens the page, and pauses it at this tick, which has to be a multiple of twelve.
+pub fn open_paused_at(tick: Int) -> BrowserTab {
+  tab = open_restaurant()
+  _ = watch_until(tab, it => it.house.now == tick)
+  tab.click("Pause")
+  tab
 }
 
 pub fn is_inside(box: BoundingBox, frame: BoundingBox) -> Bool {

@@ -1,6 +1,7 @@
 // Helpers for tests that look at the picture, and point at it.
 import shading { Vec2, vec2 }
 import test_tabs { BoundingBox, BrowserTab, TestColor, becomes_true, css, open_blank_tab, wait }
+import ./building { Passage }
 import ./camera { Camera }
 import ./party { Livery }
 import ./restaurant { Restaurant, Settings }
@@ -84,15 +85,17 @@ pub fn can_close(tab: BrowserTab, place: Vec2) -> Bool {
   tab.is_visible("Click to close this passage.")
 }
 
-// This is on the grill's passage in a bare restaurant.
-pub const by_the_grill = vec2(15, -31)
+pub const next_to_the_hall: List<Room> = [:pastry, :soups, :tea_room, :sauces, :bakery, :grill]
+
+// The middle of the passage that one of those rooms begins with.
+pub fn way_to(room: Room) -> Vec2 { Passage.between(:hall, room).track.points[7] }
 
 // Launches six suppers at the grill, and closes its passage while their first orders are in it.
 pub fn shut_six_suppers_in(tab: BrowserTab) {
   tab.type("Menu", "Supper, 16 jobs")
   for _ in 0..6 { click_at(tab, Room.grill.center()) }
   wait(200ms)
-  click_at(tab, by_the_grill)
+  click_at(tab, way_to(:grill))
 }
 
 pub fn wait_for_last_job(tab: BrowserTab) {

@@ -1,7 +1,7 @@
-import test_tabs { BrowserTab, becomes_true, css }
+import test_tabs { BrowserTab, becomes_true, css, wait }
 import ../looking {
-  draw_passage, is_inside, open_bare_restaurant, open_paused_at, resize, shut_six_suppers_in,
-  wait_for_last_job,
+  click_at, draw_passage, is_inside, next_to_the_hall, open_bare_restaurant, open_paused_at, resize,
+  shut_six_suppers_in, wait_for_last_job, way_to, windows,
 }
 
 with test_tabs
@@ -36,4 +36,59 @@ test "the rival's blunder is inside the picture, even from close up" {
   for _ in 0..2 { tab.click("Zoom in") }
   expect tab.texts(css(".speech.rival")) == ["Rival: Not a sound. Ruby is finished! …Oh."]
   expect_legible_speech(tab)
+}
+
+// Pauses a bare restaurant while both waiters are speaking of this many banquets.
+fn make_both_speak(tab: BrowserTab, banquets: Int) {
+  tab.type("Menu", "Supper, 16 jobs")
+  tab.type("Token", "1,024 grains")
+  tab.type("The rival's patience", "720")
+  kitchens = next_to_the_hall[..banquets]
+  for room in kitchens { click_at(tab, room.center()) }
+  wait(200ms)
+  for room in kitchens { click_at(tab, way_to(room)) }
+  wait_for_last_job(tab)
+  for room in kitchens { draw_passage(tab, room, :hall) }
+  expect becomes_true(5s, () => tab.count(css(".banquet.finished")) == banquets)
+  tab.type("The rival's patience", "30")
+  wait(200ms)
+  tab.click("Pause")
+  for waiter in [".head-waiter", ".rival"] {
+    words = tab.texts(css(".speech{waiter}"))[0]
+    expect Livery.all.count(livery => words.contains(livery.title)) == banquets
+  }
+}
+
+// The whole restaurant, the hall from nearer and nearer, and then two far corners.
+fn from_each_viewpoint(tab: BrowserTab, look: fn()) {
+  look()
+  for _ in 0..2 {
+    tab.click("Zoom in")
+    look()
+  }
+
+  for (from, to) in [(0.9, 0.1), (0.1, 0.9)] {
+    canvas = tab.bounding_box(css("canvas"))
+    for _ in 0..5 {
+      tab.point_at(css("canvas"), canvas.width * from, canvas.height * from)
+      tab.pointer_down()
+      tab.point_at(css("canvas"), canvas.width * to, canvas.height * to)
+      tab.pointer_up()
+    }
+
+    look()
+  }
+}
+
+test "all that both waiters say can be read, in any window and from any viewpoint" {
+  set_time_limit(8m)
+  tab = open_bare_restaurant()
+  make_both_speak(tab, each(6, 2))
+  from_each_viewpoint(tab, () => {
+    for (width, height) in windows {
+      resize(tab, width, height)
+      expect tab.count(css(".speech")) == 2
+      expect_legible_speech(tab)
+    }
+  })
 }

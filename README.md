@@ -40,14 +40,14 @@ These are proved, whatever is launched, drawn or closed.
 
 - He declares a banquet finished in the tick when its last grain comes home, which is when its last errand ends. He does that once.
 - No job is dropped, counted twice or done without being cooked, so a banquet that has been declared has done every job on its menu.
-- His words name every banquet that he has lately declared, and no other. They're true of each, and a card's words are "Finished" just when every grain is home.
+- He speaks of every banquet that he has lately declared, and no other: a sentence each for one or two, and one sentence for more. His words are true of each, and a card's words are "Finished" just when every grain is home.
 - The guests stay until every grain is home and the rival has spoken, and leave after the farewell. No two parties share a table, and a launch is refused only if every table is taken. Its first order is for the room that was chosen.
 
 **The rival and the score**
 
 - He hears a banquet just when one of its jobs is being cooked. He announces it once at most, and does so as soon as a noise has been followed by a silence as long as his patience.
 - He's "too soon" just when a job is left as he speaks, and the jobs that he missed are those that are out. Otherwise he's first if some gold is still on its way, and late if it's all home. A verdict never changes.
-- His words too name just the banquets that he has lately announced, and he owns up to each that was too soon.
+- He too speaks of just the banquets that he has lately announced, and he owns up to just those that were too soon. Of three or more, those share one sentence, and the rest another.
 - Each banquet counts once in the head waiter's score when it's declared, and once in the rival's, under its verdict, when he has spoken.
 
 The proofs stop at the restaurant's state and a few of its sentences, and speak only of calls that return. They say where an errand may go, and not that it gets there. So these are only tested:
@@ -55,7 +55,7 @@ The proofs stop at the restaurant's state and a few of its sentences, and speak 
 - Errands keep moving, and every banquet ends, as long as its errands have a way through. Gold goes home by the shortest way, which is compared with every other as passages come and go.
 - A passage is as long as it was drawn, and an errand is shown where it has walked to. A closed passage stands until its last walker has left.
 - The code doesn't panic. That the ledger is asked only about errands that it has, and issues nothing once it's declared, is checked on every call.
-- The order of the head waiter's sentences, that each lasts five seconds, and the rest of a card's words. Joining stranded errands to the rooms on their card frees a banquet.
+- The order of the head waiter's sentences, that each lasts five seconds, the list of names in a sentence for several banquets, and the rest of a card's words. Joining stranded errands to the rooms on their card frees a banquet.
 - The page passes on what's chosen, and shows the scores, figures and words that it's given.
 - The page asks before a player's passages are lost, and its controls fit windows from 320 pixels wide.
 - The hint has a strip of its own above the picture, so it covers no room.

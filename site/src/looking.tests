@@ -100,7 +100,10 @@ pub fn shut_six_suppers_in(tab: BrowserTab) {
 
 pub fn wait_for_last_job(tab: BrowserTab) {
   tab.click("4×")
-  expect becomes_true(120s, () => tab.texts(css(".progress")).all(it => it.contains("No jobs left")))
+  expect becomes_true(
+    120s,
+    () => tab.texts(css(".progress")).all(it => it.contains("No jobs left")),
+  )
   tab.click("1×")
 }
 

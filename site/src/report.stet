@@ -77,23 +77,30 @@ spec fn is_in_the_air(spoken_at: Tick?, now: Tick) -> Bool {
   spoken_at is some(at) and now < at + speech
 }
 
-// A sentence for each banquet that he has lately declared, in the order that he did.
+// Of more banquets than this, a waiter speaks in one breath, so that his words fit on a phone.
+const most_one_by_one = 2
+
+// What he says of the banquets that he has lately declared.
 pub fn head_waiter_says(restaurant: Restaurant) -> List<Text> {
-  // Whatever he says is true of the party that he names.
-  claim every words in result {
-    any party in restaurant.parties {
-      party.banquet.ledger.home == party.banquet.ledger.issued
-        and is_in_the_air(party.declared_at, restaurant.house.now)
-        and words == declaration_of(party)
+  // Whatever he says is true of each party that he names.
+  spec named = restaurant.parties.filter(it => {
+    it.banquet.ledger.home == it.banquet.ledger.issued
+      and is_in_the_air(it.declared_at, restaurant.house.now)
+  })
+
+  // Every party hears him out, whatever he has to say to the others, and he says nothing else.
+  claim if named.size <= most_one_by_one {
+    (every party in named { result.has(declaration_of(party)) }) and every words in result {
+      any party in named { words == declaration_of(party) }
     }
+  } else {
+    result == ["Every grain is home. {are_finished(named)}."]
   }
 
-  // Every party hears him out, whatever he has to say to the others.
-  claim every party in restaurant.parties {
-    if is_in_the_air(party.declared_at, restaurant.house.now) { result.has(declaration_of(party)) }
-  }
-
-  spoken_to(restaurant, it => it.declared_at).map(party => {
+  parties = spoken_to(restaurant, it => it.declared_at)
+  prove identical(parties, named)
+  if parties.size > most_one_by_one { return ["Every grain is home. {are_finished(parties)}."] }
+  parties.sorted_by(it => it.declared_at else panic("it has been declared")).map(party => {
     "All {party.banquet.ledger.issued.with_commas()} grains are home. {party.livery.title} is finished."
   })
 }
@@ -103,21 +110,26 @@ spec fn declaration_of(party: Party) -> Text {
 }
 
 pub fn rival_says(restaurant: Restaurant) -> List<Text> {
-  claim every words in result {
-    any party in restaurant.parties {
-      is_in_the_air(party.announcement?.at, restaurant.house.now) and words == boast_of(party)
+  spec named =
+    restaurant.parties.filter(it => is_in_the_air(it.announcement?.at, restaurant.house.now))
+
+  claim if named.size <= most_one_by_one {
+    (every party in named { result.has(boast_of(party)) }) and every words in result {
+      any party in named { words == boast_of(party) }
     }
+  } else {
+    result == joint_boasts(named)
   }
 
-  claim every party in restaurant.parties {
-    if is_in_the_air(party.announcement?.at, restaurant.house.now) { result.has(boast_of(party)) }
-  }
+  parties = spoken_to(restaurant, it => it.announcement?.at)
+  if parties.size > most_one_by_one { return joint_boasts(parties) }
 
-  spoken_to(restaurant, it => it.announcement?.at).map(party => {
-    boast = "Not a sound. {party.livery.title} is finished!"
-    if party.announcement?.verdict is some(:too_soon(_)) { "{boast} …Oh." } else { boast }
+  parties.sorted_by(it => it.announcement?.at else panic("it has been announced")).map(party => {
+    "Not a sound. {party.livery.title} is finished!{if is_blunder(party) { " …Oh." } else { "" }}"
   })
 }
+
+fn is_blunder(party: Party) -> Bool { party.announcement?.verdict is some(:too_soon(_)) }
 
 // He owns up just when he spoke too soon of the party that he names.
 spec fn boast_of(party: Party) -> Text {
@@ -125,9 +137,35 @@ spec fn boast_of(party: Party) -> Text {
     + (if party.announcement?.verdict is some(:too_soon(_)) { " …Oh." } else { "" })
 }
 
-// The parties that have lately been spoken to, in that order.
+// The banquets that he owns up to have a sentence to themselves.
+fn joint_boasts(parties: [Party]) -> List<Text> {
+  spec too_soon = parties.filter(it => it.announcement?.verdict is some(:too_soon(_)))
+  spec others = parties.filter(it => it.announcement?.verdict is not some(:too_soon(_)))
+  claim result.size == min(too_soon.size, 1) + min(others.size, 1)
+  claim others.is_empty() or result.first() == "Not a sound. {are_finished(others)}!"
+  claim too_soon.is_empty() or result.last() == "Not a sound. {are_finished(too_soon)}! …Oh."
+
+  (wrong, right) = (parties.filter(it => is_blunder(it)), parties.filter(it => not is_blunder(it)))
+  var boasts = List<Text>()
+  if not right.is_empty() { boasts.push("Not a sound. {are_finished(right)}!") }
+  if not wrong.is_empty() { boasts.push("Not a sound. {are_finished(wrong)}! …Oh.") }
+  boasts
+}
+
+// As in "Ruby, Emerald and Rose are finished".
+fn are_finished(parties: [Party]) -> Text {
+  require not parties.is_empty()
+
+  titles = parties.map(party => party.livery.title)
+  (others, last) = (titles[..titles.size - 1], titles[titles.size - 1])
+  if others.is_empty() {
+    "{last} is finished"
+  } else {
+    "{others.join(", ")} and {last} are finished"
+  }
+}
+
+// The parties that have lately been spoken to.
 fn spoken_to(restaurant: Restaurant, spoken_at: fn(Party) -> Tick?) -> List<Party> {
-  restaurant.parties
-    .filter(it => spoken_at(it) is some(at) and restaurant.house.now - at < speech)
-    .sorted_by(it => spoken_at(it) else panic("it has been spoken to"))
+  restaurant.parties.filter(it => spoken_at(it) is some(at) and restaurant.house.now - at < speech)
 }

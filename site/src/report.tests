@@ -1,3 +1,4 @@
+import ./party { Livery }
 import ./plans { Plan }
 import ./restaurant { Settings }
 
@@ -99,16 +100,23 @@ test "each of the head waiter's sentences lasts for five seconds, and a new one 
       spoken.push((now, words))
     }
 
-    expect head_waiter_says(restaurant) == spoken.map(((_, words)) => words)
+    said = head_waiter_says(restaurant)
+    if spoken.size <= 2 {
+      expect said == spoken.map(((_, words)) => words)
+    } else {
+      expect said.size == 1 and said[0].starts_with("Every grain is home.")
+      expect Livery.all.filter(it => said[0].contains(it.title))
+        == Livery.all.filter(it => spoken.any(((_, words)) => words.contains(it.title)))
+    }
   }
 
   expect overlaps > 0
 }
 
-// Two suppers are shut in the grill, so that all their gold will go home together.
-fn two_suppers_shut_in(settings: Settings) -> Restaurant {
+// Suppers are shut in the grill, so that all their gold will go home together.
+fn suppers_shut_in(count: Int, settings: Settings) -> Restaurant {
   var restaurant = Restaurant(:bare, 1)
-  for _ in 0..2 { expect restaurant.launch(:supper, 256, :grill) }
+  for _ in 0..count { expect restaurant.launch(:supper, 256, :grill) }
   restaurant.step(settings)
   restaurant.close_passage(restaurant.house.building.exits(:grill)[0].passage)
   while restaurant.parties.any(party => party.banquet.jobs_done < 16) { restaurant.step(settings) }
@@ -116,7 +124,7 @@ fn two_suppers_shut_in(settings: Settings) -> Restaurant {
 }
 
 test "the head waiter declares both of two banquets that end in the same tick" {
-  var restaurant = two_suppers_shut_in(Settings { has_walk_ins: false })
+  var restaurant = suppers_shut_in(2, Settings { has_walk_ins: false })
   restaurant.open_passage(building.Passage.between(:grill, :hall))
   restaurant.run_until(party => party.declared_at is not none)
   expect restaurant.score.declared == 2
@@ -127,11 +135,54 @@ test "the head waiter declares both of two banquets that end in the same tick" {
 }
 
 test "the rival announces both of two banquets when his patience is cut short" {
-  var restaurant = two_suppers_shut_in(Settings { has_walk_ins: false, patience: 100_000 })
+  var restaurant = suppers_shut_in(2, Settings { has_walk_ins: false, patience: 100_000 })
   restaurant.step(Settings { has_walk_ins: false, patience: 1 })
   expect restaurant.score.right_and_first == 2
   expect rival_says(restaurant)
     == ["Not a sound. Ruby is finished!", "Not a sound. Sapphire is finished!"]
+}
+
+test "the head waiter declares three banquets or more in one breath" {
+  (count, names) = each(
+    (3, "Ruby, Sapphire and Emerald"),
+    (6, "Ruby, Sapphire, Emerald, Amethyst, Turquoise and Rose"),
+  )
+
+  var restaurant = suppers_shut_in(count, Settings { has_walk_ins: false })
+  restaurant.open_passage(building.Passage.between(:grill, :hall))
+  restaurant.run_until(party => party.declared_at is not none)
+  expect head_waiter_says(restaurant) == ["Every grain is home. {names} are finished."]
+}
+
+// What the rival says of six suppers at once. Each has been shut in a room of its own, and those
+// that he's to be wrong about have a job left, which is waiting for gold.
+fn words_for_six(is_wrong: fn(Livery) -> Bool) -> List<Text> {
+  patient = Settings { has_walk_ins: false, patience: 100_000 }
+  var restaurant = Restaurant(:bare, 1)
+  exits = restaurant.house.building.exits(:hall)
+  for k, livery in Livery.all {
+    expect restaurant.launch(:supper, if is_wrong(livery) { 1 } else { 1024 }, exits[k].to)
+  }
+
+  restaurant.step(patient)
+  for exit in exits { restaurant.close_passage(exit.passage) }
+  for _ in 0..40 * ticks_per_second { restaurant.step(patient) }
+  restaurant.step(Settings { ..patient, patience: 1 })
+  rival_says(restaurant)
+}
+
+test "in one breath, the rival names each banquet once, and owns up to just those that were too soon" {
+  expect words_for_six(livery => livery == :emerald) == [
+    "Not a sound. Ruby, Sapphire, Amethyst, Turquoise and Rose are finished!",
+    "Not a sound. Emerald is finished! …Oh.",
+  ]
+
+  blunders = each(0..64)
+  said = words_for_six(livery => (blunders >> Int(livery)) & 1 == 1)
+  for livery in Livery.all {
+    owns_up = said.filter(it => it.contains(livery.title)).map(it => it.ends_with("…Oh."))
+    expect owns_up == [(blunders >> Int(livery)) & 1 == 1]
+  }
 }
 
 test "a banquet that was launched while the hall was shut in says which room it needs" {

@@ -15,9 +15,12 @@
 html, body { margin: 0; height: 100%; overflow: hidden; background: var(--night); }
 
 main {
+  /* This holds the hint and the most that both waiters can say. A window that's too short scrolls. */
+  --least-stage: 180px;
   display: grid;
-  grid-template: "stage panel" minmax(0, 1fr) "toolbar panel" auto / minmax(0, 1fr) 300px;
+  grid-template: "stage panel" minmax(var(--least-stage), 1fr) "toolbar panel" auto / minmax(0, 1fr) 300px;
   height: 100dvh;
+  overflow-y: auto;
   background: var(--night);
 }
 
@@ -34,19 +37,25 @@ main {
 @container (width < 560px) { .hint { min-height: 18px; font-size: 11px; } }
 @container (width < 460px) { .hint { min-height: 30px; } }
 
-.room-name, .speech { position: absolute; pointer-events: none; white-space: nowrap; font-family: var(--font-heading); }
-.room-name { translate: -50% -15%; font-size: 11px; letter-spacing: 0.04em; color: #e6dcc6; opacity: 0.85; text-shadow: 0 0 3px #000, 0 1px 2px #000, 0 0 6px #000; }
+.room-name { position: absolute; pointer-events: none; white-space: nowrap; font-family: var(--font-heading); translate: -50% -15%; font-size: 11px; letter-spacing: 0.04em; color: #e6dcc6; opacity: 0.85; text-shadow: 0 0 3px #000, 0 1px 2px #000, 0 0 6px #000; }
 
 .share { position: absolute; translate: -50% -100%; padding: 0 4px; border-radius: 7px; font-size: 11px; line-height: 14px; font-weight: 600; color: var(--gold); background: #0d131cd0; pointer-events: none; }
 
 .ring { position: absolute; translate: -50% -50%; width: 18px; height: 18px; border: 2px solid #fff; border-radius: 50%; box-shadow: 0 0 0 2px #000, inset 0 0 0 2px #000; pointer-events: none; }
 
-.speech { padding: 3px 10px; border-radius: 12px; color: #21170a; background: var(--bubble); box-shadow: 0 2px 10px #000a; }
-.speech::after { content: ""; position: absolute; left: calc(50% - 6px); border: 6px solid transparent; }
-.speech.head-waiter { --bubble: var(--linen); translate: -50% calc(-100% - 6px); }
+/* A band is never shorter than its words, and the hall's is the first to give way. */
+.speeches { position: absolute; inset: 0; display: flex; flex-direction: column; pointer-events: none; }
+.above-hall { display: grid; align-content: end; }
+.over-hall { flex-shrink: 1000; }
+
+/* A bubble is centered on the hall, or as nearly as it can be. Here a percentage is of its own width. */
+.speech { --left: clamp(4px, var(--hall) - 50%, 100cqw - 100% - 4px); position: relative; translate: var(--left); width: fit-content; max-width: calc(100cqw - 8px); margin: 6px 0; padding: 3px 10px; border-radius: 12px; font-family: var(--font-heading); line-height: 1.3; color: #21170a; background: var(--bubble); box-shadow: 0 2px 10px #000a; }
+.speech::after { content: ""; position: absolute; left: clamp(10px, var(--hall) - var(--left) - 6px, 100% - 22px); border: 6px solid transparent; }
+.speech.head-waiter { --bubble: var(--linen); }
 .speech.head-waiter::after { top: 100%; border-top-color: var(--bubble); }
-.speech.rival { --bubble: var(--rival); translate: -50% 6px; }
+.speech.rival { --bubble: var(--rival); }
 .speech.rival::after { bottom: 100%; border-bottom-color: var(--bubble); }
+@container (width < 560px) { .speech { font-size: 11px; } }
 
 /* The controls */
 
@@ -109,7 +118,7 @@ dialog.guide { width: min(42rem, 94vw); max-width: none; }
 .sights dd { margin: 0; }
 
 @media (max-width: 760px) {
-  main { grid-template: "stage" 42dvh "toolbar" auto "panel" minmax(0, 1fr) / minmax(0, 1fr); }
+  main { grid-template: "stage" max(var(--least-stage), 42dvh) "toolbar" auto "panel" minmax(80px, 1fr) / minmax(0, 1fr); }
   .panel { border-left: none; }
   .toolbar { align-items: center; justify-content: start; gap: 6px; padding: 6px 8px; }
   .toolbar .group { display: contents; }

@@ -12,9 +12,6 @@ import ./evening
 const legible_scale: F32 = 3.4
 
 pub view Labels(camera: Camera, ring: Vec2?) {
-  live declarations = report.head_waiter_says(evening.world.restaurant)
-  live announcements = report.rival_says(evening.world.restaurant)
-
   if camera.pixels_per_pace() >= legible_scale {
     for room in rooms.workstations() {
       <Pinned class="room-name" at={camera.to_pixels(room.center() + vec2(0, station_reach.y + 1))}>
@@ -23,26 +20,50 @@ pub view Labels(camera: Camera, ring: Vec2?) {
     }
   }
   if evening.followed is some(livery) { <Shares livery={livery} camera={camera}/> }
-  if not @declarations.is_empty() {
-    <Pinned class="speech head-waiter" at={camera.to_pixels(vec2(0, -hall_radius))}>
-      <Speech speaker="Head waiter" sentences={@declarations}/>
-    </Pinned>
-  }
-  if not @announcements.is_empty() {
-    <Pinned class="speech rival" at={camera.to_pixels(vec2(0, hall_radius))}>
-      <Speech speaker="Rival" sentences={@announcements}/>
-    </Pinned>
-  }
+  <Speeches camera={camera}/>
   if ring is some(place) {
     <Pinned class="ring" at={camera.to_pixels(place)}>""</Pinned>
   }
 }
 
-view Speech(speaker: Str, sentences: [Text]) {
-  <b>"{speaker}: "</b>
-  for k, sentence in sentences key k {
-    if k > 0 { <br/> }
-    {sentence}
+// The head waiter speaks above the hall, and his rival below it. The picture is a column of those
+// three bands, so the browser keeps the words in it and apart, however they wrap.
+view Speeches(camera: Camera) {
+  live top = nearest_pixel(camera, vec2(0, -hall_radius))
+  live bottom = nearest_pixel(camera, vec2(0, hall_radius))
+
+  <div class="speeches" style.--hall="{@top.x}px">
+    <div class="above-hall" style.flex-basis="{@top.y}px">
+      <Speech
+        class="speech head-waiter"
+        speaker="Head waiter"
+        sentences={report.head_waiter_says(evening.world.restaurant)}
+      />
+    </div>
+    <div class="over-hall" style.flex-basis="{@bottom.y - @top.y}px"></div>
+    <div style.flex-basis="{camera.window.y - @bottom.y}px">
+      <Speech
+        class="speech rival"
+        speaker="Rival"
+        sentences={report.rival_says(evening.world.restaurant)}
+      />
+    </div>
+  </div>
+}
+
+fn nearest_pixel(camera: Camera, place: Vec2) -> Vec2 {
+  camera.to_pixels(place).min(camera.window).max(Vec2.zero()).map(it => it.round())
+}
+
+view Speech(speaker: Str, sentences: [Text], ...p) {
+  if not sentences.is_empty() {
+    <p ...>
+      <b>"{speaker}: "</b>
+      for k, sentence in sentences key k {
+        if k > 0 { <br/> }
+        {sentence}
+      }
+    </p>
   }
 }
 

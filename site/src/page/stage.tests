@@ -43,6 +43,7 @@ test "in any window, every hint is whole, covers no room, and leaves the picture
     resize(tab, width, height)
     window = BoundingBox { x: 0, y: 0, width: F64(width), height: F64(height) }
     canvas = tab.bounding_box(css("canvas"))
+    expect is_inside(canvas, window)
     var hints = Set<Text>()
     with_each_hint(tab, () => {
       hints.add(tab.texts(css(".hint"))[0])

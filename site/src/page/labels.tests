@@ -1,7 +1,7 @@
 import test_tabs { BrowserTab, becomes_true, css, wait }
 import ../looking {
-  click_at, draw_passage, is_inside, next_to_the_hall, open_bare_restaurant, open_paused_at, resize,
-  shut_six_suppers_in, wait_for_last_job, way_to, windows,
+  box_of, click_at, draw_passage, is_inside, next_to_the_hall, open_bare_restaurant, open_paused_at,
+  resize, shut_six_suppers_in, wait_for_last_job, way_to, windows,
 }
 
 with test_tabs
@@ -91,4 +91,20 @@ test "all that both waiters say can be read, in any window and from any viewpoin
       expect_legible_speech(tab)
     }
   })
+}
+
+test "a phone shows the name of the room that a card says is out of reach" {
+  set_time_limit(8m)
+  tab = open_bare_restaurant()
+  resize(tab, 390, 800)
+  for room in next_to_the_hall { click_at(tab, way_to(room)) }
+  expect tab.count(css(".room-name")) == 0
+  tab.click("Launch")
+  expect tab.texts(css(".progress")) == ["1 job out, 1 with no way through to Bakery"]
+  expect tab.texts(css(".room-name")) == ["Bakery"]
+  expect tab.bounding_box(css(".room-name"))
+    .overlaps(box_of(:bakery, tab.bounding_box(css("canvas"))))
+
+  draw_passage(tab, :hall, :bakery)
+  expect tab.texts(css(".progress")) == ["1 job out"] and tab.count(css(".room-name")) == 0
 }

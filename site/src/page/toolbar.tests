@@ -1,6 +1,6 @@
 import shading { vec2 }
 import test_tabs { BrowserTab, becomes_true, css, wait }
-import ../looking { color_of, is_purple, open_restaurant, redraw }
+import ../looking { color_of, is_purple, open_restaurant, redraw, resize }
 
 with test_tabs
 
@@ -58,4 +58,11 @@ test "a bare restaurant has only the hall's passages" {
   tab.type("Floor plan", "Bare")
   redraw(tab)
   expect is_purple(color_of(tab, by_the_hall)) and not is_purple(color_of(tab, by_the_pie_shop))
+}
+
+test "a phone has the zoom buttons" {
+  set_time_limit(8m)
+  tab = open_restaurant(has_touch_screen: true)
+  resize(tab, 390, 800)
+  expect ["Zoom in", "Zoom out", "Show all"].all(button => tab.is_visible(button))
 }

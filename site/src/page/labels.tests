@@ -3,6 +3,7 @@ import ../looking {
   box_of, click_at, draw_passage, is_inside, next_to_the_hall, open_bare_restaurant, open_paused_at,
   resize, shut_six_suppers_in, wait_for_last_job, way_to, windows,
 }
+import ../rooms { Room }
 
 with test_tabs
 
@@ -107,4 +108,42 @@ test "a phone shows the name of the room that a card says is out of reach" {
 
   draw_passage(tab, :hall, :bakery)
   expect tab.texts(css(".progress")) == ["1 job out"] and tab.count(css(".room-name")) == 0
+}
+
+// Each room on a card has its name whole inside the picture, where no other words hide it.
+fn expect_legible_names(tab: BrowserTab, wanted: [Room]) {
+  canvas = tab.bounding_box(css("canvas"))
+  (titles, names) = (tab.texts(css(".room-name")), tab.bounding_boxes(css(".room-name")))
+  var others = tab.bounding_boxes(css(".speech"))
+  for room in wanted {
+    expect titles.count(title => title == room.title) == 1
+    name = names[titles.find(room.title) else panic("it was counted")]
+    expect is_inside(name, canvas) and not others.any(other => other.overlaps(name))
+    others.push(name)
+  }
+}
+
+test "every room that a card names can be found, in any window and from any viewpoint" {
+  set_time_limit(8m)
+  tab = open_bare_restaurant()
+  tab.type("Menu", "Supper, 16 jobs")
+  click_at(tab, Room.grill.center())
+  wait(200ms)
+  for room in next_to_the_hall { click_at(tab, way_to(room)) }
+
+  // These are side by side, at the edges, and where the rival speaks.
+  far_off: List<Room> = [:smokehouse, :herb_garden, :confectionery, :tea_room, :mushrooms]
+  for room in far_off { click_at(tab, room.center()) }
+  expect becomes_true(60s, () => tab.count(css(".speech.rival")) == 1)
+  tab.click("Pause")
+  cards = tab.texts(css(".progress"))
+  wanted = Room.all.filter(room => cards.any(card => card.contains(room.title)))
+  expect wanted == [Room.hall] + far_off
+
+  from_each_viewpoint(tab, () => {
+    for (width, height) in windows {
+      resize(tab, width, height)
+      expect_legible_names(tab, wanted)
+    }
+  })
 }

@@ -1,6 +1,6 @@
 import shading { vec2 }
 import test_tabs { BrowserTab, becomes_true, css, wait }
-import ../looking { color_of, is_purple, open_restaurant, redraw, resize }
+import ../looking { color_of, is_purple, open_restaurant, redraw, resize, windows }
 
 with test_tabs
 
@@ -65,4 +65,17 @@ test "a phone has the zoom buttons" {
   tab = open_restaurant(has_touch_screen: true)
   resize(tab, 390, 800)
   expect ["Zoom in", "Zoom out", "Show all"].all(button => tab.is_visible(button))
+}
+
+test "every window has every control, and none is cut off at the side" {
+  set_time_limit(8m)
+  tab = open_restaurant(has_touch_screen: each(true, false))
+  controls = css(".toolbar :is(button, select, label)")
+  on_a_desktop = tab.bounding_boxes(controls).size
+  for (width, height) in windows {
+    resize(tab, width, height)
+    boxes = tab.bounding_boxes(controls)
+    expect boxes.size == on_a_desktop
+    expect boxes.all(box => 0.0 <= box.x <= F64(width) - box.width)
+  }
 }

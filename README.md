@@ -10,7 +10,7 @@ An enormous restaurant, seen from above at night, in which jobs spawn more jobs 
 
 - **Click a room** to launch a banquet there. Choose its menu and the size of its token below the picture.
 - **Drag from room to room** to draw a passage. It's as long and as slow as you draw it.
-- **Click a passage** to close it, and see gold stranded until you draw it another way home. A banquet's card names the rooms that its errands can't reach.
+- **Click a passage** to close it, and see gold stranded until you draw it another way home. A banquet's card names the rooms that its errands can't reach, and each of those gets a red sign in the picture.
 - **Choose a banquet's card** to follow it alone, with each errand's grains counted.
 - **Set the rival's patience,** and try to make him both safe and quick.
 - Zoom and pan, pause or change the pace, or start afresh in a palace, a labyrinth or a bare restaurant. "How it works" explains the picture and lists the keys.
@@ -57,8 +57,9 @@ The proofs stop at the restaurant's state and a few of its sentences, and speak 
 - The code doesn't panic. That the ledger is asked only about errands that it has, and issues nothing once it's declared, is checked on every call.
 - The order of the head waiter's sentences, that each lasts five seconds, the list of names in a sentence for several banquets, and the rest of a card's words. Joining stranded errands to the rooms on their card frees a banquet.
 - The page passes on what's chosen, and shows the scores, figures and words that it's given.
-- The page asks before a player's passages are lost, and its controls fit windows from 320 pixels wide.
+- The page asks before a player's passages are lost, and all of its controls fit windows from 320 pixels wide. One that's too short for them scrolls.
 - The waiters' words are whole inside the picture and clear of each other, at any zoom or pan. When the hall is out of view, they keep to the nearest edge.
+- A room that a card names has its sign inside the picture, at any size or zoom. If the room is out of view, or the waiters' words or another sign are in the way, the sign takes the nearest free place and points to its room. It's covered only if no place is free.
 - The hint has a strip of its own above the picture, so it covers no room.
 - The keys, the mouse, taps, drawing with a finger, pinches and an interrupted touch. The fingers are Chromium's simulated ones.
 - The picture matches the ledger, and each grain is drawn once. The trails are only light, and aren't gold. Tests in a browser look for each kind of errand, the plates, the waiters and the passages, on a GPU that's drawn in software. It hasn't been tried on a real one.
@@ -77,6 +78,7 @@ It's all in site/src.
 | rival, party, score, restaurant, report | The rival, the score and what's said about them |
 | rooms, building, plans, track, trip, sketch, target | The rooms, the passages and the ways through them |
 | draw/ | The picture, which scene.stet puts together, mostly out of the one shape in shapes.stet |
+| layout/ | Where the signs go, so that nothing hides them |
 | page/ | The page's state, its pointer, its keys and its views |
 
 The page uses Stet's look, icons, gestures, zoom buttons, dialog, toasts, tooltips and shortcuts. It leaves out `Zoomable` itself, which would enlarge the canvas's pixels and take the drags that draw passages. It leaves out extra/data_table too, since the banquets are at most six cards, with nothing to sort or filter.

@@ -38,6 +38,8 @@ main {
 @container (width < 460px) { .hint { min-height: 30px; } }
 
 .room-name { position: absolute; pointer-events: none; white-space: nowrap; font-family: var(--font-heading); translate: -50% -15%; font-size: 11px; letter-spacing: 0.04em; color: #e6dcc6; opacity: 0.85; text-shadow: 0 0 3px #000, 0 1px 2px #000, 0 0 6px #000; }
+.sign { display: flex; align-items: center; justify-content: center; gap: 3px; translate: none; border-radius: 4px; line-height: 1; letter-spacing: 0; color: #fff; background: #a02a1c; opacity: 1; text-shadow: none; }
+.sign i { flex: none; width: 9px; height: 9px; background: #fff; clip-path: polygon(0 10%, 100% 50%, 0 90%, 25% 50%); }
 
 .share { position: absolute; translate: -50% -100%; padding: 0 4px; border-radius: 7px; font-size: 11px; line-height: 14px; font-weight: 600; color: var(--gold); background: #0d131cd0; pointer-events: none; }
 
@@ -122,6 +124,5 @@ dialog.guide { width: min(42rem, 94vw); max-width: none; }
   .panel { border-left: none; }
   .toolbar { align-items: center; justify-content: start; gap: 6px; padding: 6px 8px; }
   .toolbar .group { display: contents; }
-  .toolbar .zoom { display: none; }
   .speech { font-size: 11px; }
 }

@@ -6,6 +6,7 @@ import ./party { Party, farewell }
 import ./restaurant { Restaurant }
 import ./rooms { Room }
 import ./ticks { Tick, seconds, ticks_per_second }
+import ./trip { Trip }
 
 // Where a banquet's grains are. A purse on its way to a job counts as being at work.
 pub data Whereabouts { home: Int, returning: Int, at_work: Int }
@@ -39,18 +40,32 @@ pub fn progress(party: Party, building: Building) -> Text {
   errands = ledger.shares.values().map(share => share.errand)
   jobs = errands.count(errand => errand.is_job())
   short = errands.count(errand => errand is :short(..))
-  stranded = errands.filter_map(errand => errand.trip()).filter(trip => trip.is_stranded(building))
+  stranded = stranded_trips(party, building)
 
   var parts: List<Text> = [
     if jobs == 0 { "No jobs left" } else { "{jobs.with_noun("job", "jobs")} out" },
   ]
   if short > 0 { parts.push("{short} short of gold") }
   if not stranded.is_empty() {
-    goals = Room.all.filter(room => stranded.any(trip => trip.goal == room)).map(room => room.title)
+    goals = goals_of(stranded).map(room => room.title)
     parts.push("{stranded.size} with no way through to {goals.join(" or ")}")
   }
 
   parts.join(", ")
+}
+
+// The rooms that any banquet's card names.
+pub fn out_of_reach(restaurant: Restaurant) -> List<Room> {
+  goals_of(restaurant.parties.flat_map(party => stranded_trips(party, restaurant.house.building)))
+}
+
+fn stranded_trips(party: Party, building: Building) -> List<Trip> {
+  trips = party.banquet.ledger.shares.values().filter_map(share => share.errand.trip())
+  trips.filter(trip => trip.is_stranded(building))
+}
+
+fn goals_of(trips: [Trip]) -> List<Room> {
+  Room.all.filter(room => trips.any(trip => trip.goal == room))
 }
 
 pub fn rival_view(party: Party) -> Text {

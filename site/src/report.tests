@@ -201,6 +201,7 @@ type Closures = List<u8> where it.size <= 30
 fn Restaurant.follow_the_card(edit self) {
   party = copy @parties[0]
   words = progress(party, @house.building)
+  expect out_of_reach(self) == Room.all.filter(room => words.contains(room.title))
   for _, share in party.banquet.ledger.shares {
     trip = share.errand.trip() else continue
     if trip.exit is not none { continue }

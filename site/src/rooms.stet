@@ -45,6 +45,11 @@ pub fn workstations() -> List<Room> { Room.all.filter(room => room != :hall) }
 
 pub fn Room.center(self) -> Vec2 { vec2(@x, @y) }
 
+// The middle of its bottom edge.
+pub fn Room.foot(self) -> Vec2 {
+  @center() + vec2(0, if self == :hall { hall_radius } else { station_reach.y })
+}
+
 // How far a point is outside the room's floor, which is negative for one inside.
 pub fn Room.distance_to(self, point: Vec2) -> F32 {
   if self == :hall { return point.length() - hall_radius }

@@ -74,5 +74,7 @@ view Sights() {
     <dd>
       "marks a job that the rival missed. He hears only cooking, and not a corridor, a queue or a wait."
     </dd>
+    <dt>"A red sign"</dt>
+    <dd>"names a room that some errand can't reach, and points the way to it."</dd>
   </dl>
 }

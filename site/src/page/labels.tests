@@ -147,3 +147,44 @@ test "every room that a card names can be found, in any window and from any view
     }
   })
 }
+
+fn expect_counts_apart(tab: BrowserTab) {
+  if tab.count(css(".share")) == 0 { return }
+  boxes = tab.bounding_boxes(css(".share"))
+  expect boxes.count(box => boxes.count(other => other.overlaps(box)) > 1) == 0
+}
+
+// The grains and the errands of each count, which reads as "8" or as "12 in 3".
+fn read_counts(tab: BrowserTab) -> List<(Int, Int)> {
+  tab.texts(css(".share")).map(words => {
+    (grains, errands) = words.cut_text(" in ")
+    (number_in(grains), number_in(errands else "1"))
+  })
+}
+
+fn number_in(words: Str) -> Int { words.replace(",", "").to_int() else panic("it's a number") }
+
+fn totals(counts: [(Int, Int)]) -> (Int, Int) { (counts.sum(it => it.0), counts.sum(it => it.1)) }
+
+test "the emerald coronation's counts can all be read, and add up, on a desktop and a phone" {
+  set_time_limit(8m)
+  tab = open_paused_at(3300)
+  resize(tab, 1280, 800)
+  tab.click("Emerald coronation")
+  expect tab.texts(css(".emerald .count")) == ["130 of 384 home"]
+  expect_counts_apart(tab)
+  expect totals(read_counts(tab)) == (254, 67)
+
+  ice_house = box_of(:ice_house, tab.bounding_box(css("canvas")))
+  lone = tab.bounding_boxes(css(".share")).find_where(box => box.overlaps(ice_house))
+  expect tab.texts(css(".share"))[lone else panic("it has an errand")] == "8"
+
+  resize(tab, 390, 800)
+  expect_counts_apart(tab)
+  expect totals(read_counts(tab)) == (254, 67)
+  for _ in 0..3 {
+    tab.click("Zoom in")
+    expect tab.count(css(".share")) > 0
+    expect_counts_apart(tab)
+  }
+}

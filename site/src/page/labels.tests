@@ -1,7 +1,7 @@
-import test_tabs { BrowserTab, becomes_true, css, wait }
+import test_tabs { BoundingBox, BrowserTab, becomes_true, css, wait }
 import ../looking {
   box_of, click_at, draw_passage, is_inside, next_to_the_hall, open_bare_restaurant, open_paused_at,
-  resize, shut_six_suppers_in, wait_for_last_job, way_to, windows,
+  resize, shut_six_suppers_in, twin_of, wait_for_last_job, way_to, windows,
 }
 import ../rooms { Room }
 
@@ -187,4 +187,42 @@ test "the emerald coronation's counts can all be read, and add up, on a desktop 
     expect tab.count(css(".share")) > 0
     expect_counts_apart(tab)
   }
+}
+
+fn distance_to(box: BoundingBox, pixel: (F64, F64)) -> F64 {
+  (x, y) = pixel
+  max(max(box.x - x, x - box.x - box.width), max(box.y - y, y - box.y - box.height))
+}
+
+// Each count is within a finger's width of an errand, and each errand of a count.
+fn expect_counts_by(tab: BrowserTab, places: [Vec2]) {
+  (canvas, boxes) = (tab.bounding_box(css("canvas")), tab.bounding_boxes(css(".share")))
+  camera = Camera { window: vec2(F32(canvas.width), F32(canvas.height)) }
+  pixels = places.map(it => camera.to_pixels(it)).map(it => (canvas.x + it.x, canvas.y + it.y))
+  expect boxes.all(box => is_inside(box, canvas) and pixels.any(it => distance_to(box, it) < 40.0))
+  expect pixels.all(pixel => boxes.any(box => distance_to(box, pixel) < 40.0))
+}
+
+test "a crowd's counts are apart, by their errands and complete, in any window and from any viewpoint" {
+  set_time_limit(8m)
+  tab = open_paused_at(3600)
+  tab.click("Emerald coronation")
+  twin = twin_of(tab)
+  emerald = twin.parties.first_where(it => it.livery == :emerald) else panic("it's on a card")
+  ledger = emerald.banquet.ledger
+  places =
+    sightings.all(twin).filter(it => it.livery == :emerald and it.grains > 0).map(it => it.pose.at)
+  for (width, height) in windows {
+    resize(tab, width, height)
+    expect totals(read_counts(tab)) == (ledger.issued - ledger.home, ledger.shares.size)
+    expect_counts_apart(tab)
+    expect_counts_by(tab, places)
+  }
+
+  from_each_viewpoint(tab, () => {
+    for (width, height) in windows {
+      resize(tab, width, height)
+      expect_counts_apart(tab)
+    }
+  })
 }

@@ -11,7 +11,7 @@ An enormous restaurant, seen from above at night, in which jobs spawn more jobs 
 - **Click a room** to launch a banquet there. Choose its menu and the size of its token below the picture.
 - **Drag from room to room** to draw a passage. It's as long and as slow as you draw it.
 - **Click a passage** to close it, and see gold stranded until you draw it another way home. A banquet's card names the rooms that its errands can't reach, and each of those gets a red sign in the picture.
-- **Choose a banquet's card** to follow it alone, with each errand's grains counted.
+- **Choose a banquet's card** to follow it alone, with its errands' grains counted. Errands that are too close for a count each share a pale tag, on which "12 in 3" is 12 grains among 3 errands.
 - **Set the rival's patience,** and try to make him both safe and quick.
 - Zoom and pan, pause or change the pace, or start afresh in a palace, a labyrinth or a bare restaurant. "How it works" explains the picture and lists the keys.
 - **With no mouse,** tab to the picture. The arrows move a ring, Enter clicks there, and Space starts and stops drawing.
@@ -50,7 +50,13 @@ These are proved, whatever is launched, drawn or closed.
 - He too speaks of just the banquets that he has lately announced, and he owns up to just those that were too soon. Of three or more, those share one sentence, and the rest another.
 - Each banquet counts once in the head waiter's score when it's declared, and once in the rival's, under its verdict, when he has spoken.
 
-The proofs stop at the restaurant's state and a few of its sentences, and speak only of calls that return. They say where an errand may go, and not that it gets there. So these are only tested:
+**A followed banquet's counts**
+
+- With the whole restaurant in view, they and the grains at home add up to the amount issued, and each errand is in just one count.
+- The places that they're given never overlap, at any size or zoom.
+- An errand keeps its own count if no other's would touch it. It shares only a count that touches where its own, or a shared one above it, would be.
+
+The proofs stop at the restaurant's state, a few of its sentences and the places of the counts, and speak only of calls that return. They say where an errand may go, and not that it gets there. So these are only tested:
 
 - Errands keep moving, and every banquet ends, as long as its errands have a way through. Gold goes home by the shortest way, which is compared with every other as passages come and go.
 - A passage is as long as it was drawn, and an errand is shown where it has walked to. A closed passage stands until its last walker has left.
@@ -60,6 +66,7 @@ The proofs stop at the restaurant's state and a few of its sentences, and speak 
 - The page asks before a player's passages are lost, and all of its controls fit windows from 320 pixels wide. One that's too short for them scrolls.
 - The waiters' words are whole inside the picture and clear of each other, at any zoom or pan. When the hall is out of view, they keep to the nearest edge.
 - A room that a card names has its sign inside the picture, at any size or zoom. If the room is out of view, or the waiters' words or another sign are in the way, the sign takes the nearest free place and points to its room. It's covered only if no place is free.
+- A count is drawn within its place, which is by its errands and inside the picture. When zoomed in, just the errands that are in view are counted. A count steps out from under a sign or a waiter's words, unless that would take it more than 36 pixels.
 - The hint has a strip of its own above the picture, so it covers no room.
 - The keys, the mouse, taps, drawing with a finger, pinches and an interrupted touch. The fingers are Chromium's simulated ones.
 - The picture matches the ledger, and each grain is drawn once. The trails are only light, and aren't gold. Tests in a browser look for each kind of errand, the plates, the waiters and the passages, on a GPU that's drawn in software. It hasn't been tried on a real one.
@@ -78,7 +85,7 @@ It's all in site/src.
 | rival, party, score, restaurant, report | The rival, the score and what's said about them |
 | rooms, building, plans, track, trip, sketch, target | The rooms, the passages and the ways through them |
 | draw/ | The picture, which scene.stet puts together, mostly out of the one shape in shapes.stet |
-| layout/ | Where the signs go, so that nothing hides them |
+| layout/ | Where the counts and the signs go, so that nothing hides them |
 | page/ | The page's state, its pointer, its keys and its views |
 
 The page uses Stet's look, icons, gestures, zoom buttons, dialog, toasts, tooltips and shortcuts. It leaves out `Zoomable` itself, which would enlarge the canvas's pixels and take the drags that draw passages. It leaves out extra/data_table too, since the banquets are at most six cards, with nothing to sort or filter.

@@ -41,7 +41,11 @@ main {
 .sign { display: flex; align-items: center; justify-content: center; gap: 3px; translate: none; border-radius: 4px; line-height: 1; letter-spacing: 0; color: #fff; background: #a02a1c; opacity: 1; text-shadow: none; }
 .sign i { flex: none; width: 9px; height: 9px; background: #fff; clip-path: polygon(0 10%, 100% 50%, 0 90%, 25% 50%); }
 
-.share { position: absolute; translate: -50% -100%; padding: 0 4px; border-radius: 7px; font-size: 11px; line-height: 14px; font-weight: 600; color: var(--gold); background: #0d131cd0; pointer-events: none; }
+/* A count never outgrows the place that it's been given. */
+.count-place { position: absolute; display: flex; justify-content: center; align-items: end; pointer-events: none; }
+.share { display: grid; justify-content: center; max-width: 100%; min-width: 0; padding: 0 4px; border-radius: 7px; font-size: 11px; line-height: 14px; font-weight: 600; white-space: nowrap; text-align: center; color: var(--gold); background: #0d131cd0; }
+.share.shared { height: 100%; padding: 1px 2px; min-width: 22px; border-radius: 3px; line-height: 12px; color: #21170a; background: var(--linen); box-shadow: inset 0 0 0 1px #21170a; }
+.share small { font-size: 9px; line-height: 9px; font-weight: 400; color: inherit; }
 
 .ring { position: absolute; translate: -50% -50%; width: 18px; height: 18px; border: 2px solid #fff; border-radius: 50%; box-shadow: 0 0 0 2px #000, inset 0 0 0 2px #000; pointer-events: none; }
 

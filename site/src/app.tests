@@ -4,7 +4,7 @@ import ./draw/sightings
 import ./errand { Errand }
 import ./looking {
   color_of, is_blue, is_dark, is_gold, is_orange, is_green, is_inside, is_near, is_purple, is_red,
-  is_white, is_worn_by, open_restaurant, pixel_of, redraw, twin_of, watch_until,
+  is_white, is_worn_by, open_restaurant, pixel_of, read_counts, redraw, twin_of, watch_until,
 }
 import ./party { Livery }
 import ./report
@@ -268,7 +268,7 @@ test "following a banquet hides the others' gold, and shows shares that add up t
   expect not is_near(tab, other, 2.4, color => is_gold(color))
 
   tab.click("Ruby feast")
-  shares = tab.texts(css(".share")).filter_map(text => text.to_int())
+  shares = read_counts(tab).map(((grains, _)) => grains)
   home = twin.parties[0].banquet.ledger.home
   expect shares.size > 1 and home > 0 and home + shares.sum() == 256
 

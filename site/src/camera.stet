@@ -21,6 +21,12 @@ pub fn Camera.to_place(self, pixel: Vec2) -> Vec2 {
   (pixel - @window / 2) / @pixels_per_pace() + @center
 }
 
+// A walker may stray a little past the edge of the grounds, and is still part of the whole view.
+pub fn Camera.shows(self, place: Vec2) -> Bool {
+  pixel = @to_pixels(place)
+  @zoom == 1 or (0 <= pixel.x <= @window.x and 0 <= pixel.y <= @window.y)
+}
+
 pub fn Camera.view(self) -> Camera2d {
   Camera2d { top_left: @to_place(Vec2.zero()), size: @window / @pixels_per_pace() }
 }

@@ -115,6 +115,16 @@ pub fn open_paused_at(tick: Int) -> BrowserTab {
   tab
 }
 
+// The grains and the errands of each count, which reads as "8" or as "12 in 3".
+pub fn read_counts(tab: BrowserTab) -> List<(Int, Int)> {
+  tab.texts(css(".share")).map(words => {
+    (grains, errands) = words.cut_text(" in ")
+    (number_in(grains), number_in(errands else "1"))
+  })
+}
+
+fn number_in(words: Str) -> Int { words.replace(",", "").to_int() else panic("it's a number") }
+
 pub fn is_inside(box: BoundingBox, frame: BoundingBox) -> Bool {
   frame.x <= box.x
     and box.x + box.width <= frame.x + frame.width

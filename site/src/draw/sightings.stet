@@ -47,6 +47,10 @@ pub fn all(restaurant: Restaurant) -> List<Sighting> {
   sightings
 }
 
+pub fn place_of(id: ShareId, share: Share<Errand>, house: House) -> Vec2 {
+  find(id, share, house).1.at
+}
+
 fn find(id: ShareId, share: Share<Errand>, house: House) -> (Doing, Pose) {
   stream = F32(share.grains).sqrt()
   match share.errand {

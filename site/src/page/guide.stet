@@ -74,6 +74,10 @@ view Sights() {
     <dd>
       "marks a job that the rival missed. He hears only cooking, and not a corridor, a queue or a wait."
     </dd>
+    <dt>"A pale tag"</dt>
+    <dd>
+      "counts for a crowd, while you follow a banquet. “12 in 3” is 12 grains among 3 errands. A number in gold is one errand's."
+    </dd>
     <dt>"A red sign"</dt>
     <dd>"names a room that some errand can't reach, and points the way to it."</dd>
   </dl>

@@ -3,7 +3,7 @@
 import page
 import shading { Vec2, vec2 }
 import ../camera { Camera }
-import ../draw/sightings
+import ../layout/counts
 import ../layout/patch { Patch, whole_pixels }
 import ../layout/signs
 import ../party { Livery }
@@ -36,7 +36,9 @@ pub view Labels(camera: Camera, ring: Vec2?) {
       </Pinned>
     }
   }
-  if evening.followed is some(livery) { <Shares livery={livery} camera={camera}/> }
+  if evening.followed is some(livery) {
+    <Shares livery={livery} camera={camera} obstacles={@bubbles + @signposts.map(it => it.patch)}/>
+  }
   for sign in @signposts {
     <Fitted class="room-name sign" place={sign.patch}>
       <i style.rotate="{sign.bearing}rad"></i>
@@ -89,15 +91,19 @@ view Speech(speaker: Str, sentences: [Text], ...p) {
   }
 }
 
-// Each errand's count of grains. With the grains that are home, they add up to those issued.
-view Shares(livery: Livery, camera: Camera) {
-  live errands = sightings.all(evening.world.restaurant)
-    .filter(seen => seen.livery == livery and seen.grains > 0)
+// The errands' counts of grains. With the grains that are home, they add up to those issued.
+view Shares(livery: Livery, camera: Camera, obstacles: [Patch]) {
+  restaurant = evening.world.restaurant
+  party = restaurant.parties.first_where(it => it.livery == livery) else return
 
-  for seen in @errands key seen.id {
-    <Pinned class="share" at={camera.to_pixels(seen.pose.at - vec2(0, 1.5))}>
-      {seen.grains.with_commas()}
-    </Pinned>
+  for k, count in counts.of_banquet(party.banquet.ledger, restaurant.house, camera, obstacles)
+      key k {
+    <Fitted class="count-place" place={count.patch}>
+      <span class="share" class.shared={count.errands.size > 1}>
+        {count.grains().with_commas()}
+        if count.errands.size > 1 { <small>" in {count.errands.size}"</small> }
+      </span>
+    </Fitted>
   }
 }
 

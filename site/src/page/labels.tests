@@ -1,8 +1,10 @@
 import test_tabs { BoundingBox, BrowserTab, becomes_true, css, wait }
+import ../draw/sightings
 import ../looking {
   box_of, click_at, draw_passage, is_inside, next_to_the_hall, open_bare_restaurant, open_paused_at,
-  resize, shut_six_suppers_in, twin_of, wait_for_last_job, way_to, windows,
+  read_counts, resize, shut_six_suppers_in, twin_of, wait_for_last_job, way_to, windows,
 }
+import ../restaurant { Restaurant }
 import ../rooms { Room }
 
 with test_tabs
@@ -154,16 +156,6 @@ fn expect_counts_apart(tab: BrowserTab) {
   expect boxes.count(box => boxes.count(other => other.overlaps(box)) > 1) == 0
 }
 
-// The grains and the errands of each count, which reads as "8" or as "12 in 3".
-fn read_counts(tab: BrowserTab) -> List<(Int, Int)> {
-  tab.texts(css(".share")).map(words => {
-    (grains, errands) = words.cut_text(" in ")
-    (number_in(grains), number_in(errands else "1"))
-  })
-}
-
-fn number_in(words: Str) -> Int { words.replace(",", "").to_int() else panic("it's a number") }
-
 fn totals(counts: [(Int, Int)]) -> (Int, Int) { (counts.sum(it => it.0), counts.sum(it => it.1)) }
 
 test "the emerald coronation's counts can all be read, and add up, on a desktop and a phone" {
@@ -194,11 +186,21 @@ fn distance_to(box: BoundingBox, pixel: (F64, F64)) -> F64 {
   max(max(box.x - x, x - box.x - box.width), max(box.y - y, y - box.y - box.height))
 }
 
+fn emerald_places(twin: Restaurant) -> List<Vec2> {
+  sightings.all(twin).filter(it => it.livery == :emerald and it.grains > 0).map(it => it.pose.at)
+}
+
+// Where places are in the window, while the whole restaurant is in view.
+fn pixels_of(tab: BrowserTab, places: [Vec2]) -> List<(F64, F64)> {
+  canvas = tab.bounding_box(css("canvas"))
+  camera = Camera { window: vec2(F32(canvas.width), F32(canvas.height)) }
+  places.map(it => camera.to_pixels(it)).map(it => (canvas.x + it.x, canvas.y + it.y))
+}
+
 // Each count is within a finger's width of an errand, and each errand of a count.
 fn expect_counts_by(tab: BrowserTab, places: [Vec2]) {
   (canvas, boxes) = (tab.bounding_box(css("canvas")), tab.bounding_boxes(css(".share")))
-  camera = Camera { window: vec2(F32(canvas.width), F32(canvas.height)) }
-  pixels = places.map(it => camera.to_pixels(it)).map(it => (canvas.x + it.x, canvas.y + it.y))
+  pixels = pixels_of(tab, places)
   expect boxes.all(box => is_inside(box, canvas) and pixels.any(it => distance_to(box, it) < 40.0))
   expect pixels.all(pixel => boxes.any(box => distance_to(box, pixel) < 40.0))
 }
@@ -210,13 +212,11 @@ test "a crowd's counts are apart, by their errands and complete, in any window a
   twin = twin_of(tab)
   emerald = twin.parties.first_where(it => it.livery == :emerald) else panic("it's on a card")
   ledger = emerald.banquet.ledger
-  places =
-    sightings.all(twin).filter(it => it.livery == :emerald and it.grains > 0).map(it => it.pose.at)
   for (width, height) in windows {
     resize(tab, width, height)
     expect totals(read_counts(tab)) == (ledger.issued - ledger.home, ledger.shares.size)
     expect_counts_apart(tab)
-    expect_counts_by(tab, places)
+    expect_counts_by(tab, emerald_places(twin))
   }
 
   from_each_viewpoint(tab, () => {
@@ -225,4 +225,14 @@ test "a crowd's counts are apart, by their errands and complete, in any window a
       expect_counts_apart(tab)
     }
   })
+}
+
+test "counts step out from under the rival's words" {
+  set_time_limit(8m)
+  tab = open_paused_at(2520)
+  tab.click("Emerald coronation")
+  resize(tab, 390, 800)
+  bubble = tab.bounding_box(css(".speech.rival"))
+  expect pixels_of(tab, emerald_places(twin_of(tab))).any(it => distance_to(bubble, it) < 0.0)
+  expect not tab.bounding_boxes(css(".share")).any(box => box.overlaps(bubble))
 }

@@ -11,16 +11,17 @@ An enormous restaurant, seen from above at night, in which jobs spawn more jobs 
 - **Click a room** to launch a banquet there. Choose its menu and the size of its token below the picture.
 - **Drag from room to room** to draw a passage. It's as long and as slow as you draw it.
 - **Click a passage** to close it, and see gold stranded until you draw it another way home. A banquet's card names the rooms that its errands can't reach, and each of those gets a red sign in the picture.
+- **Reopen,** or R, puts back the passage that was closed last, then the one before, and so on. It works while paused, and turns nothing else back. Starting afresh forgets what was closed.
 - **Choose a banquet's card** to follow it alone, with its errands' grains counted. Errands that are too close for a count each share a pale tag, on which "12 in 3" is 12 grains among 3 errands.
 - **Set the rival's patience,** and try to make him both safe and quick.
 - Zoom and pan, pause or change the pace, or start afresh in a palace, a labyrinth or a bare restaurant. "How it works" explains the picture and lists the keys.
 - **With no mouse,** tab to the picture. The arrows move a ring, Enter clicks there, and Space starts and stops drawing.
 
-Nothing is saved. Once you've drawn or closed a passage, the page asks before it starts afresh, and has the browser ask before you leave.
+Nothing is saved. Once you've drawn or closed a passage, even one that you've since reopened, the page asks before it starts afresh, and has the browser ask before you leave.
 
 ## The rules
 
-These are proved, whatever is launched, drawn or closed.
+These are proved, whatever is launched, drawn, closed or reopened.
 
 **The gold**
 
@@ -28,6 +29,7 @@ These are proved, whatever is launched, drawn or closed.
 - A job divides its gold just when there's a grain for each of its offspring, and their shares then differ by one at most.
 - Gold changes hands only where its carrier has arrived. Takings are counted in the hall, a purse is handed over in its job's room, and offspring set out from their parent's.
 - An errand gets to another room only by walking the whole length of a passage, which was open when it set off. Closing a passage closes that one, and no other.
+- Closing an open passage puts it on a list, and reopening takes the last one off. That passage is then open, with its old course and length, whether or not it had been pulled down. It's never doubled, and no other passage, errand, grain, verdict or clock changes.
 - The figures behind a card's bar are the gold at home, the gold that's returning, and all the rest.
 
 **A job with too little gold**
@@ -59,7 +61,7 @@ These are proved, whatever is launched, drawn or closed.
 The proofs stop at the restaurant's state, a few of its sentences and the places of the counts, and speak only of calls that return. They say where an errand may go, and not that it gets there. So these are only tested:
 
 - Errands keep moving, and every banquet ends, as long as its errands have a way through. Gold goes home by the shortest way, which is compared with every other as passages come and go.
-- A passage is as long as it was drawn, and an errand is shown where it has walked to. A closed passage stands until its last walker has left.
+- A passage is as long as it was drawn, and an errand is shown where it has walked to. A closed passage stands until its last walker has left. It stays on the list however long ago it was closed, and stranded errands take a reopened one as they would a new one.
 - The code doesn't panic. That the ledger is asked only about errands that it has, and issues nothing once it's declared, is checked on every call.
 - The order of the head waiter's sentences, that each lasts five seconds, the list of names in a sentence for several banquets, and the rest of a card's words. Joining stranded errands to the rooms on their card frees a banquet.
 - The page passes on what's chosen, and shows the scores, figures and words that it's given.

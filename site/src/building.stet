@@ -12,12 +12,31 @@ pub data Passage { from: Room, to: Room, track: Track, is_open: Bool = true }
 // A passage, as it's seen from the room at one of its ends.
 pub data Exit { passage: PassageId, to: Room, length: F32 }
 
-// `distances` has the length of the shortest way between each two rooms, if there is one.
+// A passage as it was just before it was closed.
+pub data Closing { id: PassageId, passage: Passage }
+
+// `closings` has the passages that can be reopened, with the latest last. `distances` has the
+// length of the shortest way between each two rooms, if there is one.
 pub type Building {
   pub readonly passages: Map<PassageId, Passage> = Map(),
+  pub readonly closings: List<Closing> = [],
   distances: List<List<F32?>> = [],
   next_id: PassageId = 0,
 }
+  // A passage keeps its id to itself, even once it has been pulled down.
+  claim every id, _ in @passages { id < @next_id }
+  claim every closing in @closings { closing.id < @next_id }
+  // Each closing is of a different passage, which is either gone, or stands closed on its old
+  // course.
+  claim every later, closing in @closings {
+    every earlier in 0..later { @closings[earlier].id != closing.id }
+  }
+  claim every closing in @closings {
+    closing.passage.is_open
+      and if @passages.get(closing.id) is some(standing) {
+        identical(standing, Passage { ..closing.passage, is_open: false })
+      }
+  }
 
 pub fn Building.new(passages: [Passage]) -> Building {
   var building = Building { next_id: passages.size }
@@ -33,7 +52,18 @@ pub fn Building.open(edit self, take passage: Passage) {
 }
 
 pub fn Building.close(edit self, id: PassageId) {
-  if edit @passages.get(id) is some(passage) { passage.is_open = false }
+  if edit @passages.get(id) is some(passage) and passage.is_open {
+    @closings.push(Closing { id, passage })
+    passage.is_open = false
+  }
+
+  @survey()
+}
+
+// The passage comes back under its old id, so it's the same one to anyone who's still in it.
+pub fn Building.reopen(edit self) {
+  closing = @closings.pop() else return
+  @passages[closing.id] = closing.passage
   @survey()
 }
 

@@ -1,7 +1,7 @@
 // The whole restaurant: it seats parties, moves them all on a tick at a time, and keeps the score.
 import random
 import ./banquet { Banquet }
-import ./building { Passage, PassageId }
+import ./building { Closing, Passage, PassageId }
 import ./gold { Grains }
 import ./house { House }
 import ./menu { Menu }
@@ -106,8 +106,49 @@ pub fn Restaurant.close_passage(edit self, id: PassageId) {
     @house.building.is_open(other) == (other != id and (old @house.building).is_open(other))
   }
 
+  // If it was open, it's now the first to be reopened.
+  spec was = old @house.building
+  claim if was.is_open(id) {
+    identical(@house.building.closings, was.closings + [Closing { id, passage: was.passages[id] }])
+  } else {
+    identical(@house.building.closings, was.closings)
+  }
+
   @house.building.close(id)
   @demolish_empty_passages()
+}
+
+// Puts back the passage that was closed last, if any is left.
+pub fn Restaurant.reopen_passage(edit self) {
+  spec was = old @house.building
+  claim if was.closings.last() is some(last) {
+    identical(@house.building.passages.get(last.id), last.passage)
+      and identical(@house.building.closings, was.closings[..was.closings.size - 1])
+  } else {
+    identical(self, old self)
+  }
+
+  // It's never doubled: it wasn't open before, and no other passage comes, goes or changes.
+  claim every id: PassageId {
+    if was.closings.last()?.id == id {
+      @house.building.is_open(id) and not was.is_open(id)
+    } else {
+      identical(@house.building.passages.get(id), was.passages.get(id))
+    }
+  }
+
+  // No errand or grain moves, and nor does the floor under any walker. Nothing else is turned back.
+  claim identical(self, Restaurant {
+    ..old self,
+    house: House { ..old @house, building: @house.building },
+  })
+
+  claim every id, before in was.passages {
+    @house.building.passages.get(id) is some(after)
+      and identical(after, Passage { ..before, is_open: after.is_open })
+  }
+
+  @house.building.reopen()
 }
 
 pub fn Restaurant.step(edit self, settings: Settings) {

@@ -1,3 +1,5 @@
+import ./draw/sightings
+
 const quiet_night = Settings { has_walk_ins: false }
 
 fn Restaurant.run(edit self, seconds: Int, settings: Settings) {
@@ -62,7 +64,12 @@ test "guests who come by themselves take four tables at most, and get the chosen
   expect busiest == 4
 }
 
-type Meddling = launch(is_feast: Bool, token: u8, Room) | open(Room, Room) | close(u8) | wait
+type Meddling =
+  | launch(is_feast: Bool, token: u8, Room)
+  | open(Room, Room)
+  | close(u8)
+  | reopen
+  | wait
 
 fn Restaurant.meddle(edit self, meddling: Meddling) {
   match meddling {
@@ -71,6 +78,11 @@ fn Restaurant.meddle(edit self, meddling: Meddling) {
     }
     :open(from, to) => if from != to { @open_passage(Passage.between(from, to)) }
     :close(pick) => @close_passage(Int(pick) % 40)
+    :reopen => {
+      before = sightings.all(self)
+      @reopen_passage()
+      expect sightings.all(self) == before
+    }
     :wait => for _ in 0..3 * ticks_per_second { @checked_step() }
   }
 }
@@ -135,4 +147,84 @@ test "however passages come and go, each banquet is declared, and never early" (
   }
 
   expect restaurant.parties.is_empty()
+}
+
+fn Restaurant.close_way_to(edit self, room: Room) {
+  @close_passage(@house.building.exits(room)[0].passage)
+}
+
+test "passages are reopened from the last closed to the first, each as it was" {
+  var restaurant = Restaurant(:bare, 1)
+  before = copy restaurant.house.building.passages
+  restaurant.close_way_to(:grill)
+  restaurant.close_way_to(:pastry)
+  expect restaurant.house.building.passages.size == 4
+
+  restaurant.reopen_passage()
+  expect restaurant.house.building.exits(:pastry).size == 1
+  expect restaurant.house.building.exits(:grill).is_empty()
+  for _ in 0..2 {
+    restaurant.reopen_passage()
+    expect restaurant.house.building.passages == before
+    expect restaurant.house.building.closings.is_empty()
+  }
+}
+
+fn six_suppers_on_their_way() -> Restaurant {
+  var restaurant = Restaurant(:bare, 1)
+  for _ in 0..6 { expect restaurant.launch(:supper, 256, :grill) }
+  restaurant.run(1, quiet_night)
+  restaurant
+}
+
+test "gold that was stranded goes home by a passage that's reopened" {
+  var restaurant = six_suppers_on_their_way()
+  restaurant.close_way_to(:grill)
+  restaurant.run(120, quiet_night)
+  expect restaurant.parties.all(it => it.banquet.jobs_done == 16 and it.banquet.ledger.home == 0)
+
+  restaurant.reopen_passage()
+  restaurant.run(4, quiet_night)
+  expect restaurant.parties.map(it => it.banquet.ledger.home) == List.filled(6, 256)
+  expect restaurant.score.declared == 6
+}
+
+test "orders that are still in a reopened passage walk on as if it had never closed" {
+  var restaurant = six_suppers_on_their_way(), undisturbed = six_suppers_on_their_way()
+  restaurant.close_way_to(:grill)
+  restaurant.run(1, quiet_night)
+  restaurant.reopen_passage()
+  undisturbed.run(1, quiet_night)
+  expect restaurant.house.building.exits(:grill).size == 1
+  for _ in 0..30 {
+    expect sightings.all(restaurant) == sightings.all(undisturbed)
+    restaurant.run(1, quiet_night)
+    undisturbed.run(1, quiet_night)
+  }
+}
+
+// Here a passage is known only by its course, and is in one list or the other.
+test "whatever else goes on, the open passages are those that two plain lists would give" (
+  meddlings: List<Meddling>,
+) {
+  var restaurant = Restaurant(:palace, 1)
+  expect restaurant.launch(:coronation, 16)
+  restaurant.run(20, quiet_night)
+  var open = restaurant.house.building.passages.values(), closed = List<Passage>()
+  for meddling in meddlings {
+    match meddling {
+      :open(from, to) => if from != to { open.push(Passage.between(from, to)) }
+      :close(pick) => if restaurant.house.building.passages.get(Int(pick) % 40) is some(passage)
+          and passage.is_open {
+        closed.push(open.remove(open.find(passage) else panic("it's open")))
+      }
+      :reopen => if closed.pop() is some(passage) { open.push(passage) }
+      :launch(..) | :wait => {}
+    }
+
+    restaurant.meddle(meddling)
+    found = restaurant.house.building.passages.values().filter(it => it.is_open)
+    expect found.size == open.size and restaurant.house.building.closings.size == closed.size
+    expect open.all(passage => found.count(it => it == passage) == open.count(it => it == passage))
+  }
 }

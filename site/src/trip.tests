@@ -66,7 +66,7 @@ test "a trip arrives just when passages join its ends" (
 
 // With only six rooms, passages often run side by side or make a ring.
 type Corner = Int where 0 <= it < 6
-type Alteration = open(from: Corner, to: Corner, bend: i8) | close(pick: u8)
+type Alteration = open(from: Corner, to: Corner, bend: i8) | close(pick: u8) | reopen
 
 // `shortest` tries every way, so it can manage only a few passages.
 type Alterations = List<Alteration> where it.size <= 24
@@ -98,10 +98,10 @@ fn paces_walked(building: Building, from: Room, to: Room) -> F32? {
   panic("it walks in circles")
 }
 
-test "as passages are drawn and closed, each trip is as short as any way that's open" (
+test "as passages are drawn, closed and reopened, each trip is as short as any way that's open" (
   alterations: Alterations,
 ) {
-  var building = Building([]), corridors = List<Corridor>(), drawn = 0
+  var building = Building([]), corridors = List<Corridor>(), closed = List<Corridor>(), drawn = 0
   for alteration in alterations {
     match alteration {
       :open(one, other, bend) => if one != other {
@@ -112,7 +112,13 @@ test "as passages are drawn and closed, each trip is as short as any way that's 
         drawn += 1
       }
       :close(pick) => if not corridors.is_empty() {
-        building.close(corridors.remove(Int(pick) % corridors.size).id)
+        corridor = corridors.remove(Int(pick) % corridors.size)
+        building.close(corridor.id)
+        closed.push(corridor)
+      }
+      :reopen => {
+        if closed.pop() is some(corridor) { corridors.push(corridor) }
+        building.reopen()
       }
     }
 

@@ -90,4 +90,4 @@ It's all in site/src.
 | layout/ | Where the counts and the signs go, so that nothing hides them |
 | page/ | The page's state, its pointer, its keys and its views |
 
-The page uses Stet's look, icons, gestures, zoom buttons, dialog, toasts, tooltips and shortcuts. It leaves out `Zoomable` itself, which would enlarge the canvas's pixels and take the drags that draw passages. It leaves out extra/data_table too, since the banquets are at most six cards, with nothing to sort or filter.
+The page uses Stet's look, icons, gestures, zoom buttons, dialog, toasts, tooltips and shortcuts. It leaves out `Zoomable` itself, which would enlarge the canvas's pixels and take the drags that draw passages. It leaves out extra/data_table too, since the banquets are at most six cards, with nothing to sort or filter. It leaves out extra/undo, which would turn the whole evening back with the passage, and widgets/floating, whose popups keep to the window and not to the picture, and don't avoid each other.

@@ -75,6 +75,10 @@ pub fn close_passage(id: PassageId) {
   @has_own_passages = true
 }
 
+pub live can_reopen = not @world.restaurant.house.building.closings.is_empty()
+
+pub fn reopen_passage() { @world.restaurant.reopen_passage() }
+
 const loss = "The passages that you've drawn and closed won't be kept."
 
 // Empties the restaurant, and lays its passages again.

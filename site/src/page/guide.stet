@@ -4,11 +4,12 @@ import widgets/shortcuts { Command }
 import ./evening
 import ./keys
 
-type Action = launch | pause | guide
+type Action = launch | pause | reopen | guide
 
 const commands: List<Command<Action>> = [
   Command { id: :launch, label: "Launch a banquet", keys: "l" },
   Command { id: :pause, label: "Pause or play", keys: "p" },
+  Command { id: :reopen, label: "Reopen the passage that was closed last", keys: "r" },
   Command { id: :guide, label: "Open this guide", keys: "?" },
 ]
 
@@ -21,6 +22,7 @@ pub fn press_key(event: KeyEvent) {
   match @listener.press(event, commands) else return {
     :launch => evening.launch(none)
     :pause => evening.toggle_pause()
+    :reopen => if not event.repeat { evening.reopen_passage() }
     :guide => open()
   }
 }

@@ -270,11 +270,13 @@ test "no key on any control, and no reload, loses a player's passages without as
   if is_drawn { draw_passage(tab, :pastry, :wine_cellar) } else { click_at(tab, place) }
   expect can_close(tab, place) == is_drawn
 
-  // This goes through the toolbar and the panel. Escape says no to any question.
+  // This goes through the toolbar and the panel. Escape says no to any question. Reopen isn't
+  // pressed, since its whole job is to take a closing back.
   tab.press("p")
   tab.focus("Launch")
   while tab.count(css(".banquet :focus")) == 0 {
     for key in ["up", "l", "p", "enter", "space"] {
+      if key is "enter" | "space" and tab.is_focused("Reopen") { continue }
       tab.press(key)
       tab.press("escape")
     }

@@ -58,6 +58,13 @@ view Zoom() {
 
 view FloorPlan() {
   <div class="group">
+    <button
+      data-tip="Put back the passage that was closed last"
+      disabled={not evening.can_reopen}
+      on.click={evening.reopen_passage()}
+    >
+      "Reopen"
+    </button>
     <select aria-label="Floor plan" value={evening.plan} on.change={evening.start_afresh(value)}>
       for plan in Plan.all { <option value={plan.name}>{plan.title}</option> }
     </select>

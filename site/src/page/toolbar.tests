@@ -1,6 +1,10 @@
 import shading { vec2 }
 import test_tabs { BrowserTab, becomes_true, css, wait }
-import ../looking { color_of, is_purple, open_restaurant, redraw, resize, windows }
+import ../looking {
+  can_close, click_at, color_of, is_purple, next_to_the_hall, open_bare_restaurant, open_restaurant,
+  redraw, resize, shut_six_suppers_in, wait_for_last_job, way_to, windows,
+}
+import ../rooms { Room }
 
 with test_tabs
 
@@ -78,4 +82,59 @@ test "every window has every control, and none is cut off at the side" {
     expect boxes.size == on_a_desktop
     expect boxes.all(box => 0.0 <= box.x <= F64(width) - box.width)
   }
+}
+
+fn shut_rooms(tab: BrowserTab) -> List<Room> {
+  next_to_the_hall.filter(room => not can_close(tab, way_to(room)))
+}
+
+test "Reopen takes back the last closing and then the one before, even while paused" {
+  set_time_limit(8m)
+  tab = open_bare_restaurant()
+  expect tab.is_disabled("Reopen")
+  tab.click("Pause")
+  click_at(tab, way_to(:grill))
+  click_at(tab, way_to(:pastry))
+  expect shut_rooms(tab) == [:pastry, :grill]
+
+  tab.click("Reopen")
+  expect shut_rooms(tab) == [:grill]
+  tab.click("Reopen")
+  expect shut_rooms(tab) == [] and tab.is_disabled("Reopen")
+
+  // The button had the focus as it was disabled, and the keys still work.
+  tab.press("p")
+  expect tab.is_visible("Pause")
+
+  click_at(tab, way_to(:grill))
+  expect tab.is_enabled("Reopen")
+  tab.click("Start afresh")
+  tab.click("Lay new passages")
+  expect tab.is_disabled("Reopen")
+}
+
+test "the guide lists the key that reopens, which takes back one closing however long it's held" {
+  set_time_limit(8m)
+  tab = open_bare_restaurant()
+  tab.click("How it works")
+  row = tab.texts(css(".guide .shortcuts dt")).find("Reopen the passage that was closed last")
+  expect tab.texts(css(".guide .shortcuts dd"))[row else panic("it's listed")] == "R"
+  tab.press("escape")
+
+  click_at(tab, way_to(:grill))
+  click_at(tab, way_to(:pastry))
+  tab.key_down("r")
+  tab.key_repeat("r")
+  tab.key_up("r")
+  expect shut_rooms(tab) == [:grill]
+}
+
+test "six suppers that were shut in all end, once their passage is reopened" {
+  set_time_limit(8m)
+  tab = open_bare_restaurant()
+  resize(tab, 844, 390)
+  shut_six_suppers_in(tab)
+  wait_for_last_job(tab)
+  tab.click("Reopen")
+  expect becomes_true(5s, () => tab.texts(css(".count")) == List.filled(6, Text("256 of 256 home")))
 }

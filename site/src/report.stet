@@ -60,8 +60,12 @@ pub fn out_of_reach(restaurant: Restaurant) -> List<Room> {
 }
 
 fn stranded_trips(party: Party, building: Building) -> List<Trip> {
-  trips = party.banquet.ledger.shares.values().filter_map(share => share.errand.trip())
-  trips.filter(trip => trip.is_stranded(building))
+  var trips = List<Trip>()
+  for _, share in party.banquet.ledger.shares {
+    if share.errand.trip() is some(trip) and trip.is_stranded(building) { trips.push(trip) }
+  }
+
+  trips
 }
 
 fn goals_of(trips: [Trip]) -> List<Room> {

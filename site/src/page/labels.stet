@@ -96,8 +96,9 @@ view Shares(livery: Livery, camera: Camera, obstacles: [Patch]) {
   restaurant = evening.world.restaurant
   party = restaurant.parties.first_where(it => it.livery == livery) else return
 
-  for k, count in counts.of_banquet(party.banquet.ledger, restaurant.house, camera, obstacles)
-      key k {
+  in_view = counts.of_banquet(party.banquet.ledger, restaurant.house, camera, obstacles)
+
+  for count in in_view key count.errands[0].id {
     <Fitted class="count-place" place={count.patch}>
       <span class="share" class.shared={count.errands.size > 1}>
         {count.grains().with_commas()}

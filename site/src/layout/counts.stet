@@ -13,7 +13,11 @@ pub data Carrier { id: ShareId, grains: Int, own: Patch, shared: Patch }
 
 pub data Count { patch: Patch, errands: List<Carrier> }
 
-pub fn Count.grains(self) -> Int { @errands.sum(errand => errand.grains) }
+pub fn Count.grains(self) -> Int {
+  claim result == total([self])
+
+  @errands.sum(errand => errand.grains)
+}
 
 // A shared count has a second line, as in "12" over "in 3". The style sheet has the same heights.
 const own_height = 14
@@ -44,9 +48,17 @@ pub fn of_banquet(
   }
 
   picture = Patch.of_window(camera.window)
+
+  // Any total has to fit, and so does a second line, which is as wide as three digits.
   shared_width = width_for(max(ledger.issued - ledger.home, 100))
   var errands = List<Carrier>()
   ids = ledger.shares.keys()
+
+  // The ledger lists each errand once.
+  prove every id: ShareId {
+    ids.count(it => it == id) == (if ledger.shares.has(id) { 1 } else { 0 })
+  }
+
   for k, id in ids {
     invariant have_own_ids(errands)
     invariant every other: ShareId {

@@ -22,7 +22,22 @@ pub fn Patch.around(pixel: Vec2, width: Int, height: Int) -> Patch {
 
 pub fn Patch.center(self) -> Vec2 { vec2(F32(@x) + F32(@width) / 2, F32(@y) + F32(@height) / 2) }
 
+spec fn Patch.covers(self, x: Int, y: Int) -> Bool {
+  @x <= x < @x + @width and @y <= y < @y + @height
+}
+
 pub fn Patch.overlaps(self, other: Patch) -> Bool {
+  // Patches that don't overlap share no pixel, and those that do have one in common.
+  claim result or every x: Int {
+    every y: Int { not (@covers(x, y) and other.covers(x, y)) }
+  }
+
+  spec left = max(@x, other.x)
+  spec top = max(@y, other.y)
+  claim if result and @width > 0 and @height > 0 and other.width > 0 and other.height > 0 {
+    @covers(left, top) and other.covers(left, top)
+  }
+
   @x < other.x + other.width
     and other.x < @x + @width
     and @y < other.y + other.height

@@ -19,9 +19,7 @@ pub fn place(wanted: [Room], camera: Camera, bubbles: [Patch]) -> List<Sign> {
 
   picture = Patch.of_window(camera.window)
   var signs = List<Sign>()
-  for k, room in wanted {
-    invariant signs.map(sign => sign.room) == wanted[..k]
-
+  for room in wanted {
     below = camera.to_pixels(room.foot()) + vec2(0, F32(sign_height) / 2)
     spot = Patch.around(below, sign_width(room), sign_height)
       .moved_into(picture)

@@ -14,10 +14,22 @@ An enormous restaurant, seen from above at night, in which jobs spawn more jobs 
 - **Reopen,** or R, puts back the passage that was closed last, then the one before, and so on. It works while paused, and turns nothing else back. Starting afresh forgets what was closed.
 - **Choose a banquet's card** to follow it alone, with its errands' grains counted. Errands that are too close for a count each share a pale tag, on which "12 in 3" is 12 grains among 3 errands.
 - **Set the rival's patience,** and try to make him both safe and quick.
+- **Turn back the clock** on the timeline under the picture, to look at a moment again or to do it differently. Its rules are below.
 - Zoom and pan, pause or change the pace, or start afresh in a palace, a labyrinth or a bare restaurant. "How it works" explains the picture and lists the keys.
 - **With no mouse,** tab to the picture. The arrows move a ring, Enter clicks there, and Space starts and stops drawing.
 
-Nothing is saved. Once you've drawn or closed a passage, even one that you've since reopened, the page asks before it starts afresh, and has the browser ask before you leave.
+Nothing is saved. Once you've drawn or closed a passage, even one that you've since reopened or gone back before, the page asks before it starts afresh, and has the browser ask before you leave.
+
+## The timeline
+
+- It runs from the doors' opening to Now, the latest moment reached. A moment that's more than ten minutes before Now is forgotten, and doesn't come back if Now is moved earlier. Starting afresh empties it, and keeps the controls as they're shown.
+- Each declaration and each of the rival's announcements has a mark. A blunder's is a larger one, with a "!".
+- Click or drag along it, step a tick, go to the previous or next mark, or return to Now. Each of these pauses. A step forward from Now plays one new tick. A key whose button is disabled does nothing.
+- An earlier moment is just as it was, with whatever you did while the clock stood at it, and with its own patience, token and Walk-ins. The zoom, pace and menu stay as you have them. A followed banquet stays followed if that very banquet is at its table.
+- Play replays what happened, says that it's the past, and carries on live from Now.
+- A launch, a drawing, a closing, a reopening or a change of those three controls makes the moment in view Now, and all that came after it is forgotten. If you drew a passage in that time, the page asks first, and the clock waits. The question ends any drag.
+- What changes nothing forgets nothing: a refused launch, an abandoned drawing, or R with no passage to reopen.
+- **Stop at blunders** pauses play in the tick when the rival speaks too soon, live or in a replay, and follows that banquet, or the first seated of several. A step or a jump to a blunder leaves the following as it is. Neither the timeline nor starting afresh changes this switch.
 
 ## The rules
 

@@ -1,21 +1,56 @@
-// The restaurant, together with the dust that its errands have left behind them.
+// All that one moment of an evening holds: the restaurant, the settings that it's running by, and
+// the dust that its errands have left behind them.
+import ./building { Passage, PassageId }
 import ./draw/dust { Dust }
+import ./menu { Menu }
+import ./party { Livery }
 import ./restaurant { Restaurant, Settings }
+import ./rooms { Room }
 import ./ticks { Tick }
 
 // On this evening the rival blunders, and a banquet ends, soon after the page has opened.
 pub const opening_seed = 37
 
-pub data World { restaurant: Restaurant, dust: Dust = Dust() }
+pub data World { restaurant: Restaurant, settings: Settings = Settings {}, dust: Dust = Dust() }
+
+// The things that a player can do to change how an evening goes.
+pub type Deed =
+  | launch(menu: Menu, first_stop: Room?)
+  | draw(Passage)
+  | close(PassageId)
+  | reopen
+  | adjust(Settings)
 
 // The usual evening, this long after the doors opened.
 pub fn World.after(ticks: Tick) -> World {
   var world = World { restaurant: Restaurant(:palace, opening_seed) }
-  for _ in 0..ticks { world.step(Settings {}) }
+  for _ in 0..ticks { world.step() }
   world
 }
 
-pub fn World.step(edit self, settings: Settings) {
-  @restaurant.step(settings)
+pub fn World.step(edit self) {
+  @restaurant.step(@settings)
   @dust.step(@restaurant)
+}
+
+// Whether a deed would change anything.
+pub fn World.allows(self, deed: Deed) -> Bool {
+  building = @restaurant.house.building
+  match deed {
+    :launch(..) => Livery.all.any(livery => @restaurant.parties.all(it => it.livery != livery))
+    :draw(_) => true
+    :close(id) => building.passages.get(id)?.is_open == true
+    :reopen => not building.closings.is_empty()
+    :adjust(settings) => settings != @settings
+  }
+}
+
+pub fn World.apply(edit self, deed: Deed) {
+  match deed {
+    :launch(menu, first_stop) => _ = @restaurant.launch(menu, @settings.token, first_stop)
+    :draw(passage) => @restaurant.open_passage(passage)
+    :close(id) => @restaurant.close_passage(id)
+    :reopen => @restaurant.reopen_passage()
+    :adjust(settings) => @settings = settings
+  }
 }

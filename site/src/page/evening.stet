@@ -10,7 +10,7 @@ import ../plans { Plan }
 import ../restaurant { Restaurant, Settings }
 import ../rooms { Room }
 import ../ticks { Tick, ticks_per_second }
-import ../world { World }
+import ../world { Deed, World }
 
 pub table Token | grains: Grains {
   thin          | 16
@@ -30,11 +30,12 @@ const head_start = 30 * ticks_per_second
 pub var world = World.after(head_start)
 pub var plan = Plan.palace
 pub var menu = Menu.feast
-pub var token = Token.usual
-pub var patience: Tick = Settings {}.patience
-pub var has_walk_ins = true
 pub var speed = Speed.usual
 pub var is_paused = false
+
+pub live settings = @world.settings
+pub live token = Token.all.first_where(it => it.grains == @settings.token)
+  else panic("it was chosen from these")
 
 // The banquet that's being followed, while the others fade from the picture.
 pub var followed: Livery? = none
@@ -48,36 +49,36 @@ var spare_ticks = 0.25
 // Moves the restaurant on by the time since the last frame.
 pub fn pass_time(milliseconds: F64) {
   if @is_paused { return }
-  settings = Settings { token: @token.grains, patience: @patience, has_walk_ins: @has_walk_ins }
 
   // A hidden tab gets no frames, so the gap is limited.
   @spare_ticks += min(milliseconds, 250.0) / 1000.0 * ticks_per_second * @speed.rate
   while @spare_ticks >= 1.0 {
-    @world.step(settings)
+    @world.step()
     @spare_ticks -= 1.0
     if @world.restaurant.parties.all(party => party.livery != @followed) { @followed = none }
   }
 }
 
+fn act(deed: Deed) {
+  @world.apply(deed)
+  if deed is :draw(_) | :close(_) { @has_own_passages = true }
+}
+
 pub fn launch(first_stop: Room?) {
-  if not @world.restaurant.launch(@menu, @token.grains, first_stop) {
+  deed = Deed.launch(@menu, first_stop)
+  if @world.allows(deed) {
+    act(deed)
+  } else {
     toasts.show("Every table is taken. Wait for a banquet to finish.")
   }
 }
 
-pub fn open_passage(take passage: Passage) {
-  @world.restaurant.open_passage(passage)
-  @has_own_passages = true
-}
+pub fn open_passage(take passage: Passage) { act(:draw(passage)) }
+pub fn close_passage(id: PassageId) { act(:close(id)) }
 
-pub fn close_passage(id: PassageId) {
-  @world.restaurant.close_passage(id)
-  @has_own_passages = true
-}
+pub live can_reopen = @world.allows(:reopen)
 
-pub live can_reopen = not @world.restaurant.house.building.closings.is_empty()
-
-pub fn reopen_passage() { @world.restaurant.reopen_passage() }
+pub fn reopen_passage() { act(:reopen) }
 
 const loss = "The passages that you've drawn and closed won't be kept."
 
@@ -87,7 +88,7 @@ pub action start_afresh(chosen: Plan) {
 
   if @has_own_passages and not await agrees_to_loss() { return }
   (@plan, @followed, @has_own_passages) = (chosen, none, false)
-  @world = World { restaurant: Restaurant(chosen, Random.below(1_000_000)) }
+  @world = World { restaurant: Restaurant(chosen, Random.below(1_000_000)), settings: @settings }
 }
 
 fn agrees_to_loss() -> Bool {
@@ -106,10 +107,10 @@ task ask_before_leaving {
 }
 
 pub fn choose_menu(chosen: Menu) { @menu = chosen }
-pub fn choose_token(chosen: Token) { @token = chosen }
+pub fn choose_token(chosen: Token) { act(:adjust(Settings { ..@settings, token: chosen.grains })) }
 pub fn choose_speed(chosen: Speed) { (@speed, @is_paused) = (chosen, false) }
-pub fn choose_patience(ticks: Tick) { @patience = ticks }
-pub fn allow_walk_ins(is_allowed: Bool) { @has_walk_ins = is_allowed }
+pub fn choose_patience(patience: Tick) { act(:adjust(Settings { ..@settings, patience })) }
+pub fn allow_walk_ins(has_walk_ins: Bool) { act(:adjust(Settings { ..@settings, has_walk_ins })) }
 pub fn toggle_pause() { @is_paused = not @is_paused }
 
 pub fn toggle_following(livery: Livery) {

@@ -50,7 +50,7 @@ view Scores(score: Score) {
 view Patience() {
   <label class="patience">
     <span>
-      "The rival speaks after " <b>"{seconds(evening.patience).to_fixed(1)} s"</b> " of silence"
+      "The rival speaks after " <b>"{seconds(evening.settings.patience).to_fixed(1)} s"</b> " of silence"
     </span>
     <input
       type="range"
@@ -58,7 +58,7 @@ view Patience() {
       min="30"
       max="720"
       step="30"
-      value={evening.patience}
+      value={evening.settings.patience}
       on.input={evening.choose_patience(value)}
     />
   </label>

@@ -81,7 +81,7 @@ view FloorPlan() {
         type="checkbox"
         role="switch"
         data-tip="Guests come by themselves"
-        checked={evening.has_walk_ins}
+        checked={evening.settings.has_walk_ins}
         on.change={evening.allow_walk_ins(checked)}
       />
       "Walk-ins"

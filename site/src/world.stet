@@ -28,6 +28,8 @@ pub fn World.after(ticks: Tick) -> World {
   world
 }
 
+pub fn World.tick(self) -> Tick { @restaurant.house.now }
+
 pub fn World.step(edit self) {
   @restaurant.step(@settings)
   @dust.step(@restaurant)

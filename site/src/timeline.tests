@@ -1,0 +1,138 @@
+import ./building { Passage }
+import ./restaurant { Restaurant, Settings }
+import ./score { Score }
+import ./world { Whim, is_same_world }
+
+fn Timeline.play_to(edit self, tick: Tick) {
+  while @world.tick() < tick { @play() }
+}
+
+fn opening_evening(until: Tick) -> Timeline {
+  var timeline = Timeline(World { restaurant: Restaurant(:palace, world.opening_seed) })
+  timeline.play_to(until)
+  timeline
+}
+
+// The ticket's own words, with a whole copy of every moment. `moments[k]` is at tick k, and
+// `drawn_at` has the ticks at which passages were drawn.
+type Model { moments: List<World>, drawn_at: List<Tick> = [], start: Tick = 0, in_view: Tick = 0 }
+
+const short_span = 300
+
+fn Model.play(edit self) {
+  @in_view += 1
+  if @in_view < @moments.size { return }
+  var next = @moments[@in_view - 1]
+  next.step()
+  @moments.push(next)
+  if @in_view - @start > short_span { @start += 1 }
+}
+
+fn Model.act(edit self, deed: Deed) {
+  var changed = @moments[@in_view]
+  changed.apply(deed)
+  if is_same_world(changed, @moments[@in_view]) { return }
+  @moments.truncate(@in_view)
+  @moments.push(changed)
+  in_view = @in_view
+  @drawn_at.retain(tick => tick <= in_view)
+  if deed is :draw(_) { @drawn_at.push(in_view) }
+}
+
+type Move = play(u8) | step_back | to_start | to_now | jump(u16) | act(Whim) | fidget
+
+fn make_move(move: Move, edit timeline: Timeline, edit model: Model) {
+  match move {
+    :play(ticks) => for _ in 0..Int(ticks) + 1 {
+      timeline.play()
+      model.play()
+      expect timeline.world.dust == model.moments[model.in_view].dust
+    }
+    :act(whim) => {
+      timeline.act(whim.deed())
+      model.act(whim.deed())
+    }
+    :fidget => for k in 0..most_deeds_between_snapshots + 2 {
+      make_move(:act(:adjust(false, u8(k), true)), edit timeline, edit model)
+    }
+    :step_back => go_to(max(model.in_view - 1, model.start), edit timeline, edit model)
+    :to_start => go_to(model.start, edit timeline, edit model)
+    :to_now => go_to(model.moments.size - 1, edit timeline, edit model)
+    :jump(pick) => {
+      go_to(model.start + Int(pick) % (model.moments.size - model.start), edit timeline, edit model)
+    }
+  }
+}
+
+fn go_to(tick: Tick, edit timeline: Timeline, edit model: Model) {
+  timeline.go_to(tick)
+  model.in_view = tick
+}
+
+test "whatever is done, and when, it shows what a copy of every moment would" (moves: List<Move>) {
+  set_time_limit(4m)
+  first = World { restaurant: Restaurant(:bare, 1), settings: Settings { patience: 30 } }
+  var timeline = Timeline(first, span: short_span), model = Model { moments: [first] }
+  for move in [Move.play(200)] + moves + [Move.to_start, :play(255), :play(255)] {
+    make_move(move, edit timeline, edit model)
+    expect (timeline.start, timeline.now) == (model.start, model.moments.size - 1)
+    expect is_same_world(timeline.world, model.moments[model.in_view])
+    expect timeline.has_later_drawing() == model.drawn_at.any(tick => tick > model.in_view)
+  }
+}
+
+test "a more patient rival gets the same banquet right, unless he has already spoken" {
+  var timeline = opening_evening(3300)
+  patient = Deed.adjust(Settings { patience: 360 })
+  timeline.go_to(2308)
+  timeline.act(patient)
+  timeline.play_to(3300)
+  expect timeline.world.restaurant.score == Score { declared: 1, too_soon: 1 }
+
+  timeline.go_to(2307)
+  timeline.act(patient)
+  expect timeline.now == 2307
+  timeline.play_to(3300)
+  expect timeline.world.restaurant.score == Score { declared: 1, right_and_first: 1 }
+  timeline.go_to(2306)
+  expect timeline.world.settings.patience == 180
+}
+
+test "looking back doesn't change how the evening goes on" {
+  var timeline = opening_evening(3300)
+  timeline.go_to(0)
+  timeline.play_to(5533)
+  expect is_same_world(timeline.world, World.after(5533))
+  emerald = timeline.world.restaurant.parties.first_where(it => it.livery == :emerald)
+  expect emerald?.declared_at == 5533 and emerald?.banquet.ledger.home == 544
+}
+
+test "moments over ten minutes old are forgotten for good, and take no room" {
+  set_time_limit(4m)
+  var timeline = opening_evening(36_000)
+  expect timeline.start == 0
+  kept = timeline.snapshots.size
+  timeline.play_to(43_200)
+  expect timeline.start == 7200 and timeline.snapshots.size == kept
+
+  timeline.go_to(7200)
+  expect timeline.world.restaurant.score == Score { declared: 4, too_soon: 2, right_and_first: 2 }
+  timeline.act(:close(0))
+  timeline.play()
+  expect (timeline.start, timeline.now) == (7200, 7201)
+}
+
+test "no moment is far from a snapshot, however much was done in one tick or in each" {
+  var timeline = opening_evening(10)
+  for k in 0..500 {
+    timeline.act(:adjust(Settings { patience: 30 + k }))
+    if k >= 200 { timeline.play() }
+  }
+
+  timeline.play_to(1000)
+  for tick in 0..=1000 {
+    from = timeline.snapshots.last_where(it => it.tick() <= tick)?.tick() else panic("there's one")
+    replayed = timeline.deeds.filter((at, _) => from < at <= tick).values().sum(it => it.size)
+    expect tick - from < 120 and replayed < 16
+  }
+}

@@ -1,5 +1,6 @@
 // An evening that can be gone back over. The same deeds at the same ticks always give the same
 // evening, so any moment can be made again from an earlier snapshot, and the deeds since.
+import ./remark { Remark }
 import ./ticks { Tick, ticks_per_second }
 import ./world { Deed, World }
 
@@ -10,11 +11,12 @@ const most_ticks_between_snapshots: Tick = 2 * ticks_per_second
 const most_deeds_between_snapshots = 16
 
 // It runs from `start` to `now`, which are at most `span` apart, and `world` is the moment in view.
-// A moment includes the deeds of its tick.
+// A moment includes the deeds of its tick. `marks` has what the waiters said in that time.
 pub type Timeline {
   pub readonly world: World,
   pub readonly start: Tick,
   pub readonly now: Tick,
+  pub readonly marks: List<Remark> = [],
   span: Size,
   deeds: Map<Tick, List<Deed>> = Map(),
   snapshots: List<Frozen<World>>,
@@ -26,6 +28,9 @@ pub fn Timeline.new(take world: World, span: Size = ten_minutes) -> Timeline {
 }
 
 pub fn Timeline.is_in_the_past(self) -> Bool { @world.tick() < @now }
+
+pub fn Timeline.previous_mark(self) -> Tick? { @marks.last_where(it => it.at < @world.tick())?.at }
+pub fn Timeline.next_mark(self) -> Tick? { @marks.first_where(it => it.at > @world.tick())?.at }
 
 // Brings another moment into view.
 pub fn Timeline.go_to(edit self, tick: Tick) {
@@ -44,7 +49,10 @@ pub fn Timeline.play(edit self) {
   if @is_in_the_past() { return @go_to(@world.tick() + 1) }
   @world.step()
   @now += 1
-  @start = max(@start, @now - @span)
+  start = max(@start, @now - @span)
+  @start = start
+  @marks.extend(remark.just_made(@world.restaurant))
+  @marks.retain(mark => mark.at >= start)
   @tend_snapshots()
 }
 
@@ -53,6 +61,7 @@ pub fn Timeline.act(edit self, take deed: Deed) {
   if not @world.allows(deed) { return }
   now = @world.tick()
   @now = now
+  @marks.retain(mark => mark.at <= now)
   @deeds.retain((tick, _) => tick <= now)
   @snapshots.retain(it => it.tick() < now)
 

@@ -1,4 +1,5 @@
 import ./building { Passage }
+import ./remark { Kind }
 import ./restaurant { Restaurant, Settings }
 import ./score { Score }
 import ./world { Whim, is_same_world }
@@ -39,6 +40,20 @@ fn Model.act(edit self, deed: Deed) {
   if deed is :draw(_) { @drawn_at.push(in_view) }
 }
 
+// The marks are read off the score, which goes up by one for each thing that's said.
+fn Model.marks(self) -> List<(Tick, Kind)> {
+  var marks = List<(Tick, Kind)>()
+  for tick in max(@start, 1)..@moments.size {
+    (was, score) = (@moments[tick - 1].restaurant.score, @moments[tick].restaurant.score)
+    right = score.right_and_first + score.right_but_late - was.right_and_first - was.right_but_late
+    marks.grow_by(score.declared - was.declared, (tick, :declaration))
+    marks.grow_by(right, (tick, :announcement))
+    marks.grow_by(score.too_soon - was.too_soon, (tick, :blunder))
+  }
+
+  marks
+}
+
 type Move = play(u8) | step_back | to_start | to_now | jump(u16) | act(Whim) | fidget
 
 fn make_move(move: Move, edit timeline: Timeline, edit model: Model) {
@@ -73,11 +88,19 @@ test "whatever is done, and when, it shows what a copy of every moment would" (m
   set_time_limit(4m)
   first = World { restaurant: Restaurant(:bare, 1), settings: Settings { patience: 30 } }
   var timeline = Timeline(first, span: short_span), model = Model { moments: [first] }
-  for move in [Move.play(200)] + moves + [Move.to_start, :play(255), :play(255)] {
+  opening: List<Move> = [:act(:launch(:supper, :grill)), :play(200), :play(200)]
+  for move in opening + moves + [Move.to_start, :play(255), :play(255)] {
     make_move(move, edit timeline, edit model)
     expect (timeline.start, timeline.now) == (model.start, model.moments.size - 1)
     expect is_same_world(timeline.world, model.moments[model.in_view])
     expect timeline.has_later_drawing() == model.drawn_at.any(tick => tick > model.in_view)
+
+    marks = model.marks()
+    expect timeline.marks.sorted_by(it => (it.at, Int(it.kind))).map(it => (it.at, it.kind))
+      == marks
+    ticks = marks.map(((tick, _)) => tick)
+    expect timeline.previous_mark() == ticks.filter(tick => tick < model.in_view).max()
+    expect timeline.next_mark() == ticks.filter(tick => tick > model.in_view).min()
   }
 }
 
@@ -91,8 +114,12 @@ test "a more patient rival gets the same banquet right, unless he has already sp
 
   timeline.go_to(2307)
   timeline.act(patient)
-  expect timeline.now == 2307
+  expect timeline.now == 2307 and timeline.marks.is_empty()
   timeline.play_to(3300)
+  expect timeline.marks == [
+    Remark { at: 2800, livery: :ruby, kind: :announcement },
+    Remark { at: 2850, livery: :ruby, kind: :declaration },
+  ]
   expect timeline.world.restaurant.score == Score { declared: 1, right_and_first: 1 }
   timeline.go_to(2306)
   expect timeline.world.settings.patience == 180
@@ -120,6 +147,23 @@ test "moments over ten minutes old are forgotten for good, and take no room" {
   timeline.act(:close(0))
   timeline.play()
   expect (timeline.start, timeline.now) == (7200, 7201)
+}
+
+test "a mark stays for as long as its moment does" {
+  var timeline = Timeline(World.after(2000), span: 100)
+  timeline.play_to(2408)
+  expect timeline.start == 2308 and timeline.previous_mark() == 2308
+  timeline.play()
+  expect timeline.marks.is_empty()
+}
+
+test "both waiters get a mark when they speak in the same tick" {
+  var timeline = opening_evening(2307)
+  timeline.act(:adjust(Settings { patience: 410 }))
+  timeline.play_to(2851)
+  expect timeline.marks.map(it => (it.at, it.kind)) == [(2850, :declaration), (2850, :announcement)]
+  timeline.go_to(2850)
+  expect timeline.previous_mark() is none and timeline.next_mark() is none
 }
 
 test "no moment is far from a snapshot, however much was done in one tick or in each" {

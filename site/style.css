@@ -10,6 +10,7 @@
   --gold: #ffc53d;
   --linen: #f3ead8;
   --rival: #ff9a5c;
+  --past: #bfe3ff;
 }
 
 html, body { margin: 0; height: 100%; overflow: hidden; background: var(--night); }
@@ -18,7 +19,7 @@ main {
   /* This holds the hint and the most that both waiters can say. A window that's too short scrolls. */
   --least-stage: 180px;
   display: grid;
-  grid-template: "stage panel" minmax(var(--least-stage), 1fr) "toolbar panel" auto / minmax(0, 1fr) 300px;
+  grid-template: "stage panel" minmax(var(--least-stage), 1fr) "timebar panel" auto "toolbar panel" auto / minmax(0, 1fr) 300px;
   height: 100dvh;
   overflow-y: auto;
   background: var(--night);
@@ -28,6 +29,7 @@ main {
 
 .stage { grid-area: stage; container-type: inline-size; display: flex; flex-direction: column; user-select: none; }
 .picture { flex: 1; position: relative; overflow: hidden; }
+.picture.past::after { content: ""; position: absolute; inset: 0; border: 2px dashed var(--past); pointer-events: none; }
 .stage canvas { position: absolute; inset: 0; width: 100%; height: 100%; touch-action: none; }
 .stage canvas.pointing { cursor: pointer; }
 .stage .alert { position: absolute; inset: 1rem 1rem auto; }
@@ -62,6 +64,24 @@ main {
 .speech.rival { --bubble: var(--rival); }
 .speech.rival::after { bottom: 100%; border-bottom-color: var(--bubble); }
 @container (width < 560px) { .speech { font-size: 11px; } }
+
+/* The timeline */
+
+.timebar { grid-area: timebar; display: grid; grid-template: "readout line jumps" / 104px minmax(0, 1fr) auto; align-items: center; gap: 0 12px; padding: 4px 12px; border-top: 1px solid var(--edge); }
+.readout { grid-area: readout; display: grid; justify-items: start; white-space: nowrap; }
+.readout [role=timer] { font-size: 16px; line-height: 20px; font-variant-numeric: tabular-nums; color: var(--linen); }
+.readout [role=status] { font-size: 11px; line-height: 16px; color: var(--muted-foreground); }
+.readout [role=status].past { padding: 0 4px; border-radius: 3px; font-weight: 600; color: var(--night); background: var(--past); }
+.jumps { grid-area: jumps; display: flex; gap: 4px; }
+
+/* The slider is as tall as the marks too, so that a touch on one goes there. They're set in from its ends by half a thumb. */
+.line { grid-area: line; position: relative; }
+.line input { display: block; width: 100%; height: 40px; min-height: 0; margin: 0; padding: 16px 0 0; }
+.marks { position: absolute; inset: 0 8px auto; height: 18px; pointer-events: none; }
+.mark { position: absolute; bottom: 0; left: calc((var(--at) - var(--start)) / var(--length) * 100%); translate: -50%; box-sizing: border-box; width: 7px; height: 7px; border-radius: 50%; }
+.mark.declaration { background: var(--gold); }
+.mark.announcement { bottom: 8px; border: 1.5px solid var(--rival); }
+.mark.blunder { z-index: 1; width: 10px; height: 17px; border-radius: 3px; font-size: 13px; line-height: 17px; font-weight: 700; text-align: center; color: #fff; background: #d03a26; box-shadow: 0 0 0 1px var(--night); }
 
 /* The controls */
 
@@ -124,9 +144,19 @@ dialog.guide { width: min(42rem, 94vw); max-width: none; }
 .sights dd { margin: 0; }
 
 @media (max-width: 760px) {
-  main { grid-template: "stage" max(var(--least-stage), 42dvh) "toolbar" auto "panel" minmax(80px, 1fr) / minmax(0, 1fr); }
+  main { grid-template: "stage" max(var(--least-stage), 42dvh) "timebar" auto "toolbar" auto "panel" minmax(80px, 1fr) / minmax(0, 1fr); }
   .panel { border-left: none; }
   .toolbar { align-items: center; justify-content: start; gap: 6px; padding: 6px 8px; }
   .toolbar .group { display: contents; }
   .speech { font-size: 11px; }
+}
+
+@media (max-width: 560px) {
+  .timebar { grid-template: "line line" "readout jumps" / minmax(0, 1fr) auto; gap: 0 4px; padding: 2px 8px 6px; }
+}
+
+@media (max-width: 360px) {
+  .jumps { gap: 2px; }
+  .jumps button { min-width: 0; width: 36px; padding: 0; }
+  .jumps button:not(.icon) { width: 44px; }
 }

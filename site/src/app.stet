@@ -7,6 +7,7 @@ import ./gold { Ledger }
 import ./page/guide { Guide }
 import ./page/panel { Panel }
 import ./page/stage { Stage }
+import ./page/timebar { Timebar }
 import ./page/toolbar { Toolbar }
 
 // A ledger changes only in an errand's turn, where the claims on `run_errand` cover it.
@@ -18,6 +19,7 @@ claim never uses Ledger.bring_home except [Banquet.run_errand]
 
 view Page() {
   <main class="dark" on.keydown={guide.press_key(event)}>
-    <Stage/><Toolbar/><Panel/><Guide/><dialog.ConfirmDialog/><tooltips.Tooltips/><toasts.ToastList/>
+    <Stage/><Timebar/><Toolbar/><Panel/><Guide/>
+    <dialog.ConfirmDialog/><tooltips.Tooltips/><toasts.ToastList/>
   </main>
 }

@@ -150,11 +150,14 @@ pub fn is_near(tab: BrowserTab, place: Vec2, radius: F32, matches: fn(TestColor)
   false
 }
 
+pub fn clock(tab: BrowserTab) -> Int {
+  tab.attribute(css(".stage"), "data-tick")?.to_int() else panic("the stage has a clock")
+}
+
 // A restaurant that has had the same evening as the page's, so that a test knows where to look.
 pub fn twin_of(tab: BrowserTab) -> Restaurant {
-  now = tab.attribute(css(".stage"), "data-tick")?.to_int() else panic("the stage has a clock")
   var twin = Restaurant(:palace, world.opening_seed)
-  for _ in 0..now { twin.step(Settings {}) }
+  for _ in 0..clock(tab) { twin.step(Settings {}) }
   twin
 }
 

@@ -4,10 +4,10 @@ import ./restaurant { Restaurant }
 import ./ticks { Tick }
 
 // A declaration is the head waiter's. The rival's announcement is either right, or a blunder.
-pub table Kind  | words: Str {
-  declaration   | "the head waiter declares"
-  announcement  | "the rival is right about"
-  blunder       | "the rival is too soon about"
+pub table Kind | words: Str {
+  declaration  | "the head waiter declares"
+  announcement | "the rival is right about"
+  blunder      | "the rival is too soon about"
 }
 
 pub data Remark { at: Tick, livery: Livery, kind: Kind }

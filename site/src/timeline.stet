@@ -1,8 +1,9 @@
 // An evening that can be gone back over. The same deeds at the same ticks always give the same
 // evening, so any moment can be made again from an earlier snapshot, and the deeds since.
 import ./remark { Remark }
+import ./restaurant { Restaurant }
 import ./ticks { Tick, ticks_per_second }
-import ./world { Deed, World }
+import ./world { Deed, World, opening_seed }
 
 const ten_minutes: Tick = 10 * 60 * ticks_per_second
 
@@ -25,6 +26,13 @@ pub type Timeline {
 pub fn Timeline.new(take world: World, span: Size = ten_minutes) -> Timeline {
   tick = world.tick()
   Timeline { snapshots: [Frozen.of(world)], world, start: tick, now: tick, span }
+}
+
+// The usual evening, this long after the doors opened.
+pub fn Timeline.after(ticks: Tick) -> Timeline {
+  var timeline = Timeline(World { restaurant: Restaurant(:palace, opening_seed) })
+  for _ in 0..ticks { timeline.play() }
+  timeline
 }
 
 pub fn Timeline.is_in_the_past(self) -> Bool { @world.tick() < @now }

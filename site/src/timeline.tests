@@ -1,6 +1,5 @@
-import ./building { Passage }
 import ./remark { Kind }
-import ./restaurant { Restaurant, Settings }
+import ./restaurant { Settings }
 import ./score { Score }
 import ./world { Whim, is_same_world }
 
@@ -8,13 +7,7 @@ fn Timeline.play_to(edit self, tick: Tick) {
   while @world.tick() < tick { @play() }
 }
 
-fn opening_evening(until: Tick) -> Timeline {
-  var timeline = Timeline(World { restaurant: Restaurant(:palace, world.opening_seed) })
-  timeline.play_to(until)
-  timeline
-}
-
-// The ticket's own words, with a whole copy of every moment. `moments[k]` is at tick k, and
+// A plain timeline, with a whole copy of every moment. `moments[k]` is at tick k, and
 // `drawn_at` has the ticks at which passages were drawn.
 type Model { moments: List<World>, drawn_at: List<Tick> = [], start: Tick = 0, in_view: Tick = 0 }
 
@@ -105,7 +98,7 @@ test "whatever is done, and when, it shows what a copy of every moment would" (m
 }
 
 test "a more patient rival gets the same banquet right, unless he has already spoken" {
-  var timeline = opening_evening(3300)
+  var timeline = Timeline.after(3300)
   patient = Deed.adjust(Settings { patience: 360 })
   timeline.go_to(2308)
   timeline.act(patient)
@@ -126,17 +119,19 @@ test "a more patient rival gets the same banquet right, unless he has already sp
 }
 
 test "looking back doesn't change how the evening goes on" {
-  var timeline = opening_evening(3300)
+  var timeline = Timeline.after(3300)
   timeline.go_to(0)
   timeline.play_to(5533)
-  expect is_same_world(timeline.world, World.after(5533))
+  var undisturbed = World { restaurant: Restaurant(:palace, opening_seed) }
+  for _ in 0..5533 { undisturbed.step() }
+  expect is_same_world(timeline.world, undisturbed)
   emerald = timeline.world.restaurant.parties.first_where(it => it.livery == :emerald)
   expect emerald?.declared_at == 5533 and emerald?.banquet.ledger.home == 544
 }
 
 test "moments over ten minutes old are forgotten for good, and take no room" {
   set_time_limit(4m)
-  var timeline = opening_evening(36_000)
+  var timeline = Timeline.after(36_000)
   expect timeline.start == 0
   kept = timeline.snapshots.size
   timeline.play_to(43_200)
@@ -150,7 +145,7 @@ test "moments over ten minutes old are forgotten for good, and take no room" {
 }
 
 test "a mark stays for as long as its moment does" {
-  var timeline = Timeline(World.after(2000), span: 100)
+  var timeline = Timeline(Timeline.after(2000).world, span: 100)
   timeline.play_to(2408)
   expect timeline.start == 2308 and timeline.previous_mark() == 2308
   timeline.play()
@@ -158,7 +153,7 @@ test "a mark stays for as long as its moment does" {
 }
 
 test "both waiters get a mark when they speak in the same tick" {
-  var timeline = opening_evening(2307)
+  var timeline = Timeline.after(2307)
   timeline.act(:adjust(Settings { patience: 410 }))
   timeline.play_to(2851)
   expect timeline.marks.map(it => (it.at, it.kind)) == [(2850, :declaration), (2850, :announcement)]
@@ -167,7 +162,7 @@ test "both waiters get a mark when they speak in the same tick" {
 }
 
 test "no moment is far from a snapshot, however much was done in one tick or in each" {
-  var timeline = opening_evening(10)
+  var timeline = Timeline.after(10)
   for k in 0..500 {
     timeline.act(:adjust(Settings { patience: 30 + k }))
     if k >= 200 { timeline.play() }

@@ -21,13 +21,6 @@ pub type Deed =
   | reopen
   | adjust(Settings)
 
-// The usual evening, this long after the doors opened.
-pub fn World.after(ticks: Tick) -> World {
-  var world = World { restaurant: Restaurant(:palace, opening_seed) }
-  for _ in 0..ticks { world.step() }
-  world
-}
-
 pub fn World.tick(self) -> Tick { @restaurant.house.now }
 
 pub fn World.step(edit self) {

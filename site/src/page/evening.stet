@@ -5,11 +5,12 @@ import widgets/toasts
 import ../building { Passage, PassageId }
 import ../gold { Grains }
 import ../menu { Menu }
-import ../party { Livery }
+import ../party { Livery, Party }
 import ../plans { Plan }
 import ../restaurant { Restaurant, Settings }
 import ../rooms { Room }
 import ../ticks { Tick, ticks_per_second }
+import ../timeline { Timeline }
 import ../world { Deed, World }
 
 pub table Token | grains: Grains {
@@ -27,18 +28,25 @@ pub table Speed | title: Str | rate: F64 {
 // The page opens on an evening that's already this far along, so that there's plenty to see.
 const head_start = 30 * ticks_per_second
 
-pub var world = World.after(head_start)
+pub var timeline = Timeline.after(head_start)
 pub var plan = Plan.palace
 pub var menu = Menu.feast
 pub var speed = Speed.usual
 pub var is_paused = false
 
-pub live settings = @world.settings
-pub live token = Token.all.first_where(it => it.grains == @settings.token)
-  else panic("it was chosen from these")
+pub live settings = @timeline.world.settings
+
+pub live token =
+  Token.all.first_where(it => it.grains == @settings.token) else panic("it was chosen from these")
+
+// A table has one party after another, and this tells them apart.
+data Seating { livery: Livery, at: Tick }
+
+fn seating_of(party: Party) -> Seating { Seating { livery: party.livery, at: party.seated_at } }
 
 // The banquet that's being followed, while the others fade from the picture.
-pub var followed: Livery? = none
+var followed_seating: Seating? = none
+pub live followed = @followed_seating?.livery
 
 // Whether the player has drawn or closed a passage since the floor plan was laid.
 var has_own_passages = false
@@ -53,20 +61,33 @@ pub fn pass_time(milliseconds: F64) {
   // A hidden tab gets no frames, so the gap is limited.
   @spare_ticks += min(milliseconds, 250.0) / 1000.0 * ticks_per_second * @speed.rate
   while @spare_ticks >= 1.0 {
-    @world.step()
+    @timeline.play()
     @spare_ticks -= 1.0
-    if @world.restaurant.parties.all(party => party.livery != @followed) { @followed = none }
+    lose_absent_party()
   }
 }
 
+fn lose_absent_party() {
+  if @timeline.world.restaurant.parties.all(party => seating_of(party) != @followed_seating) {
+    @followed_seating = none
+  }
+}
+
+// Pauses at a moment of the timeline, or at the tick that comes next after it.
+pub fn go_to(tick: Tick) {
+  pause()
+  if tick == @timeline.now + 1 { @timeline.play() } else { @timeline.go_to(tick) }
+  lose_absent_party()
+}
+
 fn act(deed: Deed) {
-  @world.apply(deed)
+  @timeline.act(deed)
   if deed is :draw(_) | :close(_) { @has_own_passages = true }
 }
 
 pub fn launch(first_stop: Room?) {
   deed = Deed.launch(@menu, first_stop)
-  if @world.allows(deed) {
+  if @timeline.world.allows(deed) {
     act(deed)
   } else {
     toasts.show("Every table is taken. Wait for a banquet to finish.")
@@ -76,7 +97,7 @@ pub fn launch(first_stop: Room?) {
 pub fn open_passage(take passage: Passage) { act(:draw(passage)) }
 pub fn close_passage(id: PassageId) { act(:close(id)) }
 
-pub live can_reopen = @world.allows(:reopen)
+pub live can_reopen = @timeline.world.allows(:reopen)
 
 pub fn reopen_passage() { act(:reopen) }
 
@@ -87,8 +108,9 @@ pub action start_afresh(chosen: Plan) {
   skip if running
 
   if @has_own_passages and not await agrees_to_loss() { return }
-  (@plan, @followed, @has_own_passages) = (chosen, none, false)
-  @world = World { restaurant: Restaurant(chosen, Random.below(1_000_000)), settings: @settings }
+  (@plan, @followed_seating, @has_own_passages) = (chosen, none, false)
+  restaurant = Restaurant(chosen, Random.below(1_000_000))
+  @timeline = Timeline(World { restaurant, settings: @settings })
 }
 
 fn agrees_to_loss() -> Bool {
@@ -111,8 +133,9 @@ pub fn choose_token(chosen: Token) { act(:adjust(Settings { ..@settings, token: 
 pub fn choose_speed(chosen: Speed) { (@speed, @is_paused) = (chosen, false) }
 pub fn choose_patience(patience: Tick) { act(:adjust(Settings { ..@settings, patience })) }
 pub fn allow_walk_ins(has_walk_ins: Bool) { act(:adjust(Settings { ..@settings, has_walk_ins })) }
+pub fn pause() { @is_paused = true }
 pub fn toggle_pause() { @is_paused = not @is_paused }
 
-pub fn toggle_following(livery: Livery) {
-  @followed = if @followed == livery { none } else { livery }
+pub fn toggle_following(party: Party) {
+  @followed_seating = if @followed == party.livery { none } else { seating_of(party) }
 }

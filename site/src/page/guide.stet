@@ -3,15 +3,16 @@ import widgets/dialog
 import widgets/shortcuts { Command }
 import ./evening
 import ./keys
+import ./timebar { Jump }
 
-type Action = launch | pause | reopen | guide
+type Action = launch | pause | reopen | jump(Jump) | guide
 
 const commands: List<Command<Action>> = [
   Command { id: :launch, label: "Launch a banquet", keys: "l" },
   Command { id: :pause, label: "Pause or play", keys: "p" },
   Command { id: :reopen, label: "Reopen the passage that was closed last", keys: "r" },
   Command { id: :guide, label: "Open this guide", keys: "?" },
-]
+] + Jump.all.map(jump => Command { id: Action.jump(jump), label: jump.label, keys: jump.shortcut })
 
 var listener = shortcuts.Listener()
 var is_open = false
@@ -23,6 +24,7 @@ pub fn press_key(event: KeyEvent) {
     :launch => evening.launch(none)
     :pause => evening.toggle_pause()
     :reopen => if not event.repeat { evening.reopen_passage() }
+    :jump(jump) => timebar.make(jump)
     :guide => open()
   }
 }
@@ -43,6 +45,9 @@ pub view Guide() {
         </li>
         <li>
           "Shut a busy room in. The head waiter won't speak until you've drawn its gold a way home."
+        </li>
+        <li>
+          "Go back to just before a blunder, give the rival more patience, and play. Whatever you change in the past, the evening goes on from there, and what came after is forgotten."
         </li>
         <li>"Launch a coronation on 16 grains, and watch the pleas fly."</li>
       </ul>
@@ -82,5 +87,9 @@ view Sights() {
     </dd>
     <dt>"A red sign"</dt>
     <dd>"names a room that some errand can't reach, and points the way to it."</dd>
+    <dt>"A mark in time"</dt>
+    <dd>
+      "shows on the timeline when a waiter spoke. A gold dot is a declaration, a ring is the rival being right, and a “!” is his blunder."
+    </dd>
   </dl>
 }

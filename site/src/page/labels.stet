@@ -16,9 +16,9 @@ const legible_scale: F32 = 3.4
 
 pub view Labels(camera: Camera, ring: Vec2?) {
   var bubbles: List<Patch> = []
-  live declarations = report.head_waiter_says(evening.world.restaurant)
-  live announcements = report.rival_says(evening.world.restaurant)
-  live wanted = report.out_of_reach(evening.world.restaurant)
+  live declarations = report.head_waiter_says(evening.timeline.world.restaurant)
+  live announcements = report.rival_says(evening.timeline.world.restaurant)
+  live wanted = report.out_of_reach(evening.timeline.world.restaurant)
   live signposts = signs.place(@wanted, camera, @bubbles)
 
   // The browser lays out the waiters' words, and other labels then keep clear of them.
@@ -93,7 +93,7 @@ view Speech(speaker: Str, sentences: [Text], ...p) {
 
 // The errands' counts of grains. With the grains that are home, they add up to those issued.
 view Shares(livery: Livery, camera: Camera, obstacles: [Patch]) {
-  restaurant = evening.world.restaurant
+  restaurant = evening.timeline.world.restaurant
   party = restaurant.parties.first_where(it => it.livery == livery) else return
 
   in_view = counts.of_banquet(party.banquet.ledger, restaurant.house, camera, obstacles)

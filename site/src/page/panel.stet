@@ -7,7 +7,7 @@ import ./evening
 import ./guide
 
 pub view Panel() {
-  live parties = evening.world.restaurant.parties
+  live parties = evening.timeline.world.restaurant.parties
 
   <aside class="panel">
     <hgroup>
@@ -17,7 +17,7 @@ pub view Panel() {
         <button class="link" on.click={guide.open()}>"How it works"</button>
       </p>
     </hgroup>
-    <Scores score={evening.world.restaurant.score}/>
+    <Scores score={evening.timeline.world.restaurant.score}/>
     <Patience/>
     <ul class="banquets" aria-label="Banquets">
       for party in @parties key party.livery { <Card party={party}/> }
@@ -50,7 +50,9 @@ view Scores(score: Score) {
 view Patience() {
   <label class="patience">
     <span>
-      "The rival speaks after " <b>"{seconds(evening.settings.patience).to_fixed(1)} s"</b> " of silence"
+      "The rival speaks after "
+      <b>"{seconds(evening.settings.patience).to_fixed(1)} s"</b>
+      " of silence"
     </span>
     <input
       type="range"
@@ -74,7 +76,7 @@ view Card(party: Party) {
         <button
           class="plain"
           aria-pressed={evening.followed == party.livery}
-          on.click={evening.toggle_following(party.livery)}
+          on.click={evening.toggle_following(party)}
         >
           "{party.livery.title} {party.banquet.menu.name}"
         </button>
@@ -90,7 +92,9 @@ view Card(party: Party) {
       <div class="returning" style.flex-grow={@gold.returning}></div>
       <div class="at-work" style.flex-grow={@gold.at_work}></div>
     </div>
-    <p class="progress">{report.progress(party, evening.world.restaurant.house.building)}</p>
+    <p class="progress">
+      {report.progress(party, evening.timeline.world.restaurant.house.building)}
+    </p>
     <p class="hearsay" class.blunder={party.announcement?.verdict is some(:too_soon(_))}>
       {report.rival_view(party)}
     </p>

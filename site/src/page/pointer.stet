@@ -32,7 +32,7 @@ pub live can_draw = @camera.zoom <= 2.5
 pub live mark: Mark = if @sketch is some(sketch) {
   :sketch(sketch)
 } else if @pointed_at is some(place)
-    and target.at(place, evening.world.restaurant.house.building) is some(found) {
+    and target.at(place, evening.timeline.world.restaurant.house.building) is some(found) {
   :target(found)
 } else {
   :nothing
@@ -82,7 +82,7 @@ pub fn lift(event: PointerEvent) {
 }
 
 fn tap(place: Vec2) {
-  match target.at(place, evening.world.restaurant.house.building) {
+  match target.at(place, evening.timeline.world.restaurant.house.building) {
     some(:room(:hall)) => evening.launch(none)
     some(:room(room)) => evening.launch(room)
     some(:passage(id)) => evening.close_passage(id)

@@ -42,7 +42,7 @@ task play {
       canvas,
       pointer.camera.view(),
       scenery,
-      evening.world,
+      evening.timeline.world,
       pointer.mark,
       evening.followed,
     )
@@ -76,7 +76,7 @@ fn ring_hint(mark: Mark) -> Text {
 }
 
 pub view Stage() {
-  <div class="stage" data-tick={evening.world.restaurant.house.now}>
+  <div class="stage" data-tick={evening.timeline.world.restaurant.house.now}>
     if @has_gpu == true {
       <p class="hint">
         {
@@ -93,7 +93,7 @@ pub view Stage() {
 }
 
 view Picture() {
-  <div class="picture">
+  <div class="picture" class.past={evening.timeline.is_in_the_past()}>
     <canvas
       role="img"
       aria-label="A restaurant seen from above. Errands carry gold between its workstations, and back to the head waiter in the hall."

@@ -1,16 +1,12 @@
 import shading { vec2 }
 import test_tabs { BrowserTab, becomes_true, css, wait }
 import ../looking {
-  can_close, click_at, color_of, is_purple, next_to_the_hall, open_bare_restaurant, open_restaurant,
-  redraw, resize, shut_six_suppers_in, wait_for_last_job, way_to, windows,
+  can_close, click_at, clock, color_of, is_purple, next_to_the_hall, open_bare_restaurant,
+  open_restaurant, redraw, resize, shut_six_suppers_in, wait_for_last_job, way_to, windows,
 }
 import ../rooms { Room }
 
 with test_tabs
-
-fn clock(tab: BrowserTab) -> Int {
-  tab.attribute(css(".stage"), "data-tick")?.to_int() else panic("the stage has a clock")
-}
 
 fn ticks_in_two_seconds(tab: BrowserTab) -> Int {
   before = clock(tab)

@@ -56,7 +56,7 @@ var spare_ticks = 0.25
 
 // Moves the restaurant on by the time since the last frame.
 pub fn pass_time(milliseconds: F64) {
-  if @is_paused { return }
+  if @is_paused or @is_asking { return }
 
   // A hidden tab gets no frames, so the gap is limited.
   @spare_ticks += min(milliseconds, 250.0) / 1000.0 * ticks_per_second * @speed.rate
@@ -75,31 +75,51 @@ fn lose_absent_party() {
 
 // Pauses at a moment of the timeline, or at the tick that comes next after it.
 pub fn go_to(tick: Tick) {
+  if @is_asking { return }
   pause()
   if tick == @timeline.now + 1 { @timeline.play() } else { @timeline.go_to(tick) }
   lose_absent_party()
 }
 
-fn act(deed: Deed) {
-  @timeline.act(deed)
-  if deed is :draw(_) | :close(_) { @has_own_passages = true }
+// Does these at the moment in view, and so forgets all that came after it.
+action act(deeds: List<Deed>) {
+  skip if running
+
+  if not deeds.any(deed => @timeline.world.allows(deed)) { return }
+  if @timeline.has_later_drawing() and not await agrees_to_forget() { return }
+  for deed in deeds {
+    @timeline.act(deed)
+    if deed is :draw(_) | :close(_) { @has_own_passages = true }
+  }
+}
+
+// While a deed waits for the player's answer, its moment stays in view.
+pub live is_asking = act.running
+
+fn agrees_to_forget() -> Bool {
+  await dialog.confirm(
+    "Go on differently from here?",
+    detail: "Everything after this moment will be forgotten, including any passage that you drew later.",
+    accept: "Forget what came after",
+    is_destructive: true,
+  )
 }
 
 pub fn launch(first_stop: Room?) {
   deed = Deed.launch(@menu, first_stop)
   if @timeline.world.allows(deed) {
-    act(deed)
+    act([deed])
   } else {
     toasts.show("Every table is taken. Wait for a banquet to finish.")
   }
 }
 
-pub fn open_passage(take passage: Passage) { act(:draw(passage)) }
-pub fn close_passage(id: PassageId) { act(:close(id)) }
+pub fn open_passages(passages: [Passage]) { act(passages.map(passage => Deed.draw(passage))) }
+pub fn close_passage(id: PassageId) { act([:close(id)]) }
 
 pub live can_reopen = @timeline.world.allows(:reopen)
 
-pub fn reopen_passage() { act(:reopen) }
+pub fn reopen_passage() { act([:reopen]) }
 
 const loss = "The passages that you've drawn and closed won't be kept."
 
@@ -129,10 +149,14 @@ task ask_before_leaving {
 }
 
 pub fn choose_menu(chosen: Menu) { @menu = chosen }
-pub fn choose_token(chosen: Token) { act(:adjust(Settings { ..@settings, token: chosen.grains })) }
+
+pub fn choose_token(chosen: Token) {
+  act([:adjust(Settings { ..@settings, token: chosen.grains })])
+}
+
 pub fn choose_speed(chosen: Speed) { (@speed, @is_paused) = (chosen, false) }
-pub fn choose_patience(patience: Tick) { act(:adjust(Settings { ..@settings, patience })) }
-pub fn allow_walk_ins(has_walk_ins: Bool) { act(:adjust(Settings { ..@settings, has_walk_ins })) }
+pub fn choose_patience(patience: Tick) { act([:adjust(Settings { ..@settings, patience })]) }
+pub fn allow_walk_ins(has_walk_ins: Bool) { act([:adjust(Settings { ..@settings, has_walk_ins })]) }
 pub fn pause() { @is_paused = true }
 pub fn toggle_pause() { @is_paused = not @is_paused }
 

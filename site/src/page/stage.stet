@@ -103,6 +103,8 @@ view Picture() {
       on.pointerdown={pointer.press(event)}
       on.pointermove={pointer.move(event)}
       on.pointerup={pointer.lift(event)}
+      // A tap that raises a question mustn't go on to click whichever answer is under the finger.
+      on.touchend={if evening.is_asking { event.prevent_default() }}
       on.pointercancel={pointer.cancel(event)}
       on.pointerleave={pointer.leave()}
       on.wheel.prevent={pointer.move_camera(gestures.wheel(event, always_zooms: true))}

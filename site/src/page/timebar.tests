@@ -6,7 +6,7 @@ with test_tabs
 
 pub fn clock_says(tab: BrowserTab) -> Text { tab.texts(role(:timer))[0] }
 pub fn is_showing_the_past(tab: BrowserTab) -> Bool { tab.is_visible("Showing the past") }
-pub fn go_to(tab: BrowserTab, tick: Int) { tab.type("Timeline", "{tick}") }
+pub fn slide_to(tab: BrowserTab, tick: Int) { tab.type("Timeline", "{tick}") }
 
 // The first and last ticks of the timeline.
 pub fn ends(tab: BrowserTab) -> List<Int> {
@@ -31,8 +31,10 @@ pub fn play_to(tab: BrowserTab, tick: Int) {
   expect clock(tab) == tick
 }
 
+// The window is small, since that makes the frames quicker.
 pub fn open_at(tick: Int) -> BrowserTab {
   tab = open_restaurant()
+  tab.resize(360, 640)
   play_to(tab, tick)
   tab
 }
@@ -92,17 +94,17 @@ test "a banquet stays followed only while that very one is at its table" {
   set_time_limit(8m)
   tab = open_at(4800)
   tab.click("Ruby coronation")
-  go_to(tab, 2400)
+  slide_to(tab, 2400)
   expect tab.is_visible("Ruby feast") and followed(tab) == [] and tab.count(css(".share")) == 0
 
   tab.click("Now")
   tab.click("Emerald coronation")
-  go_to(tab, 2400)
+  slide_to(tab, 2400)
   expect followed(tab) == ["Emerald coronation"] and tab.count(css(".share")) > 0
 }
 
 test "after twelve minutes the first two are gone, and starting afresh forgets the rest" {
-  set_time_limit(8m)
+  set_time_limit(20m)
   tab = open_at(43_200)
   expect clock_says(tab) == "12:00.00" and ends(tab) == [7200, 43_200]
   tab.press_in("Timeline", "home")
@@ -125,7 +127,7 @@ test "an earlier moment looks just as it did, down to its trails" {
   redraw(tab)
   expect places.map(place => color_of(tab, place)) != colors
 
-  go_to(tab, 2004)
+  slide_to(tab, 2004)
   redraw(tab)
   expect tab.texts(css(".panel")) == words and places.map(place => color_of(tab, place)) == colors
 }

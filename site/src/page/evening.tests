@@ -1,0 +1,301 @@
+import shading { Vec2, vec2 }
+import test_tabs { BrowserTab, becomes_true, css, wait }
+import ../looking {
+  can_close, click_at, clock, draw_passage, next_to_the_hall, open_bare_restaurant, pixel_of,
+  point_at, wait_for_last_job, way_to,
+}
+import ../rooms { Room }
+import ./timebar { clock_says, ends, slide_to, is_showing_the_past, open_at, play_to, scores }
+
+with test_tabs
+
+const question = "Go on differently from here?"
+const accept = "Forget what came after"
+
+test "more patience, given a tick before the blunder, makes the rival right" {
+  set_time_limit(8m)
+  tab = open_at(3300)
+  slide_to(tab, 2307)
+  tab.type("The rival's patience", "360")
+  expect not tab.is_visible(question) and not is_showing_the_past(tab)
+  expect ends(tab) == [0, 2307] and tab.count(css(".mark")) == 0
+
+  play_to(tab, 3300)
+  expect scores(tab) == ["1 right", "0 too soon", "1 first, 0 late"]
+  tab.click("Previous mark")
+  expect clock(tab) == 2850 and scores(tab)[0] == "1 right"
+  tab.click("Previous mark")
+  expect clock(tab) == 2800
+    and tab.texts(css(".ruby .hearsay")) == ["Rival was right, and spoke first"]
+
+  slide_to(tab, 2307)
+  expect tab.texts(css(".patience b")) == ["6.0 s"]
+  tab.click("Step back")
+  expect tab.texts(css(".patience b")) == ["3.0 s"] and tab.value("The rival's patience") == "180"
+}
+
+fn controls(tab: BrowserTab) -> (Text, Text, Bool) {
+  (tab.value("The rival's patience"), tab.value("Token"), tab.is_checked("Walk-ins"))
+}
+
+test "a replay works the three controls, and starting afresh keeps them as they're shown" {
+  set_time_limit(8m)
+  tab = open_at(1900)
+  tab.type("Token", "16 grains")
+  tab.click("Step forward")
+  tab.click("Walk-ins")
+  tab.click("Step forward")
+  tab.type("The rival's patience", "60")
+
+  slide_to(tab, 1899)
+  expect controls(tab) == ("180", "usual", true)
+  for expected in [("180", "thin", true), ("180", "thin", false), ("60", "thin", false)] {
+    tab.click("Step forward")
+    expect controls(tab) == expected
+  }
+
+  slide_to(tab, 1900)
+  tab.click("Start afresh")
+  expect controls(tab) == ("180", "thin", true)
+}
+
+// The winding passage goes by here.
+const bend = vec2(31, -33)
+
+data Story { launched: Int, closed: Int, drawn: Int, declared: Int }
+
+// A supper is shut in at the grill, and is then let out by a winding passage.
+fn shut_in_and_let_out(tab: BrowserTab) -> Story {
+  tab.type("Menu", "Supper, 16 jobs")
+  wait(1s)
+  click_at(tab, Room.grill.center())
+  launched = clock(tab)
+  wait(400ms)
+  click_at(tab, way_to(:grill))
+  closed = clock(tab)
+  wait_for_last_job(tab)
+
+  point_at(tab, Room.grill.center())
+  tab.pointer_down()
+  for place in [vec2(31, -47), bend, vec2(29, -20), Vec2.zero()] { point_at(tab, place) }
+  tab.pointer_up()
+  drawn = clock(tab)
+  expect becomes_true(20s, () => tab.count(css(".finished")) == 1)
+  wait(200ms)
+  tab.click("Pause")
+  tab.click("Previous mark")
+  expect tab.count(css(".finished")) == 1
+  declared = clock(tab)
+  tab.click("Now")
+  Story { launched, closed, drawn, declared }
+}
+
+test "a replay has the launch, the closing, the drawing and the declaration, each at its tick" {
+  set_time_limit(8m)
+  tab = open_bare_restaurant()
+  story = shut_in_and_let_out(tab)
+  slide_to(tab, 30)
+  expect clock_says(tab) == "0:00.50" and tab.count(css(".banquet")) == 0
+  expect next_to_the_hall.all(room => can_close(tab, way_to(room))) and not can_close(tab, bend)
+  expect tab.is_disabled("Reopen")
+
+  for done, tick in [story.launched, story.closed, story.drawn, story.declared] {
+    for (moment, count) in [(tick - 1, done), (tick, done + 1)] {
+      play_to(tab, moment)
+      expect [
+        tab.count(css(".banquet")) == 1,
+        not can_close(tab, way_to(:grill)) and tab.is_enabled("Reopen"),
+        can_close(tab, bend),
+        scores(tab)[0] == "1 right",
+      ] == List.filled_by(4, k => k < count)
+    }
+  }
+
+  play_to(tab, story.declared + 120)
+  expect scores(tab)[0] == "1 right" and not is_showing_the_past(tab)
+}
+
+test "reopening before a drawing asks first, and forgets it only if the player agrees" {
+  set_time_limit(8m)
+  tab = open_bare_restaurant()
+  story = shut_in_and_let_out(tab)
+  (whole, between) = (ends(tab), story.drawn - 60)
+  slide_to(tab, between)
+  tab.click("Reopen")
+  expect tab.is_visible(question)
+  tab.click("Cancel")
+  expect not can_close(tab, way_to(:grill)) and ends(tab) == whole
+  tab.click("Now")
+  expect tab.count(css(".finished")) == 1
+
+  slide_to(tab, between)
+  tab.click("Reopen")
+  tab.click(accept)
+  expect can_close(tab, way_to(:grill)) and ends(tab) == [0, between]
+  expect tab.count(css(".mark.declaration")) == 0 and scores(tab)[0] == "0 right"
+  play_to(tab, story.drawn + 12)
+  expect not can_close(tab, bend)
+}
+
+// This is on the lawn, halfway from the pastry to the wine cellar.
+const between_rooms = vec2(64.5, 1)
+
+// A bare restaurant in which a passage is drawn at tick 120. It's paused at 60, and Now is 180.
+fn open_before_a_drawing() -> BrowserTab {
+  tab = open_bare_restaurant()
+  play_to(tab, 120)
+  draw_passage(tab, :pastry, :wine_cellar)
+  play_to(tab, 180)
+  slide_to(tab, 60)
+  tab
+}
+
+type Meddling = launch | draw | close | patience | token | walk_ins
+
+fn meddle(tab: BrowserTab, meddling: Meddling) {
+  match meddling {
+    :launch => tab.press("l")
+    :draw => draw_passage(tab, :sauces, :confectionery)
+    :close => click_at(tab, way_to(:grill))
+    :patience => tab.press_in("The rival's patience", "right")
+    :token => tab.type("Token", "16 grains")
+    :walk_ins => tab.click("Walk-ins")
+  }
+}
+
+// All that any of those would change.
+fn state(tab: BrowserTab) -> (Int, Bool, Bool, (Text, Text, Bool)) {
+  passages = (can_close(tab, vec2(-64.5, 0.5)), can_close(tab, way_to(:grill)))
+  (tab.count(css(".banquet")), passages.0, passages.1, controls(tab))
+}
+
+test "each deed asks before it forgets a drawing, the clock waits, and declining changes nothing" {
+  set_time_limit(8m)
+  tab = open_before_a_drawing()
+  before = state(tab)
+  for meddling in Meddling.all {
+    slide_to(tab, 60)
+    tab.click("1×")
+    meddle(tab, meddling)
+    wait(400ms)
+    expect tab.is_visible(question) and clock(tab) == 60
+    tab.press("escape")
+    expect state(tab) == before and ends(tab) == [0, 180]
+    wait(200ms)
+    expect clock(tab) == 72 and is_showing_the_past(tab)
+  }
+}
+
+test "each deed is done at its moment, once the player agrees" {
+  set_time_limit(8m)
+  tab = open_before_a_drawing()
+  for meddling in Meddling.all {
+    before = state(tab)
+    meddle(tab, meddling)
+    tab.click(accept)
+    expect state(tab) != before and ends(tab) == [0, 60] and tab.is_visible("Play")
+
+    // A passage that's drawn at the moment in view isn't forgotten, so nothing is asked.
+    tab.click("Step forward")
+    expect not can_close(tab, between_rooms)
+    draw_passage(tab, :bakery, :herb_garden)
+    tab.click("Step forward")
+    tab.click("Step back")
+    tab.click("Launch")
+    expect not tab.is_visible(question) and ends(tab) == [0, 61]
+    tab.click("Step back")
+  }
+}
+
+test "what changes nothing forgets nothing, and asks nothing" {
+  set_time_limit(8m)
+  tab = open_bare_restaurant()
+  for _ in 0..6 { tab.click("Launch") }
+  play_to(tab, 60)
+  draw_passage(tab, :pastry, :wine_cellar)
+  slide_to(tab, 30)
+
+  tab.click("Launch")
+  expect tab.is_visible("Every table is taken. Wait for a banquet to finish.")
+  tab.press("r")
+  point_at(tab, Room.sauces.center())
+  tab.pointer_down()
+  point_at(tab, vec2(-64, 12))
+  tab.pointer_up()
+  tab.type("Menu", "Supper, 16 jobs")
+  for button in ["Ruby feast", "Zoom in", "4×"] { tab.click(button) }
+  expect not tab.is_visible(question) and ends(tab) == [0, 60] and clock(tab) == 30
+}
+
+test "starting afresh and leaving still ask, from before anything was drawn" {
+  set_time_limit(8m)
+  tab = open_before_a_drawing()
+  tab.click("Start afresh")
+  tab.click("Cancel")
+  expect ends(tab) == [0, 180]
+  tab.reload()
+  expect tab.browser_messages() == ["Leave site?"]
+}
+
+test "a finger's passage is built once the player agrees, and the next touch starts afresh" {
+  set_time_limit(8m)
+  tab = open_before_a_drawing()
+  (from, to) = (pixel_of(tab, Room.sauces.center()), pixel_of(tab, Room.confectionery.center()))
+  tab.finger_down(css("canvas"), from.0, from.1)
+  tab.finger_move(css("canvas"), to.0, to.1)
+  tab.finger_up()
+  tab.click(accept)
+  expect not tab.is_visible(question) and can_close(tab, vec2(-64.5, 0.5))
+
+  tab.finger_down(css("canvas"), to.0, to.1)
+  tab.finger_up()
+  expect tab.count(css(".banquet")) == 1
+}
+
+test "a stroke through two rooms at once is asked about once, and both passages are built" {
+  set_time_limit(8m)
+  tab = open_before_a_drawing()
+  draw_passage(tab, :hall, :confectionery)
+  tab.click(accept)
+  expect not tab.is_visible(question) and can_close(tab, vec2(-64.5, 0.5))
+}
+
+test "the tap that raises the question doesn't answer it" {
+  set_time_limit(8m)
+  tab = open_before_a_drawing()
+  tab.press("l")
+  button = tab.bounding_box(accept)
+  tab.press("escape")
+
+  // From close up, the hall fills the picture, and so lies where that button will be.
+  for _ in 0..4 { tab.click("Zoom in") }
+  canvas = tab.bounding_box(css("canvas"))
+  tab.finger_down(css("canvas"), button.x + 10.0 - canvas.x, button.y + 4.0 - canvas.y)
+  tab.finger_up()
+  expect tab.is_visible(question) and ends(tab) == [0, 180]
+}
+
+test "a drag on the patience is asked about once, and declining puts its thumb back" {
+  set_time_limit(8m)
+  tab = open_before_a_drawing()
+  (patience, slider) = ("The rival's patience", tab.bounding_box("The rival's patience"))
+  tab.point_at(patience, slider.width * 0.6, slider.height / 2.0)
+  tab.pointer_down()
+  asking = tab.bounding_box(css("dialog"))
+  tab.point_at(css("dialog"), slider.x + slider.width * 0.9 - asking.x, slider.y - asking.y)
+  tab.pointer_up()
+  tab.click("Cancel")
+  tab.point_at(patience, slider.width * 0.4, slider.height / 2.0)
+  expect not tab.is_visible(question) and tab.value(patience) == "180" and ends(tab) == [0, 180]
+}
+
+test "the ring keeps its place through the question" {
+  set_time_limit(8m)
+  tab = open_before_a_drawing()
+  for _ in 0..3 { tab.press_in(css("canvas"), "right") }
+  ring = tab.bounding_box(css(".ring"))
+  tab.press("enter")
+  expect tab.is_visible(question)
+  tab.press("escape")
+  expect tab.bounding_box(css(".ring")) == ring and tab.is_focused(css("canvas"))
+}

@@ -144,15 +144,17 @@ dialog.guide { width: min(42rem, 94vw); max-width: none; }
 .sights dd { margin: 0; }
 
 @media (max-width: 760px) {
-  main { grid-template: "stage" max(var(--least-stage), 42dvh) "timebar" auto "toolbar" auto "panel" minmax(80px, 1fr) / minmax(0, 1fr); }
+  main { grid-template: "stage" max(var(--least-stage), 42dvh) "timebar" auto "toolbar" auto "panel" minmax(160px, 1fr) / minmax(0, 1fr); }
   .panel { border-left: none; }
   .toolbar { align-items: center; justify-content: start; gap: 6px; padding: 6px 8px; }
   .toolbar .group { display: contents; }
+  .toolbar label { margin-right: 6px; }
   .speech { font-size: 11px; }
 }
 
-@media (max-width: 560px) {
-  .timebar { grid-template: "line line" "readout jumps" / minmax(0, 1fr) auto; gap: 0 4px; padding: 2px 8px 6px; }
+/* Under a narrow picture, the line has a row to itself. */
+@media (width <= 560px), (760px < width <= 860px) {
+  .timebar { grid-template: "line line" "readout jumps" / minmax(0, 1fr) auto; gap: 0 4px; padding: 0 8px 4px; }
 }
 
 @media (max-width: 360px) {

@@ -1,5 +1,5 @@
 // Something that one of the waiters has said, which gets a mark on the timeline.
-import ./party { Livery }
+import ./party { Livery, Party }
 import ./restaurant { Restaurant }
 import ./ticks { Tick }
 
@@ -26,4 +26,13 @@ pub fn just_made(restaurant: Restaurant) -> List<Remark> {
   }
 
   remarks
+}
+
+// The first party to have been seated, of those that the rival has just been too soon about.
+pub fn first_just_wronged(restaurant: Restaurant) -> read Party? {
+  restaurant.parties.first_where(party => {
+    party.announcement is some(said)
+      and said.at == restaurant.house.now
+      and said.verdict is :too_soon(_)
+  })
 }

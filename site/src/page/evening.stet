@@ -7,6 +7,7 @@ import ../gold { Grains }
 import ../menu { Menu }
 import ../party { Livery, Party }
 import ../plans { Plan }
+import ../remark
 import ../restaurant { Restaurant, Settings }
 import ../rooms { Room }
 import ../ticks { Tick, ticks_per_second }
@@ -33,6 +34,7 @@ pub var plan = Plan.palace
 pub var menu = Menu.feast
 pub var speed = Speed.usual
 pub var is_paused = false
+pub var stops_at_blunders = false
 
 pub live settings = @timeline.world.settings
 
@@ -64,6 +66,12 @@ pub fn pass_time(milliseconds: F64) {
     @timeline.play()
     @spare_ticks -= 1.0
     lose_absent_party()
+    if @stops_at_blunders and remark.first_just_wronged(@timeline.world.restaurant) is some(party) {
+      (@is_paused, @followed_seating) = (true, seating_of(party))
+
+      // The rest of this frame's ticks aren't owed when play goes on.
+      @spare_ticks -= @spare_ticks.floor()
+    }
   }
 }
 
@@ -157,6 +165,7 @@ pub fn choose_token(chosen: Token) {
 pub fn choose_speed(chosen: Speed) { (@speed, @is_paused) = (chosen, false) }
 pub fn choose_patience(patience: Tick) { act([:adjust(Settings { ..@settings, patience })]) }
 pub fn allow_walk_ins(has_walk_ins: Bool) { act([:adjust(Settings { ..@settings, has_walk_ins })]) }
+pub fn stop_at_blunders(is_on: Bool) { @stops_at_blunders = is_on }
 pub fn pause() { @is_paused = true }
 pub fn toggle_pause() { @is_paused = not @is_paused }
 

@@ -1,11 +1,13 @@
 import shading { Vec2, vec2 }
 import test_tabs { BrowserTab, becomes_true, css, wait }
 import ../looking {
-  can_close, click_at, clock, draw_passage, next_to_the_hall, open_bare_restaurant, pixel_of,
-  point_at, wait_for_last_job, way_to,
+  can_close, click_at, clock, draw_passage, next_to_the_hall, open_bare_restaurant, open_restaurant,
+  read_counts, pixel_of, point_at, wait_for_last_job, way_to,
 }
 import ../rooms { Room }
-import ./timebar { clock_says, ends, slide_to, is_showing_the_past, open_at, play_to, scores }
+import ./timebar {
+  clock_says, ends, followed, slide_to, is_showing_the_past, open_at, play_to, scores,
+}
 
 with test_tabs
 
@@ -298,4 +300,40 @@ test "the ring keeps its place through the question" {
   expect tab.is_visible(question)
   tab.press("escape")
   expect tab.bounding_box(css(".ring")) == ring and tab.is_focused(css("canvas"))
+}
+
+fn play_until_it_stops(tab: BrowserTab, speed: Str) -> Int {
+  tab.click(speed)
+  expect becomes_true(30s, () => tab.is_visible("Play"))
+  clock(tab)
+}
+
+test "Stop at blunders pauses in the very tick and follows the banquet, live and in a replay" {
+  set_time_limit(8m)
+  tab = open_restaurant()
+  expect not tab.is_checked("Stop at blunders")
+  tab.click("Stop at blunders")
+  expect play_until_it_stops(tab, "4×") == 2308 and followed(tab) == ["Ruby feast"]
+  expect read_counts(tab).sum(((grains, _)) => grains) == 5 and ends(tab) == [0, 2308]
+
+  // It goes on at its own pace, with nothing to make up.
+  tab.click("¼×")
+  wait(200ms)
+  expect clock(tab) == 2311
+
+  expect play_until_it_stops(tab, "4×") == 3405 and followed(tab) == ["Sapphire feast"]
+  expect tab.texts(css(".sapphire .count")) == ["248 of 256 home"]
+  expect scores(tab) == ["1 right", "2 too soon", "1 first, 0 late"]
+
+  for (from, speed) in [(2100, "4×"), (2290, "1×"), (2307, "¼×")] {
+    slide_to(tab, from)
+    expect play_until_it_stops(tab, speed) == 2308 and followed(tab) == ["Ruby feast"]
+  }
+
+  slide_to(tab, 0)
+  expect tab.is_checked("Stop at blunders") and ends(tab) == [0, 3405]
+  tab.click("Stop at blunders")
+  slide_to(tab, 2300)
+  play_to(tab, 2320)
+  expect followed(tab) == [] and ends(tab) == [0, 3405]
 }

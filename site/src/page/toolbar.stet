@@ -8,7 +8,7 @@ import ./evening { Speed, Token }
 import ./pointer
 
 pub view Toolbar() {
-  <div class="toolbar"><Launcher/><Pace/><Zoom/><FloorPlan/></div>
+  <div class="toolbar"><Launcher/><Pace/><Zoom/><FloorPlan/><StopAtBlunders/></div>
 }
 
 view Launcher() {
@@ -85,6 +85,21 @@ view FloorPlan() {
         on.change={evening.allow_walk_ins(checked)}
       />
       "Walk-ins"
+    </label>
+  </div>
+}
+
+view StopAtBlunders() {
+  <div class="group">
+    <label>
+      <input
+        type="checkbox"
+        role="switch"
+        data-tip="Pause when the rival speaks too soon, and follow that banquet"
+        checked={evening.stops_at_blunders}
+        on.change={evening.stop_at_blunders(checked)}
+      />
+      "Stop at blunders"
     </label>
   </div>
 }

@@ -24,6 +24,8 @@ pub type Deed =
 pub fn World.tick(self) -> Tick { @restaurant.house.now }
 
 pub fn World.step(edit self) {
+  claim @tick() == old @tick() + 1 and @settings == old @settings
+
   @restaurant.step(@settings)
   @dust.step(@restaurant)
 }
@@ -41,6 +43,8 @@ pub fn World.allows(self, deed: Deed) -> Bool {
 }
 
 pub fn World.apply(edit self, deed: Deed) {
+  claim @tick() == old @tick() and @restaurant.score == old @restaurant.score
+
   match deed {
     :launch(menu, first_stop) => _ = @restaurant.launch(menu, @settings.token, first_stop)
     :draw(passage) => @restaurant.open_passage(passage)
@@ -48,4 +52,18 @@ pub fn World.apply(edit self, deed: Deed) {
     :reopen => @restaurant.reopen_passage()
     :adjust(settings) => @settings = settings
   }
+}
+
+// A claim can't call a function that edits, so these two do the same on a copy. To a proof, they're
+// none if that call doesn't return.
+pub fn World.stepped(self) -> World? {
+  var world = self
+  world.step()
+  world
+}
+
+pub fn World.with_deed(self, deed: Deed) -> World? {
+  var world = self
+  world.apply(deed)
+  world
 }

@@ -18,7 +18,7 @@ pub type Timeline {
   pub readonly world: World,
   pub readonly start: Tick,
   pub readonly now: Tick,
-  pub readonly marks: List<Remark> = [],
+  pub readonly marks: List<Remark>,
   span: Size,
   deeds: Map<Tick, List<Deed>> = Map(),
   snapshots: List<Frozen<World>>,
@@ -39,6 +39,13 @@ pub type Timeline {
   // Each moment is what a tick, and then its deeds, made of the one before.
   claim every tick in @snapshots[0].tick()..@now { follows_on(@moments, @deeds, tick) }
   claim every tick, _ in @deeds { tick <= @now }
+  // There's a mark for all that a waiter said in the moments that are kept, and for nothing else.
+  claim every mark: Remark {
+    @marks.has(mark)
+      == (@start <= mark.at <= @now
+        and @moments.get(mark.at) is some(moment)
+        and mark.is_true_of(moment.restaurant))
+  }
 
 spec fn follows_on(
   moments: SpecMap<Tick, World>,
@@ -65,6 +72,7 @@ pub fn Timeline.new(take world: World, span: Size = ten_minutes) -> Timeline {
   tick = world.tick()
   Timeline {
     moments: proof_only(SpecMap<Tick, World>().with_entry(tick, world)),
+    marks: remark.just_made(world.restaurant),
     snapshots: [Frozen.of(world)],
     world,
     start: tick,

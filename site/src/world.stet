@@ -4,6 +4,7 @@ import ./building { Passage, PassageId }
 import ./draw/dust { Dust }
 import ./menu { Menu }
 import ./party { Livery }
+import ./remark { Remark }
 import ./restaurant { Restaurant, Settings }
 import ./rooms { Room }
 import ./ticks { Tick }
@@ -44,6 +45,14 @@ pub fn World.allows(self, deed: Deed) -> Bool {
 
 pub fn World.apply(edit self, deed: Deed) {
   claim @tick() == old @tick() and @restaurant.score == old @restaurant.score
+  claim every said: Remark {
+    said.is_true_of(@restaurant) == said.is_true_of(old @restaurant)
+  }
+
+  // A launch is allowed just when it seats a party.
+  claim if deed is :launch(..) {
+    (old self).allows(deed) == (@restaurant.parties.size > old @restaurant.parties.size)
+  }
 
   match deed {
     :launch(menu, first_stop) => _ = @restaurant.launch(menu, @settings.token, first_stop)

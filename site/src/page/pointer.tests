@@ -67,9 +67,9 @@ test "the wheel zooms in, a drag on the lawn pans, and the names keep up" {
   expect zoomed.x > whole.x + 20.0
 
   // The wheel has turned over the middle of the canvas, which leaves lawn at this pixel.
-  tab.point_at(css("canvas"), 660.0, 400.0)
+  tab.point_at(css("canvas"), 660.0, 360.0)
   tab.pointer_down()
-  tab.point_at(css("canvas"), 610.0, 400.0)
+  tab.point_at(css("canvas"), 610.0, 360.0)
   tab.pointer_up()
   expect (tab.bounding_box(name).x - (zoomed.x - 50.0)).abs() < 1.5
 
@@ -354,7 +354,7 @@ test "the keys can point at every room and passage, and show every tip" {
     stops.push((passage.track.points[7], "Press Enter to close this passage."))
   }
 
-  tab.press_in("Launch", "shift+tab")
+  tab.press_in("Timeline", "shift+tab")
   var at = Vec2.zero()
   while stops.min_by(((place, _)) => (place - at).length()) is some((place, words)) {
     steer_to(tab, edit at, place)

@@ -8,7 +8,7 @@ import ./world { Deed, World, opening_seed }
 const ten_minutes: Tick = 10 * 60 * ticks_per_second
 
 // No jump has more than this to replay.
-const most_ticks_between_snapshots: Tick = 2 * ticks_per_second
+const most_ticks_between_snapshots: Tick = 5 * ticks_per_second
 const most_deeds_between_snapshots = 16
 
 // It runs from `start` to `now`, which are at most `span` apart, and `world` is the moment in view.

@@ -11,7 +11,7 @@ fn Timeline.play_to(edit self, tick: Tick) {
 // `drawn_at` has the ticks at which passages were drawn.
 type Model { moments: List<World>, drawn_at: List<Tick> = [], start: Tick = 0, in_view: Tick = 0 }
 
-const short_span = 300
+const short_span = 400
 
 fn Model.play(edit self) {
   @in_view += 1
@@ -172,6 +172,6 @@ test "no moment is far from a snapshot, however much was done in one tick or in 
   for tick in 0..=1000 {
     from = timeline.snapshots.last_where(it => it.tick() <= tick)?.tick() else panic("there's one")
     replayed = timeline.deeds.filter((at, _) => from < at <= tick).values().sum(it => it.size)
-    expect tick - from < 120 and replayed < 16
+    expect tick - from < 300 and replayed < 16
   }
 }

@@ -48,6 +48,9 @@ view Line() {
   live start = evening.timeline.start
   live now = evening.timeline.now
 
+  // The marks move in steps of under a pixel, so that they aren't all laid out in every frame.
+  live step = (@now - @start) / 2000 + 1
+
   <div class="line">
     // A press on the thumb itself changes no value, and still pauses.
     <input
@@ -60,7 +63,11 @@ view Line() {
       on.pointerdown={evening.pause()}
       on.input={evening.go_to(value)}
     />
-    <div class="marks" style.--start={@start} style.--length={max(@now - @start, 1)}>
+    <div
+      class="marks"
+      style.--start={@start / @step * @step}
+      style.--length={max((@now - @start) / @step * @step, 1)}
+    >
       <Marks marks={evening.timeline.marks}/>
     </div>
   </div>

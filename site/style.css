@@ -74,13 +74,13 @@ main {
 .readout [role=status].past { padding: 0 4px; border-radius: 3px; font-weight: 600; color: var(--night); background: var(--past); }
 .jumps { grid-area: jumps; display: flex; gap: 4px; }
 
-/* The slider is as tall as the marks too, so that a touch on one goes there. They're set in from its ends by half a thumb. */
+/* The slider is as tall as the marks too, so that a touch on one goes there. They're set in from its ends by half a thumb, and the head waiter's are below the rival's. */
 .line { grid-area: line; position: relative; }
 .line input { display: block; width: 100%; height: 40px; min-height: 0; margin: 0; padding: 16px 0 0; }
 .marks { position: absolute; inset: 0 8px auto; height: 18px; pointer-events: none; }
 .mark { position: absolute; bottom: 0; left: calc((var(--at) - var(--start)) / var(--length) * 100%); translate: -50%; box-sizing: border-box; width: 7px; height: 7px; border-radius: 50%; }
-.mark.declaration { background: var(--gold); }
-.mark.announcement { bottom: 8px; border: 1.5px solid var(--rival); }
+.mark.declaration { bottom: -7px; background: var(--gold); }
+.mark.announcement { bottom: 4px; border: 1.5px solid var(--rival); }
 .mark.blunder { z-index: 1; width: 10px; height: 17px; border-radius: 3px; font-size: 13px; line-height: 17px; font-weight: 700; text-align: center; color: #fff; background: #d03a26; box-shadow: 0 0 0 1px var(--night); }
 
 /* The controls */

@@ -24,8 +24,8 @@ Nothing is saved. Once you've drawn or closed a passage, even one that you've si
 
 - It runs from the doors' opening to Now, the latest moment reached. A moment that's more than ten minutes before Now is forgotten, and doesn't come back if Now is moved earlier. Starting afresh empties it, and keeps the controls as they're shown.
 - Each declaration and each of the rival's announcements has a mark. A blunder's is a larger one, with a "!".
-- Click or drag along it, step a tick, go to the previous or next mark, or return to Now. Each of these pauses. A step forward from Now plays one new tick. A key whose button is disabled does nothing.
-- An earlier moment is just as it was, with whatever you did while the clock stood at it, and with its own patience, token and Walk-ins. The zoom, pace and menu stay as you have them. A followed banquet stays followed if that very banquet is at its table.
+- Click or drag along it, step a tick (`,` and `.`), go to the previous or next mark (`<` and `>`), or return to Now (N). Each of these pauses. A step forward from Now plays one new tick. A key whose button is disabled does nothing.
+- An earlier moment is just as it was, with whatever you did while the clock stood at it, and with its own patience, token and Walk-ins. The zoom, pace and menu stay as you have them. A followed banquet stays followed if that very banquet is at its table, and once a drag has passed a moment when it isn't, it has to be chosen again.
 - Play replays what happened, says that it's the past, and carries on live from Now.
 - A launch, a drawing, a closing, a reopening or a change of those three controls makes the moment in view Now, and all that came after it is forgotten. If you drew a passage in that time, the page asks first, and the clock waits. The question ends any drag.
 - What changes nothing forgets nothing: a refused launch, an abandoned drawing, or R with no passage to reopen.
@@ -33,7 +33,7 @@ Nothing is saved. Once you've drawn or closed a passage, even one that you've si
 
 ## The rules
 
-These are proved, whatever is launched, drawn, closed or reopened.
+These are proved, whatever is launched, drawn, closed or reopened, and at every moment that's shown.
 
 **The gold**
 
@@ -70,14 +70,27 @@ These are proved, whatever is launched, drawn, closed or reopened.
 - The places that they're given never overlap, at any size or zoom.
 - An errand keeps its own count if no other's would touch it. It shares only a count that touches where its own, or a shared one above it, would be.
 
-The proofs stop at the restaurant's state, a few of its sentences and the places of the counts, and speak only of calls that return. They say where an errand may go, and not that it gets there. So these are only tested:
+**Going back**
+
+- The moment in view is exactly as it was when it was Now, with all that was done at it, whether it's reached by a jump, a step or a replay. That takes in its passages, errands, gold, score, settings, dice and trails.
+- A jump or a replay changes nothing but which moment is in view. A new tick follows from Now alone, so looking back never changes how the evening goes on.
+- A deed makes the moment in view Now, and leaves every earlier moment as it was. A launch is refused just when it would seat nobody, and then changes nothing.
+- The timeline's start moves up only as far as keeps it within its span of Now, and never moves back.
+- Each thing that a waiter said in the moments that are kept has a mark, of the right tick, banquet and kind, and nothing else has one.
+- The banquet that's picked for a stop is the first seated of those that the rival has just been too soon about, and there's none if he hasn't been.
+
+The proofs stop at the restaurant's state, its timeline, a few of its sentences and the places of the counts, and speak only of calls that return. They say where an errand may go, and not that it gets there. So these are only tested:
 
 - Errands keep moving, and every banquet ends, as long as its errands have a way through. Gold goes home by the shortest way, which is compared with every other as passages come and go.
 - A passage is as long as it was drawn, and an errand is shown where it has walked to. A closed passage stands until its last walker has left. It stays on the list however long ago it was closed, and stranded errands take a reopened one as they would a new one.
 - The code doesn't panic. That the ledger is asked only about errands that it has, and issues nothing once it's declared, is checked on every call.
 - The order of the head waiter's sentences, that each lasts five seconds, the list of names in a sentence for several banquets, and the rest of a card's words. Joining stranded errands to the rooms on their card frees a banquet.
 - The page passes on what's chosen, and shows the scores, figures and words that it's given.
-- The page asks before a player's passages are lost, and all of its controls fit windows from 320 pixels wide. One that's too short for them scrolls.
+- The span is ten minutes, no mark is doubled, and the buttons and keys lead where they say. The timeline is compared with a plain copy of every moment, as deeds and jumps are made at random.
+- Which closings, reopenings and settings would change nothing. The clock's face, the following of a banquet through a jump, and the pause at a blunder.
+- A jump replays less than five seconds and 16 deeds. Measured by hand, with six coronations and 200 drawn passages, it took under a tenth of a second. Ten ordinary minutes take about 65 MB, and the busiest about twice that.
+- At 390 by 800 the timeline, its buttons and a picture of 390 by 306 are in view together.
+- The page asks before a player's passages are lost, by starting afresh or by a deed in the past, and all of its controls fit windows from 320 pixels wide. One that's too short for them scrolls.
 - The waiters' words are whole inside the picture and clear of each other, at any zoom or pan. When the hall is out of view, they keep to the nearest edge.
 - A room that a card names has its sign inside the picture, at any size or zoom. If the room is out of view, or the waiters' words or another sign are in the way, the sign takes the nearest free place and points to its room. It's covered only if no place is free.
 - A count is drawn within its place, which is by its errands and inside the picture. When zoomed in, just the errands that are in view are counted. A count steps out from under a sign or a waiter's words, unless that would take it more than 36 pixels.
@@ -97,9 +110,10 @@ It's all in site/src.
 | banquet, errand, menu, kitchens, house | What errands do, a tick at a time |
 | turn.stet | What an errand may do in its turn, which banquet.stet is proved against |
 | rival, party, score, restaurant, report | The rival, the score and what's said about them |
+| world, timeline, remark | One moment and what a player can do to it, the moments that are kept, and their marks |
 | rooms, building, plans, track, trip, sketch, target | The rooms, the passages and the ways through them |
 | draw/ | The picture, which scene.stet puts together, mostly out of the one shape in shapes.stet |
 | layout/ | Where the counts and the signs go, so that nothing hides them |
 | page/ | The page's state, its pointer, its keys and its views |
 
-The page uses Stet's look, icons, gestures, zoom buttons, dialog, toasts, tooltips and shortcuts. It leaves out `Zoomable` itself, which would enlarge the canvas's pixels and take the drags that draw passages. It leaves out extra/data_table too, since the banquets are at most six cards, with nothing to sort or filter. It leaves out extra/undo, which would turn the whole evening back with the passage, and widgets/floating, whose popups keep to the window and not to the picture, and don't avoid each other.
+The page uses Stet's look, icons, gestures, zoom buttons, dialog, toasts, tooltips and shortcuts. It leaves out `Zoomable` itself, which would enlarge the canvas's pixels and take the drags that draw passages. It leaves out extra/data_table too, since the banquets are at most six cards, with nothing to sort or filter. It leaves out extra/undo, which would turn the whole evening back with a reopened passage, and would keep a whole copy for each tick of the timeline. The timeline has one thumb, so it's the browser's own slider and not widgets/range_slider. It leaves out widgets/floating, whose popups keep to the window and not to the picture, and don't avoid each other.

@@ -47,7 +47,7 @@ pub view Guide() {
           "Shut a busy room in. The head waiter won't speak until you've drawn its gold a way home."
         </li>
         <li>
-          "Go back to just before a blunder, give the rival more patience, and play. Whatever you change in the past, the evening goes on from there, and what came after is forgotten."
+          "Turn on Stop at blunders. When it stops, step back, give the rival more patience, and play. Whatever you change in the past, the evening goes on from there, and what came after is forgotten."
         </li>
         <li>"Launch a coronation on 16 grains, and watch the pleas fly."</li>
       </ul>

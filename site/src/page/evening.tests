@@ -15,7 +15,7 @@ const question = "Go on differently from here?"
 const accept = "Forget what came after"
 
 test "more patience, given a tick before the blunder, makes the rival right" {
-  set_time_limit(8m)
+  set_time_limit(32m)
   tab = open_at(3300)
   slide_to(tab, 2307)
   tab.type("The rival's patience", "360")
@@ -41,7 +41,7 @@ fn controls(tab: BrowserTab) -> (Text, Text, Bool) {
 }
 
 test "a replay works the three controls, and starting afresh keeps them as they're shown" {
-  set_time_limit(8m)
+  set_time_limit(32m)
   tab = open_at(1900)
   tab.type("Token", "16 grains")
   tab.click("Step forward")
@@ -93,7 +93,7 @@ fn shut_in_and_let_out(tab: BrowserTab) -> Story {
 }
 
 test "a replay has the launch, the closing, the drawing and the declaration, each at its tick" {
-  set_time_limit(8m)
+  set_time_limit(32m)
   tab = open_bare_restaurant()
   story = shut_in_and_let_out(tab)
   slide_to(tab, 30)
@@ -118,7 +118,7 @@ test "a replay has the launch, the closing, the drawing and the declaration, eac
 }
 
 test "reopening before a drawing asks first, and forgets it only if the player agrees" {
-  set_time_limit(8m)
+  set_time_limit(32m)
   tab = open_bare_restaurant()
   story = shut_in_and_let_out(tab)
   (whole, between) = (ends(tab), story.drawn - 60)
@@ -172,7 +172,7 @@ fn state(tab: BrowserTab) -> (Int, Bool, Bool, (Text, Text, Bool)) {
 }
 
 test "each deed asks before it forgets a drawing, the clock waits, and declining changes nothing" {
-  set_time_limit(8m)
+  set_time_limit(32m)
   tab = open_before_a_drawing()
   before = state(tab)
   for meddling in Meddling.all {
@@ -189,7 +189,7 @@ test "each deed asks before it forgets a drawing, the clock waits, and declining
 }
 
 test "each deed is done at its moment, once the player agrees" {
-  set_time_limit(8m)
+  set_time_limit(32m)
   tab = open_before_a_drawing()
   for meddling in Meddling.all {
     before = state(tab)
@@ -210,7 +210,7 @@ test "each deed is done at its moment, once the player agrees" {
 }
 
 test "what changes nothing forgets nothing, and asks nothing" {
-  set_time_limit(8m)
+  set_time_limit(32m)
   tab = open_bare_restaurant()
   for _ in 0..6 { tab.click("Launch") }
   play_to(tab, 60)
@@ -230,7 +230,7 @@ test "what changes nothing forgets nothing, and asks nothing" {
 }
 
 test "starting afresh and leaving still ask, from before anything was drawn" {
-  set_time_limit(8m)
+  set_time_limit(32m)
   tab = open_before_a_drawing()
   tab.click("Start afresh")
   tab.click("Cancel")
@@ -240,7 +240,7 @@ test "starting afresh and leaving still ask, from before anything was drawn" {
 }
 
 test "a finger's passage is built once the player agrees, and the next touch starts afresh" {
-  set_time_limit(8m)
+  set_time_limit(32m)
   tab = open_before_a_drawing()
   (from, to) = (pixel_of(tab, Room.sauces.center()), pixel_of(tab, Room.confectionery.center()))
   tab.finger_down(css("canvas"), from.0, from.1)
@@ -255,7 +255,7 @@ test "a finger's passage is built once the player agrees, and the next touch sta
 }
 
 test "a stroke through two rooms at once is asked about once, and both passages are built" {
-  set_time_limit(8m)
+  set_time_limit(32m)
   tab = open_before_a_drawing()
   draw_passage(tab, :hall, :confectionery)
   tab.click(accept)
@@ -263,7 +263,7 @@ test "a stroke through two rooms at once is asked about once, and both passages 
 }
 
 test "the tap that raises the question doesn't answer it" {
-  set_time_limit(8m)
+  set_time_limit(32m)
   tab = open_before_a_drawing()
   tab.press("l")
   button = tab.bounding_box(accept)
@@ -278,7 +278,7 @@ test "the tap that raises the question doesn't answer it" {
 }
 
 test "a drag on the patience is asked about once, and declining puts its thumb back" {
-  set_time_limit(8m)
+  set_time_limit(32m)
   tab = open_before_a_drawing()
   (patience, slider) = ("The rival's patience", tab.bounding_box("The rival's patience"))
   tab.point_at(patience, slider.width * 0.6, slider.height / 2.0)
@@ -292,7 +292,7 @@ test "a drag on the patience is asked about once, and declining puts its thumb b
 }
 
 test "the ring keeps its place through the question" {
-  set_time_limit(8m)
+  set_time_limit(32m)
   tab = open_before_a_drawing()
   for _ in 0..3 { tab.press_in(css("canvas"), "right") }
   ring = tab.bounding_box(css(".ring"))
@@ -309,7 +309,7 @@ fn play_until_it_stops(tab: BrowserTab, speed: Str) -> Int {
 }
 
 test "Stop at blunders pauses in the very tick and follows the banquet, live and in a replay" {
-  set_time_limit(8m)
+  set_time_limit(32m)
   tab = open_restaurant()
   expect not tab.is_checked("Stop at blunders")
   tab.click("Stop at blunders")

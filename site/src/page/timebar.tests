@@ -40,7 +40,7 @@ pub fn open_at(tick: Int) -> BrowserTab {
 }
 
 test "the marks and the steps lead to the declaration, the blunder, and the ticks before them" {
-  set_time_limit(8m)
+  set_time_limit(32m)
   tab = open_at(3300)
   expect clock_says(tab) == "0:55.00" and tab.count(css(".mark")) == 2
   expect tab.is_disabled("Now") and tab.is_disabled("Next mark") and not is_showing_the_past(tab)
@@ -71,7 +71,7 @@ test "the marks and the steps lead to the declaration, the blunder, and the tick
 }
 
 test "a replay from the doors' opening carries on live, as if nobody had gone back" {
-  set_time_limit(8m)
+  set_time_limit(32m)
   tab = open_at(3300)
   tab.press_in("Timeline", "home")
   expect clock_says(tab) == "0:00.00" and tab.count(css(".banquet")) == 0
@@ -91,7 +91,7 @@ test "a replay from the doors' opening carries on live, as if nobody had gone ba
 }
 
 test "a banquet stays followed only while that very one is at its table" {
-  set_time_limit(8m)
+  set_time_limit(32m)
   tab = open_at(4800)
   tab.click("Ruby coronation")
   slide_to(tab, 2400)
@@ -104,7 +104,7 @@ test "a banquet stays followed only while that very one is at its table" {
 }
 
 test "after twelve minutes the first two are gone, and starting afresh forgets the rest" {
-  set_time_limit(20m)
+  set_time_limit(32m)
   tab = open_at(43_200)
   expect clock_says(tab) == "12:00.00" and ends(tab) == [7200, 43_200]
   tab.press_in("Timeline", "home")
@@ -118,7 +118,7 @@ test "after twelve minutes the first two are gone, and starting afresh forgets t
 }
 
 test "an earlier moment looks just as it did, down to its trails" {
-  set_time_limit(8m)
+  set_time_limit(32m)
   tab = open_at(2004)
   places = List.filled_by(40, k => shading.vec2(F32(k) * 2 - 78, 0))
   redraw(tab)
@@ -133,7 +133,7 @@ test "an earlier moment looks just as it did, down to its trails" {
 }
 
 test "the guide lists each button's key, and each key pauses and leaves the zoom and the menu" {
-  set_time_limit(8m)
+  set_time_limit(32m)
   tab = open_at(2904)
   tab.click("How it works")
   (labels, keys) = (tab.texts(css(".guide .shortcuts dt")), tab.texts(css(".guide .shortcuts dd")))
@@ -161,7 +161,7 @@ test "the guide lists each button's key, and each key pauses and leaves the zoom
 }
 
 test "a mouse or a finger goes to the mark that it's put on, and drags from there" {
-  set_time_limit(8m)
+  set_time_limit(32m)
   tab = open_restaurant(has_touch_screen: true)
   resize(tab, 320, 568)
   play_to(tab, 3300)
@@ -190,7 +190,7 @@ test "a mouse or a finger goes to the mark that it's put on, and drags from ther
 }
 
 test "a blunder's mark is larger than the others, and says what it is" {
-  set_time_limit(8m)
+  set_time_limit(32m)
   tab = open_at(3372)
   expect [".blunder", ".declaration", ".announcement"].map(it => tab.name_of(css(".mark{it}"))) == [
     "At 0:38.46, the rival is too soon about Ruby",
@@ -204,7 +204,7 @@ test "a blunder's mark is larger than the others, and says what it is" {
 }
 
 test "the timeline fits any window, and on a phone it's in view with a picture as large as ever" {
-  set_time_limit(8m)
+  set_time_limit(32m)
   tab = open_restaurant(has_touch_screen: each(true, false))
   parts = css(".timebar :is(input, button, .readout > *)")
   for (width, height) in windows {

@@ -13,12 +13,21 @@ An enormous restaurant, seen from above at night, in which jobs spawn more jobs 
 - **Click a passage** to close it, and see gold stranded until you draw it another way home. A banquet's card names the rooms that its errands can't reach, and each of those gets a red sign in the picture.
 - **Reopen,** or R, puts back the passage that was closed last, then the one before, and so on. It works while paused, and turns nothing else back. Starting afresh forgets what was closed.
 - **Choose a banquet's card** to follow it alone, with its errands' grains counted. Errands that are too close for a count each share a pale tag, on which "12 in 3" is 12 grains among 3 errands.
+- **Press Dessert** on a card to give that banquet one more job, even while paused. Its rules are below.
 - **Set the rival's patience,** and try to make him both safe and quick.
 - **Turn back the clock** on the timeline under the picture, to look at a moment again or to do it differently. Its rules are below.
 - Zoom and pan, pause or change the pace, or start afresh in a palace, a labyrinth or a bare restaurant. "How it works" explains the picture and lists the keys.
 - **With no mouse,** tab to the picture. The arrows move a ring, Enter clicks there, and Space starts and stops drawing.
 
 Nothing is saved. Once you've drawn or closed a passage, even one that you've since reopened or gone back before, the page asks before it starts afresh, and has the browser ask before you leave.
+
+## Dessert
+
+- It's one more order, from the hall to the Pastry, on top of the menu. It takes half of that banquet's grains at home, rounded down, and they leave the plate. You can order several, and walk-ins never order one by themselves.
+- It has no offspring, and is otherwise a job like any other: it walks, waits for a way through, queues, is cooked and heard, is counted, and sends its gold home.
+- If the rival speaks before it's done, he has missed it. What he has already said stands, so a dessert that's ordered after his blunder gets no red ring.
+- **It's refused while fewer than two grains are home,** since it would carry no gold, and the head waiter could then declare the banquet without it. **It's refused once the banquet is declared,** since he does that once, and is never wrong. The button is then dimmed, and says why if it's pressed.
+- Pressing it doesn't change which banquet is followed.
 
 ## The timeline
 
@@ -27,8 +36,8 @@ Nothing is saved. Once you've drawn or closed a passage, even one that you've si
 - Click or drag along it, step a tick (`,` and `.`), go to the previous or next mark (`<` and `>`), or return to Now (N). Each of these pauses. A step forward from Now plays one new tick. A key whose button is disabled does nothing.
 - An earlier moment is just as it was, with whatever you did while the clock stood at it, and with its own patience, token and Walk-ins. The zoom, pace and menu stay as you have them. A followed banquet stays followed if that very banquet is at its table, and once a drag has passed a moment when it isn't, it has to be chosen again.
 - Play replays what happened, says that it's the past, and carries on live from Now.
-- A launch, a drawing, a closing, a reopening or a change of those three controls makes the moment in view Now, and all that came after it is forgotten. If you drew a passage in that time, the page asks first, and the clock waits. The question ends any drag.
-- What changes nothing forgets nothing: a refused launch, an abandoned drawing, or R with no passage to reopen.
+- A launch, a dessert, a drawing, a closing, a reopening or a change of those three controls makes the moment in view Now, and all that came after it is forgotten. If you drew a passage in that time, the page asks first, and the clock waits. The question ends any drag.
+- What changes nothing forgets nothing: a refused launch or dessert, an abandoned drawing, or R with no passage to reopen.
 - **Stop at blunders** pauses play in the tick when the rival speaks too soon, live or in a replay, and follows that banquet, or the first seated of several. A step or a jump to a blunder leaves the following as it is. Neither the timeline nor starting afresh changes this switch.
 
 ## The rules

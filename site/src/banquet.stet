@@ -1,6 +1,6 @@
 // One banquet: its jobs walk, cook and multiply, and its gold finds its way home.
 import ./building { PassageId }
-import ./errand { Errand }
+import ./errand { Dish, Errand }
 import ./gold { Grains, Ledger, ShareId }
 import ./house { House }
 import ./menu { Menu, Work }
@@ -13,11 +13,13 @@ import ./turn { gold_speed, is_turn, plea_speed, runner_speed }
 pub const purse_grains = 16
 claim purse_grains >= menu.most_offspring
 
-// `purses` has the purse that was sent to each job, and is kept only for the proofs.
+// `jobs_done` counts the menu's jobs, and `desserts` has how many times each dessert has been
+// cooked. `purses` has the purse that was sent to each job, and is kept only for the proofs.
 pub type Banquet {
   pub readonly menu: Menu,
   pub readonly ledger: Ledger<Errand>,
   pub readonly jobs_done: Int = 0,
+  pub readonly desserts: Map<ShareId, Int> = Map(),
   purses: ProofOnly<SpecMap<ShareId, ShareId>> = proof_only(SpecMap<ShareId, ShareId>()),
 }
   // No job is dropped or done twice.
@@ -82,7 +84,19 @@ pub fn Banquet.new(menu: Menu, token: Grains, first_stop: Room) -> Banquet {
       and trip.goal == first_stop
   }
 
-  Banquet { menu, ledger: Ledger.new(token, Errand.order(menu.work, Trip(:hall, first_stop))) }
+  first = Errand.order(:course(menu.work), Trip(:hall, first_stop))
+  Banquet { menu, ledger: Ledger.new(token, first) }
+}
+
+// A dessert with no gold could be cooking unnoticed, and one after the declaration would make the
+// head waiter wrong.
+pub fn Banquet.can_order_dessert(self) -> Bool { @ledger.home >= 2 and not @ledger.is_declared }
+
+pub fn Banquet.order_dessert(edit self, now: Tick) {
+  proved require @can_order_dessert()
+
+  @desserts[@ledger.next_id] = 0
+  @ledger.send_out(@ledger.home / 2, :order(:dessert(now), Trip(:hall, :pastry)))
 }
 
 pub fn Banquet.step(edit self, edit house: House) {
@@ -187,10 +201,10 @@ fn Banquet.run_errand(edit self, id: ShareId, edit house: House) {
 
   share = @ledger.shares.get(id) else panic("an errand is only ended in its own turn")
   match copy share.errand {
-    :order(work, trip) => @ledger.update(id, carry_order(id, work, trip, edit house))
-    :at_bench(work, booking) => if house.now >= booking.end {
-      @finish(id, work, booking.room, edit house)
-    }
+    :order(dish, trip) => @ledger.update(id, carry_order(id, dish, trip, edit house))
+    :at_bench(_, booking) if house.now < booking.end => {}
+    :at_bench(:course(work), booking) => @finish(id, work, booking.room, edit house)
+    :at_bench(:dessert(_), booking) => @finish_dessert(id, booking.room)
     :short(offspring, room, some(plea)) => @carry_plea(id, offspring, room, plea, house)
     :short(offspring, room, none) => if @ledger.grains_of(id) >= offspring.size {
       _ = @spawn(id, offspring, room, edit house)
@@ -204,15 +218,15 @@ spec fn Banquet.is_over(self, id: ShareId) -> Bool { not @ledger.shares.has(id) 
 
 spec fn Banquet.work_of(self, id: ShareId) -> Int? { @ledger.shares.get(id)?.errand.work_left() }
 
-fn carry_order(id: ShareId, work: Work, take trip: Trip, edit house: House) -> Errand {
-  claim is_turn(id, Errand.order(work, old trip), result, old house.building, old house.now)
+fn carry_order(id: ShareId, dish: Dish, take trip: Trip, edit house: House) -> Errand {
+  claim is_turn(id, Errand.order(dish, old trip), result, old house.building, old house.now)
 
   trip.advance(house.building, runner_speed(id))
-  if trip.has_arrived() { :at_bench(work, house.book(trip.room)) } else { :order(work, trip) }
+  if trip.has_arrived() { :at_bench(dish, house.book(trip.room)) } else { :order(dish, trip) }
 }
 
 fn Banquet.finish(edit self, id: ShareId, work: Work, room: Room, edit house: House) {
-  proved require @ledger.errand_of(id) is some(:at_bench(it, _)) and it == work
+  proved require @ledger.errand_of(id) is some(:at_bench(:course(it), _)) and it == work
 
   offspring = menu.offspring_of(work, edit house.rng)
   if offspring.is_empty() {
@@ -221,6 +235,13 @@ fn Banquet.finish(edit self, id: ShareId, work: Work, room: Room, edit house: Ho
   } else if not @spawn(id, offspring, room, edit house) {
     @ledger.update(id, :short(offspring, room, Trip(room, :hall)))
   }
+}
+
+fn Banquet.finish_dessert(edit self, id: ShareId, room: Room) {
+  proved require @ledger.errand_of(id) is some(:at_bench(:dessert(_), _))
+
+  @desserts[id] += 1
+  @ledger.update(id, :takings(Trip(room, :hall)))
 }
 
 // Finishes a job by sending out its offspring. Returns false if it has too little gold for that.
@@ -234,10 +255,10 @@ fn Banquet.spawn(edit self, id: ShareId, offspring: [Work], room: Room, edit hou
   for k, work in offspring {
     invariant orders.sum(order => order.work_left()) == offspring[..k].sum()
     invariant orders.size == k and every order in orders {
-      order is :order(_, trip) and trip.starts_at(room, house.building)
+      order is :order(:course(_), trip) and trip.starts_at(room, house.building)
     }
 
-    orders.push(:order(work, trips[k]))
+    orders.push(:order(:course(work), trips[k]))
   }
 
   if not @ledger.divide(id, orders) { return false }

@@ -137,3 +137,43 @@ test "a job makes no noise in a corridor or a queue, but does at its bench" {
 
   expect is_any(banquet, errand => errand is :at_bench(..)) and banquet.is_noisy(1000)
 }
+
+// This watches the benches, and doesn't go by the banquet's own count.
+test "each dessert is cooked once in the pastry, on top of the menu" (seed: u8) {
+  token = each(1, 16, 256)
+  var house = house_of(:palace, seed), banquet = Banquet(:supper, token, :grill)
+  var ordered = List<ShareId>(), cooked = List<(ShareId, Room)>()
+  for _ in 0..an_evening {
+    while ordered.size < 5 and banquet.can_order_dessert() {
+      (id, home) = (banquet.ledger.next_id, banquet.ledger.home)
+      banquet.order_dessert(house.now)
+      expect banquet.ledger.grains_of(id) == home / 2 and banquet.ledger.home == home - home / 2
+      ordered.push(id)
+    }
+
+    house.now += 1
+    banquet.step(edit house)
+    for id, share in banquet.ledger.shares {
+      if share.errand is :at_bench(_, booking) and booking.end == house.now + 1 {
+        cooked.push((id, booking.room))
+      }
+    }
+
+    if banquet.ledger.is_declared { break }
+  }
+
+  expect banquet.ledger.is_declared and banquet.jobs_done == 16 and cooked.size == 16 + 5
+  expect ordered.all(id => cooked.filter(it => it.0 == id) == [(id, Room.pastry)])
+  expect banquet.desserts.values() == [1, 1, 1, 1, 1]
+}
+
+test "a dessert needs two grains at home, and a banquet that hasn't been declared" {
+  var house = house_of(:palace, 1), banquet = Banquet(:supper, 256, :grill)
+  expect not banquet.can_order_dessert()
+  run_until(edit banquet, edit house, it => it.ledger.home >= 128)
+  while banquet.can_order_dessert() { banquet.order_dessert(house.now) }
+  expect banquet.ledger.home == 1
+
+  run_until(edit banquet, edit house, it => it.ledger.is_declared)
+  expect banquet.ledger.home == 256 and not banquet.can_order_dessert()
+}

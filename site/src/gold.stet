@@ -6,8 +6,8 @@ pub type Grains = Int where it >= 1
 
 pub type ShareId = Int
 
-// How many jobs an errand still stands for. The gold never depends on this. It's only here so that
-// a banquet can prove that no work goes missing.
+// How many of the menu's jobs an errand still stands for. The gold never depends on this. It's only
+// here so that a banquet can prove that no work goes missing.
 pub trait Laden {
   spec work_left(self) -> Int
 }
@@ -151,6 +151,19 @@ pub fn Ledger.issue<Errand: Laden + Copy + Owned>(edit self, grains: Grains, tak
   @shares[@next_id] = Share { grains, errand: courier }
   @next_id += 1
   @issued += grains
+}
+
+// Gives some of the gold that's home to a new errand. Once he has spoken, it's too late for that.
+pub fn Ledger.send_out<Errand: Laden + Copy + Owned>(
+  edit self,
+  grains: Grains,
+  take errand: Errand,
+) {
+  require not @is_declared and grains <= @home
+
+  @shares[@next_id] = Share { grains, errand }
+  @next_id += 1
+  @home -= grains
 }
 
 // Ends a courier's errand, and adds its gold to a job's.

@@ -33,3 +33,15 @@ test "a job with too little gold can divide once more has reached it" {
   expect ledger.divide(0, [:bread, :soup])
   expect holdings(ledger) == ["bread 3", "soup 2"]
 }
+
+test "gold that's sent out again has to come home again" {
+  var ledger = Ledger.new<Dish>(10, :menu)
+  expect ledger.divide(0, [:roast, :salt])
+  ledger.bring_home(1)
+  ledger.send_out(2, :bread)
+  expect (ledger.home, ledger.issued) == (3, 10) and holdings(ledger) == ["bread 2", "salt 5"]
+  ledger.bring_home(2)
+  expect not ledger.is_declared
+  ledger.bring_home(3)
+  expect ledger.home == 10 and ledger.is_declared
+}

@@ -54,6 +54,14 @@ pub fn Party.new(livery: Livery, take banquet: Banquet, now: Tick) -> Party {
   Party { livery, banquet, seated_at: now }
 }
 
+// The grains that came home last are the ones that leave the plate.
+pub fn Party.order_dessert(edit self, now: Tick) {
+  proved require @banquet.can_order_dessert()
+
+  @banquet.order_dessert(now)
+  @homecomings.truncate(@banquet.ledger.home)
+}
+
 pub fn Party.step(edit self, edit house: House, patience: Tick) {
   claim house.now == old house.now
 

@@ -98,6 +98,12 @@ fn Restaurant.free_livery(self) -> Livery? {
   in_turn.first_where(livery => @parties.all(party => party.livery != livery))
 }
 
+// Does nothing unless there's a party at that table, and it can have one.
+pub fn Restaurant.order_dessert(edit self, livery: Livery) {
+  k = @parties.find_where(it => it.livery == livery and it.banquet.can_order_dessert()) else return
+  @parties[k].order_dessert(@house.now)
+}
+
 pub fn Restaurant.open_passage(edit self, take passage: Passage) { @house.building.open(passage) }
 
 pub fn Restaurant.close_passage(edit self, id: PassageId) {

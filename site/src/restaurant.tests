@@ -66,6 +66,7 @@ test "guests who come by themselves take four tables at most, and get the chosen
 
 type Meddling =
   | launch(is_feast: Bool, token: u8, Room)
+  | dessert(u8)
   | open(Room, Room)
   | close(u8)
   | reopen
@@ -75,6 +76,9 @@ fn Restaurant.meddle(edit self, meddling: Meddling) {
   match meddling {
     :launch(is_feast, token, room) => {
       _ = @launch(if is_feast { :feast } else { :supper }, Int(token) + 1, room)
+    }
+    :dessert(pick) => if not @parties.is_empty() {
+      @order_dessert(@parties[Int(pick) % @parties.size].livery)
     }
     :open(from, to) => if from != to { @open_passage(Passage.between(from, to)) }
     :close(pick) => @close_passage(Int(pick) % 40)
@@ -93,6 +97,7 @@ fn Restaurant.checked_step(edit self) {
   @check_passages()
   for party in @parties {
     is_all_done = party.banquet.jobs_done == party.banquet.menu.work
+      and party.banquet.desserts.all((_, times_cooked) => times_cooked == 1)
     if party.declared_at is not none { expect is_all_done }
     if party.announcement is some(said) and said.at == @house.now {
       expect (said.verdict is :too_soon(_)) == not is_all_done
@@ -147,6 +152,26 @@ test "however passages come and go, each banquet is declared, and never early" (
   }
 
   expect restaurant.parties.is_empty()
+}
+
+test "a dessert that waits for a way fools the rival, and not the head waiter" {
+  var restaurant = Restaurant(:bare, 1)
+  restaurant.close_way_to(:pastry)
+  expect restaurant.launch(:supper, 256, :grill)
+  while restaurant.parties[0].banquet.ledger.home < 128 {
+    restaurant.step(Settings { ..quiet_night, patience: 100_000 })
+  }
+
+  restaurant.order_dessert(:ruby)
+  restaurant.run(60, Settings { ..quiet_night, patience: 1200 })
+  expect restaurant.parties[0].banquet.jobs_done == 16
+  expect restaurant.parties[0].announcement?.verdict == :too_soon(1)
+  expect sightings.all(restaurant).map(it => rooms.room_at(it.pose.at)) == [some(Room.hall)]
+  expect restaurant.score == Score { too_soon: 1 }
+
+  restaurant.reopen_passage()
+  for _ in 0..4 { restaurant.meddle(:wait) }
+  expect restaurant.score == Score { declared: 1, too_soon: 1 }
 }
 
 fn Restaurant.close_way_to(edit self, room: Room) {
@@ -219,7 +244,7 @@ test "whatever else goes on, the open passages are those that two plain lists wo
         closed.push(open.remove(open.find(passage) else panic("it's open")))
       }
       :reopen => if closed.pop() is some(passage) { open.push(passage) }
-      :launch(..) | :wait => {}
+      :launch(..) | :dessert(_) | :wait => {}
     }
 
     restaurant.meddle(meddling)

@@ -1,3 +1,4 @@
+import ./party { Livery, Party }
 import ./remark { Kind }
 import ./restaurant { Settings }
 import ./score { Score }
@@ -79,6 +80,24 @@ fn go_to(tick: Tick, edit timeline: Timeline, edit model: Model) {
 
 test "whatever is done, and when, it shows what a copy of every moment would" (moves: List<Move>) {
   set_time_limit(4m)
+  compare_with_model(moves)
+}
+
+// The supper's gold begins to come home at about tick 1300.
+test "it does so too with desserts among the moves, once there's gold for them" (
+  moves: List<(Bool, Move)>,
+) {
+  set_time_limit(8m)
+  dessert = Move.act(:dessert(:ruby))
+  var mixed = List.filled(4, Move.play(255)) + [dessert]
+  for (is_hungry, move) in moves {
+    mixed += if is_hungry { [move, dessert] } else { [move] }
+  }
+
+  compare_with_model(mixed)
+}
+
+fn compare_with_model(moves: [Move]) {
   first = World { restaurant: Restaurant(:bare, 1), settings: Settings { patience: 30 } }
   var timeline = Timeline(first, span: short_span), model = Model { moments: [first] }
   opening: List<Move> = [:act(:launch(:supper, :grill)), :play(200), :play(200)]
@@ -116,6 +135,42 @@ test "a more patient rival gets the same banquet right, unless he has already sp
   expect timeline.world.restaurant.score == Score { declared: 1, right_and_first: 1 }
   timeline.go_to(2306)
   expect timeline.world.settings.patience == 180
+}
+
+fn Timeline.party(self, livery: Livery) -> read Party {
+  @world.restaurant.parties.first_where(it => it.livery == livery) else panic("it's seated")
+}
+
+test "two desserts leave the plate at once, and are cooked as well as the whole feast" {
+  var timeline = Timeline.after(1800)
+  plate = copy timeline.party(:ruby).homecomings
+  for _ in 0..2 { timeline.act(:dessert(:ruby)) }
+  expect plate.size == 159 and timeline.party(:ruby).homecomings == plate[..40]
+
+  while timeline.party(:ruby).declared_at is none { timeline.play() }
+  banquet = timeline.party(:ruby).banquet
+  expect banquet.jobs_done == 70 and banquet.desserts.values() == [1, 1]
+}
+
+test "the rival hears a late dessert being cooked, and what he has said stands" {
+  var timeline = Timeline.after(3400), ticks_heard = 0
+  timeline.act(:dessert(:amethyst))
+  while timeline.party(:amethyst).declared_at is none {
+    timeline.play()
+    amethyst = timeline.party(:amethyst)
+    is_cooking = amethyst.banquet.ledger.shares.any((_, share) => {
+      share.errand is :at_bench(_, it) and it.room == :pastry and it.is_cooking(timeline.now)
+    })
+
+    expect (amethyst.rival.quiet == 0) == is_cooking
+    ticks_heard += Int(is_cooking)
+  }
+
+  declared = timeline.now
+  timeline.play_to(declared + 419)
+  expect ticks_heard >= 50
+  expect timeline.marks.filter(it => it.livery == :amethyst).map(it => (it.at, it.kind))
+    == [(3363, :announcement), (declared, :declaration)]
 }
 
 test "looking back doesn't change how the evening goes on" {

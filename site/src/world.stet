@@ -17,6 +17,7 @@ pub data World { restaurant: Restaurant, settings: Settings = Settings {}, dust:
 // The things that a player can do to change how an evening goes.
 pub type Deed =
   | launch(menu: Menu, first_stop: Room?)
+  | dessert(Livery)
   | draw(Passage)
   | close(PassageId)
   | reopen
@@ -36,6 +37,8 @@ pub fn World.allows(self, deed: Deed) -> Bool {
   building = @restaurant.house.building
   match deed {
     :launch(..) => Livery.all.any(livery => @restaurant.parties.all(it => it.livery != livery))
+    :dessert(livery) =>
+      @restaurant.parties.any(it => it.livery == livery and it.banquet.can_order_dessert())
     :draw(_) => true
     :close(id) => building.passages.get(id)?.is_open == true
     :reopen => not building.closings.is_empty()
@@ -56,6 +59,7 @@ pub fn World.apply(edit self, deed: Deed) {
 
   match deed {
     :launch(menu, first_stop) => _ = @restaurant.launch(menu, @settings.token, first_stop)
+    :dessert(livery) => @restaurant.order_dessert(livery)
     :draw(passage) => @restaurant.open_passage(passage)
     :close(id) => @restaurant.close_passage(id)
     :reopen => @restaurant.reopen_passage()

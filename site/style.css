@@ -111,17 +111,21 @@ main {
 .patience input { accent-color: var(--rival); --primary: var(--rival); }
 
 .banquets { display: grid; gap: 8px; margin: 0; padding: 0; list-style: none; }
-.banquet { position: relative; margin: 0; padding: 7px 10px 8px; border-radius: 8px; background: color-mix(in srgb, var(--livery) 9%, var(--night)); }
+.banquet { position: relative; display: grid; grid-template: "header header" "bar dessert" "progress dessert" 1fr "hearsay hearsay" / minmax(0, 1fr) auto; column-gap: 8px; margin: 0; padding: 7px 10px 8px; border-radius: 8px; background: color-mix(in srgb, var(--livery) 9%, var(--night)); }
 .banquet.finished { box-shadow: inset 0 0 0 1px var(--gold); }
 .banquet:hover { background: color-mix(in srgb, var(--livery) 16%, var(--night)); }
 .banquet:has([aria-pressed=true]) { outline: 2px solid var(--livery); }
-.banquet button { font: inherit; color: inherit; background: none; }
-.banquet button::after { content: ""; position: absolute; inset: 0; }
-.banquet header { display: flex; justify-content: space-between; align-items: baseline; gap: 8px; white-space: nowrap; }
+.banquet h2 button { font: inherit; color: inherit; background: none; }
+.banquet h2 button::after { content: ""; position: absolute; inset: 0; }
+.banquet header { grid-area: header; display: flex; justify-content: space-between; align-items: baseline; gap: 8px; white-space: nowrap; }
 .banquet h2 { margin: 0; font-family: var(--font-heading); overflow: hidden; text-overflow: ellipsis; font-size: 15px; font-weight: 500; color: var(--livery); }
 .banquet .count { font-size: 12px; color: var(--gold); }
-.banquet .hearsay { color: var(--muted-foreground); }
+.banquet .progress { grid-area: progress; }
+.banquet .hearsay { grid-area: hearsay; color: var(--muted-foreground); }
 .banquet .blunder { color: var(--rival); }
+
+/* The title's button covers the card, and this lies above it. It stays put as the words beside it wrap. */
+.dessert { grid-area: dessert; align-self: start; position: relative; height: 28px; min-height: 0; margin-top: 3px; padding: 0 8px; font-size: 12px; }
 
 .ruby { --livery: #ff6b7c; }
 .sapphire { --livery: #6ba1ff; }
@@ -130,7 +134,7 @@ main {
 .turquoise { --livery: #35dbe8; }
 .rose { --livery: #ff8fd0; }
 
-.gold-bar { display: flex; height: 7px; margin: 4px 0 5px; border-radius: 4px; overflow: hidden; }
+.gold-bar { grid-area: bar; display: flex; height: 7px; margin: 4px 0 5px; border-radius: 4px; overflow: hidden; }
 .gold-bar .home { background: var(--gold); }
 .gold-bar .returning { background: repeating-linear-gradient(120deg, var(--gold) 0 2px, #4a3a16 2px 5px); }
 .gold-bar .at-work { background: color-mix(in srgb, var(--livery) 55%, var(--night)); }

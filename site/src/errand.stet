@@ -6,7 +6,7 @@ import ./rooms { Room }
 import ./ticks { Tick }
 import ./trip { Trip }
 
-// What there is to cook: some of the menu, or a dessert, which is on top of it and has no offspring.
+// What there is to cook. A course is part of the menu. A dessert is extra, and has no offspring.
 pub type Dish = course(Work) | dessert(ordered_at: Tick)
 
 // A job is an order on its way to a workstation, then at a bench there, and then perhaps short of

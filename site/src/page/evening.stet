@@ -122,6 +122,17 @@ pub fn launch(first_stop: Room?) {
   }
 }
 
+pub fn order_dessert(party: Party) {
+  (deed, title) = (Deed.dessert(party.livery), party.livery.title)
+  if @timeline.world.allows(deed) {
+    act([deed])
+  } else if party.banquet.ledger.is_declared {
+    toasts.show("{title} is finished, so it's too late for dessert.")
+  } else {
+    toasts.show("{title} needs two grains at home to pay for a dessert.")
+  }
+}
+
 pub fn open_passages(passages: [Passage]) { act(passages.map(passage => Deed.draw(passage))) }
 pub fn close_passage(id: PassageId) { act([:close(id)]) }
 

@@ -77,6 +77,10 @@ view Sights() {
     </dd>
     <dt>"A full plate"</dt>
     <dd>"proves that nobody is working, since every job holds at least a grain."</dd>
+    <dt>"A dessert"</dt>
+    <dd>
+      "is one more job, which a card's Dessert button sends from the hall to the Pastry with half of the grains on that plate. It needs two grains at home, and a banquet that hasn't been declared."
+    </dd>
     <dt>"A red ring"</dt>
     <dd>
       "marks a job that the rival missed. He hears only cooking, and not a corridor, a queue or a wait."

@@ -69,6 +69,7 @@ view Patience() {
 view Card(party: Party) {
   live ledger = party.banquet.ledger
   live gold = report.whereabouts(@ledger)
+  live name = "{party.livery.title} {party.banquet.menu.name}"
 
   <li class="banquet {party.livery.name}" class.finished={@ledger.is_declared}>
     <header>
@@ -78,7 +79,7 @@ view Card(party: Party) {
           aria-pressed={evening.followed == party.livery}
           on.click={evening.toggle_following(party)}
         >
-          "{party.livery.title} {party.banquet.menu.name}"
+          {@name}
         </button>
       </h2>
       <span class="count">"{@gold.home.with_commas()} of {@ledger.issued.with_commas()} home"</span>
@@ -95,6 +96,15 @@ view Card(party: Party) {
     <p class="progress">
       {report.progress(party, evening.timeline.world.restaurant.house.building)}
     </p>
+    // It's never `disabled`, so that it keeps the focus, and a press can say why it's refused.
+    <button
+      class="dessert small"
+      aria-label="Dessert for {@name}"
+      aria-disabled={not party.banquet.can_order_dessert()}
+      on.click={evening.order_dessert(party)}
+    >
+      "Dessert"
+    </button>
     <p class="hearsay" class.blunder={party.announcement?.verdict is some(:too_soon(_))}>
       {report.rival_view(party)}
     </p>

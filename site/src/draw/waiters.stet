@@ -86,7 +86,7 @@ pub fn signals(restaurant: Restaurant, errands: [Sighting]) -> List<Shape> {
     age = since_blunder(party, now) else continue
     shapes += shout(rival_place, alarm, age)
     for seen in errands {
-      if seen.livery == party.livery and is_job(seen.doing) {
+      if seen.livery == party.livery and is_job(seen.doing) and not is_later_dessert(party, seen) {
         shapes += accusation(seen.pose.at, age)
       }
     }
@@ -96,6 +96,14 @@ pub fn signals(restaurant: Restaurant, errands: [Sighting]) -> List<Shape> {
 }
 
 fn is_job(doing: Doing) -> Bool { doing is :running | :queuing | :cooking | :begging }
+
+// He can't have overlooked one that was ordered after he spoke. A tick's deeds follow its words.
+fn is_later_dessert(party: Party, seen: Sighting) -> Bool {
+  party.banquet.ledger.shares[seen.id].errand is :order(:dessert(ordered_at), _)
+      | :at_bench(:dessert(ordered_at), _)
+    and party.announcement is some(said)
+    and ordered_at >= said.at
+}
 
 fn clatter(seen: Sighting, time: F32) -> Shape {
   spread = fract(time * 1.1 + F32(seen.id) * 0.37)

@@ -10,12 +10,14 @@ import ./page/stage { Stage }
 import ./page/timebar { Timebar }
 import ./page/toolbar { Toolbar }
 
-// A ledger changes only in an errand's turn, where the claims on `run_errand` cover it.
+// A ledger changes only in an errand's turn, where the claims on `run_errand` cover it, or as a
+// dessert is ordered.
 claim never uses Ledger.update except [Banquet.run_errand]
 claim never uses Ledger.divide except [Banquet.run_errand]
 claim never uses Ledger.issue except [Banquet.run_errand]
 claim never uses Ledger.hand_over except [Banquet.run_errand]
 claim never uses Ledger.bring_home except [Banquet.run_errand]
+claim never uses Ledger.send_out except [Banquet.order_dessert]
 
 view Page() {
   <main class="dark" on.keydown={guide.press_key(event)}>

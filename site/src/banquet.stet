@@ -26,6 +26,24 @@ pub type Banquet {
   claim @jobs_done + gold.work_in(@ledger.shares) == @menu.work
   // So the guests are never told that it's over while any of the menu is still to be cooked.
   claim if @ledger.is_declared { @jobs_done == @menu.work }
+  // Each dessert is a job until it has been cooked, and it's cooked just once.
+  claim every id, times_cooked in @desserts {
+    0 <= id < @ledger.next_id
+      and times_cooked == if @ledger.errand_of(id)?.is_dessert() == true { 0 } else { 1 }
+  }
+  claim every id, share in @ledger.shares {
+    if share.errand.is_dessert() { @desserts.has(id) }
+  }
+  // So they're never told that it's over while they're waiting for one.
+  claim if @ledger.is_declared { @is_all_cooked() }
+  // A dessert is bound for the Pastry, and is cooked nowhere else.
+  claim every _, share in @ledger.shares {
+    match share.errand {
+      :order(:dessert(_), trip) => trip.goal == :pastry
+      :at_bench(:dessert(_), booking) => booking.room == :pastry
+      else => true
+    }
+  }
   // Takings are bound for the hall.
   claim every _, share in @ledger.shares {
     if share.errand is :takings(trip) { trip.goal == :hall }
@@ -58,6 +76,30 @@ pub type Banquet {
   }
   // The menu never changes, and a job that's done stays done.
   claim every method { @menu == old @menu and @jobs_done >= old @jobs_done }
+  // No dessert is forgotten.
+  claim every method {
+    every id, _ in old @desserts { @desserts.has(id) }
+  }
+
+pub spec fn Banquet.is_all_cooked(self) -> Bool {
+  @jobs_done == @menu.work and every _, times_cooked in @desserts { times_cooked == 1 }
+}
+
+// Whether it has one new dessert, which is in the hall with half of the grains that were home, and
+// every other errand is as it was.
+pub spec fn Banquet.has_one_more_dessert(self, before: Banquet) -> Bool {
+  (id, half) = (before.ledger.next_id, before.ledger.home / 2)
+  @ledger.issued == before.ledger.issued
+    and @ledger.home == before.ledger.home - half
+    and @ledger.grains_of(id) == half
+    and @ledger.errand_of(id) is some(:order(:dessert(_), trip))
+    and trip.is_at(:hall)
+    and @desserts.size == before.desserts.size + 1
+    and @jobs_done == before.jobs_done
+    and every other: ShareId {
+      other == id or identical(@ledger.shares.get(other), before.ledger.shares.get(other))
+    }
+}
 
 // Whether it's a job with fewer grains than offspring.
 spec fn lacks_gold(ledger: Ledger<Errand>, id: ShareId) -> Bool {
@@ -94,6 +136,7 @@ pub fn Banquet.can_order_dessert(self) -> Bool { @ledger.home >= 2 and not @ledg
 
 pub fn Banquet.order_dessert(edit self, now: Tick) {
   proved require @can_order_dessert()
+  claim @has_one_more_dessert(old self)
 
   @desserts[@ledger.next_id] = 0
   @ledger.send_out(@ledger.home / 2, :order(:dessert(now), Trip(:hall, :pastry)))
@@ -193,6 +236,15 @@ fn Banquet.run_errand(edit self, id: ShareId, edit house: House) {
     or (@jobs_done == old @jobs_done + 1
       and was.errand_of(id) is some(:at_bench(..) | :short(..))
       and @ledger.errand_of(id) is none | some(:takings(_)))
+
+  // A dessert counts as cooked just as its time at the bench ends. It has no offspring.
+  claim if was.errand_of(id) is some(:at_bench(:dessert(_), booking)) and house.now >= booking.end {
+    @desserts.get(id) == 1
+      and @ledger.errand_of(id) is some(:takings(_))
+      and @ledger.next_id == was.next_id
+  } else {
+    identical(@desserts, old @desserts)
+  }
 
   // One purse is enough.
   claim if was.errand_of(id) is some(:purse(job, _)) and @is_over(id) {

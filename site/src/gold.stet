@@ -160,6 +160,9 @@ pub fn Ledger.send_out<Errand: Laden + Copy + Owned>(
   take errand: Errand,
 ) {
   require not @is_declared and grains <= @home
+  claim @issued == old @issued and @home == old @home - grains
+  claim @grains_of(old @next_id) == grains
+  claim every other in 0..(old @next_id) { @grains_of(other) == (old self).grains_of(other) }
 
   @shares[@next_id] = Share { grains, errand }
   @next_id += 1

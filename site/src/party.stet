@@ -37,7 +37,7 @@ pub type Party {
   claim (@declared_at is not none) == (@banquet.ledger.home == @banquet.ledger.issued)
   // So the guests are never told that it's over while an errand is out, or a job is still to do.
   claim if @declared_at is not none {
-    @banquet.ledger.shares.is_empty() and @banquet.jobs_done == @banquet.menu.work
+    @banquet.ledger.shares.is_empty() and @banquet.is_all_cooked()
   }
   // Their plate has a grain on it for each that's home.
   claim @homecomings.size == @banquet.ledger.home
@@ -54,9 +54,16 @@ pub fn Party.new(livery: Livery, take banquet: Banquet, now: Tick) -> Party {
   Party { livery, banquet, seated_at: now }
 }
 
+// Whether that's all that has changed, so that whatever the waiters have said still stands.
+pub spec fn Party.has_one_more_dessert(self, before: Party) -> Bool {
+  @banquet.has_one_more_dessert(before.banquet)
+    and identical(self, Party { ..before, banquet: @banquet, homecomings: @homecomings })
+}
+
 // The grains that came home last are the ones that leave the plate.
 pub fn Party.order_dessert(edit self, now: Tick) {
   proved require @banquet.can_order_dessert()
+  claim @has_one_more_dessert(old self)
 
   @banquet.order_dessert(now)
   @homecomings.truncate(@banquet.ledger.home)
@@ -104,13 +111,14 @@ fn judge(banquet: Banquet) -> Verdict {
   if banquet.ledger.is_declared { :right_but_late } else { :right_and_first }
 }
 
-// What each verdict means, going by the menu and the gold.
+// What each verdict means, going by the menu, the desserts and the gold.
 spec fn is_fair(verdict: Verdict, banquet: Banquet) -> Bool {
-  is_all_cooked = banquet.jobs_done == banquet.menu.work
+  is_all_cooked = banquet.is_all_cooked()
   match verdict {
     :too_soon(jobs_left) => not is_all_cooked
       and jobs_left >= 1
-      and jobs_left == banquet.ledger.shares.values().count(share => share.errand.work_left() > 0)
+      and jobs_left == banquet.ledger.shares.values()
+        .count(share => share.errand.work_left() > 0 or share.errand.is_dessert())
     :right_and_first => is_all_cooked and banquet.ledger.home < banquet.ledger.issued
     :right_but_late => is_all_cooked and banquet.ledger.home == banquet.ledger.issued
   }

@@ -100,6 +100,19 @@ fn Restaurant.free_livery(self) -> Livery? {
 
 // Does nothing unless there's a party at that table, and it can have one.
 pub fn Restaurant.order_dessert(edit self, livery: Livery) {
+  // The clock, the dice, the kitchens and the score are left alone.
+  claim identical(self, Restaurant { ..old self, parties: @parties })
+  claim @parties.size == old @parties.size
+
+  // So is every other party. This one is refused only for too little gold at home, or all of it.
+  claim every k, was in old @parties {
+    if was.livery == livery and 2 <= was.banquet.ledger.home < was.banquet.ledger.issued {
+      @parties[k].has_one_more_dessert(was)
+    } else {
+      identical(@parties[k], was)
+    }
+  }
+
   k = @parties.find_where(it => it.livery == livery and it.banquet.can_order_dessert()) else return
   @parties[k].order_dessert(@house.now)
 }

@@ -1,5 +1,6 @@
 // All that one moment of an evening holds: the restaurant, the settings that it's running by, and
 // the dust that its errands have left behind them.
+import ./banquet { Banquet }
 import ./building { Passage, PassageId }
 import ./draw/dust { Dust }
 import ./menu { Menu }
@@ -28,6 +29,9 @@ pub fn World.tick(self) -> Tick { @restaurant.house.now }
 pub fn World.step(edit self) {
   claim @tick() == old @tick() + 1 and @settings == old @settings
 
+  // Guests never order dessert by themselves.
+  claim never uses Banquet.order_dessert
+
   @restaurant.step(@settings)
   @dust.step(@restaurant)
 }
@@ -55,6 +59,13 @@ pub fn World.apply(edit self, deed: Deed) {
   // A launch is allowed just when it seats a party.
   claim if deed is :launch(..) {
     (old self).allows(deed) == (@restaurant.parties.size > old @restaurant.parties.size)
+  }
+
+  // A dessert is allowed just when it's then ordered.
+  claim if deed is :dessert(livery) {
+    (old self).allows(deed) == any k, was in old @restaurant.parties {
+      was.livery == livery and @restaurant.parties[k].has_one_more_dessert(was)
+    }
   }
 
   match deed {

@@ -42,7 +42,7 @@ Nothing is saved. Once you've drawn or closed a passage, even one that you've si
 
 ## The rules
 
-These are proved, whatever is launched, drawn, closed or reopened, and at every moment that's shown.
+These are proved, whatever is launched, ordered, drawn, closed or reopened, and at every moment that's shown.
 
 **The gold**
 
@@ -59,17 +59,23 @@ These are proved, whatever is launched, drawn, closed or reopened, and at every 
 - Meanwhile either its plea is on the way to the hall, or just one purse is on the way back. That purse is enough.
 - After the token, gold is issued only as such a plea reaches the hall, and it's one purse for each plea. No job pleads twice.
 
+**A dessert**
+
+- It's ordered just when at least two grains are home, and some are still out. It starts in the hall with half of those at home, rounded down, and the plate has a grain for each that's left.
+- Ordering it changes no other errand or banquet, nothing that a waiter has said, and not the clock, the dice or the score. One that's refused changes nothing. No tick orders one by itself.
+- It's a job until it has been cooked, which happens once at most, and only in the Pastry. It has no offspring, and never stands in for a job on the menu.
+
 **The head waiter**
 
 - He declares a banquet finished in the tick when its last grain comes home, which is when its last errand ends. He does that once.
-- No job is dropped, counted twice or done without being cooked, so a banquet that has been declared has done every job on its menu.
+- No job is dropped, counted twice or done without being cooked, so a banquet that has been declared has done every job on its menu, and cooked each of its desserts just once.
 - He speaks of every banquet that he has lately declared, and no other: a sentence each for one or two, and one sentence for more. His words are true of each, and a card's words are "Finished" just when every grain is home.
 - The guests stay until every grain is home and the rival has spoken, and leave after the farewell. No two parties share a table, and a launch is refused only if every table is taken. Its first order is for the room that was chosen.
 
 **The rival and the score**
 
 - He hears a banquet just when one of its jobs is being cooked. He announces it once at most, and does so as soon as a noise has been followed by a silence as long as his patience.
-- He's "too soon" just when a job is left as he speaks, and the jobs that he missed are those that are out. Otherwise he's first if some gold is still on its way, and late if it's all home. A verdict never changes.
+- He's "too soon" just when a job is left as he speaks, even if it's only a dessert, and the jobs that he missed are those that are out. Otherwise he's first if some gold is still on its way, and late if it's all home. A verdict never changes.
 - He too speaks of just the banquets that he has lately announced, and he owns up to just those that were too soon. Of three or more, those share one sentence, and the rest another.
 - Each banquet counts once in the head waiter's score when it's declared, and once in the rival's, under its verdict, when he has spoken.
 
@@ -94,10 +100,11 @@ The proofs stop at the restaurant's state, its timeline, a few of its sentences 
 - A passage is as long as it was drawn, and an errand is shown where it has walked to. A closed passage stands until its last walker has left. It stays on the list however long ago it was closed, and stranded errands take a reopened one as they would a new one.
 - The code doesn't panic. That the ledger is asked only about errands that it has, and issues nothing once it's declared, is checked on every call.
 - The order of the head waiter's sentences, that each lasts five seconds, the list of names in a sentence for several banquets, and the rest of a card's words. Joining stranded errands to the rooms on their card frees a banquet.
+- A card counts a dessert among its jobs, and names the Pastry if there's no way to it. The Dessert button's name, its reasons for refusing, which desserts get a red ring, and its use by mouse, finger and keyboard. That an evening without one plays as it did rests on the older tests, which know the opening evening to the tick.
 - The page passes on what's chosen, and shows the scores, figures and words that it's given.
 - The span is ten minutes, no mark is doubled, and the buttons and keys lead where they say. The timeline is compared with a plain copy of every moment, as deeds and jumps are made at random.
 - Which closings, reopenings and settings would change nothing. The clock's face, the following of a banquet through a jump, and the pause at a blunder.
-- A jump replays less than five seconds and 16 deeds. Measured by hand, with six coronations and 200 drawn passages, it took under a tenth of a second. Ten ordinary minutes take about 65 MB, and the busiest about twice that.
+- A jump replays less than five seconds and 16 deeds. Measured by hand, with six coronations and 200 drawn passages, it took under a tenth of a second. Ten ordinary minutes take about 65 MB, and the busiest about twice that. None of those had desserts.
 - At 390 by 800 the timeline, its buttons and a picture of 390 by 306 are in view together.
 - The page asks before a player's passages are lost, by starting afresh or by a deed in the past, and all of its controls fit windows from 320 pixels wide. One that's too short for them scrolls.
 - The waiters' words are whole inside the picture and clear of each other, at any zoom or pan. When the hall is out of view, they keep to the nearest edge.

@@ -42,16 +42,22 @@ Nothing is saved. Once you've drawn or closed a passage, even one that you've si
 
 ## The rules
 
-These are proved, whatever is launched, ordered, drawn, closed or reopened, and at every moment that's shown.
+These are proved, whatever is launched, ordered, drawn, closed or reopened, and at every moment that's shown. The proofs don't cover the controls or what's drawn on the screen, and they don't say that a banquet ever ends. Those are only tested, as is the rest of the list further down.
+
+A *tick* is a sixtieth of a second. An *errand* is whatever carries gold: a job, a finished job's *takings* on their way home, or a *purse* of new gold for a job that has sent the hall a *plea* for more. A *deed* is a launch, a dessert, a drawing, a closing, a reopening, or a change of the patience, token or Walk-ins.
 
 **The gold**
 
-- A banquet's grains at home and its grains out with errands always add up to the amount issued. Every errand in its ledger holds at least one grain.
+- A banquet's grains at home and its grains out with errands always add up to the amount issued. Every errand holds at least one grain.
 - A job divides its gold just when there's a grain for each of its offspring, and their shares then differ by one at most.
 - Gold changes hands only where its carrier has arrived. Takings are counted in the hall, a purse is handed over in its job's room, and offspring set out from their parent's.
-- An errand gets to another room only by walking the whole length of a passage, which was open when it set off. Closing a passage closes that one, and no other.
-- Closing an open passage puts it on a list, and reopening takes the last one off. That passage is then open, with its old course and length, whether or not it had been pulled down. It's never doubled, and no other passage, errand, grain, verdict or clock changes.
-- The figures behind a card's bar are the gold at home, the gold that's returning, and all the rest.
+- The three parts of a card's bar are the gold at home, the gold that's returning, and all the rest.
+
+**The passages**
+
+- An errand gets to another room only by walking the whole length of a passage, which was open when it set off.
+- Closing a passage closes that one, and no other.
+- Reopen opens the passage that was closed last and is still closed, with its old course and length, even if it had been pulled down. It makes no second copy, and changes nothing else.
 
 **A job with too little gold**
 
@@ -61,48 +67,50 @@ These are proved, whatever is launched, ordered, drawn, closed or reopened, and 
 
 **A dessert**
 
-- It's ordered just when at least two grains are home, and some are still out. It starts in the hall with half of those at home, rounded down, and the plate has a grain for each that's left.
-- Ordering it changes no other errand or banquet, nothing that a waiter has said, and not the clock, the dice or the score. One that's refused changes nothing. No tick orders one by itself.
+- It can be ordered just when at least two grains are home, and some are still out. It starts in the hall with half of those at home, rounded down, and the rest stay on the plate.
+- Ordering it changes no other errand or banquet, nothing that a waiter has said, and not the clock or the score. One that's refused changes nothing. Guests never order one by themselves.
 - It's a job until it has been cooked, which happens once at most, and only in the Pastry. It has no offspring, and never stands in for a job on the menu.
 
 **The head waiter**
 
 - He declares a banquet finished in the tick when its last grain comes home, which is when its last errand ends. He does that once.
 - No job is dropped, counted twice or done without being cooked, so a banquet that has been declared has done every job on its menu, and cooked each of its desserts just once.
-- He speaks of every banquet that he has lately declared, and no other: a sentence each for one or two, and one sentence for more. His words are true of each, and a card's words are "Finished" just when every grain is home.
-- The guests stay until every grain is home and the rival has spoken, and leave after the farewell. No two parties share a table, and a launch is refused only if every table is taken. Its first order is for the room that was chosen.
+- If he has lately declared one or two banquets, his words name just those, each with its right number of grains. Three or more share one sentence, and the names in it are only tested.
+- A card says "Finished" just when every grain is home.
+- The guests stay until every grain is home and the rival has spoken, and leave a fixed time later.
+- No two banquets share a table, and a launch is refused only if every table is taken. Its first order is for the room that was chosen.
 
 **The rival and the score**
 
 - He hears a banquet just when one of its jobs is being cooked. He announces it once at most, and does so as soon as a noise has been followed by a silence as long as his patience.
 - He's "too soon" just when a job is left as he speaks, even if it's only a dessert, and the jobs that he missed are those that are out. Otherwise he's first if some gold is still on its way, and late if it's all home. A verdict never changes.
-- He too speaks of just the banquets that he has lately announced, and he owns up to just those that were too soon. Of three or more, those share one sentence, and the rest another.
+- If he has lately announced one or two banquets, his words name just those, with "…Oh." just where he was too soon. Of three or more, his blunders share one sentence and the rest another, and here too the names are only tested.
 - Each banquet counts once in the head waiter's score when it's declared, and once in the rival's, under its verdict, when he has spoken.
 
 **A followed banquet's counts**
 
-- With the whole restaurant in view, they and the grains at home add up to the amount issued, and each errand is in just one count.
-- The places that they're given never overlap, at any size or zoom.
-- An errand keeps its own count if no other's would touch it. It shares only a count that touches where its own, or a shared one above it, would be.
+- With the whole restaurant in view, the counts and the grains at home add up to the amount issued, and each errand is in just one count.
+- No two counts overlap, at any size or zoom. A waiter's words or a sign can still hide one in a small picture.
+- An errand with room about it has a count of its own. It shares one only with errands close by.
 
 **Going back**
 
-- The moment in view is exactly as it was when it was Now, with all that was done at it, whether it's reached by a jump, a step or a replay. That takes in its passages, errands, gold, score, settings, dice and trails.
-- A jump or a replay changes nothing but which moment is in view. A new tick follows from Now alone, so looking back never changes how the evening goes on.
-- A deed makes the moment in view Now, and leaves every earlier moment as it was. A launch is refused just when it would seat nobody, and then changes nothing.
-- The timeline's start moves up only as far as keeps it within its span of Now, and never moves back.
+- The moment in view is exactly as it was when it was Now, with all that was done at it, whether it's reached by a jump, a step or a replay. That includes its passages, errands, gold, score, settings and trails, and the chances to come.
+- A jump or a replay changes only which moment is in view, so looking back never changes how the evening goes on.
+- A deed makes the moment in view Now, and leaves every earlier moment as it was. A launch or a dessert that's refused forgets nothing.
+- The oldest moments are forgotten only when the timeline is full, and never come back.
 - Each thing that a waiter said in the moments that are kept has a mark, of the right tick, banquet and kind, and nothing else has one.
-- The banquet that's picked for a stop is the first seated of those that the rival has just been too soon about, and there's none if he hasn't been.
+- Stop at blunders picks a banquet just when the rival has been too soon in that tick. Of several, it picks the first seated.
 
-The proofs stop at the restaurant's state, its timeline, a few of its sentences and the places of the counts, and speak only of calls that return. They say where an errand may go, and not that it gets there. So these are only tested:
+**These are only tested**
 
 - Errands keep moving, and every banquet ends, as long as its errands have a way through. Gold goes home by the shortest way, which is compared with every other as passages come and go.
-- A passage is as long as it was drawn, and an errand is shown where it has walked to. A closed passage stands until its last walker has left. It stays on the list however long ago it was closed, and stranded errands take a reopened one as they would a new one.
-- The code doesn't panic. That the ledger is asked only about errands that it has, and issues nothing once it's declared, is checked on every call.
-- The order of the head waiter's sentences, that each lasts five seconds, the list of names in a sentence for several banquets, and the rest of a card's words. Joining stranded errands to the rooms on their card frees a banquet.
+- A passage is as long as it was drawn, and an errand is shown where it has walked to. A closed passage stands until its last walker has left. It can be reopened however long ago it was closed, and stranded errands take a reopened one as they would a new one.
+- The code doesn't panic. That only a live errand's gold is moved, and that none is issued once a banquet is declared, is checked on every call.
+- The order of the head waiter's sentences, that each lasts five seconds, and the rest of a card's words. Joining stranded errands to the rooms on their card frees a banquet.
 - A card counts a dessert among its jobs, and names the Pastry if there's no way to it. The Dessert button's name, its reasons for refusing, which desserts get a red ring, and its use by mouse, finger and keyboard. That an evening without one plays as it did rests on the older tests, which know the opening evening to the tick.
 - The page passes on what's chosen, and shows the scores, figures and words that it's given.
-- The span is ten minutes, no mark is doubled, and the buttons and keys lead where they say. The timeline is compared with a plain copy of every moment, as deeds and jumps are made at random.
+- The timeline holds ten minutes, no mark is doubled, and the buttons and keys lead where they say. The timeline is compared with a plain copy of every moment, as deeds and jumps are made at random.
 - Which closings, reopenings and settings would change nothing. The clock's face, the following of a banquet through a jump, and the pause at a blunder.
 - A jump replays less than five seconds and 16 deeds. Measured by hand, with six coronations and 200 drawn passages, it took under a tenth of a second. Ten ordinary minutes take about 65 MB, and the busiest about twice that. None of those had desserts.
 - At 390 by 800 the timeline, its buttons and a picture of 390 by 306 are in view together.

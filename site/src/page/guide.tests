@@ -1,5 +1,6 @@
 import test_tabs { BrowserTab, css, wait }
-import ../looking { clock, open_restaurant }
+import ../looking { click_at, clock, open_restaurant, way_to }
+import ../plans { Plan }
 import ./timebar { ends, open_at }
 
 with test_tabs
@@ -39,4 +40,71 @@ test "on a list, B does nothing, L launches, and P plays and pauses" {
   expect tab.is_visible("Pause")
   tab.press_in("Token", "p")
   expect tab.is_visible("Play") and lists(tab) == ["feast", "usual", "palace"]
+}
+
+// In this order, each of these has something to do.
+const busy_keys: List<Text> = ["l", "p", "r", "<", ",", ">", ".", "n"]
+
+expect commands.all(command => command.id == :guide or busy_keys.has(command.keys))
+
+// What the page shows after each of them, when they're pressed on this control.
+fn effects_of_keys(control: Str) -> List<Text> {
+  tab = open_restaurant()
+  tab.resize(360, 640)
+  click_at(tab, way_to(:grill))
+  tab.click("4×")
+  wait(4s)
+  var effects = List<Text>()
+  for key in busy_keys {
+    tab.press_in(control, key)
+    effects.push(tab.screen())
+  }
+
+  tab.press_in(control, "?")
+  expect tab.is_visible("Things to try")
+  tab.close()
+  effects
+}
+
+test "each of the page's keys does the same on a list, a slider or a switch as on a button" {
+  set_time_limit(32m)
+  usual = effects_of_keys("Launch")
+  for k in 1..usual.size { expect usual[k] != usual[k - 1] }
+  for control in ["Menu", "Token", "Floor plan", "Timeline", "The rival's patience", "Walk-ins"] {
+    for k, effect in effects_of_keys(control) { expect effect == usual[k] }
+  }
+}
+
+test "no plan's initial, small or capital, lays it while the list is closed" {
+  set_time_limit(32m)
+  tab = open_restaurant()
+  tab.resize(360, 640)
+  for plan in Plan.all {
+    tab.type("Floor plan", plan.title)
+    wait(200ms)
+    for other in Plan.all {
+      initial = other.name.first_bytes(1)
+      for key in [Text(initial), initial.upper_ascii(), "shift+{initial}"] {
+        now = ends(tab)[1]
+
+        // Leaving the list stops the browser from taking these for the letters of one word.
+        tab.focus("Launch")
+        tab.press_in("Floor plan", key)
+        expect tab.value("Floor plan") == plan.name and ends(tab)[1] == now
+      }
+    }
+  }
+}
+
+test "the keys alone choose from each list, whether it's closed or open" {
+  set_time_limit(32m)
+  tab = open_restaurant()
+  for list in ["Menu", "Token", "Floor plan"] { tab.press_in(list, "down") }
+  expect lists(tab) == ["coronation", "rich", "labyrinth"]
+  tab.press_in("Menu", "s")
+  tab.press_in("Token", "2")
+
+  // An open list has the letters to itself.
+  for key in ["space", "p", "enter"] { tab.press_in("Floor plan", key) }
+  expect lists(tab) == ["supper", "usual", "palace"] and tab.is_visible("Pause")
 }

@@ -18,6 +18,7 @@ An enormous restaurant, seen from above at night, in which jobs spawn more jobs 
 - **Turn back the clock** on the timeline under the picture, to look at a moment again or to do it differently. Its rules are below.
 - Zoom and pan, pause or change the pace, or start afresh in a palace, a labyrinth or a bare restaurant. "How it works" explains the picture and lists the keys.
 - **With no mouse,** tab to the picture. The arrows move a ring, Enter clicks there, and Space starts and stops drawing.
+- **The page's keys** do their usual jobs while a closed list has the focus. No letter changes the floor plan unless its list is open, so choose one with the arrows, or open it with Space.
 
 Nothing is saved. Once you've drawn or closed a passage, even one that you've since reopened or gone back before, the page asks before it starts afresh, and has the browser ask before you leave.
 

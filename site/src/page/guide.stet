@@ -20,7 +20,8 @@ var is_open = false
 pub fn open() { @is_open = true }
 
 pub fn press_key(event: KeyEvent) {
-  match @listener.press(event, commands) else return {
+  // The listener would leave a list its letters, as if it were a text field. The page has none.
+  match @listener.press(KeyEvent { ..event, in_text_field: false }, commands) else return {
     :launch => evening.launch(none)
     :pause => evening.toggle_pause()
     :reopen => if not event.repeat { evening.reopen_passage() }

@@ -47,17 +47,24 @@ const busy_keys: List<Text> = ["l", "p", "r", "<", ",", ">", ".", "n"]
 
 expect commands.all(command => command.id == :guide or busy_keys.has(command.keys))
 
+data Shown { words: List<Text>, is_paused: Bool, can_reopen: Bool }
+
 // What the page shows after each of them, when they're pressed on this control.
-fn effects_of_keys(control: Str) -> List<Text> {
+fn effects_of_keys(control: Str) -> List<Shown> {
   tab = open_restaurant()
   tab.resize(360, 640)
   click_at(tab, way_to(:grill))
   tab.click("4×")
   wait(4s)
-  var effects = List<Text>()
+  var effects = List<Shown>()
   for key in busy_keys {
     tab.press_in(control, key)
-    effects.push(tab.screen())
+    words = tab.texts(css(".timebar, .panel")) + lists(tab)
+    effects.push(Shown {
+      words,
+      is_paused: tab.is_visible("Play"),
+      can_reopen: tab.is_enabled("Reopen"),
+    })
   }
 
   tab.press_in(control, "?")
@@ -105,6 +112,7 @@ test "the keys alone choose from each list, whether it's closed or open" {
   tab.press_in("Token", "2")
 
   // An open list has the letters to itself.
-  for key in ["space", "p", "enter"] { tab.press_in("Floor plan", key) }
+  tab.focus("Floor plan")
+  for key in ["space", "p", "enter"] { tab.press(key) }
   expect lists(tab) == ["supper", "usual", "palace"] and tab.is_visible("Pause")
 }

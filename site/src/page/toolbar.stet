@@ -56,6 +56,12 @@ view Zoom() {
   </div>
 }
 
+// A browser takes a letter on a closed list as a choice, which here would end the evening.
+fn ignore_letter(event: KeyEvent) {
+  is_typed = event.key.char_count() == 1 and not (event.ctrl or event.alt or event.meta)
+  if is_typed and event.key != " " { event.prevent_default() }
+}
+
 view FloorPlan() {
   <div class="group">
     <button
@@ -65,7 +71,7 @@ view FloorPlan() {
     >
       "Reopen"
     </button>
-    <select aria-label="Floor plan" value={evening.plan} on.change={evening.start_afresh(value)}>
+    <select aria-label="Floor plan" value={evening.plan} on.change={evening.start_afresh(value)} on.keydown={ignore_letter(event)}>
       for plan in Plan.all { <option value={plan.name}>{plan.title}</option> }
     </select>
     <button

@@ -80,6 +80,17 @@ pub fn draw_passage(tab: BrowserTab, from: Room, to: Room) {
   tab.pointer_up()
 }
 
+// The finger goes down on a control, and each of its moves is measured from that first point.
+pub fn swipe(tab: BrowserTab, control: Str, x: F64, y: F64, moves: [(F64, F64)]) {
+  start = tab.bounding_box(control)
+  tab.finger_down(control, x, y)
+  for (across, down) in moves {
+    tab.finger_move(css("html"), start.x + x + across, start.y + y + down)
+  }
+
+  tab.finger_up()
+}
+
 pub fn can_close(tab: BrowserTab, place: Vec2) -> Bool {
   point_at(tab, place)
   tab.is_visible("Click to close this passage.")

@@ -2,7 +2,7 @@ import shading { vec2 }
 import test_tabs { BrowserTab, becomes_true, css, open_tab, wait }
 import ../looking {
   click_at, clock, draw_passage, is_dark, is_gold, is_inside, is_near, open_bare_restaurant,
-  open_restaurant, read_counts, redraw, resize, way_to, windows,
+  open_restaurant, read_counts, redraw, resize, swipe, way_to, windows,
 }
 import ../rooms { Room }
 import ./timebar { ends, followed, open_at, play_to, scores, slide_to }
@@ -221,4 +221,33 @@ test "the guide explains the button" {
   tab = open_tab("/")
   tab.click("How it works")
   expect tab.has_text(css(".sights"), "Dessert button")
+}
+
+const patience = "The rival's patience"
+
+test "a swipe from the patience slider only scrolls, and a tap or a drag sets it" {
+  set_time_limit(32m)
+  tab = open_at(3984, has_touch_screen: true)
+  resize(tab, 390, 800)
+  slide_to(tab, 2308)
+  marks = tab.count(css(".mark"))
+  swipe(tab, css("html"), 270.0, 770.0, [(0.0, -110.0)])
+
+  slider = tab.bounding_box(patience)
+  (track, thumb, y) =
+    (270.0 - slider.x, 8.0 + (slider.width - 16.0) * 5.0 / 23.0, slider.height / 2.0)
+  for x in [track, thumb] {
+    for down in [-90.0, 90.0] {
+      before = tab.bounding_box(patience).y
+      swipe(tab, patience, x, y, [(0.0, down)])
+      expect (tab.bounding_box(patience).y - before) / down > 0.5
+      expect tab.texts(css(".patience b")) == ["3.0 s"] and tab.value(patience) == "180"
+      expect clock(tab) == 2308 and ends(tab) == [0, 3984] and tab.count(css(".mark")) == marks
+    }
+  }
+
+  swipe(tab, patience, track, y, [])
+  expect tab.texts(css(".patience b")) == ["9.0 s"] and ends(tab) == [0, 2308]
+  swipe(tab, patience, track, y, [(-track, 0.0)])
+  expect tab.texts(css(".patience b")) == ["0.5 s"] and tab.value(patience) == "30"
 }

@@ -32,8 +32,8 @@ pub fn play_to(tab: BrowserTab, tick: Int) {
 }
 
 // The window is small, since that makes the frames quicker.
-pub fn open_at(tick: Int) -> BrowserTab {
-  tab = open_restaurant()
+pub fn open_at(tick: Int, has_touch_screen: Bool = false) -> BrowserTab {
+  tab = open_restaurant(has_touch_screen: has_touch_screen)
   tab.resize(360, 640)
   play_to(tab, tick)
   tab

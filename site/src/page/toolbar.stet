@@ -71,7 +71,12 @@ view FloorPlan() {
     >
       "Reopen"
     </button>
-    <select aria-label="Floor plan" value={evening.plan} on.change={evening.start_afresh(value)} on.keydown={ignore_letter(event)}>
+    <select
+      aria-label="Floor plan"
+      value={evening.plan}
+      on.change={evening.start_afresh(value)}
+      on.keydown={ignore_letter(event)}
+    >
       for plan in Plan.all { <option value={plan.name}>{plan.title}</option> }
     </select>
     <button

@@ -1,0 +1,57 @@
+// Slips of the hand, which mustn't change the evening.
+import test_tabs { BrowserTab, css, open_blank_tab }
+import ../looking { clock, swipe }
+import ./timebar { ends, slide_to }
+
+with test_tabs
+
+data State { tick: Int, ends: List<Int>, is_paused: Bool, panel: List<Text>, choices: List<Text> }
+
+fn state(tab: BrowserTab) -> State {
+  fields = ["Timeline", "Menu", "Token", "Floor plan", "The rival's patience"]
+  State {
+    tick: clock(tab),
+    ends: ends(tab),
+    is_paused: tab.is_visible("Play"),
+    panel: tab.texts(css(".panel")),
+    choices: fields.map(it => tab.value(it))
+      + tab.texts(css("[aria-pressed=true], label:has(:checked)")),
+  }
+}
+
+// With no GPU the clock stands still, even while it isn't paused.
+fn open_in_the_past(width: Int, height: Int) -> BrowserTab {
+  tab = open_blank_tab()
+  tab.add_touch_screen()
+  tab.resize(width, height)
+  tab.visit("/")
+  slide_to(tab, 1500)
+  tab.click("Play")
+  tab
+}
+
+// A hand may slant, waver as it sets off, or turn aside once the page is moving.
+const scrolls: List<List<(F64, F64)>> = [
+  [(0.0, -60.0)],
+  [(0.0, 60.0)],
+  [(-40.0, -60.0)],
+  [(9.0, -2.0), (9.0, -60.0)],
+  [(0.0, -40.0), (-120.0, -40.0)],
+]
+
+test "a swipe that scrolls changes nothing, whichever control it begins on" {
+  set_time_limit(32m)
+  tab = open_in_the_past(320, 400)
+  before = state(tab)
+  for control in [
+    "Timeline", "Step back", "Launch", "Token", "4×", "Floor plan", "Start afresh", "Walk-ins",
+    "The rival's patience", "Ruby feast", "Dessert for Ruby feast",
+  ] {
+    for moves in scrolls {
+      tab.focus(control)
+      box = tab.bounding_box(control)
+      swipe(tab, control, box.width * 0.6, box.height / 2.0, moves)
+      expect state(tab) == before
+    }
+  }
+}

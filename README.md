@@ -38,6 +38,7 @@ Nothing is saved. Once you've drawn or closed a passage, even one that you've si
 - An earlier moment is just as it was, with whatever you did while the clock stood at it, and with its own patience, token and Walk-ins. The zoom, pace and menu stay as you have them. A followed banquet stays followed if that very banquet is at its table, and once a drag has passed a moment when it isn't, it has to be chosen again.
 - Play replays what happened, says that it's the past, and carries on live from Now.
 - A launch, a dessert, a drawing, a closing, a reopening or a change of those three controls makes the moment in view Now, and all that came after it is forgotten. If you drew a passage in that time, the page asks first, and the clock waits. The question ends any drag.
+- A swipe that scrolls changes nothing, wherever it begins. So a finger moves the timeline or the patience only once it lifts, or sets off along the slider.
 - What changes nothing forgets nothing: a refused launch or dessert, an abandoned drawing, or R with no passage to reopen.
 - **Stop at blunders** pauses play in the tick when the rival speaks too soon, live or in a replay, and follows that banquet, or the first seated of several. A step or a jump to a blunder leaves the following as it is. Neither the timeline nor starting afresh changes this switch.
 

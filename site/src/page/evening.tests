@@ -2,7 +2,7 @@ import shading { Vec2, vec2 }
 import test_tabs { BrowserTab, becomes_true, css, wait }
 import ../looking {
   can_close, click_at, clock, draw_passage, next_to_the_hall, open_bare_restaurant, open_restaurant,
-  read_counts, pixel_of, point_at, wait_for_last_job, way_to,
+  read_counts, pixel_of, point_at, resize, swipe, wait_for_last_job, way_to,
 }
 import ../rooms { Room }
 import ./timebar {
@@ -289,6 +289,20 @@ test "a drag on the patience is asked about once, and declining puts its thumb b
   tab.click("Cancel")
   tab.point_at(patience, slider.width * 0.4, slider.height / 2.0)
   expect not tab.is_visible(question) and tab.value(patience) == "180" and ends(tab) == [0, 180]
+}
+
+test "a finger's tap or drag on the patience is asked about once, and doesn't answer for itself" {
+  set_time_limit(32m)
+  tab = open_before_a_drawing()
+  resize(tab, 390, 800)
+  patience = "The rival's patience"
+  for moves in [List<(F64, F64)>(), [(-200.0, 0.0)]] {
+    tab.focus(patience)
+    swipe(tab, patience, 250.0, 8.0, moves)
+    expect tab.is_visible(question)
+    tab.press("escape")
+    expect not tab.is_visible(question) and tab.value(patience) == "180" and ends(tab) == [0, 180]
+  }
 }
 
 test "the ring keeps its place through the question" {

@@ -5,6 +5,7 @@ import ../score { Score }
 import ../ticks { seconds }
 import ./evening
 import ./guide
+import ./slider { Slider }
 
 pub view Panel() {
   live parties = evening.timeline.world.restaurant.parties
@@ -54,14 +55,13 @@ view Patience() {
       <b>"{seconds(evening.settings.patience).to_fixed(1)} s"</b>
       " of silence"
     </span>
-    <input
-      type="range"
+    <Slider
       aria-label="The rival's patience"
       min="30"
       max="720"
       step="30"
-      value={evening.settings.patience}
-      on.input={evening.choose_patience(value)}
+      at={evening.settings.patience}
+      on.slide={evening.choose_patience(value)}
     />
   </label>
 }

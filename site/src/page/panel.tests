@@ -250,4 +250,9 @@ test "a swipe from the patience slider only scrolls, and a tap or a drag sets it
   expect tab.texts(css(".patience b")) == ["9.0 s"] and ends(tab) == [0, 2308]
   swipe(tab, patience, track, y, [(-track, 0.0)])
   expect tab.texts(css(".patience b")) == ["0.5 s"] and tab.value(patience) == "30"
+
+  // The keys still work after a scroll.
+  swipe(tab, patience, track, y, [(0.0, -40.0)])
+  tab.press_in(patience, "right")
+  expect tab.texts(css(".patience b")) == ["1.0 s"]
 }

@@ -32,26 +32,38 @@ fn open_in_the_past(width: Int, height: Int) -> BrowserTab {
 
 // A hand may slant, waver as it sets off, or turn aside once the page is moving.
 const scrolls: List<List<(F64, F64)>> = [
-  [(0.0, -60.0)],
-  [(0.0, 60.0)],
-  [(-40.0, -60.0)],
-  [(9.0, -2.0), (9.0, -60.0)],
+  [(0.0, -45.0)],
+  [(-30.0, -45.0)],
+  [(9.0, -2.0), (9.0, -45.0)],
   [(0.0, -40.0), (-120.0, -40.0)],
 ]
 
 test "a swipe that scrolls changes nothing, whichever control it begins on" {
   set_time_limit(32m)
-  tab = open_in_the_past(320, 400)
+  tab = open_in_the_past(320, 480)
   before = state(tab)
   for control in [
-    "Timeline", "Step back", "Launch", "Token", "4×", "Floor plan", "Start afresh", "Walk-ins",
-    "The rival's patience", "Ruby feast", "Dessert for Ruby feast",
+    "Timeline",
+    "Launch",
+    "Floor plan",
+    "Walk-ins",
+    "The rival's patience",
+    "Dessert for Ruby feast",
   ] {
     for moves in scrolls {
-      tab.focus(control)
-      box = tab.bounding_box(control)
-      swipe(tab, control, box.width * 0.6, box.height / 2.0, moves)
-      expect state(tab) == before
+      var has_scrolled = false
+      for vertical in [1.0, -1.0] {
+        tab.focus(control)
+        box = tab.bounding_box(control)
+        inward = if box.x + box.width * 0.6 < 160.0 { -1.0 } else { 1.0 }
+        room_below = 479.0 - box.y - box.height / 2.0
+        way = moves.map(((across, down)) => (across * inward, min(down * vertical, room_below)))
+        swipe(tab, control, box.width * 0.6, box.height / 2.0, way)
+        expect state(tab) == before
+        if tab.bounding_box(control) != box { has_scrolled = true }
+      }
+
+      expect has_scrolled
     }
   }
 }

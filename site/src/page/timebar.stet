@@ -3,6 +3,7 @@ import icons { Icon }
 import ../remark { Remark }
 import ../ticks { Tick, clock_face }
 import ./evening
+import ./slider { Slider }
 
 pub table Jump  | label: Str      | shortcut: Str {
   previous_mark | "Previous mark" | "<"
@@ -53,15 +54,15 @@ view Line() {
 
   <div class="line">
     // A press on the thumb itself changes no value, and still pauses.
-    <input
-      type="range"
+    <Slider
       aria-label="Timeline"
       aria-valuetext={clock_face(evening.timeline.world.tick())}
       min={@start}
       max={@now}
-      value={evening.timeline.world.tick()}
-      on.pointerdown={evening.pause()}
-      on.input={evening.go_to(value)}
+      at={evening.timeline.world.tick()}
+      on.grab={evening.pause()}
+      // While a finger rests on a moment, the clock goes on, and that moment may be forgotten.
+      on.slide={evening.go_to(value.clamp(@start, @now))}
     />
     <div
       class="marks"

@@ -112,6 +112,14 @@ test "after twelve minutes the first two are gone, and starting afresh forgets t
   expect scores(tab) == ["4 right", "2 too soon", "2 first, 0 late"]
   expect tab.is_disabled("Previous mark") and tab.count(css(".mark")) > 0
 
+  // The moment under a finger is forgotten before it lifts.
+  tab.click("Now")
+  tab.click("1×")
+  tab.finger_down("Timeline", 2.0, 28.0)
+  wait(1s)
+  tab.finger_up()
+  expect clock_says(tab) == "2:01.00" and tab.is_visible("Play")
+
   tab.click("Start afresh")
   expect clock_says(tab) == "0:00.00" and ends(tab) == [0, 0] and tab.count(css(".mark")) == 0
   expect not is_showing_the_past(tab)

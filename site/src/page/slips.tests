@@ -1,7 +1,8 @@
 // Slips of the hand, which mustn't change the evening.
-import test_tabs { BrowserTab, css, open_blank_tab }
-import ../looking { clock, swipe }
-import ./timebar { ends, slide_to }
+import test_tabs { BrowserTab, css, open_blank_tab, wait }
+import ../looking { click_at, clock, open_restaurant, swipe, way_to }
+import ../rooms { Room }
+import ./timebar { ends, play_to, slide_to }
 
 with test_tabs
 
@@ -66,4 +67,28 @@ test "a swipe that scrolls changes nothing, whichever control it begins on" {
       expect has_scrolled
     }
   }
+}
+
+test "a double click on Cancel leaves the evening as it was, and a later click launches" {
+  set_time_limit(32m)
+  tab = open_restaurant()
+  tab.click("Pause")
+  click_at(tab, way_to(:pastry))
+  tab.click("Reopen")
+  play_to(tab, 3984)
+  slide_to(tab, 2308)
+  tab.click("Start afresh")
+  tab.hover("Cancel")
+  for _ in 0..2 {
+    tab.pointer_down()
+    tab.pointer_up()
+    wait(150ms)
+  }
+
+  expect tab.count(css("dialog[open]")) == 0
+  expect tab.count(css(".banquet")) == 4 and ends(tab) == [0, 3984]
+
+  wait(1s)
+  click_at(tab, Room.rotisserie.center())
+  expect tab.is_visible("Turquoise feast") and ends(tab) == [0, 2308]
 }

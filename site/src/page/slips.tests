@@ -6,7 +6,14 @@ import ./timebar { ends, play_to, slide_to }
 
 with test_tabs
 
-data State { tick: Int, ends: List<Int>, is_paused: Bool, panel: List<Text>, choices: List<Text> }
+data State {
+  tick: Int,
+  ends: List<Int>,
+  is_paused: Bool,
+  panel: List<Text>,
+  choices: List<Text>,
+  dialogs: Int,
+}
 
 fn state(tab: BrowserTab) -> State {
   fields = ["Timeline", "Menu", "Token", "Floor plan", "The rival's patience"]
@@ -17,6 +24,7 @@ fn state(tab: BrowserTab) -> State {
     panel: tab.texts(css(".panel")),
     choices: fields.map(it => tab.value(it))
       + tab.texts(css("[aria-pressed=true], label:has(:checked)")),
+    dialogs: tab.count(css("dialog[open]")),
   }
 }
 
@@ -91,4 +99,84 @@ test "a double click on Cancel leaves the evening as it was, and a later click l
   wait(1s)
   click_at(tab, Room.rotisserie.center())
   expect tab.is_visible("Turquoise feast") and ends(tab) == [0, 2308]
+}
+
+fn press(tab: BrowserTab, target: Str, x: F64, y: F64, is_finger: Bool) {
+  if is_finger {
+    tab.finger_down(target, x, y)
+    tab.finger_up()
+  } else {
+    tab.point_at(target, x, y)
+    tab.pointer_down()
+    tab.pointer_up()
+  }
+}
+
+// The past is in view, a passage was drawn later, and the hall fills the picture. So a click on the
+// picture always does something, and starting afresh and launching both ask first.
+fn open_with_much_to_lose() -> BrowserTab {
+  tab = open_in_the_past(1200, 700)
+  tab.click("Now")
+  for key in ["0", "space"] + List.filled(14, "right") + ["space"] {
+    tab.press_in(css("canvas"), key)
+  }
+
+  slide_to(tab, 1500)
+  for _ in 0..4 { tab.click("Zoom in") }
+  tab
+}
+
+// Opens a dialog by one button, closes it by another, and gives that spot in the window.
+fn open_and_close(tab: BrowserTab, opener: Str, closer: Str?, is_finger: Bool) -> (F64, F64) {
+  tab.click(opener)
+  (target, x) = if closer is some(button) { (Text(button), 20.0) } else { (css("dialog"), -20.0) }
+  if closer is some(button) { tab.focus(button) }
+  box = tab.bounding_box(target)
+  press(tab, target, x, box.height / 2.0, is_finger)
+  expect state(tab).dialogs == 0
+  (box.x + x, box.y + box.height / 2.0)
+}
+
+// The last is a click outside the guide.
+const ways_to_close: List<(Text, Text?)> = [
+  ("Start afresh", "Cancel"),
+  ("Start afresh", "Lay new passages"),
+  ("Launch", "Cancel"),
+  ("Launch", "Forget what came after"),
+  ("How it works", "Back to the restaurant"),
+  ("How it works", none),
+]
+
+test "however a click or a tap closes a dialog, that spot does nothing for just half a second" {
+  set_time_limit(32m)
+  is_finger = each(false, true)
+  for (opener, closer) in ways_to_close {
+    tab = open_with_much_to_lose()
+    (x, y) = open_and_close(tab, opener, closer, is_finger)
+    after_one = state(tab)
+    for delay in [0ms, 150ms, 340ms] {
+      wait(delay)
+      press(tab, css("html"), x + 4.0, y - 4.0, is_finger)
+      expect state(tab) == after_one
+    }
+
+    wait(20ms)
+    press(tab, css("html"), x, y, is_finger)
+    expect state(tab) != after_one
+    tab.close()
+  }
+}
+
+test "a click or a tap elsewhere needn't wait, and nor need one after a key has closed a dialog" {
+  set_time_limit(32m)
+  is_finger = each(false, true)
+  tab = open_with_much_to_lose()
+  (x, y) = open_and_close(tab, "Start afresh", "Cancel", is_finger)
+  press(tab, css("html"), x - 30.0, y, is_finger)
+  expect tab.is_visible("Go on differently from here?")
+
+  wait(1s)
+  tab.press_in("Cancel", "enter")
+  press(tab, css("html"), x, y, is_finger)
+  expect tab.is_visible("Go on differently from here?")
 }

@@ -20,6 +20,8 @@ An enormous restaurant, seen from above at night, in which jobs spawn more jobs 
 - **With no mouse,** tab to the picture. The arrows move a ring, Enter clicks there, and Space starts and stops drawing.
 - **The page's keys** do their usual jobs while a closed list has the focus. No letter changes the floor plan unless its list is open, so choose one with the arrows, or open it with Space.
 
+When a click or a tap closes a question or the guide, another within 20 pixels and half a second does nothing.
+
 Nothing is saved. Once you've drawn or closed a passage, even one that you've since reopened or gone back before, the page asks before it starts afresh, and has the browser ask before you leave.
 
 ## Dessert

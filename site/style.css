@@ -139,6 +139,10 @@ main {
 .gold-bar .returning { background: repeating-linear-gradient(120deg, var(--gold) 0 2px, #4a3a16 2px 5px); }
 .gold-bar .at-work { background: color-mix(in srgb, var(--livery) 55%, var(--night)); }
 
+/* The shield is wide enough for a finger's second tap, which seldom lands just where the first did. */
+.shielded { display: contents; }
+.shield { position: fixed; z-index: 10; translate: -50% -50%; width: 40px; height: 40px; border-radius: 50%; }
+
 /* The guide */
 
 dialog.guide { width: min(42rem, 94vw); max-width: none; }

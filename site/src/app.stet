@@ -6,6 +6,7 @@ import ./banquet { Banquet }
 import ./gold { Ledger }
 import ./page/guide { Guide }
 import ./page/panel { Panel }
+import ./page/shield { Shielded }
 import ./page/stage { Stage }
 import ./page/timebar { Timebar }
 import ./page/toolbar { Toolbar }
@@ -21,7 +22,8 @@ claim never uses Ledger.send_out except [Banquet.order_dessert]
 
 view Page() {
   <main class="dark" on.keydown={guide.press_key(event)}>
-    <Stage/><Timebar/><Toolbar/><Panel/><Guide/>
-    <dialog.ConfirmDialog/><tooltips.Tooltips/><toasts.ToastList/>
+    <Stage/><Timebar/><Toolbar/><Panel/>
+    <Shielded><Guide/><dialog.ConfirmDialog/></Shielded>
+    <tooltips.Tooltips/><toasts.ToastList/>
   </main>
 }

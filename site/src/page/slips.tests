@@ -113,28 +113,30 @@ fn press(tab: BrowserTab, target: Str, x: F64, y: F64, is_finger: Bool) {
 }
 
 // The past is in view, a passage was drawn later, and the hall fills the picture. So a click on the
-// picture always does something, and starting afresh and launching both ask first.
+// picture always does something, and starting afresh and launching both ask first. The guide's
+// button will lie over the timeline.
 fn open_with_much_to_lose() -> BrowserTab {
-  tab = open_in_the_past(1200, 700)
+  tab = open_in_the_past(1800, 700)
   tab.click("Now")
   for key in ["0", "space"] + List.filled(14, "right") + ["space"] {
     tab.press_in(css("canvas"), key)
   }
 
   slide_to(tab, 1500)
-  for _ in 0..4 { tab.click("Zoom in") }
+  for _ in 0..3 { tab.click("Zoom in") }
   tab
 }
 
 // Opens a dialog by one button, closes it by another, and gives that spot in the window.
 fn open_and_close(tab: BrowserTab, opener: Str, closer: Str?, is_finger: Bool) -> (F64, F64) {
   tab.click(opener)
-  (target, x) = if closer is some(button) { (Text(button), 20.0) } else { (css("dialog"), -20.0) }
-  if closer is some(button) { tab.focus(button) }
+  target = closer else css("dialog")
+  if closer is not none { tab.focus(target) }
   box = tab.bounding_box(target)
-  press(tab, target, x, box.height / 2.0, is_finger)
+  (x, y) = if closer is none { (-20.0, box.height / 2.0) } else { (box.width / 2.0, 8.0) }
+  press(tab, target, x, y, is_finger)
   expect state(tab).dialogs == 0
-  (box.x + x, box.y + box.height / 2.0)
+  (box.x + x, box.y + y)
 }
 
 // The last is a click outside the guide.

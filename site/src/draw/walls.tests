@@ -1,0 +1,99 @@
+import shading { vec2 }
+import test_tabs { BoundingBox, BrowserTab, becomes_true, css }
+import ../camera { Camera, closest_zoom }
+import ../looking {
+  click_at, draw_passage, is_gold, is_near, open_bare_restaurant, pixel_of, point_at, redraw,
+}
+import ../sketch { Sketch }
+import ../track { Track }
+
+with test_tabs
+
+// Draws a passage by hand, and returns the track that it has.
+fn draw_through(tab: BrowserTab, from: Room, places: [Vec2]) -> Track {
+  var sketch = Sketch.starting_at(from.center()) else panic("it's a room")
+  point_at(tab, from.center())
+  tab.pointer_down()
+  var passages = List<Passage>()
+  for place in places {
+    point_at(tab, place)
+    passages += sketch.draw_to(place)
+  }
+
+  tab.pointer_up()
+  [passage] = passages else panic("it joins two rooms")
+  passage.track
+}
+
+fn whole_view(tab: BrowserTab) -> Camera {
+  canvas = tab.bounding_box(css("canvas"))
+  Camera { window: vec2(F32(canvas.width), F32(canvas.height)) }
+}
+
+// A wall is paler than any floor, and grayer than the lawn.
+fn is_wall_at(tab: BrowserTab, camera: Camera, place: Vec2) -> Bool {
+  pixel = camera.to_pixels(place)
+  color = tab.color_at(css("canvas"), pixel.x, pixel.y)
+  color.r > 55 and color.g > 55
+}
+
+// How far along a track it comes nearest to a place.
+fn distance_along(track: Track, place: Vec2) -> F32 {
+  distances = List.filled_by(track.length().to_int_clamped(1, 1000), k => F32(k))
+  distances.min_by(it => (track.point_at(it) - place).length()) else panic("there's one at least")
+}
+
+// Whether a passage has both of its walls, and a clear floor, for three paces either way.
+fn is_whole_at(tab: BrowserTab, camera: Camera, track: Track, distance: F32) -> Bool {
+  List.filled_by(7, k => distance + F32(k) - 3).all(along => {
+    middle = track.point_at(along)
+    side = (track.point_at(along + 0.5) - track.point_at(along - 0.5)).normalize_or_zero()
+      .perpendicular()
+    not is_wall_at(tab, camera, middle) and [side, side * -1].all(out => {
+      [F32(1.9), 1.75, 2.05].any(paces => is_wall_at(tab, camera, middle + out * paces))
+    })
+  })
+}
+
+// Follows a banquet's only errand until its count is over a place, and looks there for its gold.
+fn is_seen_at(tab: BrowserTab, banquet: Str, place: Vec2) -> Bool {
+  tab.click(banquet)
+  (canvas, (x, y)) = (tab.bounding_box(css("canvas")), pixel_of(tab, place))
+  above = BoundingBox { x: canvas.x + x, y: canvas.y + y - 20.0, width: 1, height: 1 }
+  expect becomes_true(30s, () => tab.bounding_box(css(".share")).overlaps(above))
+  tab.click("Pause")
+  redraw(tab)
+  tab.click("Play")
+  is_near(tab, place, 2.5, color => is_gold(color))
+}
+
+const past_the_pastry: List<Vec2> = [vec2(32, -20), vec2(32, 20), Room.rotisserie.center()]
+
+test "a passage that crosses another is a bridge, at any zoom, and orders are seen on both" {
+  set_time_limit(32m)
+  tab = open_bare_restaurant()
+  click_at(tab, Room.salads.center())
+  bridge = draw_through(tab, :salads, past_the_pastry)
+  expect tab.texts(css(".progress")) == ["1 job out, 1 with no way through to Salads"]
+
+  crossing = distance_along(bridge, vec2(32, 0))
+  redraw(tab)
+  expect is_whole_at(tab, whole_view(tab), bridge, crossing)
+
+  // The camera follows the ring, which takes steps of three paces.
+  for key in ["0"] + List.filled(11, "right") + List.filled(12, "+") + ["tab"] {
+    tab.press_in(css("canvas"), key)
+  }
+
+  redraw(tab)
+  close_up = Camera { ..whole_view(tab), center: vec2(33, 0), zoom: closest_zoom }
+  expect is_whole_at(tab, close_up, bridge, crossing)
+
+  tab.click("Show all")
+  draw_passage(tab, :rotisserie, :soups)
+  expect tab.texts(css(".progress")) == ["1 job out"]
+  expect is_seen_at(tab, "Ruby feast", vec2(32, 0))
+
+  click_at(tab, Room.pastry.center())
+  expect is_seen_at(tab, "Sapphire feast", vec2(32, 0))
+}

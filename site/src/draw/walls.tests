@@ -2,7 +2,8 @@ import shading { vec2 }
 import test_tabs { BoundingBox, BrowserTab, becomes_true, css }
 import ../camera { Camera, closest_zoom }
 import ../looking {
-  click_at, draw_passage, is_gold, is_near, open_bare_restaurant, pixel_of, point_at, redraw,
+  click_at, draw_passage, is_gold, is_near, next_to_the_hall, open_bare_restaurant, open_restaurant,
+  twin_of, pixel_of, point_at, redraw,
 }
 import ../sketch { Sketch }
 import ../track { Track }
@@ -96,4 +97,90 @@ test "a passage that crosses another is a bridge, at any zoom, and orders are se
 
   click_at(tab, Room.pastry.center())
   expect is_seen_at(tab, "Sapphire feast", vec2(32, 0))
+}
+
+fn doors_of(track: Track) -> List<Vec2> { [track.points[1], track.points[track.points.size - 2]] }
+
+// Where two tracks cross, as a distance along each. A track can cross itself, and a fork outside a
+// door isn't a crossing.
+fn crossings(one: Track, other: Track) -> List<(F32, F32)> {
+  shared = doors_of(one)
+    .filter(door => one != other and doors_of(other).any(it => (it - door).length() < 0.1))
+  var found = List<(F32, F32)>()
+  for k in 0..(one.length() * 2).to_int_clamped(0, 2000) {
+    (along, place) = (F32(k) / 2, one.point_at(F32(k) / 2))
+    if Room.all.any(room => room.distance_to(place) < 3) { continue }
+    if shared.any(door => (door - place).length() < 8) { continue }
+    for j in 0..(other.length() * 2).to_int_clamped(0, 2000) {
+      is_new = found.all(((known, _)) => along - known > 4)
+      is_apart = one != other or F32(j) / 2 > along + 8
+      if is_new and is_apart and (other.point_at(F32(j) / 2) - place).length() < 0.4 {
+        found.push((along, F32(j) / 2))
+      }
+    }
+  }
+
+  found
+}
+
+// These cross squarely and on a slant, far from any door and right outside one. The third shares a
+// door with the first and another with the hall's way to the Pastry, and the last loops over
+// itself.
+const tangle: List<(Room, List<Vec2>)> = [
+  (:salads, past_the_pastry),
+  (:scullery, [vec2(-36.5, -13), vec2(-36.5, 12), Room.orangery.center()]),
+  (:hall, [vec2(28, -3), vec2(24, -16), vec2(26, -26), Room.salads.center()]),
+  (
+    :brewery,
+    [vec2(-72, -12), vec2(-64, -12), vec2(-64, 13), vec2(-50, 13), Room.orangery.center()],
+  ),
+  (:sauces, [vec2(-66, 0), Room.confectionery.center()]),
+  (:mill, [vec2(61, -24), vec2(61, -12), vec2(68, 12), Room.oyster_bar.center()]),
+  (:pastry, [vec2(49, -12), vec2(80, -12), Room.wine_cellar.center()]),
+  (
+    :tea_room,
+    [
+      vec2(-4, 47), vec2(4, 36), vec2(4, 29), vec2(-5, 29), vec2(-5, 36), vec2(4, 47),
+      Room.soups.center(),
+    ],
+  ),
+]
+
+test "wherever passages cross, just one has both walls" {
+  set_time_limit(32m)
+  tab = open_bare_restaurant()
+  var tracks = next_to_the_hall.map(room => Passage.between(:hall, room).track)
+  for (from, places) in each(tangle, tangle.reversed()) {
+    tracks.push(draw_through(tab, from, places))
+  }
+
+  point_at(tab, vec2(90, -38))
+  redraw(tab)
+
+  var count = 0
+  for k, one in tracks {
+    for other in tracks[k..] {
+      for (along_one, along_other) in crossings(one, other) {
+        expect is_whole_at(tab, whole_view(tab), one, along_one)
+          != is_whole_at(tab, whole_view(tab), other, along_other)
+        count += 1
+      }
+    }
+  }
+
+  expect count == 5
+}
+
+test "the passages of a palace are open from door to door, even where they fork" {
+  set_time_limit(32m)
+  tab = open_restaurant()
+  tab.press_in("Timeline", "home")
+  redraw(tab)
+  camera = whole_view(tab)
+  for _, passage in twin_of(tab).house.building.passages {
+    for along in 0..passage.track.length().to_int_clamped(0, 100) {
+      place = passage.track.point_at(F32(along))
+      expect rooms.room_at(place) is not none or not is_wall_at(tab, camera, place)
+    }
+  }
 }

@@ -9,7 +9,7 @@ An enormous restaurant, seen from above at night, in which jobs spawn more jobs 
 ## What you can do
 
 - **Click a room** to launch a banquet there. Choose its menu and the size of its token below the picture.
-- **Drag from room to room** to draw a passage. It's as long and as slow as you draw it.
+- **Drag from room to room** to draw a passage. It's as long and as slow as you draw it. Passages join only at rooms, so crossings don't join: the passage that was built last goes over the other as a bridge, and errands are seen on both. Those that share a door fork just outside it.
 - **Click a passage** to close it, and see gold stranded until you draw it another way home. A banquet's card names the rooms that its errands can't reach, and each of those gets a red sign in the picture.
 - **Reopen,** or R, puts back the passage that was closed last, then the one before, and so on. It works while paused, and turns nothing else back. Starting afresh forgets what was closed.
 - **Choose a banquet's card** to follow it alone, with its errands' grains counted. Errands that are too close for a count each share a pale tag, on which "12 in 3" is 12 grains among 3 errands.

@@ -2,7 +2,7 @@
 import shading { Vec2, saturate }
 
 // `marks` has the distance along the track to each point.
-pub type Track { pub readonly points: List<Vec2>, marks: List<F32> }
+pub type Track { pub readonly points: List<Vec2>, pub readonly marks: List<F32> }
   where points.size >= 2 and marks.size == points.size
 
 pub fn Track.new(take points: List<Vec2>) -> Track {

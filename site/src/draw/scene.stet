@@ -2,7 +2,7 @@
 // picture of where the light falls. Then whatever shines by itself is added on top.
 import browser
 import gpu
-import graphics { Frame, RenderPass }
+import graphics { Frame, RenderPass, Texture }
 import shading { Camera2d, Rgb, exp }
 import ../party { Livery }
 import ../restaurant { Restaurant }
@@ -22,14 +22,15 @@ import ./shapes { Shape }
 import ./sightings { Sighting }
 import ./tables
 import ./waiters
-import ./walls
+import ./walls { Shell }
 
 // The picture of the light has one pixel for this many, across and down.
 const light_coarseness = 4
 
-// The parts of the picture that never change, which stay on the GPU.
+// The parts of the picture that seldom or never change, which stay on the GPU.
 pub type Scenery {
   plants: gpu.Buffer<Shape>,
+  shell: Shell,
   floors: gpu.Buffer<Floor>,
   furniture: gpu.Buffer<Shape>,
 }
@@ -37,6 +38,7 @@ pub type Scenery {
 pub fn Scenery.new() -> Scenery {
   Scenery {
     plants: gpu.Buffer.of(garden.plants()),
+    shell: Shell([]),
     floors: gpu.Buffer.of(floors.workstation_floors()),
     furniture: gpu.Buffer.of(
       hall.furniture() + rooms.workstations().flat_map(furniture.of_workstation)
@@ -59,7 +61,7 @@ type Shot {
 pub fn draw(
   canvas: HTMLCanvasElement,
   view: Camera2d,
-  scenery: Scenery,
+  edit scenery: Scenery,
   world: World,
   mark: Mark,
   followed: Livery?,
@@ -77,8 +79,11 @@ pub fn draw(
     motes: gpu.Buffer.of(world.dust.motes.filter(mote => is_shown(mote.livery, followed))),
   }
 
+  passages = restaurant.house.building.passages.values()
+  if passages != scenery.shell.passages { scenery.shell = Shell(passages) }
+  porch_map = scenery.shell.map_porches(edit frame, view)
   paint = frame.render_to_texture(frame.width, frame.height, shading.transparent, (edit pass) => {
-    shot.paint(edit pass, scenery, restaurant)
+    shot.paint(edit pass, scenery, porch_map, restaurant)
   })
 
   (width, height) = (frame.width / light_coarseness + 1, frame.height / light_coarseness + 1)
@@ -97,11 +102,17 @@ pub fn draw(
 
 fn is_shown(livery: Livery, followed: Livery?) -> Bool { followed is none or followed == livery }
 
-fn Shot.paint(self, edit pass: RenderPass, scenery: Scenery, restaurant: Restaurant) {
+fn Shot.paint(
+  self,
+  edit pass: RenderPass,
+  scenery: Scenery,
+  porch_map: Texture,
+  restaurant: Restaurant,
+) {
   pass.camera = @view
   pass.fill(pixel => floors.lawn(pixel.position_2d()))
   shapes.draw(edit pass, scenery.plants, :alpha, @pixel_size)
-  @cover(edit pass, walls.shell(restaurant.house.building))
+  scenery.shell.draw(edit pass, porch_map, @pixel_size)
   floors.draw(edit pass, scenery.floors, @pixel_size)
   shapes.draw(edit pass, scenery.furniture, :alpha, @pixel_size)
   @cover(edit pass, restaurant.parties.flat_map(party => tables.guests_and_plate(party, @now)))

@@ -65,19 +65,19 @@ pub fn draw(edit pass: RenderPass, shapes: gpu.Buffer<Shape>, blend: Blend, pixe
   )
 }
 
-fn Shape.quad(self, pixel_size: F32) -> Quad {
+pub fn Shape.quad(self, pixel_size: F32) -> Quad {
   reach = @reach + (@blur + @line + pixel_size)
   Quad { center: @center, across: @facing * reach.x, down: @facing.perpendicular() * reach.y }
 }
 
 // How far a point is outside the edge.
-fn Shape.distance_to(self, point: Vec2) -> F32 {
+pub fn Shape.distance_to(self, point: Vec2) -> F32 {
   offset = point - @center
   beyond = vec2(offset.dot(@facing), offset.cross(@facing)).abs() - @reach + @corner
   beyond.max(Vec2.zero()).length() + min(max(beyond.x, beyond.y), 0) - @corner
 }
 
-fn Shape.coverage(self, point: Vec2, pixel_size: F32) -> F32 {
+pub fn Shape.coverage(self, point: Vec2, pixel_size: F32) -> F32 {
   edge = @distance_to(point)
   distance = if @line > 0 { abs(edge) - @line / 2 } else { edge }
   softness = @blur + pixel_size * 0.7

@@ -1,5 +1,5 @@
 import shading { vec2 }
-import test_tabs { BoundingBox, BrowserTab, becomes_true, css }
+import test_tabs { BoundingBox, BrowserTab, becomes_true, css, open_tab }
 import ../camera { Camera, closest_zoom }
 import ../looking {
   click_at, draw_passage, is_gold, is_near, next_to_the_hall, open_bare_restaurant, open_restaurant,
@@ -183,4 +183,10 @@ test "the passages of a palace are open from door to door, even where they fork"
       expect rooms.room_at(place) is not none or not is_wall_at(tab, camera, place)
     }
   }
+}
+
+test "the guide says that crossings don't join" {
+  tab = open_tab("/")
+  tab.click("How it works")
+  expect tab.has_text(css(".sights"), "Crossings don't join")
 }

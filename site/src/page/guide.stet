@@ -82,6 +82,10 @@ view Sights() {
     <dd>
       "is one more job, which a card's Dessert button sends from the hall to the Pastry with half of the grains on that plate. It needs two grains at home, and a banquet that hasn't been declared."
     </dd>
+    <dt>"A bridge"</dt>
+    <dd>
+      "is where one passage crosses another. Crossings don't join, so an errand can change passages only in a room."
+    </dd>
     <dt>"A red ring"</dt>
     <dd>
       "marks a job that the rival missed. He hears only cooking, and not a corridor, a queue or a wait."

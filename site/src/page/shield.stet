@@ -15,7 +15,10 @@ action cover(x: F64, y: F64) {
 // A click doesn't bubble out of a dialog, so it's heard on its way in. One that a key makes has no
 // count in `detail`, and no spot.
 fn watch_clicks(element: HTMLElement) {
-  element.on_click(click => if click.detail > 0 { cover(click.client_x, click.client_y) }, capture: true)
+  element.on_click(
+    click => if click.detail > 0 { cover(click.client_x, click.client_y) },
+    capture: true,
+  )
 }
 
 // After any click on `children`, a shield lies on the page at that spot. A dialog that's still

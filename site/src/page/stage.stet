@@ -30,7 +30,7 @@ task find_gpu {
 task play {
   run while @has_gpu == true and @screen is some(canvas)
 
-  scenery = Scenery()
+  var scenery = Scenery()
   var last_frame = await Window.next_frame()
   loop {
     now = await Window.next_frame()
@@ -41,7 +41,7 @@ task play {
     scene.draw(
       canvas,
       pointer.camera.view(),
-      scenery,
+      edit scenery,
       evening.timeline.world,
       pointer.mark,
       evening.followed,

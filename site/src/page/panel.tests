@@ -1,5 +1,5 @@
 import shading { vec2 }
-import test_tabs { BrowserTab, becomes_true, css, open_tab, wait }
+import test_tabs { BoundingBox, BrowserTab, becomes_true, css, open_tab, wait }
 import ../looking {
   click_at, clock, draw_passage, is_dark, is_gold, is_inside, is_near, open_bare_restaurant,
   open_restaurant, read_counts, redraw, resize, swipe, way_to, windows,
@@ -255,4 +255,42 @@ test "a swipe from the patience slider only scrolls, and a tap or a drag sets it
   swipe(tab, patience, track, y, [(0.0, -40.0)])
   tab.press_in(patience, "right")
   expect tab.texts(css(".patience b")) == ["1.0 s"]
+}
+
+const too_poor = "Sapphire needs two grains at home to pay for a dessert."
+
+// Whether there are notices, each whole in the window and clear of Sapphire's button and count.
+fn are_notices_clear(tab: BrowserTab, width: Int, height: Int) -> Bool {
+  window = BoundingBox { x: 0, y: 0, width: F64(width), height: F64(height) }
+  parts = tab.bounding_boxes(css(".sapphire :is(.dessert, .count)"))
+  tab.is_visible(too_poor) and tab.bounding_boxes(css(".toast")).all(notice => {
+    is_inside(notice, window) and not parts.any(part => part.overlaps(notice))
+  })
+}
+
+// Turns the wheel over the panel, to bring the foot of Sapphire's button as near to `y` as it goes.
+fn scroll_dessert_to(tab: BrowserTab, y: F64) {
+  tab.focus("Dessert for Sapphire feast")
+  for _ in 0..2 {
+    button = tab.bounding_box(css(".sapphire .dessert"))
+    tab.scroll_by(css(".panel"), 0.0, button.y + button.height - y)
+  }
+}
+
+test "a refusal leaves a card at the foot of a phone uncovered, and its button takes a second tap" {
+  set_time_limit(32m)
+  tab = open_at(1824, has_touch_screen: true)
+  for (width, height) in [(390, 800), (320, 568)] {
+    resize(tab, width, height)
+    scroll_dessert_to(tab, F64(height) - 2.0)
+    expect tab.bounding_box(css(".sapphire .dessert")).y > F64(height) - 40.0
+    for taps in 1..=2 {
+      press_dessert(tab, "sapphire", is_finger: true)
+      wait(600ms)
+      expect are_notices_clear(tab, width, height) and tab.count(css(".toast")) == taps
+      expect card(tab, "sapphire")[0] == "0 of 256 home"
+    }
+
+    wait(6s)
+  }
 }

@@ -1,5 +1,5 @@
 import shading { vec2 }
-import test_tabs { BoundingBox, BrowserTab, becomes_true, css, open_tab, wait }
+import test_tabs { BoundingBox, BrowserTab, becomes_true, css, open_blank_tab, open_tab, wait }
 import ../looking {
   click_at, clock, draw_passage, is_dark, is_gold, is_inside, is_near, open_bare_restaurant,
   open_restaurant, read_counts, redraw, resize, swipe, way_to, windows,
@@ -289,6 +289,29 @@ test "a refusal leaves a card at the foot of a phone uncovered, and its button t
       wait(600ms)
       expect are_notices_clear(tab, width, height) and tab.count(css(".toast")) == taps
       expect card(tab, "sapphire")[0] == "0 of 256 home"
+    }
+
+    wait(6s)
+  }
+}
+
+test "in any window, however a card is scrolled, a pile of refusals leaves it uncovered" {
+  set_time_limit(32m)
+  tab = open_blank_tab()
+  if each(true, false) { tab.add_touch_screen() }
+  tab.visit("/")
+  for (width, height) in windows {
+    resize(tab, width, height)
+    for _ in 0..4 { tab.press_in("Dessert for Sapphire feast", "enter") }
+    wait(600ms)
+
+    // The card can be anywhere in the panel, and a panel is highest when the page is scrolled down.
+    window = BoundingBox { x: 0, y: 0, width: F64(width), height: F64(height) }
+    tab.scroll_by(css(".toolbar"), 0.0, 1000.0)
+    panel = tab.bounding_box(css(".panel"))
+    expect tab.is_visible(too_poor)
+    for notice in tab.bounding_boxes(css(".toast")) {
+      expect is_inside(notice, window) and not notice.overlaps(panel)
     }
 
     wait(6s)

@@ -20,7 +20,7 @@ An enormous restaurant, seen from above at night, in which jobs spawn more jobs 
 - **With no mouse,** tab to the picture. The arrows move a ring, Enter clicks there, and Space starts and stops drawing.
 - **The page's keys** do their usual jobs while a closed list has the focus. No letter changes the floor plan unless its list is open, so choose one with the arrows, or open it with Space.
 
-When a click or a tap closes a question or the guide, another within 20 pixels and half a second does nothing.
+When a click or a tap closes a question, the guide or a notice, another within 20 pixels and half a second does nothing.
 
 Nothing is saved. Once you've drawn or closed a passage, even one that you've since reopened or gone back before, the page asks before it starts afresh, and has the browser ask before you leave.
 
@@ -29,7 +29,7 @@ Nothing is saved. Once you've drawn or closed a passage, even one that you've si
 - It's one more order, from the hall to the Pastry, on top of the menu. It takes half of that banquet's grains at home, rounded down, and they leave the plate. You can order several, and walk-ins never order one by themselves.
 - It has no offspring, and is otherwise a job like any other: it walks, waits for a way through, queues, is cooked and heard, is counted, and sends its gold home.
 - If the rival speaks before it's done, he has missed it. What he has already said stands, so a dessert that's ordered after his blunder gets no red ring.
-- **It's refused while fewer than two grains are home,** since it would carry no gold, and the head waiter could then declare the banquet without it. **It's refused once the banquet is declared,** since he does that once, and is never wrong. The button is then dimmed, and says why if it's pressed.
+- **It's refused while fewer than two grains are home,** since it would carry no gold, and the head waiter could then declare the banquet without it. **It's refused once the banquet is declared,** since he does that once, and is never wrong. The button is then dimmed, and says why if it's pressed. Notices lie at the top of the picture, so they cover no card.
 - Pressing it doesn't change which banquet is followed.
 
 ## The timeline

@@ -139,6 +139,9 @@ main {
 .gold-bar .returning { background: repeating-linear-gradient(120deg, var(--gold) 0 2px, #4a3a16 2px 5px); }
 .gold-bar .at-work { background: color-mix(in srgb, var(--livery) 55%, var(--night)); }
 
+/* A notice lies over the picture, since a card can be scrolled to anywhere in the panel. */
+.toasts { --toasts-inset: 8px 316px auto auto; }
+
 /* The shield is wide enough for a finger's second tap, which seldom lands just where the first did. */
 .shielded { display: contents; }
 .shield { position: fixed; z-index: 10; translate: -50% -50%; width: 40px; height: 40px; border-radius: 50%; }
@@ -154,10 +157,16 @@ dialog.guide { width: min(42rem, 94vw); max-width: none; }
 @media (max-width: 760px) {
   main { grid-template: "stage" max(var(--least-stage), 42dvh) "timebar" auto "toolbar" auto "panel" minmax(160px, 1fr) / minmax(0, 1fr); }
   .panel { border-left: none; }
+  .toasts { --toasts-inset: 8px 16px auto auto; }
   .toolbar { align-items: center; justify-content: start; gap: 6px; padding: 6px 8px; }
   .toolbar .group { display: contents; }
   .toolbar label { margin-right: 6px; }
   .speech { font-size: 11px; }
+}
+
+/* Here a pile of notices would reach the panel, so only the latest shows. */
+@media (max-width: 760px) and (max-height: 420px) {
+  .toast ~ .toast { display: none; }
 }
 
 /* Under a narrow picture, the line has a row to itself. */

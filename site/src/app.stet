@@ -23,7 +23,7 @@ claim never uses Ledger.send_out except [Banquet.order_dessert]
 view Page() {
   <main class="dark" on.keydown={guide.press_key(event)}>
     <Stage/><Timebar/><Toolbar/><Panel/>
-    <Shielded><Guide/><dialog.ConfirmDialog/></Shielded>
-    <tooltips.Tooltips/><toasts.ToastList/>
+    <Shielded><Guide/><dialog.ConfirmDialog/><toasts.ToastList/></Shielded>
+    <tooltips.Tooltips/>
   </main>
 }

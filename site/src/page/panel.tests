@@ -302,7 +302,8 @@ test "in any window, however a card is scrolled, a pile of refusals leaves it un
   tab.visit("/")
   for (width, height) in windows {
     resize(tab, width, height)
-    for _ in 0..4 { tab.press_in("Dessert for Sapphire feast", "enter") }
+    for _ in 0..3 { tab.press_in(for_amethyst, "enter") }
+    tab.press_in("Dessert for Sapphire feast", "enter")
     wait(600ms)
 
     // The card can be anywhere in the panel, and a panel is highest when the page is scrolled down.

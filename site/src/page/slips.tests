@@ -182,3 +182,19 @@ test "a click or a tap elsewhere needn't wait, and nor need one after a key has 
   press(tab, css("html"), x, y, is_finger)
   expect tab.is_visible("Go on differently from here?")
 }
+
+test "a double click that puts a notice away doesn't reach the picture under it" {
+  set_time_limit(32m)
+  tab = open_with_much_to_lose()
+  tab.resize(1200, 700)
+  tab.press_in("Dessert for Sapphire feast", "enter")
+  wait(600ms)
+  (before, button) = (state(tab), tab.bounding_box("Dismiss"))
+  (x, y) = (button.x + button.width / 2.0, button.y + button.height / 2.0)
+  for _ in 0..2 {
+    press(tab, css("html"), x, y, false)
+    wait(300ms)
+  }
+
+  expect tab.count(css(".toast")) == 0 and state(tab) == before
+}

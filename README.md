@@ -122,6 +122,9 @@ A *tick* is a sixtieth of a second. An *errand* is whatever carries gold: a job,
 - The waiters' words are whole inside the picture and clear of each other, at any zoom or pan. When the hall is out of view, they keep to the nearest edge.
 - A room that a card names has its sign inside the picture, at any size or zoom. If the room is out of view, or the waiters' words or another sign are in the way, the sign takes the nearest free place and points to its room. It's covered only if no place is free.
 - A count is drawn within its place, which is by its errands and inside the picture. When zoomed in, just the errands that are in view are counted. A count steps out from under a sign or a waiter's words, unless that would take it more than 36 pixels.
+- Pausing, scrolling and declining a question change nothing in the evening: the page's keys on each kind of control, swipes from each kind of control, and a second click or tap after each way of closing a dialog.
+- At a crossing just one passage has both its walls, even where a passage crosses itself, and a palace's forks are open. Within 16 paces of a door that they share, two passages are drawn as one fork.
+- A notice is whole, and clear of the panel, in a dozen windows from 320 by 320 up.
 - The hint has a strip of its own above the picture, so it covers no room.
 - The keys, the mouse, taps, drawing with a finger, pinches and an interrupted touch. The fingers are Chromium's simulated ones.
 - The picture matches the ledger, and each grain is drawn once. The trails are only light, and aren't gold. Tests in a browser look for each kind of errand, the plates, the waiters and the passages, on a GPU that's drawn in software. It hasn't been tried on a real one.
@@ -144,4 +147,4 @@ It's all in site/src.
 | layout/ | Where the counts and the signs go, so that nothing hides them |
 | page/ | The page's state, its pointer, its keys and its views |
 
-The page uses Stet's look, icons, gestures, zoom buttons, dialog, toasts, tooltips and shortcuts. It leaves out `Zoomable` itself, which would enlarge the canvas's pixels and take the drags that draw passages. It leaves out extra/data_table too, since the banquets are at most six cards, with nothing to sort or filter. It leaves out extra/undo, which would turn the whole evening back with a reopened passage, and would keep a whole copy for each tick of the timeline. The timeline has one thumb, so it's the browser's own slider and not widgets/range_slider. It leaves out widgets/floating, whose popups keep to the window and not to the picture, and don't avoid each other.
+The page uses Stet's look, icons, gestures, zoom buttons, dialog, toasts, tooltips and shortcuts. It leaves out `Zoomable` itself, which would enlarge the canvas's pixels and take the drags that draw passages. It leaves out extra/data_table too, since the banquets are at most six cards, with nothing to sort or filter. It leaves out extra/undo, which would turn the whole evening back with a reopened passage, and would keep a whole copy for each tick of the timeline. The timeline has one thumb, so it's the browser's own slider, as the patience is, and not widgets/range_slider. It leaves out widgets/floating, whose popups keep to the window and not to the picture, and don't avoid each other.

@@ -1,5 +1,7 @@
 # Reviews
 
+Since these were written, their three bugs have been fixed, and so have the notice that covered the Dessert button and the crossings that looked joined. The owner has decided that an errand which has set off for a passage walks on if it's closed.
+
 ## 2027-01-09, at 6d8c45b
 
 I read the rules and the page's code, and drove the built page in Chromium by mouse, finger and keys, at 1200 by 700, 390 by 800 and 320 by 568. The GPU was drawn in software.

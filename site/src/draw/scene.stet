@@ -81,7 +81,7 @@ pub fn draw(
 
   passages = restaurant.house.building.passages.values()
   if passages != scenery.shell.passages { scenery.shell = Shell(passages) }
-  porch_map = scenery.shell.map_porches(edit frame, view)
+  porch_map = scenery.shell.map_porches(edit frame, view, shot.pixel_size)
   paint = frame.render_to_texture(frame.width, frame.height, shading.transparent, (edit pass) => {
     shot.paint(edit pass, scenery, porch_map, restaurant)
   })

@@ -71,7 +71,7 @@ pub fn Shape.quad(self, pixel_size: F32) -> Quad {
 }
 
 // How far a point is outside the edge.
-pub fn Shape.distance_to(self, point: Vec2) -> F32 {
+fn Shape.distance_to(self, point: Vec2) -> F32 {
   offset = point - @center
   beyond = vec2(offset.dot(@facing), offset.cross(@facing)).abs() - @reach + @corner
   beyond.max(Vec2.zero()).length() + min(max(beyond.x, beyond.y), 0) - @corner

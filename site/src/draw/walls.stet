@@ -51,7 +51,7 @@ pub fn Shell.new(take passages: List<Passage>) -> Shell {
 }
 
 // A picture whose red is the uppermost layer of any porch, and whose green and blue are its doors.
-pub fn Shell.map_porches(self, edit frame: Frame, view: Camera2d) -> Texture {
+pub fn Shell.map_porches(self, edit frame: Frame, view: Camera2d, pixel_size: F32) -> Texture {
   frame.render_to_texture(frame.width, frame.height, shading.transparent, (edit pass) => {
     pass.camera = view
     pass.draw_quads(
@@ -59,7 +59,8 @@ pub fn Shell.map_porches(self, edit frame: Frame, view: Camera2d) -> Texture {
       :replace,
       strip => strip.shape.quad(0),
       (pixel, strip) => {
-        if strip.shape.distance_to(pixel.position_2d()) > 0 { return none }
+        // A strip's smoothed edge isn't counted, since it needs the lower layers behind it.
+        if strip.shape.coverage(pixel.position_2d(), pixel_size) < 0.99 { return none }
         Rgba { r: strip.layer, g: strip.doors.x, b: strip.doors.y, a: 1 }
       },
     )

@@ -198,3 +198,15 @@ test "a double click that puts a notice away doesn't reach the picture under it"
 
   expect tab.count(css(".toast")) == 0 and state(tab) == before
 }
+
+test "a second finger that lands on the patience during a scroll changes nothing" {
+  set_time_limit(32m)
+  tab = open_in_the_past(390, 1000)
+  before = state(tab)
+  tab.finger_down("Ruby feast", 20.0, 10.0)
+  tab.finger_move("Ruby feast", 20.0, -30.0)
+  tab.finger_down("The rival's patience", 250.0, 8.0, finger: 2)
+  tab.finger_up(finger: 2)
+  tab.finger_up()
+  expect state(tab) == before
+}

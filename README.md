@@ -40,7 +40,7 @@ Nothing is saved. Once you've drawn or closed a passage, even one that you've si
 - An earlier moment is just as it was, with whatever you did while the clock stood at it, and with its own patience, token and Walk-ins. The zoom, pace and menu stay as you have them. A followed banquet stays followed if that very banquet is at its table, and once a drag has passed a moment when it isn't, it has to be chosen again.
 - Play replays what happened, says that it's the past, and carries on live from Now.
 - A launch, a dessert, a drawing, a closing, a reopening or a change of those three controls makes the moment in view Now, and all that came after it is forgotten. If you drew a passage in that time, the page asks first, and the clock waits. The question ends any drag.
-- A swipe that scrolls changes nothing, wherever it begins. So a finger moves the timeline or the patience only once it lifts, or sets off along the slider.
+- A swipe that scrolls changes nothing, wherever it begins. So a finger moves the timeline or the patience only once it lifts, or sets off along the slider, and not if it lands while the page is moving.
 - What changes nothing forgets nothing: a refused launch or dessert, an abandoned drawing, or R with no passage to reopen.
 - **Stop at blunders** pauses play in the tick when the rival speaks too soon, live or in a replay, and follows that banquet, or the first seated of several. A step or a jump to a blunder leaves the following as it is. Neither the timeline nor starting afresh changes this switch.
 
@@ -122,7 +122,7 @@ A *tick* is a sixtieth of a second. An *errand* is whatever carries gold: a job,
 - The waiters' words are whole inside the picture and clear of each other, at any zoom or pan. When the hall is out of view, they keep to the nearest edge.
 - A room that a card names has its sign inside the picture, at any size or zoom. If the room is out of view, or the waiters' words or another sign are in the way, the sign takes the nearest free place and points to its room. It's covered only if no place is free.
 - A count is drawn within its place, which is by its errands and inside the picture. When zoomed in, just the errands that are in view are counted. A count steps out from under a sign or a waiter's words, unless that would take it more than 36 pixels.
-- Pausing, scrolling and declining a question change nothing in the evening: the page's keys on each kind of control, swipes from each kind of control, and a second click or tap after each way of closing a dialog.
+- Pausing, scrolling and declining a question change nothing in the evening: the page's keys on each kind of control, swipes from each kind of control, and a second click or tap after each way of closing a dialog. The touch that stops a flick was only tried by hand.
 - At a crossing just one passage has both its walls, even where a passage crosses itself, and a palace's forks are open. Within 16 paces of a door that they share, two passages are drawn as one fork.
 - A notice is whole, and clear of the panel, in a dozen windows from 320 by 320 up.
 - The hint has a strip of its own above the picture, so it covers no room.

@@ -1,5 +1,6 @@
 // The browser's own slider, which a finger can scroll past. A browser moves the thumb as soon as a
 // finger lands, before it knows whether that finger will scroll, so this waits to see.
+import browser
 import ./evening
 
 // A finger is `undecided` until it lifts, or sets off either along the slider or across it.
@@ -18,6 +19,16 @@ pub view Slider(at: Int, on.grab, on.slide: Int, ...input) {
     } else {
       grab()
     }
+  }
+
+  // A finger that joins a scroll comes with no `press`, and the touch of one that stops a coasting
+  // page can't be canceled. Nor can one where the browser last saw no listener, so this is on the
+  // window, which doesn't move.
+  fn watch_touches(element: HTMLElement) {
+    window.on_touchstart(touch => {
+      is_here = element.contains(touch.target?.as<Node>())
+      if is_here and (@finger is none or not touch.cancelable) { @finger = :scrolling }
+    }, passive: false)
   }
 
   fn grab() {
@@ -49,6 +60,7 @@ pub view Slider(at: Int, on.grab, on.slide: Int, ...input) {
   <input
     type="range"
     value={at}
+    on.mount={watch_touches(element)}
     on.input={slide(value)}
     on.pointerdown={press(event)}
     on.pointermove={move(event)}

@@ -94,7 +94,7 @@ A *tick* is a sixtieth of a second. An *errand* is whatever carries gold: a job,
 **A followed banquet's counts**
 
 - With the whole restaurant in view, the counts and the grains at home add up to the amount issued, and each errand is in just one count.
-- No two counts overlap, at any size or zoom. A waiter's words or a sign can still hide one in a small picture.
+- No two counts overlap, at any size or zoom.
 - An errand with room about it has a count of its own. It shares one only with errands close by.
 
 **Going back**
@@ -122,14 +122,24 @@ A *tick* is a sixtieth of a second. An *errand* is whatever carries gold: a job,
 - The waiters' words are whole inside the picture and clear of each other, at any zoom or pan. When the hall is out of view, they keep to the nearest edge.
 - A room that a card names has its sign inside the picture, at any size or zoom. If the room is out of view, or the waiters' words or another sign are in the way, the sign takes the nearest free place and points to its room. It's covered only if no place is free.
 - A count is drawn within its place, which is by its errands and inside the picture. When zoomed in, just the errands that are in view are counted. A count steps out from under a sign or a waiter's words, unless that would take it more than 36 pixels.
-- Pausing, scrolling and declining a question change nothing in the evening: the page's keys on each kind of control, swipes from each kind of control, and a second click or tap after each way of closing a dialog. The touch that stops a flick was only tried by hand.
+- Pausing, scrolling and declining a question change nothing in the evening: the page's keys on each kind of control, swipes from each kind of control, and a second click or tap after each way of closing a dialog.
 - At a crossing just one passage has both its walls, even where a passage crosses itself, and a palace's forks are open. Within 16 paces of a door that they share, two passages are drawn as one fork.
 - A notice is whole, and clear of the panel, in a dozen windows from 320 by 320 up.
 - The hint has a strip of its own above the picture, so it covers no room.
 - The keys, the mouse, taps, drawing with a finger, pinches and an interrupted touch. The fingers are Chromium's simulated ones.
-- The picture matches the ledger, and each grain is drawn once. The trails are only light, and aren't gold. Tests in a browser look for each kind of errand, the plates, the waiters and the passages, on a GPU that's drawn in software. It hasn't been tried on a real one.
+- The picture matches the ledger, and each grain is drawn once. The trails are only light, and aren't gold. Tests in a browser look for each kind of errand, the plates, the waiters and the passages, on a GPU that's drawn in software.
 
-Where the brief is silent, I chose these. A job gives all of its gold to its offspring, and keeps none. A purse has 16 grains. Most orders take a passage to a next room, chosen at random, and a few cross the building. There are six tables, and guests who come by themselves take four at most. Whoever is in a passage when it's closed walks on to its end. An order keeps its room even when there's no way to it, and one that's launched to no room while the hall is shut in is for the bakery. The page always opens half a minute into the same evening.
+Where the brief is silent, I chose these. A job gives all of its gold to its offspring, and keeps none. A purse has 16 grains. Most orders take a passage to a next room, chosen at random, and a few cross the building. There are six tables, and guests who come by themselves take four at most. An order keeps its room even when there's no way to it, and one that's launched to no room while the hall is shut in is for the bakery. The page always opens half a minute into the same evening.
+
+## Limits
+
+- An errand that has set off for a passage walks on to its end if it's closed, even while that errand is still crossing its room.
+- An arrow key on the closed Floor plan list starts afresh, and asks only if a passage was drawn or closed.
+- If a double click's first click raises a question, its second can land on an answer.
+- In the opening palace, the passage from the Brewery to Sauces cuts the Confectionery's corner, and doesn't join it.
+- In a small picture, a waiter's words or a sign can hide a count.
+- With forced colors, the cards have no bars.
+- It hasn't been tried with a real GPU, real fingers, a screen reader, or any browser but Chromium. The touch that stops a flick was tried only by hand.
 
 ## The code
 

@@ -2,10 +2,14 @@ import shading { Vec2, vec2 }
 import test_tabs { BoundingBox, BrowserTab, css, open_tab, wait }
 import ./draw/sightings
 import ./errand { Errand }
-import ./looking {
-  color_of, is_blue, is_dark, is_gold, is_orange, is_green, is_inside, is_near, is_purple, is_red,
-  is_white, is_worn_by, open_restaurant, pixel_of, read_counts, redraw, twin_of, watch_until,
+import ./helpers/looking {
+  color_of, is_blue, is_dark, is_gold, is_green, is_near, is_orange, is_purple, is_red, is_white,
+  is_worn_by, redraw, twin_of, watch_until,
 }
+import ./helpers/opening { open_restaurant }
+import ./helpers/pointing { pixel_of }
+import ./helpers/reading { read_counts }
+import ./helpers/windows { is_inside }
 import ./party { Livery }
 import ./report
 import ./restaurant { Restaurant }

@@ -1,10 +1,9 @@
 import shading { vec2 }
 import test_tabs { BoundingBox, BrowserTab, becomes_true, css, open_tab }
 import ../camera { Camera, closest_zoom }
-import ../looking {
-  click_at, draw_passage, is_gold, is_near, next_to_the_hall, open_bare_restaurant, open_restaurant,
-  twin_of, pixel_of, point_at, redraw,
-}
+import ../helpers/looking { is_gold, is_near, redraw, twin_of }
+import ../helpers/opening { open_bare_restaurant, open_restaurant }
+import ../helpers/pointing { click_at, draw_passage, next_to_the_hall, pixel_of, point_at }
 import ../sketch { Sketch }
 import ../track { Track }
 

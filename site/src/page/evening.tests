@@ -1,13 +1,16 @@
 import shading { Vec2, vec2 }
 import test_tabs { BrowserTab, becomes_true, css, wait }
-import ../looking {
-  can_close, click_at, clock, draw_passage, next_to_the_hall, open_bare_restaurant, open_restaurant,
-  read_counts, pixel_of, point_at, resize, swipe, wait_for_last_job, way_to,
+import ../helpers/opening {
+  open_at, open_bare_restaurant, open_restaurant, play_to, slide_to, wait_for_last_job,
 }
+import ../helpers/pointing {
+  can_close, click_at, draw_passage, next_to_the_hall, pixel_of, point_at, swipe, way_to,
+}
+import ../helpers/reading {
+  clock, clock_says, ends, followed, is_showing_the_past, read_counts, scores,
+}
+import ../helpers/windows { resize }
 import ../rooms { Room }
-import ./timebar {
-  clock_says, ends, followed, slide_to, is_showing_the_past, open_at, play_to, scores,
-}
 
 with test_tabs
 

@@ -1,7 +1,8 @@
 import test_tabs { BrowserTab, css, wait }
-import ../looking { click_at, clock, open_restaurant, way_to }
+import ../helpers/opening { open_at, open_restaurant }
+import ../helpers/pointing { click_at, way_to }
+import ../helpers/reading { clock, ends }
 import ../plans { Plan }
-import ./timebar { ends, open_at }
 
 with test_tabs
 

@@ -1,9 +1,12 @@
 import test_tabs { BoundingBox, BrowserTab, becomes_true, css, wait }
 import ../draw/sightings
-import ../looking {
-  box_of, click_at, draw_passage, is_inside, next_to_the_hall, open_bare_restaurant, open_paused_at,
-  read_counts, resize, shut_six_suppers_in, twin_of, wait_for_last_job, way_to, windows,
+import ../helpers/looking { twin_of }
+import ../helpers/opening {
+  open_bare_restaurant, open_paused_at, shut_six_suppers_in, wait_for_last_job,
 }
+import ../helpers/pointing { box_of, click_at, draw_passage, next_to_the_hall, way_to }
+import ../helpers/reading { read_counts }
+import ../helpers/windows { is_inside, resize, windows }
 import ../restaurant { Restaurant }
 import ../rooms { Room }
 

@@ -1,11 +1,11 @@
 import shading { vec2 }
 import test_tabs { BoundingBox, BrowserTab, becomes_true, css, open_blank_tab, open_tab, wait }
-import ../looking {
-  click_at, clock, draw_passage, is_dark, is_gold, is_inside, is_near, open_bare_restaurant,
-  open_restaurant, read_counts, redraw, resize, swipe, way_to, windows,
-}
+import ../helpers/looking { is_dark, is_gold, is_near, redraw }
+import ../helpers/opening { open_at, open_bare_restaurant, open_restaurant, play_to, slide_to }
+import ../helpers/pointing { click_at, draw_passage, swipe, way_to }
+import ../helpers/reading { clock, ends, followed, read_counts, scores }
+import ../helpers/windows { is_inside, resize, windows }
 import ../rooms { Room }
-import ./timebar { ends, followed, open_at, play_to, scores, slide_to }
 
 with test_tabs
 

@@ -1,8 +1,9 @@
 import test_tabs { BrowserTab, becomes_true, css, role, wait }
-import ../looking {
-  can_close, click_at, color_of, draw_passage, is_blue, is_gold, is_near, is_purple, is_red,
-  open_bare_restaurant, open_restaurant, pixel_of, point_at, redraw, twin_of,
+import ../helpers/looking {
+  color_of, is_blue, is_gold, is_near, is_purple, is_red, redraw, twin_of,
 }
+import ../helpers/opening { open_bare_restaurant, open_restaurant }
+import ../helpers/pointing { can_close, click_at, draw_passage, pixel_of, point_at }
 import ../rooms { Room }
 
 with test_tabs

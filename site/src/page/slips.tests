@@ -1,8 +1,9 @@
 // Slips of the hand, which mustn't change the evening.
 import test_tabs { BrowserTab, css, open_blank_tab, wait }
-import ../looking { click_at, clock, open_restaurant, swipe, way_to }
+import ../helpers/opening { open_restaurant, play_to, slide_to }
+import ../helpers/pointing { click_at, swipe, way_to }
+import ../helpers/reading { clock, ends }
 import ../rooms { Room }
-import ./timebar { ends, play_to, slide_to }
 
 with test_tabs
 

@@ -1,5 +1,7 @@
 import test_tabs { BoundingBox, BrowserTab, css }
-import ../looking { box_of, is_inside, open_bare_restaurant, point_at, resize, windows }
+import ../helpers/opening { open_bare_restaurant }
+import ../helpers/pointing { box_of, point_at }
+import ../helpers/windows { is_inside, resize, windows }
 import ../rooms { Room }
 
 with test_tabs

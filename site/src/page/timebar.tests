@@ -1,43 +1,11 @@
 import shading
-import test_tabs { BoundingBox, BrowserTab, css, open_tab, role, wait }
-import ../looking { clock, color_of, is_inside, open_restaurant, redraw, resize, windows }
+import test_tabs { BoundingBox, css, open_tab, wait }
+import ../helpers/looking { color_of, redraw }
+import ../helpers/opening { open_at, open_restaurant, play_to, slide_to }
+import ../helpers/reading { clock, clock_says, ends, followed, is_showing_the_past, scores }
+import ../helpers/windows { is_inside, resize, windows }
 
 with test_tabs
-
-pub fn clock_says(tab: BrowserTab) -> Text { tab.texts(role(:timer))[0] }
-pub fn is_showing_the_past(tab: BrowserTab) -> Bool { tab.is_visible("Showing the past") }
-pub fn slide_to(tab: BrowserTab, tick: Int) { tab.type("Timeline", "{tick}") }
-
-// The first and last ticks of the timeline.
-pub fn ends(tab: BrowserTab) -> List<Int> {
-  ["min", "max"].map(end => tab.attribute("Timeline", end)?.to_int() else panic("it's a slider"))
-}
-
-pub fn scores(tab: BrowserTab) -> List<Text> {
-  tab.texts(css(".scores dd")).filter(it => it != "never too soon")
-}
-
-pub fn followed(tab: BrowserTab) -> List<Text> { tab.texts(css(".banquet [aria-pressed=true]")) }
-
-// Plays on, more and more slowly, and pauses at a tick.
-pub fn play_to(tab: BrowserTab, tick: Int) {
-  for (speed, ticks_a_frame) in [("4×", 48), ("1×", 12), ("¼×", 3)] {
-    tab.click(speed)
-    wait(200ms * ((tick - clock(tab)) / ticks_a_frame))
-  }
-
-  tab.click("Pause")
-  while clock(tab) < tick { tab.click("Step forward") }
-  expect clock(tab) == tick
-}
-
-// The window is small, since that makes the frames quicker.
-pub fn open_at(tick: Int, has_touch_screen: Bool = false) -> BrowserTab {
-  tab = open_restaurant(has_touch_screen: has_touch_screen)
-  tab.resize(360, 640)
-  play_to(tab, tick)
-  tab
-}
 
 test "the marks and the steps lead to the declaration, the blunder, and the ticks before them" {
   set_time_limit(32m)

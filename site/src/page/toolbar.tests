@@ -1,9 +1,12 @@
 import shading { vec2 }
 import test_tabs { BrowserTab, becomes_true, css, wait }
-import ../looking {
-  can_close, click_at, clock, color_of, is_purple, next_to_the_hall, open_bare_restaurant,
-  open_restaurant, redraw, resize, shut_six_suppers_in, wait_for_last_job, way_to, windows,
+import ../helpers/looking { color_of, is_purple, redraw }
+import ../helpers/opening {
+  open_bare_restaurant, open_restaurant, shut_six_suppers_in, wait_for_last_job,
 }
+import ../helpers/pointing { can_close, click_at, next_to_the_hall, way_to }
+import ../helpers/reading { clock }
+import ../helpers/windows { resize, windows }
 import ../rooms { Room }
 
 with test_tabs

@@ -1,0 +1,74 @@
+// Ways to open the page, and to bring it to a moment of the evening.
+import test_tabs { BrowserTab, becomes_true, css, open_blank_tab, wait }
+import ../rooms { Room }
+import ./looking { watch_until }
+import ./pointing { click_at, way_to }
+import ./reading { clock }
+
+// Drawing is slow without a real GPU, so frames are few, and are drawn only during `redraw`.
+pub fn open_restaurant(has_touch_screen: Bool = false) -> BrowserTab {
+  tab = open_blank_tab()
+  if has_touch_screen { tab.add_touch_screen() }
+  tab.add_gpu()
+  tab.resize(1200, 700)
+  tab.set_gpu_drawing(false)
+  tab.set_frame_rate(5)
+  tab.visit("/")
+  wait(400ms)
+  tab
+}
+
+// Starts afresh with no guests, and with only the hall's own passages.
+pub fn open_bare_restaurant() -> BrowserTab {
+  tab = open_restaurant(has_touch_screen: true)
+  tab.click("Walk-ins")
+  tab.type("Floor plan", "Bare")
+  tab
+}
+
+pub fn slide_to(tab: BrowserTab, tick: Int) { tab.type("Timeline", "{tick}") }
+
+// Plays on, more and more slowly, and pauses at a tick.
+pub fn play_to(tab: BrowserTab, tick: Int) {
+  for (speed, ticks_a_frame) in [("4×", 48), ("1×", 12), ("¼×", 3)] {
+    tab.click(speed)
+    wait(200ms * ((tick - clock(tab)) / ticks_a_frame))
+  }
+
+  tab.click("Pause")
+  while clock(tab) < tick { tab.click("Step forward") }
+  expect clock(tab) == tick
+}
+
+// Launches six suppers at the grill, and closes its passage while their first orders are in it.
+pub fn shut_six_suppers_in(tab: BrowserTab) {
+  tab.type("Menu", "Supper, 16 jobs")
+  for _ in 0..6 { click_at(tab, Room.grill.center()) }
+  wait(200ms)
+  click_at(tab, way_to(:grill))
+}
+
+pub fn wait_for_last_job(tab: BrowserTab) {
+  tab.click("4×")
+  expect becomes_true(
+    120s,
+    () => tab.texts(css(".progress")).all(it => it.contains("No jobs left")),
+  )
+  tab.click("1×")
+}
+
+// Opens the page, and pauses it at this tick, which has to be a multiple of twelve.
+pub fn open_paused_at(tick: Int) -> BrowserTab {
+  tab = open_restaurant()
+  _ = watch_until(tab, it => it.house.now == tick)
+  tab.click("Pause")
+  tab
+}
+
+// The window is small, since that makes the frames quicker.
+pub fn open_at(tick: Int, has_touch_screen: Bool = false) -> BrowserTab {
+  tab = open_restaurant(has_touch_screen: has_touch_screen)
+  tab.resize(360, 640)
+  play_to(tab, tick)
+  tab
+}

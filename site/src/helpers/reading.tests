@@ -1,0 +1,31 @@
+// What the page says, and the words that several tests look for.
+import test_tabs { BrowserTab, css, role }
+
+pub fn clock(tab: BrowserTab) -> Int {
+  tab.attribute(css(".stage"), "data-tick")?.to_int() else panic("the stage has a clock")
+}
+
+pub fn clock_says(tab: BrowserTab) -> Text { tab.texts(role(:timer))[0] }
+
+pub fn is_showing_the_past(tab: BrowserTab) -> Bool { tab.is_visible("Showing the past") }
+
+// The first and last ticks of the timeline.
+pub fn ends(tab: BrowserTab) -> List<Int> {
+  ["min", "max"].map(end => tab.attribute("Timeline", end)?.to_int() else panic("it's a slider"))
+}
+
+pub fn scores(tab: BrowserTab) -> List<Text> {
+  tab.texts(css(".scores dd")).filter(it => it != "never too soon")
+}
+
+pub fn followed(tab: BrowserTab) -> List<Text> { tab.texts(css(".banquet [aria-pressed=true]")) }
+
+// The grains and the errands of each count, which reads as "8" or as "12 in 3".
+pub fn read_counts(tab: BrowserTab) -> List<(Int, Int)> {
+  tab.texts(css(".share")).map(words => {
+    (grains, errands) = words.cut_text(" in ")
+    (number_in(grains), number_in(errands else "1"))
+  })
+}
+
+fn number_in(words: Str) -> Int { words.replace(",", "").to_int() else panic("it's a number") }

@@ -1,5 +1,5 @@
 import shading { Vec2, vec2 }
-import test_tabs { BoundingBox, BrowserTab, css, open_tab, wait }
+import test_tabs { BrowserTab, css, open_tab, wait }
 import ./draw/sightings
 import ./errand { Errand }
 import ./helpers/looking {
@@ -7,9 +7,9 @@ import ./helpers/looking {
   is_worn_by, redraw, twin_of, watch_until,
 }
 import ./helpers/opening { open_restaurant }
-import ./helpers/pointing { pixel_of }
+import ./helpers/pointing { canvas_of, pixel_of }
 import ./helpers/reading { read_counts }
-import ./helpers/windows { is_inside }
+import ./helpers/windows { is_inside, window_of }
 import ./party { Livery }
 import ./report
 import ./restaurant { Restaurant }
@@ -285,7 +285,7 @@ test "a room's name is just below it" {
   tab = open_restaurant()
   name = tab.bounding_box(css(".room-name", text: "Grill"))
   (x, y) = pixel_of(tab, Room.grill.center() + vec2(0, 6.5))
-  top = tab.bounding_box(css("canvas")).y
+  top = canvas_of(tab).y
   expect (name.x + name.width / 2.0 - x).abs() < 2.0 and 0.0 <= name.y - top - y < 10.0
 }
 
@@ -323,7 +323,7 @@ test "the page fits a phone" {
   tab.resize(390, 800)
   wait(200ms)
   expect not tab.overflows_horizontally(css("html"))
-  expect tab.bounding_box(css("canvas")).width == 390.0
+  expect canvas_of(tab).width == 390.0
 }
 
 test "a small phone shows the whole of the token's menu" {
@@ -348,7 +348,7 @@ test "the controls, the waiters' words and the guide's title are whole in a wind
   for (width, height) in [(320, 568), (360, 740), (390, 800), (667, 375), (761, 900), (844, 390)] {
     tab.resize(width, height)
     wait(200ms)
-    window = BoundingBox { x: 0, y: 0, width: F64(width), height: F64(height) }
+    window = window_of(width, height)
     for box in tab.bounding_boxes(css(".toolbar :is(button, select, label), .speech, .hint")) {
       expect is_inside(box, window)
     }

@@ -3,7 +3,9 @@ import test_tabs { BoundingBox, BrowserTab, becomes_true, css, open_tab }
 import ../camera { Camera, closest_zoom }
 import ../helpers/looking { is_gold, is_near, redraw, twin_of }
 import ../helpers/opening { open_bare_restaurant, open_restaurant }
-import ../helpers/pointing { click_at, draw_passage, next_to_the_hall, pixel_of, point_at }
+import ../helpers/pointing {
+  canvas_of, click_at, draw_passage, in_window, next_to_the_hall, point_at, whole_view,
+}
 import ../sketch { Sketch }
 import ../track { Track }
 
@@ -23,11 +25,6 @@ fn draw_through(tab: BrowserTab, from: Room, places: [Vec2]) -> Track {
   tab.pointer_up()
   [passage] = passages else panic("it joins two rooms")
   passage.track
-}
-
-fn whole_view(tab: BrowserTab) -> Camera {
-  canvas = tab.bounding_box(css("canvas"))
-  Camera { window: vec2(F32(canvas.width), F32(canvas.height)) }
 }
 
 // A wall is paler than any floor, and grayer than the lawn.
@@ -58,8 +55,8 @@ fn is_whole_at(tab: BrowserTab, camera: Camera, track: Track, distance: F32) -> 
 // Follows a banquet's only errand until its count is over a place, and looks there for its gold.
 fn is_seen_at(tab: BrowserTab, banquet: Str, place: Vec2) -> Bool {
   tab.click(banquet)
-  (canvas, (x, y)) = (tab.bounding_box(css("canvas")), pixel_of(tab, place))
-  above = BoundingBox { x: canvas.x + x, y: canvas.y + y - 20.0, width: 1, height: 1 }
+  (x, y) = in_window(place, canvas_of(tab))
+  above = BoundingBox { x, y: y - 20.0, width: 1, height: 1 }
   expect becomes_true(30s, () => tab.bounding_box(css(".share")).overlaps(above))
   tab.click("Pause")
   redraw(tab)
@@ -78,7 +75,7 @@ test "a passage that crosses another is a bridge, at any zoom, and orders are se
 
   crossing = distance_along(bridge, vec2(32, 0))
   redraw(tab)
-  expect is_whole_at(tab, whole_view(tab), bridge, crossing)
+  expect is_whole_at(tab, whole_view(canvas_of(tab)), bridge, crossing)
 
   // The camera follows the ring, which takes steps of three paces.
   for key in ["0"] + List.filled(11, "right") + List.filled(12, "+") + ["tab"] {
@@ -86,7 +83,7 @@ test "a passage that crosses another is a bridge, at any zoom, and orders are se
   }
 
   redraw(tab)
-  close_up = Camera { ..whole_view(tab), center: vec2(33, 0), zoom: closest_zoom }
+  close_up = Camera { ..whole_view(canvas_of(tab)), center: vec2(33, 0), zoom: closest_zoom }
   expect is_whole_at(tab, close_up, bridge, crossing)
 
   tab.click("Show all")
@@ -156,12 +153,13 @@ test "wherever passages cross, just one has both walls" {
   point_at(tab, vec2(90, -38))
   redraw(tab)
 
+  camera = whole_view(canvas_of(tab))
   var count = 0
   for k, one in tracks {
     for other in tracks[k..] {
       for (along_one, along_other) in crossings(one, other) {
-        expect is_whole_at(tab, whole_view(tab), one, along_one)
-          != is_whole_at(tab, whole_view(tab), other, along_other)
+        expect is_whole_at(tab, camera, one, along_one)
+          != is_whole_at(tab, camera, other, along_other)
         count += 1
       }
     }
@@ -175,7 +173,7 @@ test "the passages of a palace are open from door to door, even where they fork"
   tab = open_restaurant()
   tab.press_in("Timeline", "home")
   redraw(tab)
-  camera = whole_view(tab)
+  camera = whole_view(canvas_of(tab))
   for _, passage in twin_of(tab).house.building.passages {
     for along in 0..passage.track.length().to_int_clamped(0, 100) {
       place = passage.track.point_at(F32(along))

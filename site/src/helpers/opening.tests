@@ -1,7 +1,6 @@
 // Ways to open the page, and to bring it to a moment of the evening.
 import test_tabs { BrowserTab, becomes_true, css, open_blank_tab, wait }
 import ../rooms { Room }
-import ./looking { watch_until }
 import ./pointing { click_at, way_to }
 import ./reading { clock }
 
@@ -40,6 +39,15 @@ pub fn play_to(tab: BrowserTab, tick: Int) {
   expect clock(tab) == tick
 }
 
+// The opening evening, paused at a tick. One from before the page opened is reached by going back.
+// The window is small, since that makes the frames quicker.
+pub fn open_paused_at(tick: Int, has_touch_screen: Bool = false) -> BrowserTab {
+  tab = open_restaurant(has_touch_screen: has_touch_screen)
+  tab.resize(360, 640)
+  if tick < clock(tab) { slide_to(tab, tick) } else { play_to(tab, tick) }
+  tab
+}
+
 // Launches six suppers at the grill, and closes its passage while their first orders are in it.
 pub fn shut_six_suppers_in(tab: BrowserTab) {
   tab.type("Menu", "Supper, 16 jobs")
@@ -55,20 +63,4 @@ pub fn wait_for_last_job(tab: BrowserTab) {
     () => tab.texts(css(".progress")).all(it => it.contains("No jobs left")),
   )
   tab.click("1×")
-}
-
-// Opens the page, and pauses it at this tick, which has to be a multiple of twelve.
-pub fn open_paused_at(tick: Int) -> BrowserTab {
-  tab = open_restaurant()
-  _ = watch_until(tab, it => it.house.now == tick)
-  tab.click("Pause")
-  tab
-}
-
-// The window is small, since that makes the frames quicker.
-pub fn open_at(tick: Int, has_touch_screen: Bool = false) -> BrowserTab {
-  tab = open_restaurant(has_touch_screen: has_touch_screen)
-  tab.resize(360, 640)
-  play_to(tab, tick)
-  tab
 }

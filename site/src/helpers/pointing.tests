@@ -11,19 +11,34 @@ pub const next_to_the_hall: List<Room> = [:pastry, :soups, :tea_room, :sauces, :
 // The middle of the passage that one of those rooms begins with.
 pub fn way_to(room: Room) -> Vec2 { Passage.between(:hall, room).track.points[7] }
 
-// Where a place is on the canvas, while the whole restaurant is in view.
+// This is on the lawn, halfway from the pastry to the wine cellar.
+pub const between_rooms = vec2(64.5, 1)
+
+// The page's camera, while the whole restaurant is in view.
+pub fn whole_view(canvas: BoundingBox) -> Camera {
+  Camera { window: vec2(F32(canvas.width), F32(canvas.height)) }
+}
+
+pub fn canvas_of(tab: BrowserTab) -> BoundingBox { tab.bounding_box(css("canvas")) }
+
+// Where a place is on the canvas.
 pub fn pixel_of(tab: BrowserTab, place: Vec2) -> (F64, F64) {
-  canvas = tab.bounding_box(css("canvas"))
-  pixel = Camera { window: vec2(F32(canvas.width), F32(canvas.height)) }.to_pixels(place)
+  pixel = whole_view(canvas_of(tab)).to_pixels(place)
   (pixel.x, pixel.y)
 }
 
-// Where a room and its walls are in the window, while the whole restaurant is in view.
+// Where a place is in the window.
+pub fn in_window(place: Vec2, canvas: BoundingBox) -> (F64, F64) {
+  pixel = whole_view(canvas).to_pixels(place)
+  (canvas.x + pixel.x, canvas.y + pixel.y)
+}
+
+// Where a room and its walls are in the window.
 pub fn box_of(room: Room, canvas: BoundingBox) -> BoundingBox {
-  camera = Camera { window: vec2(F32(canvas.width), F32(canvas.height)) }
   reach = (if room == :hall { vec2(hall_radius, hall_radius) } else { station_reach }) + 1
-  (corner, size) = (camera.to_pixels(room.center() - reach), reach * 2 * camera.pixels_per_pace())
-  BoundingBox { x: canvas.x + corner.x, y: canvas.y + corner.y, width: size.x, height: size.y }
+  (x, y) = in_window(room.center() - reach, canvas)
+  size = reach * 2 * whole_view(canvas).pixels_per_pace()
+  BoundingBox { x, y, width: size.x, height: size.y }
 }
 
 pub fn point_at(tab: BrowserTab, place: Vec2) {
@@ -32,9 +47,13 @@ pub fn point_at(tab: BrowserTab, place: Vec2) {
 }
 
 pub fn click_at(tab: BrowserTab, place: Vec2) {
-  point_at(tab, place)
-  tab.pointer_down()
-  tab.pointer_up()
+  (x, y) = pixel_of(tab, place)
+  press_at(tab, css("canvas"), x, y)
+}
+
+pub fn tap_at(tab: BrowserTab, place: Vec2) {
+  (x, y) = pixel_of(tab, place)
+  press_at(tab, css("canvas"), x, y, is_finger: true)
 }
 
 pub fn draw_passage(tab: BrowserTab, from: Room, to: Room) {
@@ -42,6 +61,30 @@ pub fn draw_passage(tab: BrowserTab, from: Room, to: Room) {
   tab.pointer_down()
   point_at(tab, to.center())
   tab.pointer_up()
+}
+
+// Clicks or taps a point that's measured from the corner of a target.
+pub fn press_at(tab: BrowserTab, target: Str, x: F64, y: F64, is_finger: Bool = false) {
+  if is_finger {
+    tab.finger_down(target, x, y)
+    tab.finger_up()
+  } else {
+    tab.point_at(target, x, y)
+    tab.pointer_down()
+    tab.pointer_up()
+  }
+}
+
+// Unlike `click`, this presses a Dessert button even while it's dimmed, and scrolls nothing.
+pub fn press_dessert(tab: BrowserTab, livery: Str, is_finger: Bool = false) {
+  (whole, it) = (tab.bounding_box(css(".{livery}")), tab.bounding_box(css(".{livery} .dessert")))
+  press_at(
+    tab,
+    css(".{livery}"),
+    it.x + 20.0 - whole.x,
+    it.y + 14.0 - whole.y,
+    is_finger: is_finger,
+  )
 }
 
 // The finger goes down on a control, and each of its moves is measured from that first point.

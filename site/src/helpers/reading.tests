@@ -1,6 +1,13 @@
 // What the page says, and the words that several tests look for.
 import test_tabs { BrowserTab, css, role }
 
+// The question before a deed that would forget a drawing, and the button that agrees to it.
+pub const question = "Go on differently from here?"
+pub const accept = "Forget what came after"
+
+// The name of the slider in the panel.
+pub const patience = "The rival's patience"
+
 pub fn clock(tab: BrowserTab) -> Int {
   tab.attribute(css(".stage"), "data-tick")?.to_int() else panic("the stage has a clock")
 }

@@ -13,6 +13,10 @@ pub fn resize(tab: BrowserTab, width: Int, height: Int) {
   wait(200ms)
 }
 
+pub fn window_of(width: Int, height: Int) -> BoundingBox {
+  BoundingBox { x: 0, y: 0, width: F64(width), height: F64(height) }
+}
+
 pub fn is_inside(box: BoundingBox, frame: BoundingBox) -> Bool {
   frame.x <= box.x
     and box.x + box.width <= frame.x + frame.width

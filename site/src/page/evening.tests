@@ -1,27 +1,26 @@
 import shading { Vec2, vec2 }
 import test_tabs { BrowserTab, becomes_true, css, wait }
 import ../helpers/opening {
-  open_at, open_bare_restaurant, open_restaurant, play_to, slide_to, wait_for_last_job,
+  open_bare_restaurant, open_paused_at, open_restaurant, play_to, slide_to, wait_for_last_job,
 }
 import ../helpers/pointing {
-  can_close, click_at, draw_passage, next_to_the_hall, pixel_of, point_at, swipe, way_to,
+  between_rooms, can_close, canvas_of, click_at, draw_passage, next_to_the_hall, pixel_of, point_at,
+  swipe, way_to,
 }
 import ../helpers/reading {
-  clock, clock_says, ends, followed, is_showing_the_past, read_counts, scores,
+  accept, clock, clock_says, ends, followed, is_showing_the_past, patience, question, read_counts,
+  scores,
 }
 import ../helpers/windows { resize }
 import ../rooms { Room }
 
 with test_tabs
 
-const question = "Go on differently from here?"
-const accept = "Forget what came after"
-
 test "more patience, given a tick before the blunder, makes the rival right" {
   set_time_limit(32m)
-  tab = open_at(3300)
+  tab = open_paused_at(3300)
   slide_to(tab, 2307)
-  tab.type("The rival's patience", "360")
+  tab.type(patience, "360")
   expect not tab.is_visible(question) and not is_showing_the_past(tab)
   expect ends(tab) == [0, 2307] and tab.count(css(".mark")) == 0
 
@@ -36,21 +35,21 @@ test "more patience, given a tick before the blunder, makes the rival right" {
   slide_to(tab, 2307)
   expect tab.texts(css(".patience b")) == ["6.0 s"]
   tab.click("Step back")
-  expect tab.texts(css(".patience b")) == ["3.0 s"] and tab.value("The rival's patience") == "180"
+  expect tab.texts(css(".patience b")) == ["3.0 s"] and tab.value(patience) == "180"
 }
 
 fn controls(tab: BrowserTab) -> (Text, Text, Bool) {
-  (tab.value("The rival's patience"), tab.value("Token"), tab.is_checked("Walk-ins"))
+  (tab.value(patience), tab.value("Token"), tab.is_checked("Walk-ins"))
 }
 
 test "a replay works the three controls, and starting afresh keeps them as they're shown" {
   set_time_limit(32m)
-  tab = open_at(1900)
+  tab = open_paused_at(1900)
   tab.type("Token", "16 grains")
   tab.click("Step forward")
   tab.click("Walk-ins")
   tab.click("Step forward")
-  tab.type("The rival's patience", "60")
+  tab.type(patience, "60")
 
   slide_to(tab, 1899)
   expect controls(tab) == ("180", "usual", true)
@@ -142,9 +141,6 @@ test "reopening before a drawing asks first, and forgets it only if the player a
   expect not can_close(tab, bend)
 }
 
-// This is on the lawn, halfway from the pastry to the wine cellar.
-const between_rooms = vec2(64.5, 1)
-
 // A bare restaurant in which a passage is drawn at tick 120. It's paused at 60, and Now is 180.
 fn open_before_a_drawing() -> BrowserTab {
   tab = open_bare_restaurant()
@@ -162,7 +158,7 @@ fn meddle(tab: BrowserTab, meddling: Meddling) {
     :launch => tab.press("l")
     :draw => draw_passage(tab, :sauces, :confectionery)
     :close => click_at(tab, way_to(:grill))
-    :patience => tab.press_in("The rival's patience", "right")
+    :patience => tab.press_in(patience, "right")
     :token => tab.type("Token", "16 grains")
     :walk_ins => tab.click("Walk-ins")
   }
@@ -274,7 +270,7 @@ test "the tap that raises the question doesn't answer it" {
 
   // From close up, the hall fills the picture, and so lies where that button will be.
   for _ in 0..4 { tab.click("Zoom in") }
-  canvas = tab.bounding_box(css("canvas"))
+  canvas = canvas_of(tab)
   tab.finger_down(css("canvas"), button.x + 10.0 - canvas.x, button.y + 4.0 - canvas.y)
   tab.finger_up()
   expect tab.is_visible(question) and ends(tab) == [0, 180]
@@ -283,7 +279,7 @@ test "the tap that raises the question doesn't answer it" {
 test "a drag on the patience is asked about once, and declining puts its thumb back" {
   set_time_limit(32m)
   tab = open_before_a_drawing()
-  (patience, slider) = ("The rival's patience", tab.bounding_box("The rival's patience"))
+  slider = tab.bounding_box(patience)
   tab.point_at(patience, slider.width * 0.6, slider.height / 2.0)
   tab.pointer_down()
   asking = tab.bounding_box(css("dialog"))
@@ -298,7 +294,6 @@ test "a finger's tap or drag on the patience is asked about once, and doesn't an
   set_time_limit(32m)
   tab = open_before_a_drawing()
   resize(tab, 390, 800)
-  patience = "The rival's patience"
   for moves in [List<(F64, F64)>(), [(-200.0, 0.0)]] {
     tab.focus(patience)
     swipe(tab, patience, 250.0, 8.0, moves)

@@ -1,7 +1,7 @@
 import test_tabs { BrowserTab, css, wait }
-import ../helpers/opening { open_at, open_restaurant }
+import ../helpers/opening { open_paused_at, open_restaurant }
 import ../helpers/pointing { click_at, way_to }
-import ../helpers/reading { clock, ends }
+import ../helpers/reading { clock, ends, patience }
 import ../plans { Plan }
 
 with test_tabs
@@ -30,7 +30,7 @@ test "P pauses a labyrinth that has just been chosen, and the other keys step th
 
 test "on a list, B does nothing, L launches, and P plays and pauses" {
   set_time_limit(32m)
-  tab = open_at(1824)
+  tab = open_paused_at(1824)
   before = banquets(tab)
   tab.press_in("Floor plan", "b")
   expect banquets(tab) == before and before.size == 4
@@ -78,7 +78,7 @@ test "each of the page's keys does the same on a list, a slider or a switch as o
   set_time_limit(32m)
   usual = effects_of_keys("Launch")
   for k in 1..usual.size { expect usual[k] != usual[k - 1] }
-  for control in ["Menu", "Token", "Floor plan", "Timeline", "The rival's patience", "Walk-ins"] {
+  for control in ["Menu", "Token", "Floor plan", "Timeline", patience, "Walk-ins"] {
     for k, effect in effects_of_keys(control) { expect effect == usual[k] }
   }
 }

@@ -4,8 +4,10 @@ import ../helpers/looking { twin_of }
 import ../helpers/opening {
   open_bare_restaurant, open_paused_at, shut_six_suppers_in, wait_for_last_job,
 }
-import ../helpers/pointing { box_of, click_at, draw_passage, next_to_the_hall, way_to }
-import ../helpers/reading { read_counts }
+import ../helpers/pointing {
+  box_of, canvas_of, click_at, draw_passage, in_window, next_to_the_hall, way_to,
+}
+import ../helpers/reading { patience, read_counts }
 import ../helpers/windows { is_inside, resize, windows }
 import ../restaurant { Restaurant }
 import ../rooms { Room }
@@ -14,7 +16,7 @@ with test_tabs
 
 // The waiters' words are whole inside the picture, and clear of the hint and of each other.
 fn expect_legible_speech(tab: BrowserTab) {
-  (canvas, hint) = (tab.bounding_box(css("canvas")), tab.bounding_box(css(".hint")))
+  (canvas, hint) = (canvas_of(tab), tab.bounding_box(css(".hint")))
   bubbles = tab.bounding_boxes(css(".speech"))
   for k, bubble in bubbles {
     expect is_inside(bubble, canvas) and not bubble.overlaps(hint)
@@ -48,7 +50,7 @@ test "the rival's blunder is inside the picture, even from close up" {
 fn make_both_speak(tab: BrowserTab, banquets: Int) {
   tab.type("Menu", "Supper, 16 jobs")
   tab.type("Token", "1,024 grains")
-  tab.type("The rival's patience", "720")
+  tab.type(patience, "720")
   kitchens = next_to_the_hall[..banquets]
   for room in kitchens { click_at(tab, room.center()) }
   wait(200ms)
@@ -56,7 +58,7 @@ fn make_both_speak(tab: BrowserTab, banquets: Int) {
   wait_for_last_job(tab)
   for room in kitchens { draw_passage(tab, room, :hall) }
   expect becomes_true(5s, () => tab.count(css(".banquet.finished")) == banquets)
-  tab.type("The rival's patience", "30")
+  tab.type(patience, "30")
   wait(200ms)
   tab.click("Pause")
   for waiter in [".head-waiter", ".rival"] {
@@ -74,7 +76,7 @@ fn from_each_viewpoint(tab: BrowserTab, look: fn()) {
   }
 
   for (from, to) in [(0.9, 0.1), (0.1, 0.9)] {
-    canvas = tab.bounding_box(css("canvas"))
+    canvas = canvas_of(tab)
     for _ in 0..5 {
       tab.point_at(css("canvas"), canvas.width * from, canvas.height * from)
       tab.pointer_down()
@@ -108,8 +110,7 @@ test "a phone shows the name of the room that a card says is out of reach" {
   tab.click("Launch")
   expect tab.texts(css(".progress")) == ["1 job out, 1 with no way through to Bakery"]
   expect tab.texts(css(".room-name")) == ["Bakery"]
-  expect tab.bounding_box(css(".room-name"))
-    .overlaps(box_of(:bakery, tab.bounding_box(css("canvas"))))
+  expect tab.bounding_box(css(".room-name")).overlaps(box_of(:bakery, canvas_of(tab)))
 
   draw_passage(tab, :hall, :bakery)
   expect tab.texts(css(".progress")) == ["1 job out"] and tab.count(css(".room-name")) == 0
@@ -117,7 +118,7 @@ test "a phone shows the name of the room that a card says is out of reach" {
 
 // Each room on a card has its name whole inside the picture, where no other words hide it.
 fn expect_legible_names(tab: BrowserTab, wanted: [Room]) {
-  canvas = tab.bounding_box(css("canvas"))
+  canvas = canvas_of(tab)
   (titles, names) = (tab.texts(css(".room-name")), tab.bounding_boxes(css(".room-name")))
   var others = tab.bounding_boxes(css(".speech"))
   for room in wanted {
@@ -170,7 +171,7 @@ test "the emerald coronation's counts can all be read, and add up, on a desktop 
   expect_counts_apart(tab)
   expect totals(read_counts(tab)) == (254, 67)
 
-  ice_house = box_of(:ice_house, tab.bounding_box(css("canvas")))
+  ice_house = box_of(:ice_house, canvas_of(tab))
   lone = tab.bounding_boxes(css(".share")).find_where(box => box.overlaps(ice_house))
   expect tab.texts(css(".share"))[lone else panic("it has an errand")] == "8"
 
@@ -193,17 +194,10 @@ fn emerald_places(twin: Restaurant) -> List<Vec2> {
   sightings.all(twin).filter(it => it.livery == :emerald and it.grains > 0).map(it => it.pose.at)
 }
 
-// Where places are in the window, while the whole restaurant is in view.
-fn pixels_of(tab: BrowserTab, places: [Vec2]) -> List<(F64, F64)> {
-  canvas = tab.bounding_box(css("canvas"))
-  camera = Camera { window: vec2(F32(canvas.width), F32(canvas.height)) }
-  places.map(it => camera.to_pixels(it)).map(it => (canvas.x + it.x, canvas.y + it.y))
-}
-
 // Each count is within a finger's width of an errand, and each errand of a count.
 fn expect_counts_by(tab: BrowserTab, places: [Vec2]) {
-  (canvas, boxes) = (tab.bounding_box(css("canvas")), tab.bounding_boxes(css(".share")))
-  pixels = pixels_of(tab, places)
+  (canvas, boxes) = (canvas_of(tab), tab.bounding_boxes(css(".share")))
+  pixels = places.map(place => in_window(place, canvas))
   expect boxes.all(box => is_inside(box, canvas) and pixels.any(it => distance_to(box, it) < 40.0))
   expect pixels.all(pixel => boxes.any(box => distance_to(box, pixel) < 40.0))
 }
@@ -235,7 +229,7 @@ test "counts step out from under the rival's words" {
   tab = open_paused_at(2520)
   tab.click("Emerald coronation")
   resize(tab, 390, 800)
-  bubble = tab.bounding_box(css(".speech.rival"))
-  expect pixels_of(tab, emerald_places(twin_of(tab))).any(it => distance_to(bubble, it) < 0.0)
+  (bubble, canvas) = (tab.bounding_box(css(".speech.rival")), canvas_of(tab))
+  expect emerald_places(twin_of(tab)).any(it => distance_to(bubble, in_window(it, canvas)) < 0.0)
   expect not tab.bounding_boxes(css(".share")).any(box => box.overlaps(bubble))
 }

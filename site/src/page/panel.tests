@@ -1,17 +1,18 @@
 import shading { vec2 }
-import test_tabs { BoundingBox, BrowserTab, becomes_true, css, open_blank_tab, open_tab, wait }
+import test_tabs { BrowserTab, becomes_true, css, open_blank_tab, open_tab, wait }
 import ../helpers/looking { is_dark, is_gold, is_near, redraw }
-import ../helpers/opening { open_at, open_bare_restaurant, open_restaurant, play_to, slide_to }
-import ../helpers/pointing { click_at, draw_passage, swipe, way_to }
-import ../helpers/reading { clock, ends, followed, read_counts, scores }
-import ../helpers/windows { is_inside, resize, windows }
+import ../helpers/opening {
+  open_bare_restaurant, open_paused_at, open_restaurant, play_to, slide_to,
+}
+import ../helpers/pointing { click_at, draw_passage, press_at, press_dessert, swipe, way_to }
+import ../helpers/reading { accept, clock, ends, followed, patience, question, read_counts, scores }
+import ../helpers/windows { is_inside, resize, window_of, windows }
 import ../rooms { Room }
 
 with test_tabs
 
 const for_ruby = "Dessert for Ruby feast"
 const for_amethyst = "Dessert for Amethyst supper"
-const question = "Go on differently from here?"
 
 // Its gold at home, and its jobs.
 fn card(tab: BrowserTab, livery: Str) -> List<Text> {
@@ -20,15 +21,10 @@ fn card(tab: BrowserTab, livery: Str) -> List<Text> {
 
 fn hearsay(tab: BrowserTab, livery: Str) -> Text { tab.texts(css(".{livery} .hearsay"))[0] }
 
-fn open_at_1800(has_touch_screen: Bool = false) -> BrowserTab {
-  tab = open_restaurant(has_touch_screen: has_touch_screen)
-  slide_to(tab, 1800)
-  tab
-}
-
 test "each dessert takes half of what's home, from the card, its bar and the plate" {
   set_time_limit(32m)
-  tab = open_at_1800()
+  tab = open_paused_at(1800)
+  resize(tab, 1200, 700)
   others = tab.texts(css(".banquet:not(.ruby)"))
   expect card(tab, "ruby") == ["159 of 256 home", "8 jobs out"] and others.size == 3
 
@@ -53,7 +49,7 @@ test "each dessert takes half of what's home, from the card, its bar and the pla
 
 test "a dessert that's ordered a tick before the blunder is one more job that he missed" {
   set_time_limit(32m)
-  tab = open_at(2307)
+  tab = open_paused_at(2307)
   tab.click(for_ruby)
   expect card(tab, "ruby") == ["126 of 256 home", "2 jobs out"]
   tab.click("Step forward")
@@ -62,7 +58,7 @@ test "a dessert that's ordered a tick before the blunder is one more job that he
 
 test "a dessert traps the rival, and is forgotten by a deed before it" {
   set_time_limit(32m)
-  tab = open_at(3300)
+  tab = open_paused_at(3300)
   expect card(tab, "amethyst") == ["246 of 256 home", "No jobs left"]
   tab.click(for_amethyst)
   expect card(tab, "amethyst") == ["123 of 256 home", "1 job out"]
@@ -94,7 +90,7 @@ test "a dessert traps the rival, and is forgotten by a deed before it" {
 
 test "a dessert doesn't change what the rival has already said" {
   set_time_limit(32m)
-  tab = open_at(3400)
+  tab = open_paused_at(3400)
   expect card(tab, "amethyst")[0] == "251 of 256 home"
   tab.click(for_amethyst)
   expect card(tab, "amethyst") == ["126 of 256 home", "1 job out"]
@@ -129,23 +125,6 @@ test "a dessert with no way to the Pastry waits, until its passage is reopened" 
   expect becomes_true(5s, () => card(tab, "ruby")[0] == "256 of 256 home")
 }
 
-// Presses the mouse, or a finger, at a point that's measured from the corner of a banquet's card.
-fn press_card(tab: BrowserTab, livery: Str, x: F64, y: F64, is_finger: Bool = false) {
-  if is_finger {
-    tab.finger_down(css(".{livery}"), x, y)
-    tab.finger_up()
-  } else {
-    tab.point_at(css(".{livery}"), x, y)
-    tab.pointer_down()
-    tab.pointer_up()
-  }
-}
-
-fn press_dessert(tab: BrowserTab, livery: Str, is_finger: Bool = false) {
-  (whole, it) = (tab.bounding_box(css(".{livery}")), tab.bounding_box(css(".{livery} .dessert")))
-  press_card(tab, livery, it.x + 20.0 - whole.x, it.y + 14.0 - whole.y, is_finger: is_finger)
-}
-
 test "a dessert that's refused says why, asks nothing, forgets nothing and follows nobody" {
   set_time_limit(32m)
   tab = open_restaurant()
@@ -173,13 +152,13 @@ test "a dessert asks before it forgets a drawing" {
   tab.click("Cancel")
   expect card(tab, "ruby")[0] == "159 of 256 home" and ends(tab) == [0, 1900]
   tab.click(for_ruby)
-  tab.click("Forget what came after")
+  tab.click(accept)
   expect card(tab, "ruby")[0] == "80 of 256 home" and ends(tab) == [0, 1800]
 }
 
 test "the keyboard orders desserts down to the last grain, and keeps its place" {
   set_time_limit(32m)
-  tab = open_at_1800()
+  tab = open_paused_at(1800)
   tab.press_in("Ruby feast", "tab")
   for k, home in [80, 40, 20, 10, 5, 3, 2, 1, 1] {
     tab.press(if k % 2 == 0 { "enter" } else { "space" })
@@ -191,7 +170,7 @@ test "the keyboard orders desserts down to the last grain, and keeps its place" 
 test "a mouse or a finger on the button leaves the following alone, and the rest of the card doesn't" {
   set_time_limit(32m)
   is_finger = each(false, true)
-  tab = open_at_1800(has_touch_screen: is_finger)
+  tab = open_paused_at(1800, has_touch_screen: is_finger)
   resize(tab, 320, 1400)
   tab.click("Sapphire feast")
   press_dessert(tab, "ruby", is_finger: is_finger)
@@ -199,14 +178,14 @@ test "a mouse or a finger on the button leaves the following alone, and the rest
 
   // These are on the count, the bar, the jobs and the rival's words.
   for k, (x, y) in [(250.0, 12.0), (100.0, 35.0), (40.0, 52.0), (150.0, 70.0)] {
-    press_card(tab, "ruby", x, y, is_finger: is_finger)
+    press_at(tab, css(".ruby"), x, y, is_finger: is_finger)
     expect followed(tab).size == (k + 1) % 2 and card(tab, "ruby")[0] == "80 of 256 home"
   }
 }
 
 test "in any window the button is inside its card, clear of the words, and large enough to press" {
   set_time_limit(32m)
-  tab = open_at_1800(has_touch_screen: each(true, false))
+  tab = open_paused_at(1800, has_touch_screen: each(true, false))
   for (width, height) in windows {
     resize(tab, width, height)
     (whole, button) = (tab.bounding_box(css(".ruby")), tab.bounding_box(for_ruby))
@@ -223,11 +202,9 @@ test "the guide explains the button" {
   expect tab.has_text(css(".sights"), "Dessert button")
 }
 
-const patience = "The rival's patience"
-
 test "a swipe from the patience slider only scrolls, and a tap or a drag sets it" {
   set_time_limit(32m)
-  tab = open_at(3984, has_touch_screen: true)
+  tab = open_paused_at(3984, has_touch_screen: true)
   resize(tab, 390, 800)
   slide_to(tab, 2308)
   marks = tab.count(css(".mark"))
@@ -261,7 +238,7 @@ const too_poor = "Sapphire needs two grains at home to pay for a dessert."
 
 // Whether there are notices, each whole in the window and clear of Sapphire's button and count.
 fn are_notices_clear(tab: BrowserTab, width: Int, height: Int) -> Bool {
-  window = BoundingBox { x: 0, y: 0, width: F64(width), height: F64(height) }
+  window = window_of(width, height)
   parts = tab.bounding_boxes(css(".sapphire :is(.dessert, .count)"))
   tab.is_visible(too_poor) and tab.bounding_boxes(css(".toast")).all(notice => {
     is_inside(notice, window) and not parts.any(part => part.overlaps(notice))
@@ -279,7 +256,7 @@ fn scroll_dessert_to(tab: BrowserTab, y: F64) {
 
 test "a refusal leaves a card at the foot of a phone uncovered, and its button takes a second tap" {
   set_time_limit(32m)
-  tab = open_at(1824, has_touch_screen: true)
+  tab = open_paused_at(1824, has_touch_screen: true)
   for (width, height) in [(390, 800), (320, 568)] {
     resize(tab, width, height)
     scroll_dessert_to(tab, F64(height) - 2.0)
@@ -307,7 +284,7 @@ test "in any window, however a card is scrolled, a pile of refusals leaves it un
     wait(600ms)
 
     // The card can be anywhere in the panel, and a panel is highest when the page is scrolled down.
-    window = BoundingBox { x: 0, y: 0, width: F64(width), height: F64(height) }
+    window = window_of(width, height)
     tab.scroll_by(css(".toolbar"), 0.0, 1000.0)
     panel = tab.bounding_box(css(".panel"))
     expect tab.is_visible(too_poor)

@@ -3,7 +3,9 @@ import ../helpers/looking {
   color_of, is_blue, is_gold, is_near, is_purple, is_red, redraw, twin_of,
 }
 import ../helpers/opening { open_bare_restaurant, open_restaurant }
-import ../helpers/pointing { can_close, click_at, draw_passage, pixel_of, point_at }
+import ../helpers/pointing {
+  between_rooms, can_close, canvas_of, click_at, draw_passage, pixel_of, point_at, tap_at,
+}
 import ../rooms { Room }
 
 with test_tabs
@@ -123,11 +125,6 @@ fn finger_move(tab: BrowserTab, place: Vec2, finger: Int = 1) {
   tab.finger_move(css("canvas"), x, y, finger: finger)
 }
 
-fn tap_at(tab: BrowserTab, place: Vec2) {
-  finger_down(tab, place)
-  tab.finger_up()
-}
-
 // How far across the page a room's name is centered.
 fn name_x(tab: BrowserTab, room: Room) -> F64 {
   name = tab.bounding_box(css(".room-name", text: room.title))
@@ -138,9 +135,6 @@ fn has_passage_at(tab: BrowserTab, place: Vec2) -> Bool {
   redraw(tab)
   is_purple(color_of(tab, place))
 }
-
-// This is on the lawn, halfway from the pastry to the wine cellar.
-const between_rooms = vec2(64.5, 1)
 
 test "a finger draws a passage, and a tap closes it or launches a banquet" {
   set_time_limit(8m)
@@ -383,7 +377,7 @@ test "the camera keeps the ring in view, and a mouse or a finger puts it away" {
   for _ in 0..3 { tab.press("+") }
   pastry = name_x(tab, :pastry)
   hold(tab, "right", 150)
-  (shown, canvas) = (tab.bounding_box(css(".ring")), tab.bounding_box(css("canvas")))
+  (shown, canvas) = (tab.bounding_box(css(".ring")), canvas_of(tab))
   expect shown.overlaps(canvas) and name_x(tab, :pastry) < pastry - 400.0
 
   point_at(tab, between_rooms)

@@ -1,8 +1,8 @@
 // Slips of the hand, which mustn't change the evening.
 import test_tabs { BrowserTab, css, open_blank_tab, wait }
 import ../helpers/opening { open_restaurant, play_to, slide_to }
-import ../helpers/pointing { click_at, swipe, way_to }
-import ../helpers/reading { clock, ends }
+import ../helpers/pointing { click_at, press_at, swipe, way_to }
+import ../helpers/reading { accept, clock, ends, patience, question }
 import ../rooms { Room }
 
 with test_tabs
@@ -17,7 +17,7 @@ data State {
 }
 
 fn state(tab: BrowserTab) -> State {
-  fields = ["Timeline", "Menu", "Token", "Floor plan", "The rival's patience"]
+  fields = ["Timeline", "Menu", "Token", "Floor plan", patience]
   State {
     tick: clock(tab),
     ends: ends(tab),
@@ -57,7 +57,7 @@ test "a swipe that scrolls changes nothing, whichever control it begins on" {
     "Launch",
     "Floor plan",
     "Walk-ins",
-    "The rival's patience",
+    patience,
     "Dessert for Ruby feast",
   ] {
     for moves in scrolls {
@@ -102,17 +102,6 @@ test "a double click on Cancel leaves the evening as it was, and a later click l
   expect tab.is_visible("Turquoise feast") and ends(tab) == [0, 2308]
 }
 
-fn press(tab: BrowserTab, target: Str, x: F64, y: F64, is_finger: Bool) {
-  if is_finger {
-    tab.finger_down(target, x, y)
-    tab.finger_up()
-  } else {
-    tab.point_at(target, x, y)
-    tab.pointer_down()
-    tab.pointer_up()
-  }
-}
-
 // The past is in view, a passage was drawn later, and the hall fills the picture. So a click on the
 // picture always does something, and starting afresh and launching both ask first. The guide's
 // button will lie over the timeline.
@@ -135,7 +124,7 @@ fn open_and_close(tab: BrowserTab, opener: Str, closer: Str?, is_finger: Bool) -
   if closer is not none { tab.focus(target) }
   box = tab.bounding_box(target)
   (x, y) = if closer is none { (-20.0, box.height / 2.0) } else { (box.width / 2.0, 8.0) }
-  press(tab, target, x, y, is_finger)
+  press_at(tab, target, x, y, is_finger: is_finger)
   expect state(tab).dialogs == 0
   (box.x + x, box.y + y)
 }
@@ -145,7 +134,7 @@ const ways_to_close: List<(Text, Text?)> = [
   ("Start afresh", "Cancel"),
   ("Start afresh", "Lay new passages"),
   ("Launch", "Cancel"),
-  ("Launch", "Forget what came after"),
+  ("Launch", accept),
   ("How it works", "Back to the restaurant"),
   ("How it works", none),
 ]
@@ -159,12 +148,12 @@ test "however a click or a tap closes a dialog, that spot does nothing for just 
     after_one = state(tab)
     for delay in [0ms, 150ms, 340ms] {
       wait(delay)
-      press(tab, css("html"), x + 4.0, y - 4.0, is_finger)
+      press_at(tab, css("html"), x + 4.0, y - 4.0, is_finger: is_finger)
       expect state(tab) == after_one
     }
 
     wait(20ms)
-    press(tab, css("html"), x, y, is_finger)
+    press_at(tab, css("html"), x, y, is_finger: is_finger)
     expect state(tab) != after_one
     tab.close()
   }
@@ -175,13 +164,13 @@ test "a click or a tap elsewhere needn't wait, and nor need one after a key has 
   is_finger = each(false, true)
   tab = open_with_much_to_lose()
   (x, y) = open_and_close(tab, "Start afresh", "Cancel", is_finger)
-  press(tab, css("html"), x - 30.0, y, is_finger)
-  expect tab.is_visible("Go on differently from here?")
+  press_at(tab, css("html"), x - 30.0, y, is_finger: is_finger)
+  expect tab.is_visible(question)
 
   wait(1s)
   tab.press_in("Cancel", "enter")
-  press(tab, css("html"), x, y, is_finger)
-  expect tab.is_visible("Go on differently from here?")
+  press_at(tab, css("html"), x, y, is_finger: is_finger)
+  expect tab.is_visible(question)
 }
 
 test "a double click that puts a notice away doesn't reach the picture under it" {
@@ -193,7 +182,7 @@ test "a double click that puts a notice away doesn't reach the picture under it"
   (before, button) = (state(tab), tab.bounding_box("Dismiss"))
   (x, y) = (button.x + button.width / 2.0, button.y + button.height / 2.0)
   for _ in 0..2 {
-    press(tab, css("html"), x, y, false)
+    press_at(tab, css("html"), x, y)
     wait(300ms)
   }
 
@@ -206,7 +195,7 @@ test "a second finger that lands on the patience during a scroll changes nothing
   before = state(tab)
   tab.finger_down("Ruby feast", 20.0, 10.0)
   tab.finger_move("Ruby feast", 20.0, -30.0)
-  tab.finger_down("The rival's patience", 250.0, 8.0, finger: 2)
+  tab.finger_down(patience, 250.0, 8.0, finger: 2)
   tab.finger_up(finger: 2)
   tab.finger_up()
   expect state(tab) == before

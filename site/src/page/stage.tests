@@ -1,13 +1,13 @@
-import test_tabs { BoundingBox, BrowserTab, css }
+import test_tabs { BrowserTab, css }
 import ../helpers/opening { open_bare_restaurant }
-import ../helpers/pointing { box_of, point_at }
-import ../helpers/windows { is_inside, resize, windows }
+import ../helpers/pointing { box_of, canvas_of, point_at }
+import ../helpers/windows { is_inside, resize, window_of, windows }
 import ../rooms { Room }
 
 with test_tabs
 
 fn rooms_under_hint(tab: BrowserTab) -> List<Room> {
-  (strip, canvas) = (tab.bounding_box(css(".hint")), tab.bounding_box(css("canvas")))
+  (strip, canvas) = (tab.bounding_box(css(".hint")), canvas_of(tab))
   Room.all.filter(room => box_of(room, canvas).overlaps(strip))
 }
 
@@ -43,14 +43,14 @@ test "in any window, every hint is whole, covers no room, and leaves the picture
   tab = open_bare_restaurant()
   for (width, height) in windows {
     resize(tab, width, height)
-    window = BoundingBox { x: 0, y: 0, width: F64(width), height: F64(height) }
-    canvas = tab.bounding_box(css("canvas"))
+    window = window_of(width, height)
+    canvas = canvas_of(tab)
     expect is_inside(canvas, window)
     var hints = Set<Text>()
     with_each_hint(tab, () => {
       hints.add(tab.texts(css(".hint"))[0])
       expect rooms_under_hint(tab) == [] and is_inside(tab.bounding_box(css(".hint")), window)
-      expect tab.bounding_box(css("canvas")) == canvas
+      expect canvas_of(tab) == canvas
     })
 
     expect hints.size == 8

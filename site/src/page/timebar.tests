@@ -1,15 +1,16 @@
 import shading
-import test_tabs { BoundingBox, css, open_tab, wait }
+import test_tabs { css, open_tab, wait }
 import ../helpers/looking { color_of, redraw }
-import ../helpers/opening { open_at, open_restaurant, play_to, slide_to }
+import ../helpers/opening { open_paused_at, open_restaurant, play_to, slide_to }
+import ../helpers/pointing { canvas_of }
 import ../helpers/reading { clock, clock_says, ends, followed, is_showing_the_past, scores }
-import ../helpers/windows { is_inside, resize, windows }
+import ../helpers/windows { is_inside, resize, window_of, windows }
 
 with test_tabs
 
 test "the marks and the steps lead to the declaration, the blunder, and the ticks before them" {
   set_time_limit(32m)
-  tab = open_at(3300)
+  tab = open_paused_at(3300)
   expect clock_says(tab) == "0:55.00" and tab.count(css(".mark")) == 2
   expect tab.is_disabled("Now") and tab.is_disabled("Next mark") and not is_showing_the_past(tab)
 
@@ -40,7 +41,7 @@ test "the marks and the steps lead to the declaration, the blunder, and the tick
 
 test "a replay from the doors' opening carries on live, as if nobody had gone back" {
   set_time_limit(32m)
-  tab = open_at(3300)
+  tab = open_paused_at(3300)
   tab.press_in("Timeline", "home")
   expect clock_says(tab) == "0:00.00" and tab.count(css(".banquet")) == 0
   expect tab.is_disabled("Step back")
@@ -60,7 +61,7 @@ test "a replay from the doors' opening carries on live, as if nobody had gone ba
 
 test "a banquet stays followed only while that very one is at its table" {
   set_time_limit(32m)
-  tab = open_at(4800)
+  tab = open_paused_at(4800)
   tab.click("Ruby coronation")
   slide_to(tab, 2400)
   expect tab.is_visible("Ruby feast") and followed(tab) == [] and tab.count(css(".share")) == 0
@@ -73,7 +74,7 @@ test "a banquet stays followed only while that very one is at its table" {
 
 test "after twelve minutes the first two are gone, and starting afresh forgets the rest" {
   set_time_limit(32m)
-  tab = open_at(43_200)
+  tab = open_paused_at(43_200)
   expect clock_says(tab) == "12:00.00" and ends(tab) == [7200, 43_200]
   tab.press_in("Timeline", "home")
   expect clock_says(tab) == "2:00.00" and tab.is_disabled("Step back")
@@ -95,7 +96,7 @@ test "after twelve minutes the first two are gone, and starting afresh forgets t
 
 test "an earlier moment looks just as it did, down to its trails" {
   set_time_limit(32m)
-  tab = open_at(2004)
+  tab = open_paused_at(2004)
   places = List.filled_by(40, k => shading.vec2(F32(k) * 2 - 78, 0))
   redraw(tab)
   (words, colors) = (tab.texts(css(".panel")), places.map(place => color_of(tab, place)))
@@ -110,7 +111,7 @@ test "an earlier moment looks just as it did, down to its trails" {
 
 test "the guide lists each button's key, and each key pauses and leaves the zoom and the menu" {
   set_time_limit(32m)
-  tab = open_at(2904)
+  tab = open_paused_at(2904)
   tab.click("How it works")
   (labels, keys) = (tab.texts(css(".guide .shortcuts dt")), tab.texts(css(".guide .shortcuts dd")))
   listed = Jump.all.map(jump => keys[labels.find(jump.label) else panic("it's listed")])
@@ -167,7 +168,7 @@ test "a mouse or a finger goes to the mark that it's put on, and drags from ther
 
 test "a blunder's mark is larger than the others, and says what it is" {
   set_time_limit(32m)
-  tab = open_at(3372)
+  tab = open_paused_at(3372)
   expect [".blunder", ".declaration", ".announcement"].map(it => tab.name_of(css(".mark{it}"))) == [
     "At 0:38.46, the rival is too soon about Ruby",
     "At 0:47.50, the head waiter declares Ruby",
@@ -185,11 +186,11 @@ test "the timeline fits any window, and on a phone it's in view with a picture a
   parts = css(".timebar :is(input, button, .readout > *)")
   for (width, height) in windows {
     resize(tab, width, height)
-    canvas = tab.bounding_box(css("canvas"))
+    canvas = canvas_of(tab)
     tab.press(",")
-    expect is_showing_the_past(tab) and tab.bounding_box(css("canvas")) == canvas
+    expect is_showing_the_past(tab) and canvas_of(tab) == canvas
 
-    window = BoundingBox { x: 0, y: 0, width: F64(width), height: F64(height) }
+    window = window_of(width, height)
     boxes = tab.bounding_boxes(parts) + [canvas]
     expect boxes.size == 9
     for k, box in boxes {

@@ -5,7 +5,7 @@ import ../helpers/opening {
   open_bare_restaurant, open_restaurant, shut_six_suppers_in, wait_for_last_job,
 }
 import ../helpers/pointing { can_close, click_at, next_to_the_hall, way_to }
-import ../helpers/reading { clock }
+import ../helpers/reading { clock, patience }
 import ../helpers/windows { resize, windows }
 import ../rooms { Room }
 
@@ -40,7 +40,7 @@ test "a supper on a thin token fools a hasty rival, in an empty restaurant" {
 
   tab.type("Menu", "Supper, 16 jobs")
   tab.type("Token", "16 grains")
-  tab.type("The rival's patience", "30")
+  tab.type(patience, "30")
   expect tab.texts(css(".patience b")) == ["0.5 s"]
   tab.click("Launch")
   expect tab.texts(css(".banquet header > *")) == ["Ruby supper", "0 of 16 home"]

@@ -1,9 +1,10 @@
+import ./helpers/settings { hasty, patient, quiet }
 import ./party { Livery }
 import ./plans { Plan }
 import ./restaurant { Settings }
 
 fn Restaurant.run_until(edit self, is_over: fn(Party) -> Bool) {
-  while not is_over(@parties[0]) { @step(Settings { has_walk_ins: false }) }
+  while not is_over(@parties[0]) { @step(quiet) }
 }
 
 fn grains_out(party: Party) -> Int { party.banquet.ledger.issued - party.banquet.ledger.home }
@@ -79,10 +80,10 @@ test "a rival who's right is said to be first while gold is out, and late once i
   expect restaurant.launch(:supper, 256, :wine_cellar)
   while restaurant.parties[0].banquet.jobs_done < 16
       or (not is_first and grains_out(restaurant.parties[0]) > 0) {
-    restaurant.step(Settings { has_walk_ins: false, patience: 100_000 })
+    restaurant.step(patient)
   }
 
-  restaurant.step(Settings { has_walk_ins: false, patience: 1 })
+  restaurant.step(hasty)
   expect rival_view(restaurant.parties[0]) == words
   expect rival_says(restaurant) == ["Not a sound. Ruby is finished!"]
 }
@@ -124,7 +125,7 @@ fn suppers_shut_in(count: Int, settings: Settings) -> Restaurant {
 }
 
 test "the head waiter declares both of two banquets that end in the same tick" {
-  var restaurant = suppers_shut_in(2, Settings { has_walk_ins: false })
+  var restaurant = suppers_shut_in(2, quiet)
   restaurant.open_passage(building.Passage.between(:grill, :hall))
   restaurant.run_until(party => party.declared_at is not none)
   expect restaurant.score.declared == 2
@@ -135,8 +136,8 @@ test "the head waiter declares both of two banquets that end in the same tick" {
 }
 
 test "the rival announces both of two banquets when his patience is cut short" {
-  var restaurant = suppers_shut_in(2, Settings { has_walk_ins: false, patience: 100_000 })
-  restaurant.step(Settings { has_walk_ins: false, patience: 1 })
+  var restaurant = suppers_shut_in(2, patient)
+  restaurant.step(hasty)
   expect restaurant.score.right_and_first == 2
   expect rival_says(restaurant)
     == ["Not a sound. Ruby is finished!", "Not a sound. Sapphire is finished!"]
@@ -148,7 +149,7 @@ test "the head waiter declares three banquets or more in one breath" {
     (6, "Ruby, Sapphire, Emerald, Amethyst, Turquoise and Rose"),
   )
 
-  var restaurant = suppers_shut_in(count, Settings { has_walk_ins: false })
+  var restaurant = suppers_shut_in(count, quiet)
   restaurant.open_passage(building.Passage.between(:grill, :hall))
   restaurant.run_until(party => party.declared_at is not none)
   expect head_waiter_says(restaurant) == ["Every grain is home. {names} are finished."]
@@ -157,7 +158,6 @@ test "the head waiter declares three banquets or more in one breath" {
 // What the rival says of six suppers at once. Each has been shut in a room of its own, and those
 // that he's to be wrong about have a job left, which is waiting for gold.
 fn words_for_six(is_wrong: fn(Livery) -> Bool) -> List<Text> {
-  patient = Settings { has_walk_ins: false, patience: 100_000 }
   var restaurant = Restaurant(:bare, 1)
   exits = restaurant.house.building.exits(:hall)
   for k, livery in Livery.all {
@@ -167,7 +167,7 @@ fn words_for_six(is_wrong: fn(Livery) -> Bool) -> List<Text> {
   restaurant.step(patient)
   for exit in exits { restaurant.close_passage(exit.passage) }
   for _ in 0..40 * ticks_per_second { restaurant.step(patient) }
-  restaurant.step(Settings { ..patient, patience: 1 })
+  restaurant.step(hasty)
   rival_says(restaurant)
 }
 
@@ -190,7 +190,7 @@ test "a banquet that was launched while the hall was shut in says which room it 
   for id in restaurant.house.building.passages.keys() { restaurant.close_passage(id) }
   expect restaurant.launch(:supper, 256)
   restaurant.open_passage(building.Passage.between(:hall, :pastry))
-  restaurant.step(Settings { has_walk_ins: false })
+  restaurant.step(quiet)
   expect progress(restaurant.parties[0], restaurant.house.building)
     == "1 job out, 1 with no way through to Bakery"
 }
@@ -224,7 +224,7 @@ test "whatever is closed, joining stranded errands to the rooms on their card en
   expect restaurant.launch(:supper, 4, first_stop)
   for second in 0..600 {
     if after.get(second) is some(pick) { restaurant.close_passage(Int(pick) % 40) }
-    for _ in 0..ticks_per_second { restaurant.step(Settings { has_walk_ins: false }) }
+    for _ in 0..ticks_per_second { restaurant.step(quiet) }
     if restaurant.parties.is_empty() { break }
     restaurant.follow_the_card()
   }

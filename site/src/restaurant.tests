@@ -1,6 +1,5 @@
 import ./draw/sightings
-
-const quiet_night = Settings { has_walk_ins: false }
+import ./helpers/settings { patient, quiet }
 
 fn Restaurant.run(edit self, seconds: Int, settings: Settings) {
   for _ in 0..seconds * ticks_per_second { @step(settings) }
@@ -10,7 +9,7 @@ fn Restaurant.run(edit self, seconds: Int, settings: Settings) {
 fn score_of_feast(patience: Tick) -> Score {
   var restaurant = Restaurant(:palace, 1)
   expect restaurant.launch(:feast, 4096, :wine_cellar)
-  restaurant.run(300, Settings { ..quiet_night, patience })
+  restaurant.run(300, Settings { ..quiet, patience })
   expect restaurant.parties.is_empty()
   restaurant.score
 }
@@ -26,11 +25,9 @@ test "a very patient rival is right, but the head waiter has already spoken" {
 test "the rival is first if he speaks while the last gold is still walking home" {
   var restaurant = Restaurant(:palace, 1)
   expect restaurant.launch(:supper, 256, :wine_cellar)
-  while restaurant.parties[0].banquet.jobs_done < 16 {
-    restaurant.step(Settings { ..quiet_night, patience: 100_000 })
-  }
+  while restaurant.parties[0].banquet.jobs_done < 16 { restaurant.step(patient) }
 
-  restaurant.run(60, Settings { ..quiet_night, patience: 5 })
+  restaurant.run(60, Settings { ..quiet, patience: 5 })
   expect restaurant.score == Score { declared: 1, right_and_first: 1 }
 }
 
@@ -93,7 +90,7 @@ fn Restaurant.meddle(edit self, meddling: Meddling) {
 
 // The jobs are counted here, without looking at the gold.
 fn Restaurant.checked_step(edit self) {
-  @step(quiet_night)
+  @step(quiet)
   @check_passages()
   for party in @parties {
     is_all_done = party.banquet.jobs_done == party.banquet.menu.work
@@ -128,7 +125,7 @@ fn Restaurant.check_passages(self) {
 test "each passage is pulled down as its last walker leaves, when all of them close at once" {
   var restaurant = Restaurant(:palace, 1)
   for _ in 0..6 { expect restaurant.launch(:coronation, 4) }
-  restaurant.run(30, quiet_night)
+  restaurant.run(30, quiet)
   for id in restaurant.house.building.passages.keys() { restaurant.close_passage(id) }
   expect restaurant.house.building.passages.size > 10
 
@@ -158,12 +155,10 @@ test "a dessert that waits for a way fools the rival, and not the head waiter" {
   var restaurant = Restaurant(:bare, 1)
   restaurant.close_way_to(:pastry)
   expect restaurant.launch(:supper, 256, :grill)
-  while restaurant.parties[0].banquet.ledger.home < 128 {
-    restaurant.step(Settings { ..quiet_night, patience: 100_000 })
-  }
+  while restaurant.parties[0].banquet.ledger.home < 128 { restaurant.step(patient) }
 
   restaurant.order_dessert(:ruby)
-  restaurant.run(60, Settings { ..quiet_night, patience: 1200 })
+  restaurant.run(60, Settings { ..quiet, patience: 1200 })
   expect restaurant.parties[0].banquet.jobs_done == 16
   expect restaurant.parties[0].announcement?.verdict == :too_soon(1)
   expect sightings.all(restaurant).map(it => rooms.room_at(it.pose.at)) == [some(Room.hall)]
@@ -198,18 +193,18 @@ test "passages are reopened from the last closed to the first, each as it was" {
 fn six_suppers_on_their_way() -> Restaurant {
   var restaurant = Restaurant(:bare, 1)
   for _ in 0..6 { expect restaurant.launch(:supper, 256, :grill) }
-  restaurant.run(1, quiet_night)
+  restaurant.run(1, quiet)
   restaurant
 }
 
 test "gold that was stranded goes home by a passage that's reopened" {
   var restaurant = six_suppers_on_their_way()
   restaurant.close_way_to(:grill)
-  restaurant.run(120, quiet_night)
+  restaurant.run(120, quiet)
   expect restaurant.parties.all(it => it.banquet.jobs_done == 16 and it.banquet.ledger.home == 0)
 
   restaurant.reopen_passage()
-  restaurant.run(4, quiet_night)
+  restaurant.run(4, quiet)
   expect restaurant.parties.map(it => it.banquet.ledger.home) == List.filled(6, 256)
   expect restaurant.score.declared == 6
 }
@@ -217,14 +212,14 @@ test "gold that was stranded goes home by a passage that's reopened" {
 test "orders that are still in a reopened passage walk on as if it had never closed" {
   var restaurant = six_suppers_on_their_way(), undisturbed = six_suppers_on_their_way()
   restaurant.close_way_to(:grill)
-  restaurant.run(1, quiet_night)
+  restaurant.run(1, quiet)
   restaurant.reopen_passage()
-  undisturbed.run(1, quiet_night)
+  undisturbed.run(1, quiet)
   expect restaurant.house.building.exits(:grill).size == 1
   for _ in 0..30 {
     expect sightings.all(restaurant) == sightings.all(undisturbed)
-    restaurant.run(1, quiet_night)
-    undisturbed.run(1, quiet_night)
+    restaurant.run(1, quiet)
+    undisturbed.run(1, quiet)
   }
 }
 
@@ -234,7 +229,7 @@ test "whatever else goes on, the open passages are those that two plain lists wo
 ) {
   var restaurant = Restaurant(:palace, 1)
   expect restaurant.launch(:coronation, 16)
-  restaurant.run(20, quiet_night)
+  restaurant.run(20, quiet)
   var open = restaurant.house.building.passages.values(), closed = List<Passage>()
   for meddling in meddlings {
     match meddling {

@@ -118,14 +118,14 @@ fn compare_with_model(moves: [Move]) {
 
 test "a more patient rival gets the same banquet right, unless he has already spoken" {
   var timeline = Timeline.after(3300)
-  patient = Deed.adjust(Settings { patience: 360 })
+  more_patience = Deed.adjust(Settings { patience: 360 })
   timeline.go_to(2308)
-  timeline.act(patient)
+  timeline.act(more_patience)
   timeline.play_to(3300)
   expect timeline.world.restaurant.score == Score { declared: 1, too_soon: 1 }
 
   timeline.go_to(2307)
-  timeline.act(patient)
+  timeline.act(more_patience)
   expect timeline.now == 2307 and timeline.marks.is_empty()
   timeline.play_to(3300)
   expect timeline.marks == [

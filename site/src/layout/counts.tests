@@ -1,9 +1,10 @@
-import ../restaurant { Restaurant, Settings }
+import ../helpers/settings { quiet }
+import ../restaurant { Restaurant }
 
 fn coronation_after(seconds: Int, token: Int) -> Restaurant {
   var restaurant = Restaurant(:palace, 1)
   expect restaurant.launch(:coronation, token)
-  for _ in 0..seconds * 60 { restaurant.step(Settings { has_walk_ins: false }) }
+  for _ in 0..seconds * 60 { restaurant.step(quiet) }
   restaurant
 }
 

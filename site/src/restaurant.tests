@@ -1,5 +1,7 @@
 import ./draw/sightings
 import ./helpers/settings { patient, quiet }
+import ./helpers/whims { Whim }
+import ./world { Deed, World }
 
 fn Restaurant.run(edit self, seconds: Int, settings: Settings) {
   for _ in 0..seconds * ticks_per_second { @step(settings) }
@@ -61,31 +63,21 @@ test "guests who come by themselves take four tables at most, and get the chosen
   expect busiest == 4
 }
 
-type Meddling =
-  | launch(is_feast: Bool, token: u8, Room)
-  | dessert(u8)
-  | open(Room, Room)
-  | close(u8)
-  | reopen
-  | wait
+// Its launches get a token of 1 to 256 grains, which a whim may change.
+fn world_of(plan: Plan, token: u8) -> World {
+  World { restaurant: Restaurant(plan, 1), settings: Settings { token: Int(token) + 1 } }
+}
 
-fn Restaurant.meddle(edit self, meddling: Meddling) {
-  match meddling {
-    :launch(is_feast, token, room) => {
-      _ = @launch(if is_feast { :feast } else { :supper }, Int(token) + 1, room)
-    }
-    :dessert(pick) => if not @parties.is_empty() {
-      @order_dessert(@parties[Int(pick) % @parties.size].livery)
-    }
-    :open(from, to) => if from != to { @open_passage(Passage.between(from, to)) }
-    :close(pick) => @close_passage(Int(pick) % 40)
-    :reopen => {
-      before = sightings.all(self)
-      @reopen_passage()
-      expect sightings.all(self) == before
-    }
-    :wait => for _ in 0..3 * ticks_per_second { @checked_step() }
-  }
+// A change of the settings also lets some time pass.
+fn apply_checked(edit world: World, deed: Deed) {
+  before = sightings.all(world.restaurant)
+  world.apply(deed)
+  if deed is :reopen { expect sightings.all(world.restaurant) == before }
+  if deed is :adjust(_) { world.restaurant.run_checked(3) }
+}
+
+fn Restaurant.run_checked(edit self, seconds: Int) {
+  for _ in 0..seconds * ticks_per_second { @checked_step() }
 }
 
 // The jobs are counted here, without looking at the gold.
@@ -129,23 +121,25 @@ test "each passage is pulled down as its last walker leaves, when all of them cl
   for id in restaurant.house.building.passages.keys() { restaurant.close_passage(id) }
   expect restaurant.house.building.passages.size > 10
 
-  for _ in 0..3 { restaurant.meddle(:wait) }
+  restaurant.run_checked(9)
   expect restaurant.house.building.passages.is_empty() and restaurant.score.declared == 0
 }
 
 test "however passages come and go, each banquet is declared, and never early" (
-  meddlings: List<Meddling>,
+  whims: List<Whim>,
+  token: u8,
 ) {
-  var restaurant = Restaurant(:labyrinth, 1)
-  expect restaurant.launch(:supper, 4)
-  for meddling in meddlings {
-    restaurant.meddle(meddling)
-    restaurant.meddle(:wait)
+  var world = world_of(:labyrinth, token)
+  expect world.restaurant.launch(:supper, 4)
+  for whim in whims {
+    apply_checked(edit world, whim.deed(world))
+    world.restaurant.run_checked(3)
   }
 
+  edit restaurant = world.restaurant
   for room in rooms.workstations() { restaurant.open_passage(Passage.between(:hall, room)) }
   for _ in 0..200 {
-    if not restaurant.parties.is_empty() { restaurant.meddle(:wait) }
+    if not restaurant.parties.is_empty() { restaurant.run_checked(3) }
   }
 
   expect restaurant.parties.is_empty()
@@ -165,7 +159,7 @@ test "a dessert that waits for a way fools the rival, and not the head waiter" {
   expect restaurant.score == Score { too_soon: 1 }
 
   restaurant.reopen_passage()
-  for _ in 0..4 { restaurant.meddle(:wait) }
+  restaurant.run_checked(12)
   expect restaurant.score == Score { declared: 1, too_soon: 1 }
 }
 
@@ -225,26 +219,29 @@ test "orders that are still in a reopened passage walk on as if it had never clo
 
 // Here a passage is known only by its course, and is in one list or the other.
 test "whatever else goes on, the open passages are those that two plain lists would give" (
-  meddlings: List<Meddling>,
+  whims: List<Whim>,
+  token: u8,
 ) {
-  var restaurant = Restaurant(:palace, 1)
-  expect restaurant.launch(:coronation, 16)
-  restaurant.run(20, quiet)
-  var open = restaurant.house.building.passages.values(), closed = List<Passage>()
-  for meddling in meddlings {
-    match meddling {
-      :open(from, to) => if from != to { open.push(Passage.between(from, to)) }
-      :close(pick) => if restaurant.house.building.passages.get(Int(pick) % 40) is some(passage)
+  var world = world_of(:palace, token)
+  expect world.restaurant.launch(:coronation, 16)
+  world.restaurant.run(20, quiet)
+  var open = world.restaurant.house.building.passages.values(), closed = List<Passage>()
+  for whim in whims {
+    deed = whim.deed(world)
+    match deed {
+      :draw(passage) => open.push(passage)
+      :close(id) => if world.restaurant.house.building.passages.get(id) is some(passage)
           and passage.is_open {
         closed.push(open.remove(open.find(passage) else panic("it's open")))
       }
       :reopen => if closed.pop() is some(passage) { open.push(passage) }
-      :launch(..) | :dessert(_) | :wait => {}
+      :launch(..) | :dessert(_) | :adjust(_) => {}
     }
 
-    restaurant.meddle(meddling)
-    found = restaurant.house.building.passages.values().filter(it => it.is_open)
-    expect found.size == open.size and restaurant.house.building.closings.size == closed.size
+    apply_checked(edit world, deed)
+    building = world.restaurant.house.building
+    found = building.passages.values().filter(it => it.is_open)
+    expect found.size == open.size and building.closings.size == closed.size
     expect open.all(passage => found.count(it => it == passage) == open.count(it => it == passage))
   }
 }

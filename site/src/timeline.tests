@@ -1,8 +1,8 @@
+import ./helpers/whims { Whim, is_same_world }
 import ./party { Livery, Party }
 import ./remark { Kind }
 import ./restaurant { Settings }
 import ./score { Score }
-import ./world { Whim, is_same_world }
 
 fn Timeline.play_to(edit self, tick: Tick) {
   while @world.tick() < tick { @play() }
@@ -58,11 +58,12 @@ fn make_move(move: Move, edit timeline: Timeline, edit model: Model) {
       expect timeline.world.dust == model.moments[model.in_view].dust
     }
     :act(whim) => {
-      timeline.act(whim.deed())
-      model.act(whim.deed())
+      deed = whim.deed(model.moments[model.in_view])
+      timeline.act(deed)
+      model.act(deed)
     }
     :fidget => for k in 0..most_deeds_between_snapshots + 2 {
-      make_move(:act(:adjust(false, u8(k), true)), edit timeline, edit model)
+      make_move(:act(:adjust(none, u8(k), true)), edit timeline, edit model)
     }
     :step_back => go_to(max(model.in_view - 1, model.start), edit timeline, edit model)
     :to_start => go_to(model.start, edit timeline, edit model)
@@ -83,12 +84,12 @@ test "whatever is done, and when, it shows what a copy of every moment would" (m
   compare_with_model(moves)
 }
 
-// The supper's gold begins to come home at about tick 1300.
+// The supper is the first party, and its gold begins to come home at about tick 1300.
 test "it does so too with desserts among the moves, once there's gold for them" (
   moves: List<(Bool, Move)>,
 ) {
   set_time_limit(8m)
-  dessert = Move.act(:dessert(:ruby))
+  dessert = Move.act(:dessert(0))
   var mixed = List.filled(4, Move.play(255)) + [dessert]
   for (is_hungry, move) in moves {
     mixed += if is_hungry { [move, dessert] } else { [move] }

@@ -1,7 +1,7 @@
 // Ways to open the page, and to bring it to a moment of the evening.
 import test_tabs { BrowserTab, becomes_true, css, open_blank_tab, wait }
 import ../rooms { Room }
-import ./pointing { click_at, way_to }
+import ./pointing { click_at, draw_passage, way_to }
 import ./reading { clock }
 
 // Drawing is slow without a real GPU, so frames are few, and are drawn only during `redraw`.
@@ -45,6 +45,27 @@ pub fn open_paused_at(tick: Int, has_touch_screen: Bool = false) -> BrowserTab {
   tab = open_restaurant(has_touch_screen: has_touch_screen)
   tab.resize(360, 640)
   if tick < clock(tab) { slide_to(tab, tick) } else { play_to(tab, tick) }
+  tab
+}
+
+// A bare restaurant in which a passage is drawn at tick 120. It's paused at 60, and Now is 180.
+pub fn open_before_a_drawing() -> BrowserTab {
+  tab = open_bare_restaurant()
+  play_to(tab, 120)
+  draw_passage(tab, :pastry, :wine_cellar)
+  play_to(tab, 180)
+  slide_to(tab, 60)
+  tab
+}
+
+// With no GPU the clock stands still, even while it isn't paused.
+pub fn open_in_the_past(width: Int, height: Int) -> BrowserTab {
+  tab = open_blank_tab()
+  tab.add_touch_screen()
+  tab.resize(width, height)
+  tab.visit("/")
+  slide_to(tab, 1500)
+  tab.click("Play")
   tab
 }
 

@@ -21,6 +21,11 @@ pub fn ends(tab: BrowserTab) -> List<Int> {
   ["min", "max"].map(end => tab.attribute("Timeline", end)?.to_int() else panic("it's a slider"))
 }
 
+// The three controls that belong to a moment.
+pub fn controls(tab: BrowserTab) -> (Text, Text, Bool) {
+  (tab.value(patience), tab.value("Token"), tab.is_checked("Walk-ins"))
+}
+
 pub fn scores(tab: BrowserTab) -> List<Text> {
   tab.texts(css(".scores dd")).filter(it => it != "never too soon")
 }
@@ -36,3 +41,26 @@ pub fn read_counts(tab: BrowserTab) -> List<(Int, Int)> {
 }
 
 fn number_in(words: Str) -> Int { words.replace(",", "").to_int() else panic("it's a number") }
+
+// All that a slip of the hand could change.
+pub data State {
+  tick: Int,
+  ends: List<Int>,
+  is_paused: Bool,
+  panel: List<Text>,
+  choices: List<Text>,
+  dialogs: Int,
+}
+
+pub fn state(tab: BrowserTab) -> State {
+  fields = ["Timeline", "Menu", "Token", "Floor plan", patience]
+  State {
+    tick: clock(tab),
+    ends: ends(tab),
+    is_paused: tab.is_visible("Play"),
+    panel: tab.texts(css(".panel")),
+    choices: fields.map(it => tab.value(it))
+      + tab.texts(css("[aria-pressed=true], label:has(:checked)")),
+    dialogs: tab.count(css("dialog[open]")),
+  }
+}

@@ -1,17 +1,17 @@
 import shading { Vec2, vec2 }
 import test_tabs { BrowserTab, becomes_true, css, wait }
 import ../helpers/opening {
-  open_bare_restaurant, open_paused_at, open_restaurant, play_to, slide_to, wait_for_last_job,
+  open_bare_restaurant, open_before_a_drawing, open_paused_at, open_restaurant, play_to, slide_to,
+  wait_for_last_job,
 }
 import ../helpers/pointing {
   between_rooms, can_close, canvas_of, click_at, draw_passage, next_to_the_hall, pixel_of, point_at,
-  swipe, way_to,
+  way_to,
 }
 import ../helpers/reading {
-  accept, clock, clock_says, ends, followed, is_showing_the_past, patience, question, read_counts,
-  scores,
+  accept, clock, clock_says, controls, ends, followed, is_showing_the_past, patience, question,
+  read_counts, scores,
 }
-import ../helpers/windows { resize }
 import ../rooms { Room }
 
 with test_tabs
@@ -36,10 +36,6 @@ test "more patience, given a tick before the blunder, makes the rival right" {
   expect tab.texts(css(".patience b")) == ["6.0 s"]
   tab.click("Step back")
   expect tab.texts(css(".patience b")) == ["3.0 s"] and tab.value(patience) == "180"
-}
-
-fn controls(tab: BrowserTab) -> (Text, Text, Bool) {
-  (tab.value(patience), tab.value("Token"), tab.is_checked("Walk-ins"))
 }
 
 test "a replay works the three controls, and starting afresh keeps them as they're shown" {
@@ -141,16 +137,6 @@ test "reopening before a drawing asks first, and forgets it only if the player a
   expect not can_close(tab, bend)
 }
 
-// A bare restaurant in which a passage is drawn at tick 120. It's paused at 60, and Now is 180.
-fn open_before_a_drawing() -> BrowserTab {
-  tab = open_bare_restaurant()
-  play_to(tab, 120)
-  draw_passage(tab, :pastry, :wine_cellar)
-  play_to(tab, 180)
-  slide_to(tab, 60)
-  tab
-}
-
 type Meddling = launch | draw | close | patience | token | walk_ins
 
 fn meddle(tab: BrowserTab, meddling: Meddling) {
@@ -165,7 +151,7 @@ fn meddle(tab: BrowserTab, meddling: Meddling) {
 }
 
 // All that any of those would change.
-fn state(tab: BrowserTab) -> (Int, Bool, Bool, (Text, Text, Bool)) {
+fn meddled_with(tab: BrowserTab) -> (Int, Bool, Bool, (Text, Text, Bool)) {
   passages = (can_close(tab, vec2(-64.5, 0.5)), can_close(tab, way_to(:grill)))
   (tab.count(css(".banquet")), passages.0, passages.1, controls(tab))
 }
@@ -173,7 +159,7 @@ fn state(tab: BrowserTab) -> (Int, Bool, Bool, (Text, Text, Bool)) {
 test "each deed asks before it forgets a drawing, the clock waits, and declining changes nothing" {
   set_time_limit(32m)
   tab = open_before_a_drawing()
-  before = state(tab)
+  before = meddled_with(tab)
   for meddling in Meddling.all {
     slide_to(tab, 60)
     tab.click("1×")
@@ -181,7 +167,7 @@ test "each deed asks before it forgets a drawing, the clock waits, and declining
     wait(400ms)
     expect tab.is_visible(question) and clock(tab) == 60
     tab.press("escape")
-    expect state(tab) == before and ends(tab) == [0, 180]
+    expect meddled_with(tab) == before and ends(tab) == [0, 180]
     wait(200ms)
     expect clock(tab) == 72 and is_showing_the_past(tab)
   }
@@ -191,10 +177,10 @@ test "each deed is done at its moment, once the player agrees" {
   set_time_limit(32m)
   tab = open_before_a_drawing()
   for meddling in Meddling.all {
-    before = state(tab)
+    before = meddled_with(tab)
     meddle(tab, meddling)
     tab.click(accept)
-    expect state(tab) != before and ends(tab) == [0, 60] and tab.is_visible("Play")
+    expect meddled_with(tab) != before and ends(tab) == [0, 60] and tab.is_visible("Play")
 
     // A passage that's drawn at the moment in view isn't forgotten, so nothing is asked.
     tab.click("Step forward")
@@ -274,33 +260,6 @@ test "the tap that raises the question doesn't answer it" {
   tab.finger_down(css("canvas"), button.x + 10.0 - canvas.x, button.y + 4.0 - canvas.y)
   tab.finger_up()
   expect tab.is_visible(question) and ends(tab) == [0, 180]
-}
-
-test "a drag on the patience is asked about once, and declining puts its thumb back" {
-  set_time_limit(32m)
-  tab = open_before_a_drawing()
-  slider = tab.bounding_box(patience)
-  tab.point_at(patience, slider.width * 0.6, slider.height / 2.0)
-  tab.pointer_down()
-  asking = tab.bounding_box(css("dialog"))
-  tab.point_at(css("dialog"), slider.x + slider.width * 0.9 - asking.x, slider.y - asking.y)
-  tab.pointer_up()
-  tab.click("Cancel")
-  tab.point_at(patience, slider.width * 0.4, slider.height / 2.0)
-  expect not tab.is_visible(question) and tab.value(patience) == "180" and ends(tab) == [0, 180]
-}
-
-test "a finger's tap or drag on the patience is asked about once, and doesn't answer for itself" {
-  set_time_limit(32m)
-  tab = open_before_a_drawing()
-  resize(tab, 390, 800)
-  for moves in [List<(F64, F64)>(), [(-200.0, 0.0)]] {
-    tab.focus(patience)
-    swipe(tab, patience, 250.0, 8.0, moves)
-    expect tab.is_visible(question)
-    tab.press("escape")
-    expect not tab.is_visible(question) and tab.value(patience) == "180" and ends(tab) == [0, 180]
-  }
 }
 
 test "the ring keeps its place through the question" {

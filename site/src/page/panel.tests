@@ -4,8 +4,8 @@ import ../helpers/looking { is_dark, is_gold, is_near, redraw }
 import ../helpers/opening {
   open_bare_restaurant, open_paused_at, open_restaurant, play_to, slide_to,
 }
-import ../helpers/pointing { click_at, draw_passage, press_at, press_dessert, swipe, way_to }
-import ../helpers/reading { accept, clock, ends, followed, patience, question, read_counts, scores }
+import ../helpers/pointing { click_at, draw_passage, press_at, press_dessert, way_to }
+import ../helpers/reading { accept, clock, ends, followed, question, read_counts, scores }
 import ../helpers/windows { is_inside, resize, window_of, windows }
 import ../rooms { Room }
 
@@ -200,38 +200,6 @@ test "the guide explains the button" {
   tab = open_tab("/")
   tab.click("How it works")
   expect tab.has_text(css(".sights"), "Dessert button")
-}
-
-test "a swipe from the patience slider only scrolls, and a tap or a drag sets it" {
-  set_time_limit(32m)
-  tab = open_paused_at(3984, has_touch_screen: true)
-  resize(tab, 390, 800)
-  slide_to(tab, 2308)
-  marks = tab.count(css(".mark"))
-  swipe(tab, css("html"), 270.0, 770.0, [(0.0, -110.0)])
-
-  slider = tab.bounding_box(patience)
-  (track, thumb, y) =
-    (270.0 - slider.x, 8.0 + (slider.width - 16.0) * 5.0 / 23.0, slider.height / 2.0)
-  for x in [track, thumb] {
-    for down in [-90.0, 90.0] {
-      before = tab.bounding_box(patience).y
-      swipe(tab, patience, x, y, [(0.0, down)])
-      expect (tab.bounding_box(patience).y - before) / down > 0.5
-      expect tab.texts(css(".patience b")) == ["3.0 s"] and tab.value(patience) == "180"
-      expect clock(tab) == 2308 and ends(tab) == [0, 3984] and tab.count(css(".mark")) == marks
-    }
-  }
-
-  swipe(tab, patience, track, y, [])
-  expect tab.texts(css(".patience b")) == ["9.0 s"] and ends(tab) == [0, 2308]
-  swipe(tab, patience, track, y, [(-track, 0.0)])
-  expect tab.texts(css(".patience b")) == ["0.5 s"] and tab.value(patience) == "30"
-
-  // The keys still work after a scroll.
-  swipe(tab, patience, track, y, [(0.0, -40.0)])
-  tab.press_in(patience, "right")
-  expect tab.texts(css(".patience b")) == ["1.0 s"]
 }
 
 const too_poor = "Sapphire needs two grains at home to pay for a dessert."

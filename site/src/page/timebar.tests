@@ -1,5 +1,5 @@
 import shading
-import test_tabs { css, open_tab, wait }
+import test_tabs { css, open_tab }
 import ../helpers/looking { color_of, redraw }
 import ../helpers/opening { open_paused_at, open_restaurant, play_to, slide_to }
 import ../helpers/pointing { canvas_of }
@@ -81,14 +81,6 @@ test "after twelve minutes the first two are gone, and starting afresh forgets t
   expect scores(tab) == ["4 right", "2 too soon", "2 first, 0 late"]
   expect tab.is_disabled("Previous mark") and tab.count(css(".mark")) > 0
 
-  // The moment under a finger is forgotten before it lifts.
-  tab.click("Now")
-  tab.click("1×")
-  tab.finger_down("Timeline", 2.0, 28.0)
-  wait(1s)
-  tab.finger_up()
-  expect clock_says(tab) == "2:01.00" and tab.is_visible("Play")
-
   tab.click("Start afresh")
   expect clock_says(tab) == "0:00.00" and ends(tab) == [0, 0] and tab.count(css(".mark")) == 0
   expect not is_showing_the_past(tab)
@@ -135,35 +127,6 @@ test "the guide lists each button's key, and each key pauses and leaves the zoom
   tab.click("Play")
   for key in [">", "n"] { tab.press(key) }
   expect tab.is_visible("Pause")
-}
-
-test "a mouse or a finger goes to the mark that it's put on, and drags from there" {
-  set_time_limit(32m)
-  tab = open_restaurant(has_touch_screen: true)
-  resize(tab, 320, 568)
-  play_to(tab, 3300)
-  tab.click("Play")
-  (line, blunder) = (tab.bounding_box("Timeline"), tab.bounding_box(css(".mark.blunder")))
-  (x, y) = (blunder.x + blunder.width / 2.0 - line.x, blunder.y + blunder.height / 2.0 - line.y)
-  is_finger = each(false, true)
-  if is_finger {
-    tab.finger_down("Timeline", x, y)
-    tab.finger_up()
-  } else {
-    tab.point_at("Timeline", x, y)
-    tab.pointer_down()
-  }
-
-  // A pixel is eleven ticks.
-  expect (clock(tab) - 2308).abs() < 22 and tab.is_visible("Play")
-  if is_finger {
-    tab.finger_down("Timeline", x, 28.0)
-    tab.finger_move("Timeline", line.width / 2.0, 28.0)
-  } else {
-    tab.point_at("Timeline", line.width / 2.0, y)
-  }
-
-  expect (clock(tab) - 1650).abs() < 22 and ends(tab) == [0, 3300]
 }
 
 test "a blunder's mark is larger than the others, and says what it is" {

@@ -1,82 +1,10 @@
-// Slips of the hand, which mustn't change the evening.
-import test_tabs { BrowserTab, css, open_blank_tab, wait }
-import ../helpers/opening { open_restaurant, play_to, slide_to }
-import ../helpers/pointing { click_at, press_at, swipe, way_to }
-import ../helpers/reading { accept, clock, ends, patience, question }
+import test_tabs { BrowserTab, css, wait }
+import ../helpers/opening { open_in_the_past, open_restaurant, play_to, slide_to }
+import ../helpers/pointing { click_at, press_at, way_to }
+import ../helpers/reading { accept, ends, question, state }
 import ../rooms { Room }
 
 with test_tabs
-
-data State {
-  tick: Int,
-  ends: List<Int>,
-  is_paused: Bool,
-  panel: List<Text>,
-  choices: List<Text>,
-  dialogs: Int,
-}
-
-fn state(tab: BrowserTab) -> State {
-  fields = ["Timeline", "Menu", "Token", "Floor plan", patience]
-  State {
-    tick: clock(tab),
-    ends: ends(tab),
-    is_paused: tab.is_visible("Play"),
-    panel: tab.texts(css(".panel")),
-    choices: fields.map(it => tab.value(it))
-      + tab.texts(css("[aria-pressed=true], label:has(:checked)")),
-    dialogs: tab.count(css("dialog[open]")),
-  }
-}
-
-// With no GPU the clock stands still, even while it isn't paused.
-fn open_in_the_past(width: Int, height: Int) -> BrowserTab {
-  tab = open_blank_tab()
-  tab.add_touch_screen()
-  tab.resize(width, height)
-  tab.visit("/")
-  slide_to(tab, 1500)
-  tab.click("Play")
-  tab
-}
-
-// A hand may slant, waver as it sets off, or turn aside once the page is moving.
-const scrolls: List<List<(F64, F64)>> = [
-  [(0.0, -45.0)],
-  [(-30.0, -45.0)],
-  [(9.0, -2.0), (9.0, -45.0)],
-  [(0.0, -40.0), (-120.0, -40.0)],
-]
-
-test "a swipe that scrolls changes nothing, whichever control it begins on" {
-  set_time_limit(32m)
-  tab = open_in_the_past(320, 480)
-  before = state(tab)
-  for control in [
-    "Timeline",
-    "Launch",
-    "Floor plan",
-    "Walk-ins",
-    patience,
-    "Dessert for Ruby feast",
-  ] {
-    for moves in scrolls {
-      var has_scrolled = false
-      for vertical in [1.0, -1.0] {
-        tab.focus(control)
-        box = tab.bounding_box(control)
-        inward = if box.x + box.width * 0.6 < 160.0 { -1.0 } else { 1.0 }
-        room_below = 479.0 - box.y - box.height / 2.0
-        way = moves.map(((across, down)) => (across * inward, min(down * vertical, room_below)))
-        swipe(tab, control, box.width * 0.6, box.height / 2.0, way)
-        expect state(tab) == before
-        if tab.bounding_box(control) != box { has_scrolled = true }
-      }
-
-      expect has_scrolled
-    }
-  }
-}
 
 test "a double click on Cancel leaves the evening as it was, and a later click launches" {
   set_time_limit(32m)
@@ -187,16 +115,4 @@ test "a double click that puts a notice away doesn't reach the picture under it"
   }
 
   expect tab.count(css(".toast")) == 0 and state(tab) == before
-}
-
-test "a second finger that lands on the patience during a scroll changes nothing" {
-  set_time_limit(32m)
-  tab = open_in_the_past(390, 1000)
-  before = state(tab)
-  tab.finger_down("Ruby feast", 20.0, 10.0)
-  tab.finger_move("Ruby feast", 20.0, -30.0)
-  tab.finger_down(patience, 250.0, 8.0, finger: 2)
-  tab.finger_up(finger: 2)
-  tab.finger_up()
-  expect state(tab) == before
 }

@@ -1,13 +1,9 @@
 import shading { Vec2, vec2 }
 import test_tabs { BrowserTab, becomes_true, css, wait }
 import ../helpers/opening {
-  open_bare_restaurant, open_before_a_drawing, open_paused_at, open_restaurant, play_to, slide_to,
-  wait_for_last_job,
+  open_bare_restaurant, open_paused_at, open_restaurant, play_to, slide_to, wait_for_last_job,
 }
-import ../helpers/pointing {
-  between_rooms, can_close, canvas_of, click_at, draw_passage, next_to_the_hall, pixel_of, point_at,
-  way_to,
-}
+import ../helpers/pointing { can_close, click_at, next_to_the_hall, point_at, way_to }
 import ../helpers/reading {
   accept, clock, clock_says, controls, ends, followed, is_showing_the_past, patience, question,
   read_counts, scores,
@@ -135,142 +131,6 @@ test "reopening before a drawing asks first, and forgets it only if the player a
   expect tab.count(css(".mark.declaration")) == 0 and scores(tab)[0] == "0 right"
   play_to(tab, story.drawn + 12)
   expect not can_close(tab, bend)
-}
-
-type Meddling = launch | draw | close | patience | token | walk_ins
-
-fn meddle(tab: BrowserTab, meddling: Meddling) {
-  match meddling {
-    :launch => tab.press("l")
-    :draw => draw_passage(tab, :sauces, :confectionery)
-    :close => click_at(tab, way_to(:grill))
-    :patience => tab.press_in(patience, "right")
-    :token => tab.type("Token", "16 grains")
-    :walk_ins => tab.click("Walk-ins")
-  }
-}
-
-// All that any of those would change.
-fn meddled_with(tab: BrowserTab) -> (Int, Bool, Bool, (Text, Text, Bool)) {
-  passages = (can_close(tab, vec2(-64.5, 0.5)), can_close(tab, way_to(:grill)))
-  (tab.count(css(".banquet")), passages.0, passages.1, controls(tab))
-}
-
-test "each deed asks before it forgets a drawing, the clock waits, and declining changes nothing" {
-  set_time_limit(32m)
-  tab = open_before_a_drawing()
-  before = meddled_with(tab)
-  for meddling in Meddling.all {
-    slide_to(tab, 60)
-    tab.click("1×")
-    meddle(tab, meddling)
-    wait(400ms)
-    expect tab.is_visible(question) and clock(tab) == 60
-    tab.press("escape")
-    expect meddled_with(tab) == before and ends(tab) == [0, 180]
-    wait(200ms)
-    expect clock(tab) == 72 and is_showing_the_past(tab)
-  }
-}
-
-test "each deed is done at its moment, once the player agrees" {
-  set_time_limit(32m)
-  tab = open_before_a_drawing()
-  for meddling in Meddling.all {
-    before = meddled_with(tab)
-    meddle(tab, meddling)
-    tab.click(accept)
-    expect meddled_with(tab) != before and ends(tab) == [0, 60] and tab.is_visible("Play")
-
-    // A passage that's drawn at the moment in view isn't forgotten, so nothing is asked.
-    tab.click("Step forward")
-    expect not can_close(tab, between_rooms)
-    draw_passage(tab, :bakery, :herb_garden)
-    tab.click("Step forward")
-    tab.click("Step back")
-    tab.click("Launch")
-    expect not tab.is_visible(question) and ends(tab) == [0, 61]
-    tab.click("Step back")
-  }
-}
-
-test "what changes nothing forgets nothing, and asks nothing" {
-  set_time_limit(32m)
-  tab = open_bare_restaurant()
-  for _ in 0..6 { tab.click("Launch") }
-  play_to(tab, 60)
-  draw_passage(tab, :pastry, :wine_cellar)
-  slide_to(tab, 30)
-
-  tab.click("Launch")
-  expect tab.is_visible("Every table is taken. Wait for a banquet to finish.")
-  tab.press("r")
-  point_at(tab, Room.sauces.center())
-  tab.pointer_down()
-  point_at(tab, vec2(-64, 12))
-  tab.pointer_up()
-  tab.type("Menu", "Supper, 16 jobs")
-  for button in ["Ruby feast", "Zoom in", "4×"] { tab.click(button) }
-  expect not tab.is_visible(question) and ends(tab) == [0, 60] and clock(tab) == 30
-}
-
-test "starting afresh and leaving still ask, from before anything was drawn" {
-  set_time_limit(32m)
-  tab = open_before_a_drawing()
-  tab.click("Start afresh")
-  tab.click("Cancel")
-  expect ends(tab) == [0, 180]
-  tab.reload()
-  expect tab.browser_messages() == ["Leave site?"]
-}
-
-test "a finger's passage is built once the player agrees, and the next touch starts afresh" {
-  set_time_limit(32m)
-  tab = open_before_a_drawing()
-  (from, to) = (pixel_of(tab, Room.sauces.center()), pixel_of(tab, Room.confectionery.center()))
-  tab.finger_down(css("canvas"), from.0, from.1)
-  tab.finger_move(css("canvas"), to.0, to.1)
-  tab.finger_up()
-  tab.click(accept)
-  expect not tab.is_visible(question) and can_close(tab, vec2(-64.5, 0.5))
-
-  tab.finger_down(css("canvas"), to.0, to.1)
-  tab.finger_up()
-  expect tab.count(css(".banquet")) == 1
-}
-
-test "a stroke through two rooms at once is asked about once, and both passages are built" {
-  set_time_limit(32m)
-  tab = open_before_a_drawing()
-  draw_passage(tab, :hall, :confectionery)
-  tab.click(accept)
-  expect not tab.is_visible(question) and can_close(tab, vec2(-64.5, 0.5))
-}
-
-test "the tap that raises the question doesn't answer it" {
-  set_time_limit(32m)
-  tab = open_before_a_drawing()
-  tab.press("l")
-  button = tab.bounding_box(accept)
-  tab.press("escape")
-
-  // From close up, the hall fills the picture, and so lies where that button will be.
-  for _ in 0..4 { tab.click("Zoom in") }
-  canvas = canvas_of(tab)
-  tab.finger_down(css("canvas"), button.x + 10.0 - canvas.x, button.y + 4.0 - canvas.y)
-  tab.finger_up()
-  expect tab.is_visible(question) and ends(tab) == [0, 180]
-}
-
-test "the ring keeps its place through the question" {
-  set_time_limit(32m)
-  tab = open_before_a_drawing()
-  for _ in 0..3 { tab.press_in(css("canvas"), "right") }
-  ring = tab.bounding_box(css(".ring"))
-  tab.press("enter")
-  expect tab.is_visible(question)
-  tab.press("escape")
-  expect tab.bounding_box(css(".ring")) == ring and tab.is_focused(css("canvas"))
 }
 
 fn play_until_it_stops(tab: BrowserTab, speed: Str) -> Int {

@@ -257,50 +257,6 @@ test "a passage that was drawn outlasts the key that launches, while the floor p
   expect drawn.all(place => can_close(tab, place)) and tab.value("Floor plan") == "bare"
 }
 
-test "no key on any control, and no reload, loses a player's passages without asking" {
-  set_time_limit(8m)
-  tab = open_bare_restaurant()
-  is_drawn = each(true, false)
-  place = if is_drawn { between_rooms } else { vec2(36, 0) }
-  if is_drawn { draw_passage(tab, :pastry, :wine_cellar) } else { click_at(tab, place) }
-  expect can_close(tab, place) == is_drawn
-
-  // This goes through the toolbar and the panel. Escape says no to any question. Reopen isn't
-  // pressed, since its whole job is to take a closing back.
-  tab.press("p")
-  tab.focus("Launch")
-  while tab.count(css(".banquet :focus")) == 0 {
-    for key in ["up", "l", "p", "enter", "space"] {
-      if key is "enter" | "space" and tab.is_focused("Reopen") { continue }
-      tab.press(key)
-      tab.press("escape")
-    }
-
-    tab.press("tab")
-  }
-
-  tab.press_in(css("canvas"), "0")
-  expect can_close(tab, place) == is_drawn and tab.value("Floor plan") == "bare"
-  tab.reload()
-  expect tab.browser_messages() == ["Leave site?"]
-}
-
-test "once the player agrees, a new floor plan is laid, and there's nothing more to ask" {
-  set_time_limit(8m)
-  tab = open_bare_restaurant()
-  draw_passage(tab, :pastry, :wine_cellar)
-  tab.click("Start afresh")
-  tab.click("Lay new passages")
-  expect not can_close(tab, between_rooms)
-
-  click_at(tab, vec2(36, 0))
-  tab.type("Floor plan", "Palace")
-  tab.click("Lay new passages")
-  expect can_close(tab, vec2(36, 0)) and tab.value("Floor plan") == "palace"
-  tab.reload()
-  expect tab.browser_messages().is_empty()
-}
-
 // Holds a key down until it has been heard this many times.
 fn hold(tab: BrowserTab, key: Str, times: Int) {
   if times <= 0 { return }

@@ -30,6 +30,13 @@ pub fn scores(tab: BrowserTab) -> List<Text> {
   tab.texts(css(".scores dd")).filter(it => it != "never too soon")
 }
 
+// What a banquet's card says of its gold at home, and of its jobs.
+pub fn card(tab: BrowserTab, livery: Str) -> List<Text> {
+  tab.texts(css(".{livery} :is(.count, .progress)"))
+}
+
+pub fn hearsay(tab: BrowserTab, livery: Str) -> Text { tab.texts(css(".{livery} .hearsay"))[0] }
+
 pub fn followed(tab: BrowserTab) -> List<Text> { tab.texts(css(".banquet [aria-pressed=true]")) }
 
 // The grains and the errands of each count, which reads as "8" or as "12 in 3".

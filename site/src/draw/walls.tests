@@ -1,7 +1,7 @@
 import shading { vec2 }
-import test_tabs { BoundingBox, BrowserTab, becomes_true, css, open_tab }
+import test_tabs { BoundingBox, BrowserTab, becomes_true, css, open_tab, wait }
 import ../camera { Camera, closest_zoom }
-import ../helpers/looking { is_gold, is_near, redraw, twin_of }
+import ../helpers/looking { color_of, is_gold, is_near, is_purple, is_red, redraw, twin_of }
 import ../helpers/opening { open_bare_restaurant, open_restaurant }
 import ../helpers/pointing {
   canvas_of, click_at, draw_passage, in_window, next_to_the_hall, point_at, whole_view,
@@ -186,4 +186,23 @@ test "the guide says that crossings don't join" {
   tab = open_tab("/")
   tab.click("How it works")
   expect tab.has_text(css(".sights"), "Crossings don't join")
+}
+
+test "a closed passage turns red, and stands until its last runner has left" {
+  set_time_limit(8m)
+  tab = open_restaurant()
+  tab.click("Walk-ins")
+  tab.type("Floor plan", "Bare")
+  click_at(tab, Room.pastry.center())
+  wait(200ms)
+  click_at(tab, vec2(36, 0))
+  point_at(tab, vec2(36, 12))
+  redraw(tab)
+  expect is_red(color_of(tab, vec2(36, 0)))
+
+  wait(10s)
+  redraw(tab)
+  expect not is_red(color_of(tab, vec2(36, 0))) and not is_purple(color_of(tab, vec2(36, 0)))
+  wait(20s)
+  expect tab.has_text(css(".ruby .progress"), "with no way through")
 }

@@ -3,6 +3,8 @@ import shading { Vec2, vec2 }
 import test_tabs { BrowserTab, TestColor, css, wait }
 import ../party { Livery }
 import ../restaurant { Restaurant, Settings }
+import ../rooms
+import ../trip { Trip }
 import ../world
 import ./pointing { pixel_of }
 import ./reading { clock }
@@ -52,6 +54,12 @@ pub fn watch_until(tab: BrowserTab, is_ready: fn(Restaurant) -> Bool) -> Restaur
   redraw(tab)
   expect twin_of(tab).house.now == twin.house.now
   twin
+}
+
+// Where a trip is, if it's out in a passage.
+pub fn on_the_way(trip: Trip?, restaurant: Restaurant) -> Vec2? {
+  at = (try trip).position(restaurant.house.building)
+  if rooms.room_at(at) is none { at } else { none }
 }
 
 pub fn is_gold(color: TestColor) -> Bool {

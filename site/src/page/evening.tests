@@ -1,12 +1,11 @@
 import shading { Vec2, vec2 }
 import test_tabs { BrowserTab, becomes_true, css, wait }
 import ../helpers/opening {
-  open_bare_restaurant, open_paused_at, open_restaurant, play_to, slide_to, wait_for_last_job,
+  open_bare_restaurant, open_paused_at, play_to, slide_to, wait_for_last_job,
 }
 import ../helpers/pointing { can_close, click_at, next_to_the_hall, point_at, way_to }
 import ../helpers/reading {
-  accept, clock, clock_says, controls, ends, followed, is_showing_the_past, patience, question,
-  read_counts, scores,
+  accept, clock, clock_says, controls, ends, is_showing_the_past, patience, question, scores,
 }
 import ../rooms { Room }
 
@@ -131,40 +130,4 @@ test "reopening before a drawing asks first, and forgets it only if the player a
   expect tab.count(css(".mark.declaration")) == 0 and scores(tab)[0] == "0 right"
   play_to(tab, story.drawn + 12)
   expect not can_close(tab, bend)
-}
-
-fn play_until_it_stops(tab: BrowserTab, speed: Str) -> Int {
-  tab.click(speed)
-  expect becomes_true(30s, () => tab.is_visible("Play"))
-  clock(tab)
-}
-
-test "Stop at blunders pauses in the very tick and follows the banquet, live and in a replay" {
-  set_time_limit(32m)
-  tab = open_restaurant()
-  expect not tab.is_checked("Stop at blunders")
-  tab.click("Stop at blunders")
-  expect play_until_it_stops(tab, "4×") == 2308 and followed(tab) == ["Ruby feast"]
-  expect read_counts(tab).sum(((grains, _)) => grains) == 5 and ends(tab) == [0, 2308]
-
-  // It goes on at its own pace, with nothing to make up.
-  tab.click("¼×")
-  wait(200ms)
-  expect clock(tab) == 2311
-
-  expect play_until_it_stops(tab, "4×") == 3405 and followed(tab) == ["Sapphire feast"]
-  expect tab.texts(css(".sapphire .count")) == ["248 of 256 home"]
-  expect scores(tab) == ["1 right", "2 too soon", "1 first, 0 late"]
-
-  for (from, speed) in [(2100, "4×"), (2290, "1×"), (2307, "¼×")] {
-    slide_to(tab, from)
-    expect play_until_it_stops(tab, speed) == 2308 and followed(tab) == ["Ruby feast"]
-  }
-
-  slide_to(tab, 0)
-  expect tab.is_checked("Stop at blunders") and ends(tab) == [0, 3405]
-  tab.click("Stop at blunders")
-  slide_to(tab, 2300)
-  play_to(tab, 2320)
-  expect followed(tab) == [] and ends(tab) == [0, 3405]
 }

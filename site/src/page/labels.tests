@@ -2,10 +2,10 @@ import test_tabs { BoundingBox, BrowserTab, becomes_true, css, wait }
 import ../draw/sightings
 import ../helpers/looking { twin_of }
 import ../helpers/opening {
-  open_bare_restaurant, open_paused_at, shut_six_suppers_in, wait_for_last_job,
+  open_bare_restaurant, open_paused_at, open_restaurant, shut_six_suppers_in, wait_for_last_job,
 }
 import ../helpers/pointing {
-  box_of, canvas_of, click_at, draw_passage, in_window, next_to_the_hall, way_to,
+  box_of, canvas_of, click_at, draw_passage, in_window, next_to_the_hall, pixel_of, way_to,
 }
 import ../helpers/reading { patience, read_counts }
 import ../helpers/windows { is_inside, resize, windows }
@@ -232,4 +232,31 @@ test "counts step out from under the rival's words" {
   (bubble, canvas) = (tab.bounding_box(css(".speech.rival")), canvas_of(tab))
   expect emerald_places(twin_of(tab)).any(it => distance_to(bubble, in_window(it, canvas)) < 0.0)
   expect not tab.bounding_boxes(css(".share")).any(box => box.overlaps(bubble))
+}
+
+test "a room's name is just below it" {
+  set_time_limit(8m)
+  tab = open_restaurant()
+  name = tab.bounding_box(css(".room-name", text: "Grill"))
+  (x, y) = pixel_of(tab, Room.grill.center() + vec2(0, 6.5))
+  top = canvas_of(tab).y
+  expect (name.x + name.width / 2.0 - x).abs() < 2.0 and 0.0 <= name.y - top - y < 10.0
+}
+
+test "two banquets that are shut in together, and then let out, are both declared" {
+  set_time_limit(8m)
+  tab = open_bare_restaurant()
+  tab.type("Menu", "Supper, 16 jobs")
+  tab.type("Token", "1,024 grains")
+  for _ in 0..2 { click_at(tab, Room.pastry.center()) }
+  wait(200ms)
+  click_at(tab, vec2(36, 0))
+  tab.click("4×")
+  expect becomes_true(120s, () => tab.count(css(".progress"), showing: "No jobs left") == 2)
+
+  draw_passage(tab, :pastry, :hall)
+  expect becomes_true(5s, () => tab.count(css(".speech.head-waiter")) == 1)
+  expect tab.texts(css(".speech.head-waiter")) == [
+    "Head waiter: All 1,024 grains are home. Ruby is finished. All 1,024 grains are home. Sapphire is finished.",
+  ]
 }

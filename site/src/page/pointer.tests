@@ -1,4 +1,4 @@
-import test_tabs { BrowserTab, becomes_true, css, role, wait }
+import test_tabs { BrowserTab, css, role, wait }
 import ../helpers/looking {
   color_of, is_blue, is_gold, is_near, is_purple, is_red, redraw, twin_of,
 }
@@ -93,25 +93,6 @@ test "from close up, a drag in the hall pans too" {
   tab.point_at(css("canvas"), 50.0, 300.0)
   tab.pointer_up()
   expect (tab.bounding_box(name).x - (before.x - 400.0)).abs() < 1.5
-}
-
-test "a closed passage turns red, and stands until its last runner has left" {
-  set_time_limit(8m)
-  tab = open_restaurant()
-  tab.click("Walk-ins")
-  tab.type("Floor plan", "Bare")
-  click_at(tab, Room.pastry.center())
-  wait(200ms)
-  click_at(tab, vec2(36, 0))
-  point_at(tab, vec2(36, 12))
-  redraw(tab)
-  expect is_red(color_of(tab, vec2(36, 0)))
-
-  wait(10s)
-  redraw(tab)
-  expect not is_red(color_of(tab, vec2(36, 0))) and not is_purple(color_of(tab, vec2(36, 0)))
-  wait(20s)
-  expect tab.has_text(css(".ruby .progress"), "with no way through")
 }
 
 // These take places as they are while the whole restaurant is in view.
@@ -224,24 +205,6 @@ test "a touch that's interrupted does nothing, and the next one starts afresh" {
 
   tap_at(tab, Room.wine_cellar.center())
   expect tab.count(css(".banquet")) == 1
-}
-
-test "two banquets that are shut in together, and then let out, are both declared" {
-  set_time_limit(8m)
-  tab = open_bare_restaurant()
-  tab.type("Menu", "Supper, 16 jobs")
-  tab.type("Token", "1,024 grains")
-  for _ in 0..2 { click_at(tab, Room.pastry.center()) }
-  wait(200ms)
-  click_at(tab, vec2(36, 0))
-  tab.click("4×")
-  expect becomes_true(120s, () => tab.count(css(".progress"), showing: "No jobs left") == 2)
-
-  draw_passage(tab, :pastry, :hall)
-  expect becomes_true(5s, () => tab.count(css(".speech.head-waiter")) == 1)
-  expect tab.texts(css(".speech.head-waiter")) == [
-    "Head waiter: All 1,024 grains are home. Ruby is finished. All 1,024 grains are home. Sapphire is finished.",
-  ]
 }
 
 test "a passage that was drawn outlasts the key that launches, while the floor plan has the focus" {

@@ -1,5 +1,6 @@
-import test_tabs { BrowserTab, css }
-import ../helpers/opening { open_bare_restaurant }
+import test_tabs { BrowserTab, css, open_tab, wait }
+import ../helpers/looking { color_of, is_red, redraw }
+import ../helpers/opening { open_bare_restaurant, open_restaurant }
 import ../helpers/pointing { box_of, canvas_of, point_at }
 import ../helpers/windows { is_inside, resize, window_of, windows }
 import ../rooms { Room }
@@ -55,4 +56,19 @@ test "in any window, every hint is whole, covers no room, and leaves the picture
 
     expect hints.size == 8
   }
+}
+
+test "the picture comes back after the GPU has been lost" {
+  set_time_limit(8m)
+  tab = open_restaurant()
+  tab.lose_gpu(missing_for: 1s)
+  wait(3s)
+  redraw(tab)
+  expect is_red(color_of(tab, Room.smokehouse.center() + vec2(-5.5, 0)))
+}
+
+test "a browser without a GPU is told so" {
+  tab = open_tab("/")
+  wait(100ms)
+  expect tab.is_visible("This page needs a browser with WebGPU.")
 }

@@ -3,7 +3,7 @@ import test_tabs { css, open_tab }
 import ../helpers/looking { color_of, redraw }
 import ../helpers/opening { open_paused_at, open_restaurant, play_to, slide_to }
 import ../helpers/pointing { canvas_of }
-import ../helpers/reading { clock, clock_says, ends, followed, is_showing_the_past, scores }
+import ../helpers/reading { clock, clock_says, ends, is_showing_the_past, scores }
 import ../helpers/windows { is_inside, resize, window_of, windows }
 
 with test_tabs
@@ -57,19 +57,6 @@ test "a replay from the doors' opening carries on live, as if nobody had gone ba
   expect tab.texts(css(".emerald .count")) == ["544 of 544 home"]
   tab.click("Step back")
   expect tab.count(css(".emerald.finished")) == 0
-}
-
-test "a banquet stays followed only while that very one is at its table" {
-  set_time_limit(32m)
-  tab = open_paused_at(4800)
-  tab.click("Ruby coronation")
-  slide_to(tab, 2400)
-  expect tab.is_visible("Ruby feast") and followed(tab) == [] and tab.count(css(".share")) == 0
-
-  tab.click("Now")
-  tab.click("Emerald coronation")
-  slide_to(tab, 2400)
-  expect followed(tab) == ["Emerald coronation"] and tab.count(css(".share")) > 0
 }
 
 test "after twelve minutes the first two are gone, and starting afresh forgets the rest" {

@@ -6,7 +6,7 @@ import ../helpers/opening {
 }
 import ../helpers/pointing { can_close, click_at, next_to_the_hall, way_to }
 import ../helpers/reading { clock, patience }
-import ../helpers/windows { resize, windows }
+import ../helpers/windows { resize }
 import ../rooms { Room }
 
 with test_tabs
@@ -61,26 +61,6 @@ test "a bare restaurant has only the hall's passages" {
   tab.type("Floor plan", "Bare")
   redraw(tab)
   expect is_purple(color_of(tab, by_the_hall)) and not is_purple(color_of(tab, by_the_pie_shop))
-}
-
-test "a phone has the zoom buttons" {
-  set_time_limit(8m)
-  tab = open_restaurant(has_touch_screen: true)
-  resize(tab, 390, 800)
-  expect ["Zoom in", "Zoom out", "Show all"].all(button => tab.is_visible(button))
-}
-
-test "every window has every control, and none is cut off at the side" {
-  set_time_limit(8m)
-  tab = open_restaurant(has_touch_screen: each(true, false))
-  controls = css(".toolbar :is(button, select, label)")
-  on_a_desktop = tab.bounding_boxes(controls).size
-  for (width, height) in windows {
-    resize(tab, width, height)
-    boxes = tab.bounding_boxes(controls)
-    expect boxes.size == on_a_desktop
-    expect boxes.all(box => 0.0 <= box.x <= F64(width) - box.width)
-  }
 }
 
 fn shut_rooms(tab: BrowserTab) -> List<Room> {

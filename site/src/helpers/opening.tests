@@ -48,6 +48,13 @@ pub fn open_paused_at(tick: Int, has_touch_screen: Bool = false) -> BrowserTab {
   tab
 }
 
+// Plays the opening evening to tick 3984, and goes back to its first blunder, at 2308. There it has
+// four banquets, and a patience of three seconds.
+pub fn look_back(tab: BrowserTab) {
+  play_to(tab, 3984)
+  slide_to(tab, 2308)
+}
+
 // A bare restaurant in which a passage is drawn at tick 120. It's paused at 60, and Now is 180.
 pub fn open_before_a_drawing() -> BrowserTab {
   tab = open_bare_restaurant()

@@ -30,6 +30,8 @@ pub fn scores(tab: BrowserTab) -> List<Text> {
   tab.texts(css(".scores dd")).filter(it => it != "never too soon")
 }
 
+pub fn banquets(tab: BrowserTab) -> List<Text> { tab.texts(css(".banquet h2")) }
+
 // What a banquet's card says of its gold at home, and of its jobs.
 pub fn card(tab: BrowserTab, livery: Str) -> List<Text> {
   tab.texts(css(".{livery} :is(.count, .progress)"))

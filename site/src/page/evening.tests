@@ -1,11 +1,13 @@
 import shading { Vec2, vec2 }
 import test_tabs { BrowserTab, becomes_true, css, wait }
 import ../helpers/opening {
-  open_bare_restaurant, open_paused_at, play_to, slide_to, wait_for_last_job,
+  look_back, open_bare_restaurant, open_paused_at, open_restaurant, play_to, slide_to,
+  wait_for_last_job,
 }
 import ../helpers/pointing { can_close, click_at, next_to_the_hall, point_at, way_to }
 import ../helpers/reading {
-  accept, clock, clock_says, controls, ends, is_showing_the_past, patience, question, scores,
+  accept, banquets, clock, clock_says, controls, ends, followed, is_showing_the_past, patience,
+  question, scores,
 }
 import ../rooms { Room }
 
@@ -33,6 +35,18 @@ test "more patience, given a tick before the blunder, makes the rival right" {
   expect tab.texts(css(".patience b")) == ["3.0 s"] and tab.value(patience) == "180"
 }
 
+test "End on the patience is a deed of the moment in view, and so is Home after it" {
+  set_time_limit(32m)
+  tab = open_restaurant()
+  look_back(tab)
+  tab.press_in(patience, "end")
+  expect tab.texts(css(".patience b")) == ["12.0 s"] and ends(tab) == [0, 2308]
+  tab.press("home")
+  expect tab.texts(css(".patience b")) == ["0.5 s"]
+  tab.click("Step back")
+  expect clock(tab) == 2307 and tab.texts(css(".patience b")) == ["3.0 s"]
+}
+
 test "a replay works the three controls, and starting afresh keeps them as they're shown" {
   set_time_limit(32m)
   tab = open_paused_at(1900)
@@ -52,6 +66,26 @@ test "a replay works the three controls, and starting afresh keeps them as they'
   slide_to(tab, 1900)
   tab.click("Start afresh")
   expect controls(tab) == ("180", "thin", true)
+}
+
+test "starting afresh keeps the switch, the menu, the pace and the zoom, and follows nobody" {
+  set_time_limit(32m)
+  tab = open_restaurant()
+  tab.type("Menu", "Coronation, 240 jobs")
+  for button in ["Stop at blunders", "4×", "Pause", "Zoom in", "Ruby feast"] { tab.click(button) }
+  name = css(".room-name", text: "Pastry")
+  zoomed = tab.bounding_box(name)
+  expect followed(tab) == ["Ruby feast"]
+
+  tab.click("Start afresh")
+  wait(400ms)
+  expect tab.is_visible("Play") and clock(tab) == 0 and banquets(tab) == []
+  expect tab.is_checked("Stop at blunders") and tab.value("Menu") == "coronation"
+  expect tab.attribute("4×", "aria-pressed") == "true"
+  expect tab.is_enabled("Zoom out") and tab.bounding_box(name) == zoomed
+
+  tab.press("l")
+  expect banquets(tab) == ["Ruby coronation"] and followed(tab) == []
 }
 
 // The winding passage goes by here.

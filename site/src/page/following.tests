@@ -44,6 +44,18 @@ test "a banquet stays followed only while that very one is at its table" {
   expect followed(tab) == ["Emerald coronation"] and tab.count(css(".share")) > 0
 }
 
+test "a banquet that has left isn't followed again when a step brings it back" {
+  set_time_limit(32m)
+  tab = open_restaurant()
+  tab.click("Ruby feast")
+  play_to(tab, 3269)
+  expect followed(tab) == ["Ruby feast"]
+  tab.click("Step forward")
+  expect not tab.is_visible("Ruby feast") and followed(tab) == []
+  tab.click("Step back")
+  expect tab.is_visible("Ruby feast") and followed(tab) == []
+}
+
 fn play_until_it_stops(tab: BrowserTab, speed: Str) -> Int {
   tab.click(speed)
   expect becomes_true(30s, () => tab.is_visible("Play"))

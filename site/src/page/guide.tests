@@ -1,12 +1,11 @@
 import test_tabs { BrowserTab, css, wait }
 import ../helpers/opening { open_paused_at, open_restaurant }
 import ../helpers/pointing { click_at, way_to }
-import ../helpers/reading { clock, ends, patience }
+import ../helpers/reading { banquets, clock, ends, patience }
 import ../plans { Plan }
 
 with test_tabs
 
-fn banquets(tab: BrowserTab) -> List<Text> { tab.texts(css(".banquet h2")) }
 fn lists(tab: BrowserTab) -> List<Text> { ["Menu", "Token", "Floor plan"].map(it => tab.value(it)) }
 
 test "P pauses a labyrinth that has just been chosen, and the other keys step through it" {

@@ -2,10 +2,11 @@ import test_tabs { BrowserTab, css, role, wait }
 import ../helpers/looking {
   color_of, is_blue, is_gold, is_near, is_purple, is_red, redraw, twin_of,
 }
-import ../helpers/opening { open_bare_restaurant, open_restaurant }
+import ../helpers/opening { look_back, open_bare_restaurant, open_restaurant }
 import ../helpers/pointing {
-  between_rooms, can_close, canvas_of, click_at, draw_passage, pixel_of, point_at, tap_at,
+  between_rooms, can_close, canvas_of, click_at, draw_passage, pixel_of, point_at, tap_at, way_to,
 }
+import ../helpers/reading { banquets, ends, state }
 import ../rooms { Room }
 
 with test_tabs
@@ -58,6 +59,34 @@ test "a drag between rooms draws a passage, and a click closes it" {
   click_at(tab, vec2(89, 36))
   redraw(tab)
   expect not is_purple(color_of(tab, vec2(89, 36))) and not is_red(color_of(tab, vec2(89, 36)))
+}
+
+test "a drag that ends on a passage does nothing, and leaves nothing to ask about" {
+  set_time_limit(8m)
+  tab = open_restaurant()
+  look_back(tab)
+  point_at(tab, Room.salads.center())
+  tab.pointer_down()
+  point_at(tab, way_to(:pastry))
+  tab.pointer_up()
+  expect banquets(tab).size == 4 and tab.is_disabled("Reopen") and ends(tab) == [0, 3984]
+  expect can_close(tab, way_to(:pastry))
+
+  tab.click("Start afresh")
+  expect state(tab).dialogs == 0 and ends(tab) == [0, 0]
+}
+
+test "the right button neither launches nor closes" {
+  set_time_limit(8m)
+  tab = open_restaurant()
+  look_back(tab)
+  for (place, hint) in [(Room.pastry.center(), "Pastry: click"), (way_to(:pastry), "to close")] {
+    point_at(tab, place)
+    tab.right_click(css("canvas"))
+    expect tab.has_text(css(".hint"), hint)
+  }
+
+  expect banquets(tab).size == 4 and tab.is_disabled("Reopen") and ends(tab) == [0, 3984]
 }
 
 test "the wheel zooms in, a drag on the lawn pans, and the names keep up" {

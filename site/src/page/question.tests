@@ -1,11 +1,15 @@
 // When the page asks before something is lost, and what it does while it waits for the answer.
 import shading { vec2 }
 import test_tabs { BrowserTab, css, wait }
-import ../helpers/opening { open_bare_restaurant, open_before_a_drawing, play_to, slide_to }
+import ../helpers/opening {
+  look_back, open_bare_restaurant, open_before_a_drawing, open_restaurant, play_to, slide_to,
+}
 import ../helpers/pointing {
   between_rooms, can_close, canvas_of, click_at, draw_passage, pixel_of, point_at, way_to,
 }
-import ../helpers/reading { accept, clock, controls, ends, is_showing_the_past, patience, question }
+import ../helpers/reading {
+  accept, banquets, clock, controls, ends, is_showing_the_past, patience, question, state,
+}
 import ../rooms { Room }
 
 with test_tabs
@@ -188,4 +192,40 @@ test "once the player agrees, a new floor plan is laid, and there's nothing more
   expect can_close(tab, vec2(36, 0)) and tab.value("Floor plan") == "palace"
   tab.reload()
   expect tab.browser_messages().is_empty()
+}
+
+test "the clock goes on under Start afresh, and declining leaves the evening as it has got to" {
+  set_time_limit(32m)
+  tab = open_restaurant()
+  before = banquets(tab)
+  click_at(tab, way_to(:pastry))
+  tab.click("Reopen")
+  tab.click("Start afresh")
+  expect tab.is_visible("Start afresh?") and clock(tab) == 1824
+  wait(2s)
+  expect tab.is_visible("Start afresh?") and clock(tab) == 1944
+  tab.click("Cancel")
+  expect banquets(tab) == before and before.size == 4 and ends(tab) == [0, 1944]
+}
+
+test "an arrow key on the closed Floor plan list starts afresh, unasked" {
+  set_time_limit(32m)
+  tab = open_restaurant()
+  look_back(tab)
+  tab.press_in("Floor plan", "down")
+  expect state(tab).dialogs == 0 and tab.value("Floor plan") == "labyrinth"
+  expect tab.is_visible("Play") and clock(tab) == 0 and banquets(tab) == []
+  expect ends(tab) == [0, 0] and tab.count(css(".mark")) == 0
+}
+
+test "an arrow key on that list asks first if a passage was closed, even one since reopened" {
+  set_time_limit(32m)
+  tab = open_restaurant()
+  click_at(tab, way_to(:pastry))
+  tab.click("Reopen")
+  look_back(tab)
+  tab.press_in("Floor plan", "down")
+  expect tab.is_visible("Start afresh?")
+  tab.press("escape")
+  expect tab.value("Floor plan") == "palace" and clock(tab) == 2308 and ends(tab) == [0, 3984]
 }

@@ -1,5 +1,5 @@
 import test_tabs { BrowserTab, css, wait }
-import ../helpers/opening { open_in_the_past, open_restaurant, play_to, slide_to }
+import ../helpers/opening { look_back, open_in_the_past, open_restaurant, slide_to }
 import ../helpers/pointing { click_at, press_at, way_to }
 import ../helpers/reading { accept, ends, question, state }
 import ../rooms { Room }
@@ -12,8 +12,7 @@ test "a double click on Cancel leaves the evening as it was, and a later click l
   tab.click("Pause")
   click_at(tab, way_to(:pastry))
   tab.click("Reopen")
-  play_to(tab, 3984)
-  slide_to(tab, 2308)
+  look_back(tab)
   tab.click("Start afresh")
   tab.hover("Cancel")
   for _ in 0..2 {

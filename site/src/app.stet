@@ -5,6 +5,7 @@ import widgets/tooltips
 import ./banquet { Banquet }
 import ./gold { Ledger }
 import ./page/guide { Guide }
+import ./page/keys { KeyList }
 import ./page/panel { Panel }
 import ./page/shield { Shielded }
 import ./page/stage { Stage }
@@ -21,9 +22,9 @@ claim never uses Ledger.bring_home except [Banquet.run_errand]
 claim never uses Ledger.send_out except [Banquet.order_dessert]
 
 view Page() {
-  <main class="dark" on.keydown={guide.press_key(event)}>
+  <main class="dark" on.keydown={keys.press_on_page(event)}>
     <Stage/><Timebar/><Toolbar/><Panel/>
-    <Shielded><Guide/><dialog.ConfirmDialog/><toasts.ToastList/></Shielded>
+    <Shielded><Guide><KeyList/></Guide><dialog.ConfirmDialog/><toasts.ToastList/></Shielded>
     <tooltips.Tooltips/>
   </main>
 }

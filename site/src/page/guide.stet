@@ -1,36 +1,12 @@
-// The guide to what's in the picture, and the keyboard's shortcuts.
+// The guide to what's in the picture.
 import widgets/dialog
-import widgets/shortcuts { Command }
-import ./evening
-import ./keys
-import ./timebar { Jump }
 
-type Action = launch | pause | reopen | jump(Jump) | guide
-
-const commands: List<Command<Action>> = [
-  Command { id: :launch, label: "Launch a banquet", keys: "l" },
-  Command { id: :pause, label: "Pause or play", keys: "p" },
-  Command { id: :reopen, label: "Reopen the passage that was closed last", keys: "r" },
-  Command { id: :guide, label: "Open this guide", keys: "?" },
-] + Jump.all.map(jump => Command { id: Action.jump(jump), label: jump.label, keys: jump.shortcut })
-
-var listener = shortcuts.Listener()
 var is_open = false
 
 pub fn open() { @is_open = true }
 
-pub fn press_key(event: KeyEvent) {
-  // The listener would leave a list its letters, as if it were a text field. The page has none.
-  match @listener.press(KeyEvent { ..event, in_text_field: false }, commands) else return {
-    :launch => evening.launch(none)
-    :pause => evening.toggle_pause()
-    :reopen => if not event.repeat { evening.reopen_passage() }
-    :jump(jump) => timebar.make(jump)
-    :guide => open()
-  }
-}
-
-pub view Guide() {
+// `children` ends the guide, with the list of keys.
+pub view Guide(children: view()) {
   if @is_open {
     <dialog.Dialog class="guide" aria-label="How it works" on.close={@is_open = false}>
       // Otherwise the focus would start at the button, and scroll the guide to its end.
@@ -52,11 +28,7 @@ pub view Guide() {
         </li>
         <li>"Launch a coronation on 16 grains, and watch the pleas fly."</li>
       </ul>
-      <shortcuts.Sheet commands={commands}/>
-      <p>
-        "While the picture has the focus, + and − zoom, 0 shows everything, and a ring stands in for the mouse."
-      </p>
-      <shortcuts.Sheet commands={keys.commands}/>
+      children()
       <footer>
         <button class="primary" on.click={@is_open = false}>"Back to the restaurant"</button>
       </footer>

@@ -108,7 +108,7 @@ view Picture() {
       on.pointercancel={pointer.cancel(event)}
       on.pointerleave={pointer.leave()}
       on.wheel.prevent={pointer.move_camera(gestures.wheel(event, always_zooms: true))}
-      on.keydown={keys.press(event)}
+      on.keydown={keys.press_on_picture(event)}
       on.focus={take_focus()}
       on.blur={pointer.hide_ring()}
     ></canvas>

@@ -5,6 +5,7 @@ import ../camera { closest_zoom }
 import ../menu { Menu }
 import ../plans { Plan }
 import ./evening { Speed, Token }
+import ./keys
 import ./pointer
 
 pub view Toolbar() {
@@ -56,12 +57,6 @@ view Zoom() {
   </div>
 }
 
-// A browser takes a letter on a closed list as a choice, which here would end the evening.
-fn ignore_letter(event: KeyEvent) {
-  is_typed = event.key.char_count() == 1 and not (event.ctrl or event.alt or event.meta)
-  if is_typed and event.key != " " { event.prevent_default() }
-}
-
 view FloorPlan() {
   <div class="group">
     <button
@@ -75,7 +70,7 @@ view FloorPlan() {
       aria-label="Floor plan"
       value={evening.plan}
       on.change={evening.start_afresh(value)}
-      on.keydown={ignore_letter(event)}
+      on.keydown={keys.press_on_floor_plan(event)}
     >
       for plan in Plan.all { <option value={plan.name}>{plan.title}</option> }
     </select>

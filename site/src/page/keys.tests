@@ -45,7 +45,7 @@ test "on a list, B does nothing, L launches, and P plays and pauses" {
 // In this order, each of these has something to do.
 const busy_keys: List<Text> = ["l", "p", "r", "<", ",", ">", ".", "n"]
 
-expect commands.all(command => command.id == :guide or busy_keys.has(command.keys))
+expect page_keys.all(command => command.id == :guide or busy_keys.has(command.keys))
 
 data Shown { words: List<Text>, is_paused: Bool, can_reopen: Bool }
 

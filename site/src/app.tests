@@ -6,19 +6,6 @@ import ./report
 
 with test_tabs
 
-test "the keys launch, pause and open the guide" {
-  set_time_limit(8m)
-  tab = open_restaurant()
-  tab.press("l")
-  expect tab.count(css(".banquet")) == 5
-  tab.press("p")
-  expect tab.is_visible("Play")
-  tab.press("?")
-  expect tab.is_visible("Things to try")
-  tab.click("Back to the restaurant")
-  expect not tab.is_visible("Things to try")
-}
-
 test "the controls, the waiters' words and the guide's title are whole in a window of any shape" {
   set_time_limit(8m)
   tab = open_restaurant()

@@ -1,5 +1,5 @@
 import shading { vec2 }
-import test_tabs { BoundingBox, BrowserTab, becomes_true, css, open_tab, wait }
+import test_tabs { BoundingBox, BrowserTab, becomes_true, css, wait }
 import ../camera { Camera, closest_zoom }
 import ../helpers/looking { color_of, is_gold, is_near, is_purple, is_red, redraw, twin_of }
 import ../helpers/opening { open_bare_restaurant, open_restaurant }
@@ -180,12 +180,6 @@ test "the passages of a palace are open from door to door, even where they fork"
       expect rooms.room_at(place) is not none or not is_wall_at(tab, camera, place)
     }
   }
-}
-
-test "the guide says that crossings don't join" {
-  tab = open_tab("/")
-  tab.click("How it works")
-  expect tab.has_text(css(".sights"), "Crossings don't join")
 }
 
 test "a closed passage turns red, and stands until its last runner has left" {

@@ -62,6 +62,11 @@ pub fn on_the_way(trip: Trip?, restaurant: Restaurant) -> Vec2? {
   if rooms.room_at(at) is none { at } else { none }
 }
 
+pub fn has_passage_at(tab: BrowserTab, place: Vec2) -> Bool {
+  redraw(tab)
+  is_purple(color_of(tab, place))
+}
+
 pub fn is_gold(color: TestColor) -> Bool {
   color.r > 200 and color.g > 150 and color.b + 70 < color.g
 }

@@ -102,3 +102,8 @@ pub fn can_close(tab: BrowserTab, place: Vec2) -> Bool {
   point_at(tab, place)
   tab.is_visible("Click to close this passage.")
 }
+
+// Those of the rooms next to the hall whose first passage is closed.
+pub fn shut_rooms(tab: BrowserTab) -> List<Room> {
+  next_to_the_hall.filter(room => not can_close(tab, way_to(room)))
+}

@@ -1,5 +1,6 @@
 // What the page says, and the words that several tests look for.
 import test_tabs { BrowserTab, css, role }
+import ../rooms { Room }
 
 // The question before a deed that would forget a drawing, and the button that agrees to it.
 pub const question = "Go on differently from here?"
@@ -40,6 +41,12 @@ pub fn card(tab: BrowserTab, livery: Str) -> List<Text> {
 pub fn hearsay(tab: BrowserTab, livery: Str) -> Text { tab.texts(css(".{livery} .hearsay"))[0] }
 
 pub fn followed(tab: BrowserTab) -> List<Text> { tab.texts(css(".banquet [aria-pressed=true]")) }
+
+// How far across the page a room's name is centered.
+pub fn name_x(tab: BrowserTab, room: Room) -> F64 {
+  name = tab.bounding_box(css(".room-name", text: room.title))
+  name.x + name.width / 2.0
+}
 
 // The grains and the errands of each count, which reads as "8" or as "12 in 3".
 pub fn read_counts(tab: BrowserTab) -> List<(Int, Int)> {

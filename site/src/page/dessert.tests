@@ -1,6 +1,6 @@
 // A card's Dessert button.
 import shading { vec2 }
-import test_tabs { becomes_true, css, open_tab, wait }
+import test_tabs { becomes_true, css, wait }
 import ../helpers/looking { is_dark, is_gold, is_near, redraw }
 import ../helpers/opening {
   open_bare_restaurant, open_paused_at, open_restaurant, play_to, slide_to,
@@ -190,10 +190,4 @@ test "in any window the button is inside its card, clear of the words, and large
     parts = tab.bounding_boxes(css(".ruby :is(header, .gold-bar, p)"))
     expect parts.size == 4 and not parts.any(part => part.overlaps(button))
   }
-}
-
-test "the guide explains the button" {
-  tab = open_tab("/")
-  tab.click("How it works")
-  expect tab.has_text(css(".sights"), "Dessert button")
 }

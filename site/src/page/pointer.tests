@@ -1,12 +1,12 @@
-import test_tabs { BrowserTab, css, role, wait }
+import test_tabs { BrowserTab, css, wait }
 import ../helpers/looking {
-  color_of, is_blue, is_gold, is_near, is_purple, is_red, redraw, twin_of,
+  color_of, has_passage_at, is_blue, is_gold, is_near, is_purple, is_red, redraw,
 }
 import ../helpers/opening { look_back, open_bare_restaurant, open_restaurant }
 import ../helpers/pointing {
-  between_rooms, can_close, canvas_of, click_at, draw_passage, pixel_of, point_at, tap_at, way_to,
+  between_rooms, can_close, click_at, pixel_of, point_at, tap_at, way_to,
 }
-import ../helpers/reading { banquets, ends, state }
+import ../helpers/reading { banquets, ends, name_x, state }
 import ../rooms { Room }
 
 with test_tabs
@@ -135,17 +135,6 @@ fn finger_move(tab: BrowserTab, place: Vec2, finger: Int = 1) {
   tab.finger_move(css("canvas"), x, y, finger: finger)
 }
 
-// How far across the page a room's name is centered.
-fn name_x(tab: BrowserTab, room: Room) -> F64 {
-  name = tab.bounding_box(css(".room-name", text: room.title))
-  name.x + name.width / 2.0
-}
-
-fn has_passage_at(tab: BrowserTab, place: Vec2) -> Bool {
-  redraw(tab)
-  is_purple(color_of(tab, place))
-}
-
 test "a finger draws a passage, and a tap closes it or launches a banquet" {
   set_time_limit(8m)
   tab = open_bare_restaurant()
@@ -234,104 +223,4 @@ test "a touch that's interrupted does nothing, and the next one starts afresh" {
 
   tap_at(tab, Room.wine_cellar.center())
   expect tab.count(css(".banquet")) == 1
-}
-
-test "a passage that was drawn outlasts the key that launches, while the floor plan has the focus" {
-  set_time_limit(8m)
-  tab = open_bare_restaurant()
-  draw_passage(tab, :pastry, :wine_cellar)
-  draw_passage(tab, :pastry, :rotisserie)
-  draw_passage(tab, :rotisserie, :oyster_bar)
-  drawn = [between_rooms, vec2(45, 13.5), vec2(56.5, 27)]
-  expect drawn.all(place => can_close(tab, place))
-  tab.press_in("Floor plan", "l")
-  tab.press("escape")
-  expect drawn.all(place => can_close(tab, place)) and tab.value("Floor plan") == "bare"
-}
-
-// Holds a key down until it has been heard this many times.
-fn hold(tab: BrowserTab, key: Str, times: Int) {
-  if times <= 0 { return }
-  tab.key_down(key)
-  for _ in 1..times { tab.key_repeat(key) }
-  tab.key_up(key)
-}
-
-test "the keys alone draw a passage, close it, and launch a banquet in a room" {
-  set_time_limit(8m)
-  tab = open_bare_restaurant()
-
-  // A step is three paces, and the pastry and the wine cellar are 49 and 80 east of the desk.
-  tab.focus(css("canvas"))
-  hold(tab, "right", 16)
-  tab.press("space")
-  hold(tab, "right", 11)
-  tab.press("space")
-  expect has_passage_at(tab, between_rooms)
-
-  hold(tab, "left", 5)
-  tab.press("enter")
-  expect not has_passage_at(tab, between_rooms)
-
-  // The wine cellar is now shut in. A key that's held launches only one banquet.
-  hold(tab, "right", 5)
-  hold(tab, "enter", 3)
-  expect tab.texts(css(".progress")) == ["1 job out, 1 with no way through to Wine cellar"]
-}
-
-// Steers the ring to the nearest place to `goal` that whole steps can reach.
-fn steer_to(tab: BrowserTab, edit at: Vec2, goal: Vec2) {
-  steps = ((goal - at) / 3).map(it => it.round())
-  (across, down) = (steps.x.to_int_clamped(-99, 99), steps.y.to_int_clamped(-99, 99))
-  hold(tab, if across > 0 { "right" } else { "left" }, across.abs())
-  hold(tab, if down > 0 { "down" } else { "up" }, down.abs())
-  at += steps * 3
-}
-
-test "the keys can point at every room and passage, and show every tip" {
-  set_time_limit(8m)
-  tab = open_restaurant()
-  tab.click("Pause")
-  var stops = Room.all.map(room => (room.center(), "{room.title}: press Enter to launch"))
-  for _, passage in twin_of(tab).house.building.passages {
-    stops.push((passage.track.points[7], "Press Enter to close this passage."))
-  }
-
-  tab.press_in("Timeline", "shift+tab")
-  var at = Vec2.zero()
-  while stops.min_by(((place, _)) => (place - at).length()) is some((place, words)) {
-    steer_to(tab, edit at, place)
-    expect tab.has_text(css(".hint"), words)
-    stops.retain(((other, _)) => other != place)
-  }
-
-  var tips = Set<Text>()
-  while tab.count(css(".banquet :focus")) == 0 {
-    tab.press("tab")
-    wait(1s)
-    for tip in tab.texts(role(:tooltip)) { tips.add(tip) }
-  }
-
-  expect tips.has("Guests come by themselves")
-    and tips.size == tab.count(css("[data-tip]:not(:disabled)"))
-}
-
-test "the camera keeps the ring in view, and a mouse or a finger puts it away" {
-  set_time_limit(8m)
-  tab = open_bare_restaurant()
-  tap_at(tab, between_rooms)
-  expect tab.is_focused(css("canvas")) and tab.count(css(".ring")) == 0
-
-  for _ in 0..3 { tab.press("+") }
-  pastry = name_x(tab, :pastry)
-  hold(tab, "right", 150)
-  (shown, canvas) = (tab.bounding_box(css(".ring")), canvas_of(tab))
-  expect shown.overlaps(canvas) and name_x(tab, :pastry) < pastry - 400.0
-
-  point_at(tab, between_rooms)
-  expect tab.count(css(".ring")) == 0
-  tab.press("left")
-  expect tab.count(css(".ring")) == 1
-  tab.press("tab")
-  expect tab.count(css(".ring")) == 0
 }

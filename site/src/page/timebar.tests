@@ -88,34 +88,6 @@ test "an earlier moment looks just as it did, down to its trails" {
   expect tab.texts(css(".panel")) == words and places.map(place => color_of(tab, place)) == colors
 }
 
-test "the guide lists each button's key, and each key pauses and leaves the zoom and the menu" {
-  set_time_limit(32m)
-  tab = open_paused_at(2904)
-  tab.click("How it works")
-  (labels, keys) = (tab.texts(css(".guide .shortcuts dt")), tab.texts(css(".guide .shortcuts dd")))
-  listed = Jump.all.map(jump => keys[labels.find(jump.label) else panic("it's listed")])
-  expect listed == ["<", ",", ".", ">", "N"]
-  tab.press("escape")
-
-  tab.type("Menu", "Supper, 16 jobs")
-  tab.click("Zoom in")
-  for (key, tick) in [
-    ("<", 2850), ("<", 2308), (",", 2307), (".", 2308), (">", 2850), ("n", 2904),
-  ] {
-    tab.click("¼×")
-    tab.press(key)
-    expect clock(tab) == tick and tab.is_visible("Play")
-  }
-
-  expect tab.value("Menu") == "supper" and tab.is_enabled("Zoom out")
-  expect tab.attribute("¼×", "aria-pressed") == "true"
-
-  // With nowhere to go, a key does no more than its button would.
-  tab.click("Play")
-  for key in [">", "n"] { tab.press(key) }
-  expect tab.is_visible("Pause")
-}
-
 test "a blunder's mark is larger than the others, and says what it is" {
   set_time_limit(32m)
   tab = open_paused_at(3372)

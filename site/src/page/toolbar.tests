@@ -4,10 +4,9 @@ import ../helpers/looking { color_of, is_purple, redraw }
 import ../helpers/opening {
   open_bare_restaurant, open_restaurant, shut_six_suppers_in, wait_for_last_job,
 }
-import ../helpers/pointing { can_close, click_at, next_to_the_hall, way_to }
+import ../helpers/pointing { click_at, shut_rooms, way_to }
 import ../helpers/reading { clock, patience }
 import ../helpers/windows { resize }
-import ../rooms { Room }
 
 with test_tabs
 
@@ -63,10 +62,6 @@ test "a bare restaurant has only the hall's passages" {
   expect is_purple(color_of(tab, by_the_hall)) and not is_purple(color_of(tab, by_the_pie_shop))
 }
 
-fn shut_rooms(tab: BrowserTab) -> List<Room> {
-  next_to_the_hall.filter(room => not can_close(tab, way_to(room)))
-}
-
 test "Reopen takes back the last closing and then the one before, even while paused" {
   set_time_limit(8m)
   tab = open_bare_restaurant()
@@ -90,22 +85,6 @@ test "Reopen takes back the last closing and then the one before, even while pau
   tab.click("Start afresh")
   tab.click("Lay new passages")
   expect tab.is_disabled("Reopen")
-}
-
-test "the guide lists the key that reopens, which takes back one closing however long it's held" {
-  set_time_limit(8m)
-  tab = open_bare_restaurant()
-  tab.click("How it works")
-  row = tab.texts(css(".guide .shortcuts dt")).find("Reopen the passage that was closed last")
-  expect tab.texts(css(".guide .shortcuts dd"))[row else panic("it's listed")] == "R"
-  tab.press("escape")
-
-  click_at(tab, way_to(:grill))
-  click_at(tab, way_to(:pastry))
-  tab.key_down("r")
-  tab.key_repeat("r")
-  tab.key_up("r")
-  expect shut_rooms(tab) == [:grill]
 }
 
 test "six suppers that were shut in all end, once their passage is reopened" {

@@ -7,6 +7,7 @@ import ./gold { Ledger }
 import ./page/guide { Guide }
 import ./page/keys { KeyList }
 import ./page/panel { Panel }
+import ./page/question
 import ./page/shield { Shielded }
 import ./page/stage { Stage }
 import ./page/timebar { Timebar }
@@ -22,7 +23,7 @@ claim never uses Ledger.bring_home except [Banquet.run_errand]
 claim never uses Ledger.send_out except [Banquet.order_dessert]
 
 view Page() {
-  <main class="dark" on.keydown={keys.press_on_page(event)}>
+  <main class="dark" on.mount={question.watch_touches()} on.keydown={keys.press_on_page(event)}>
     <Stage/><Timebar/><Toolbar/><Panel/>
     <Shielded><Guide><KeyList/></Guide><dialog.ConfirmDialog/><toasts.ToastList/></Shielded>
     <tooltips.Tooltips/>

@@ -58,7 +58,7 @@ var spare_ticks = 0.25
 
 // Moves the restaurant on by the time since the last frame.
 pub fn pass_time(milliseconds: F64) {
-  if @is_paused or @is_asking { return }
+  if @is_paused or @is_deed_waiting { return }
 
   // A hidden tab gets no frames, so the gap is limited.
   @spare_ticks += min(milliseconds, 250.0) / 1000.0 * ticks_per_second * @speed.rate
@@ -83,7 +83,7 @@ fn lose_absent_party() {
 
 // Pauses at a moment of the timeline, or at the tick that comes next after it.
 pub fn go_to(tick: Tick) {
-  if @is_asking { return }
+  if @is_deed_waiting { return }
   pause()
   if tick == @timeline.now + 1 { @timeline.play() } else { @timeline.go_to(tick) }
   lose_absent_party()
@@ -101,8 +101,9 @@ action act(deeds: List<Deed>) {
   }
 }
 
-// While a deed waits for the player's answer, its moment stays in view.
-pub live is_asking = act.running
+// While a deed waits for the player's answer, its moment stays in view, and question.stet sees to
+// the pointer. Starting afresh isn't a deed, so the clock goes on under its question.
+pub live is_deed_waiting = act.running
 
 fn agrees_to_forget() -> Bool {
   await dialog.confirm(

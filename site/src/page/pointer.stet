@@ -74,12 +74,8 @@ fn draw_to(place: Vec2) {
   if edit @sketch is some(drawing) { evening.open_passages(drawing.draw_to(place)) }
 }
 
-// A question ends any drag, since the canvas may never hear the pointer lift.
-task let_go_while_asking {
-  run while evening.is_asking
-
-  (@sketch, @pointers) = (none, gestures.Pointers.new())
-}
+// Forgets every pointer that's down, and whatever was being drawn.
+pub fn let_go() { (@sketch, @pointers) = (none, gestures.Pointers.new()) }
 
 pub fn lift(event: PointerEvent) {
   @sketch = none
@@ -114,9 +110,8 @@ pub fn move_ring(steps: Vec2) {
 
 pub fn show_ring() { move_ring(Vec2.zero()) }
 
-// A question takes the focus only for a while, so the ring keeps its place.
 pub fn hide_ring() {
-  if @ring is not none and not evening.is_asking { (@ring, @sketch) = (none, none) }
+  if @ring is not none { (@ring, @sketch) = (none, none) }
 }
 
 pub fn tap_at_ring() {

@@ -1,4 +1,5 @@
 // Keeps the second click of a double click from reaching whatever the first has uncovered.
+// question.stet says how this fits with the other defenses against a stray press.
 import browser
 
 // Where the shield lies, in the window.

@@ -1,7 +1,6 @@
 // The browser's own slider, which a finger can scroll past. A browser moves the thumb as soon as a
 // finger lands, before it knows whether that finger will scroll, so this waits to see.
 import browser
-import ./evening
 
 // A finger is `undecided` until it lifts, or sets off either along the slider or across it.
 type Finger = undecided(x: F64, y: F64, wanted: Int?) | scrolling
@@ -69,12 +68,7 @@ pub view Slider(at: Int, on.grab, on.slide: Int, ...input) {
     // A browser that has taken a pen for scrolling may never say that it has lifted.
     on.keydown={@finger = none}
     on.touchcancel={@finger = none}
-    on.touchend={
-      @finger = none
-
-      // A tap that raises a question mustn't go on to click whichever answer is under the finger.
-      if evening.is_asking { event.prevent_default() }
-    }
+    on.touchend={@finger = none}
     ...
   />
 }

@@ -10,6 +10,7 @@ import ./evening
 import ./keys
 import ./labels { Labels }
 import ./pointer
+import ./question
 
 var screen: HTMLCanvasElement? = none
 var has_gpu: Bool? = none
@@ -103,14 +104,12 @@ view Picture() {
       on.pointerdown={pointer.press(event)}
       on.pointermove={pointer.move(event)}
       on.pointerup={pointer.lift(event)}
-      // A tap that raises a question mustn't go on to click whichever answer is under the finger.
-      on.touchend={if evening.is_asking { event.prevent_default() }}
       on.pointercancel={pointer.cancel(event)}
       on.pointerleave={pointer.leave()}
       on.wheel.prevent={pointer.move_camera(gestures.wheel(event, always_zooms: true))}
       on.keydown={keys.press_on_picture(event)}
       on.focus={take_focus()}
-      on.blur={pointer.hide_ring()}
+      on.blur={question.blur_picture()}
     ></canvas>
     if @has_gpu == true { <Labels camera={pointer.camera} ring={pointer.ring}/> }
     if @has_gpu == false {

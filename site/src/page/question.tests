@@ -5,7 +5,7 @@ import ../helpers/opening {
   look_back, open_bare_restaurant, open_before_a_drawing, open_restaurant, play_to, slide_to,
 }
 import ../helpers/pointing {
-  between_rooms, can_close, canvas_of, click_at, draw_passage, pixel_of, point_at, way_to,
+  between_rooms, can_close, canvas_of, click_at, draw_passage, pixel_of, point_at, press_at, way_to,
 }
 import ../helpers/reading {
   accept, banquets, clock, controls, ends, is_showing_the_past, patience, question, state,
@@ -124,8 +124,8 @@ test "the tap that raises the question doesn't answer it" {
   // From close up, the hall fills the picture, and so lies where that button will be.
   for _ in 0..4 { tab.click("Zoom in") }
   canvas = canvas_of(tab)
-  tab.finger_down(css("canvas"), button.x + 10.0 - canvas.x, button.y + 4.0 - canvas.y)
-  tab.finger_up()
+  (x, y) = (button.x + button.width / 2.0, button.y + button.height / 2.0)
+  press_at(tab, css("canvas"), x - canvas.x, y - canvas.y, is_finger: true)
   expect tab.is_visible(question) and ends(tab) == [0, 180]
 }
 

@@ -1,6 +1,6 @@
-import ./draw/sightings
 import ./helpers/settings { patient, quiet }
 import ./helpers/whims { Whim }
+import ./sightings
 import ./world { Deed, World }
 
 fn Restaurant.run(edit self, seconds: Int, settings: Settings) {

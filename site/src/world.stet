@@ -2,7 +2,7 @@
 // the dust that its errands have left behind them.
 import ./banquet { Banquet }
 import ./building { Passage, PassageId }
-import ./draw/dust { Dust }
+import ./dust { Dust }
 import ./menu { Menu }
 import ./party { Livery }
 import ./remark { Remark }

@@ -4,9 +4,10 @@ import math { tau }
 import shading { Rgb, Vec2, direction, random, srgb, vec2 }
 import ../kitchens { benches_per_room }
 import ../rooms { Room, Trade }
+import ../sightings { bench_center }
+import ../spiral { golden_angle }
 import ./colors
 import ./shapes { Shape, box, disc, ring, stroke }
-import ./sightings { bench_center, golden_angle }
 
 const iron = srgb(0x2c2c34)
 const steel = srgb(0xaab4bd)

@@ -2,8 +2,8 @@
 // them.
 import shading { Vec2, direction, noise, random, srgb, vec2 }
 import ../rooms { Room, grounds_reach }
+import ../spiral { golden_angle }
 import ./shapes { Shape, disc, ring }
-import ./sightings { golden_angle }
 
 const leaves = srgb(0x2c6248)
 const dark_leaves = srgb(0x1d4644)

@@ -2,8 +2,9 @@
 import gpu
 import graphics { RenderPass }
 import shading { Quad, Rgba, Vec2, abs, direction, exp, random, sin, smoothstep }
+import ../sightings { Sighting }
+import ../spiral { golden_angle }
 import ./colors
-import ./sightings { Sighting, golden_angle }
 
 // `phase` keeps the grains from all twinkling together.
 pub data Grain { at: Vec2, radius: F32, phase: F32 }

@@ -2,9 +2,9 @@
 import shading { Rgb, fract }
 import ../restaurant { Restaurant }
 import ../rooms { Room }
+import ../sightings { Sighting }
 import ./colors
 import ./shapes { Shape, glow, ring }
-import ./sightings { Sighting }
 import ./tables
 import ./walls
 

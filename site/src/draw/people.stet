@@ -1,8 +1,8 @@
 // People, seen from above.
 import shading { Rgb, Vec2, fract, sin, srgb, vec2 }
+import ../sightings { Sighting }
 import ./colors
 import ./shapes { Shape, box, disc, stroke }
-import ./sightings { Sighting }
 
 pub const skin = srgb(0xe0a982)
 const dark_hair = srgb(0x2b1d18)

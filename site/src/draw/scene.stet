@@ -4,12 +4,13 @@ import browser
 import gpu
 import graphics { Frame, RenderPass, Texture }
 import shading { Camera2d, Rgb, exp }
+import ../dust { Mote }
 import ../party { Livery }
 import ../restaurant { Restaurant }
 import ../rooms
+import ../sightings { Sighting }
 import ../ticks { Tick, seconds }
 import ../world { World }
-import ./dust { Mote }
 import ./floors { Floor }
 import ./furniture
 import ./garden
@@ -17,9 +18,9 @@ import ./glitter
 import ./hall
 import ./lights
 import ./marks { Mark }
+import ./motes
 import ./people
 import ./shapes { Shape }
-import ./sightings { Sighting }
 import ./tables
 import ./waiters
 import ./walls { Shell }
@@ -123,13 +124,13 @@ fn Shot.paint(
 fn Shot.light(self, edit pass: RenderPass, restaurant: Restaurant) {
   pass.camera = @view
   @brighten(edit pass, lights.lamps(restaurant, @errands))
-  dust.draw(edit pass, @motes, @time, 5, 0.35)
+  motes.draw(edit pass, @motes, @time, 5, 0.35)
 }
 
 fn Shot.shine(self, edit pass: RenderPass, restaurant: Restaurant) {
   pass.camera = @view
-  dust.draw(edit pass, @motes, @time, 2.2, 0.08)
-  dust.draw(edit pass, @motes, @time, max(0.26, @pixel_size * 2), 2.2)
+  motes.draw(edit pass, @motes, @time, 2.2, 0.08)
+  motes.draw(edit pass, @motes, @time, max(0.26, @pixel_size * 2), 2.2)
   @brighten(edit pass, @errands.flat_map(seen => lights.auras(seen, @time)))
   @brighten(edit pass, waiters.signals(restaurant, @errands))
 

@@ -3,13 +3,13 @@
 import math { tau }
 import shading { Rgb, Vec2, direction, fract, random, saturate, sin, smoothstep, srgb, vec2 }
 import ../party { Party }
+import ../spiral { golden_angle }
 import ../ticks { Tick, seconds }
 import ./colors
 import ./glitter { Grain }
 import ./hall { seats_per_table, table_center, table_radius, toward_seat }
 import ./people { Person }
 import ./shapes { Shape, box, disc, glow, ring }
-import ./sightings { golden_angle }
 
 const token_radius: F32 = 3.6
 const evening_dress: List<u32> = [0xd9cfc0, 0x39456b, 0x8a3b4a, 0x3f6b62, 0xb58f5a]

@@ -2,12 +2,12 @@
 import shading { Vec2, direction, fract, saturate, sin, smoothstep, srgb, vec2 }
 import ../party { Party }
 import ../restaurant { Restaurant }
+import ../sightings { Doing, Sighting }
 import ../ticks { Tick, seconds }
 import ./colors
 import ./hall { table_center }
 import ./people { Person }
 import ./shapes { Shape, disc, ring, stroke }
-import ./sightings { Doing, Sighting }
 
 pub const head_waiter_place = vec2(-1.9, -1.3)
 pub const rival_place = vec2(4, 2.5)

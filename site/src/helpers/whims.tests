@@ -1,10 +1,10 @@
 // Deeds that are made at random, and a way to tell whether one has changed anything.
 import ../building { Passage }
-import ../draw/sightings
 import ../menu { Menu }
 import ../party { Livery }
 import ../restaurant { Settings }
 import ../rooms { Room }
+import ../sightings
 import ../world { Deed, World }
 
 // A deed, in a form that can be generated. A `pick` chooses among what the world has at the time,

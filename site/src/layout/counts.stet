@@ -2,10 +2,10 @@
 // count each share one.
 import shading { Vec2, vec2 }
 import ../camera { Camera }
-import ../draw/sightings
 import ../errand { Errand }
 import ../gold { Ledger, ShareId }
 import ../house { House }
+import ../sightings
 import ./patch { Patch }
 
 // An errand, with the place for a count of its own, and the larger one that a shared count takes.

@@ -1,5 +1,4 @@
 import test_tabs { BoundingBox, BrowserTab, becomes_true, css, wait }
-import ../draw/sightings
 import ../helpers/looking { twin_of }
 import ../helpers/opening {
   open_bare_restaurant, open_paused_at, open_restaurant, shut_six_suppers_in, wait_for_last_job,
@@ -11,6 +10,7 @@ import ../helpers/reading { patience, read_counts }
 import ../helpers/windows { is_inside, resize, windows }
 import ../restaurant { Restaurant }
 import ../rooms { Room }
+import ../sightings
 
 with test_tabs
 

@@ -1,16 +1,18 @@
 // Where each errand is to be seen. It follows from the restaurant alone, and keeps no state.
 import shading { Rgb, Vec2, direction, exp, smoothstep, srgb, vec2 }
-import ../errand { Errand }
-import ../gold { Share, ShareId }
-import ../house { House }
-import ../kitchens { Bench, Booking }
-import ../party { Livery }
-import ../restaurant { Restaurant }
-import ../rooms { Room }
-import ../ticks { Tick }
-import ../trip { Trip }
+import ./errand { Errand }
+import ./gold { Share, ShareId }
+import ./house { House }
+import ./kitchens { Bench, Booking }
+import ./party { Livery }
+import ./restaurant { Restaurant }
+import ./rooms { Room }
+import ./spiral { golden_angle }
+import ./ticks { Tick }
+import ./trip { Trip }
 
-pub const golden_angle: F32 = 2.3999632
+// Gold is the same color wherever it's seen, while an errand has its banquet's.
+pub const gold_color: Rgb = srgb(0xffc53d)
 
 pub type Doing = running | queuing | cooking | begging | carrying_purse | going_home | pleading
 

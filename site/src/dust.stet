@@ -1,13 +1,11 @@
 // The sparkling trails that show where the gold has been. They're only light, and aren't counted.
-import gpu
-import graphics { RenderPass }
+// Each moment keeps its own, so that it looks the same when it's seen again.
 import math { tau }
-import shading { Quad, Rgb, Vec2, direction, random, saturate, sin, smoothstep }
-import ../party { Livery }
-import ../restaurant { Restaurant }
-import ../ticks { Tick, seconds }
-import ./colors
+import shading { Rgb, Vec2, direction, random, saturate }
+import ./party { Livery }
+import ./restaurant { Restaurant }
 import ./sightings { Sighting }
+import ./ticks { Tick, seconds }
 
 const ticks_between_motes: Tick = 3
 const mote_seconds: F32 = 4
@@ -30,7 +28,7 @@ pub fn Dust.step(edit self, restaurant: Restaurant) {
 // An order leaves its banquet's color on the way out, and its takings leave gold on the way home.
 fn shed(seen: Sighting, now: Tick, seed: Int) -> Mote {
   drift = direction(random(seed) * tau) * random(seed + 1).sqrt()
-  color = if seen.doing == :running { seen.color } else { colors.gold }
+  color = if seen.doing == :running { seen.color } else { sightings.gold_color }
   richness = 0.55 + F32(seen.grains).log2() * 0.13
   Mote {
     livery: seen.livery,
@@ -41,18 +39,5 @@ fn shed(seen: Sighting, now: Tick, seed: Int) -> Mote {
   }
 }
 
-// Draws each mote as a spot of this radius, which is small for a sparkle and large for its light.
-pub fn draw(edit pass: RenderPass, motes: gpu.Buffer<Mote>, time: F32, radius: F32, strength: F32) {
-  pass.draw_quads(
-    motes,
-    :add,
-    mote => Quad.square(mote.at + mote.drift * (0.6 + mote.age(time).sqrt()), radius),
-    (pixel, mote) => {
-      spot = smoothstep(0.5, 0, (pixel.uv - 0.5).length())
-      twinkle = 0.7 + 0.3 * sin(time * 9 + mote.drift.x * 50)
-      mote.color.with_alpha(spot * spot * twinkle * (1 - mote.age(time)).powi(2) * strength)
-    },
-  )
-}
-
-fn Mote.age(self, time: F32) -> F32 { saturate((time - @born) / mote_seconds) }
+// From 0 when it was shed, to 1 when it has faded away.
+pub fn Mote.age(self, time: F32) -> F32 { saturate((time - @born) / mote_seconds) }

@@ -71,7 +71,7 @@ test "gold that's shut in keeps the head waiter silent, even when all the work i
   for _ in 0..60 * ticks_per_second { banquet.step(edit house) }
   expect banquet.ledger.home == 0 and not banquet.ledger.is_declared
 
-  house.building.open(building.Passage.between(:grill, :hall))
+  house.building.draw_passage(building.Passage.between(:grill, :hall))
   run_until(edit banquet, edit house, it => it.ledger.is_declared)
 }
 
@@ -92,7 +92,7 @@ test "a job goes on waiting while its plea, or its purse, has no way through" {
   expect banquet.jobs_done == 0 and banquet.ledger.grains_of(0) == 1
   expect banquet.ledger.issued == if is_plea_cut_off { 1 } else { 17 }
 
-  house.building.open(building.Passage.between(:grill, :hall))
+  house.building.draw_passage(building.Passage.between(:grill, :hall))
   run_until(edit banquet, edit house, it => it.jobs_done == 1)
   expect banquet.ledger.issued == 17
 }

@@ -1,5 +1,4 @@
 // The passages between the rooms, and the shortest ways through them.
-import shading { Vec2 }
 import ./rooms { Door, Room }
 import ./track { Track }
 
@@ -45,7 +44,7 @@ pub fn Building.new(passages: [Passage]) -> Building {
   building
 }
 
-pub fn Building.open(edit self, take passage: Passage) {
+pub fn Building.draw_passage(edit self, take passage: Passage) {
   @passages[@next_id] = passage
   @next_id += 1
   @survey()
@@ -134,15 +133,13 @@ fn Building.direct_distance(self, from: Room, to: Room) -> F32? {
 // A passage that sweeps between the two doors that suit it best.
 pub fn Passage.between(from: Room, to: Room) -> Passage {
   pairs = from.doors().flat_map(leaving => to.doors().map(entering => (leaving, entering)))
-  (leaving, entering) = pairs.min_by(((a, b)) => (porch(a, 5) - porch(b, 5)).length())
+  (leaving, entering) = pairs.min_by(((a, b)) => (a.outside(5) - b.outside(5)).length())
     else panic("every room has doors")
 
   pull = (leaving.at - entering.at).length() * 0.5
   bend = List.filled_by(13, k => {
-    track.curve(leaving.at, porch(leaving, pull), porch(entering, pull), entering.at, F32(k) / 12)
+    track.curve(leaving.at, leaving.outside(pull), entering.outside(pull), entering.at, F32(k) / 12)
   })
 
   Passage { from, to, track: Track([from.center()] + bend + [to.center()]) }
 }
-
-fn porch(door: Door, paces: F32) -> Vec2 { door.at + door.outward * paces }

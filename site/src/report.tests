@@ -126,7 +126,7 @@ fn suppers_shut_in(count: Int, settings: Settings) -> Restaurant {
 
 test "the head waiter declares both of two banquets that end in the same tick" {
   var restaurant = suppers_shut_in(2, quiet)
-  restaurant.open_passage(building.Passage.between(:grill, :hall))
+  restaurant.draw_passage(building.Passage.between(:grill, :hall))
   restaurant.run_until(party => party.declared_at is not none)
   expect restaurant.score.declared == 2
   expect head_waiter_says(restaurant) == [
@@ -150,7 +150,7 @@ test "the head waiter declares three banquets or more in one breath" {
   )
 
   var restaurant = suppers_shut_in(count, quiet)
-  restaurant.open_passage(building.Passage.between(:grill, :hall))
+  restaurant.draw_passage(building.Passage.between(:grill, :hall))
   restaurant.run_until(party => party.declared_at is not none)
   expect head_waiter_says(restaurant) == ["Every grain is home. {names} are finished."]
 }
@@ -189,7 +189,7 @@ test "a banquet that was launched while the hall was shut in says which room it 
   var restaurant = Restaurant(:bare, 1)
   for id in restaurant.house.building.passages.keys() { restaurant.close_passage(id) }
   expect restaurant.launch(:supper, 256)
-  restaurant.open_passage(building.Passage.between(:hall, :pastry))
+  restaurant.draw_passage(building.Passage.between(:hall, :pastry))
   restaurant.step(quiet)
   expect progress(restaurant.parties[0], restaurant.house.building)
     == "1 job out, 1 with no way through to Bakery"
@@ -207,7 +207,7 @@ fn Restaurant.follow_the_card(edit self) {
     if trip.exit is not none { continue }
     for room in Room.all {
       if words.contains(room.title) and @house.building.distance(trip.room, room) is none {
-        @open_passage(building.Passage.between(trip.room, room))
+        @draw_passage(building.Passage.between(trip.room, room))
       }
     }
   }

@@ -117,7 +117,9 @@ pub fn Restaurant.order_dessert(edit self, livery: Livery) {
   @parties[k].order_dessert(@house.now)
 }
 
-pub fn Restaurant.open_passage(edit self, take passage: Passage) { @house.building.open(passage) }
+pub fn Restaurant.draw_passage(edit self, take passage: Passage) {
+  @house.building.draw_passage(passage)
+}
 
 pub fn Restaurant.close_passage(edit self, id: PassageId) {
   // That passage is no longer open, and every other that was open still is.

@@ -137,7 +137,7 @@ test "however passages come and go, each banquet is declared, and never early" (
   }
 
   edit restaurant = world.restaurant
-  for room in rooms.workstations() { restaurant.open_passage(Passage.between(:hall, room)) }
+  for room in rooms.workstations() { restaurant.draw_passage(Passage.between(:hall, room)) }
   for _ in 0..200 {
     if not restaurant.parties.is_empty() { restaurant.run_checked(3) }
   }

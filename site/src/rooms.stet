@@ -61,6 +61,9 @@ pub fn room_at(point: Vec2) -> Room? { Room.all.first_where(room => room.distanc
 
 pub data Door { at: Vec2, outward: Vec2 }
 
+// The point that's this far straight out from it.
+pub fn Door.outside(self, paces: F32) -> Vec2 { @at + @outward * paces }
+
 // The hall has a door at the end of each aisle, and a workstation has one in each wall.
 pub fn Room.doors(self) -> List<Door> {
   (count, reach) = if self == :hall {

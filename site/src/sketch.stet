@@ -1,5 +1,5 @@
-// A passage that's being drawn by hand. It follows the pointer out of one room, and is built when
-// it reaches another, from where the next one begins.
+// A passage that's being drawn by hand. It follows the pointer out of one room, and is finished
+// when it reaches another, from where the next one begins.
 import shading { Vec2 }
 import ./building { Passage }
 import ./rooms { Room, grounds_reach }
@@ -53,10 +53,10 @@ fn Sketch.passage_to(self, room: Room) -> Passage {
 // place.
 fn way_out(room: Room, place: Vec2) -> List<Vec2> {
   door = room.doors().min_by(it => (it.at - place).length()) else panic("every room has doors")
-  porch = door.at + door.outward * clearance
-  steps = ((place - porch).length() / point_spacing).to_int_clamped(0, 10)
+  outside = door.outside(clearance)
+  steps = ((place - outside).length() / point_spacing).to_int_clamped(0, 10)
   [door.at] + List.filled_by(steps, k => {
-    point = porch.mix(place, F32(k) / F32(steps))
+    point = outside.mix(place, F32(k) / F32(steps))
     point + (point - room.center()).normalize_or_zero() * (clearance - room.distance_to(point))
   })
 }

@@ -1,30 +1,30 @@
 // The line down the middle of a passage.
 import shading { Vec2, saturate }
 
-// `marks` has the distance along the track to each point.
-pub type Track { pub readonly points: List<Vec2>, pub readonly marks: List<F32> }
-  where points.size >= 2 and marks.size == points.size
+// `distances` has the distance along the track to each point.
+pub type Track { pub readonly points: List<Vec2>, pub readonly distances: List<F32> }
+  where points.size >= 2 and distances.size == points.size
 
 pub fn Track.new(take points: List<Vec2>) -> Track {
   require points.size >= 2
 
-  var covered: F32 = 0, marks: List<F32> = [0]
+  var covered: F32 = 0, distances: List<F32> = [0]
   for k in 1..points.size {
     covered += (points[k] - points[k - 1]).length()
-    marks.push(covered)
+    distances.push(covered)
   }
 
-  Track { points, marks }
+  Track { points, distances }
 }
 
-pub fn Track.length(self) -> F32 { @marks[@marks.size - 1] }
+pub fn Track.length(self) -> F32 { @distances[@distances.size - 1] }
 
 // The point that's this far along, or else the nearer end.
 pub fn Track.point_at(self, distance: F32) -> Vec2 {
-  next = @marks.partition_point(mark => mark <= distance)
+  next = @distances.partition_point(it => it <= distance)
   if next == 0 { return @points[0] }
   if next == @points.size { return @points[next - 1] }
-  progress = (distance - @marks[next - 1]) / (@marks[next] - @marks[next - 1])
+  progress = (distance - @distances[next - 1]) / (@distances[next] - @distances[next - 1])
   @points[next - 1].mix(@points[next], progress)
 }
 

@@ -22,7 +22,7 @@ fn walk(edit trip: Trip, building: Building) -> List<Room> {
 test "a trip takes the shortest way, and not the one with the fewest passages" {
   var building = building_of([(:hall, :pastry), (:wine_cellar, :pastry)])
   detour = Track([Room.hall.center(), vec2(30, -60), Room.wine_cellar.center()])
-  building.open(Passage { from: :hall, to: :wine_cellar, track: detour })
+  building.draw_passage(Passage { from: :hall, to: :wine_cellar, track: detour })
   var trip = Trip(:hall, :wine_cellar)
   expect walk(edit trip, building) == [:hall, :pastry, :wine_cellar]
 }
@@ -39,7 +39,7 @@ test "a trip finishes the passage that closes on it, and then waits for a way on
 
   trip.advance(building, 100)
   expect trip.is_stranded(building) and trip.position(building) == Room.pastry.center()
-  building.open(Passage.between(:pastry, :hall))
+  building.draw_passage(Passage.between(:pastry, :hall))
   expect walk(edit trip, building) == [:pastry, :hall]
 }
 
@@ -66,7 +66,7 @@ test "a trip arrives just when passages join its ends" (
 
 // With only six rooms, passages often run side by side or make a ring.
 type Corner = Int where 0 <= it < 6
-type Alteration = open(from: Corner, to: Corner, bend: i8) | close(pick: u8) | reopen
+type Alteration = draw(from: Corner, to: Corner, bend: i8) | close(pick: u8) | reopen
 
 // `shortest` tries every way, so it can manage only a few passages.
 type Alterations = List<Alteration> where it.size <= 24
@@ -104,11 +104,11 @@ test "as passages are drawn, closed and reopened, each trip is as short as any w
   var building = Building([]), corridors = List<Corridor>(), closed = List<Corridor>(), drawn = 0
   for alteration in alterations {
     match alteration {
-      :open(one, other, bend) => if one != other {
+      :draw(one, other, bend) => if one != other {
         (from, to) = (Room.all[one], Room.all[other])
         track = Track([from.center(), vec2(F32(bend), 20), to.center()])
         corridors.push(Corridor { id: drawn, from, to, length: track.length() })
-        building.open(Passage { from, to, track })
+        building.draw_passage(Passage { from, to, track })
         drawn += 1
       }
       :close(pick) => if not corridors.is_empty() {

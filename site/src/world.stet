@@ -71,7 +71,7 @@ pub fn World.apply(edit self, deed: Deed) {
   match deed {
     :launch(menu, first_stop) => _ = @restaurant.launch(menu, @settings.token, first_stop)
     :dessert(livery) => @restaurant.order_dessert(livery)
-    :draw(passage) => @restaurant.open_passage(passage)
+    :draw(passage) => @restaurant.draw_passage(passage)
     :close(id) => @restaurant.close_passage(id)
     :reopen => @restaurant.reopen_passage()
     :adjust(settings) => @settings = settings

@@ -1,4 +1,4 @@
-// The trees and ponds between the rooms. They're only scenery, and a passage can be built over
+// The trees and ponds between the rooms. They're only scenery, and a passage can be drawn over
 // them.
 import shading { Vec2, direction, noise, random, srgb, vec2 }
 import ../rooms { Room, grounds_reach }

@@ -16,8 +16,8 @@ import ./furniture
 import ./garden
 import ./glitter
 import ./hall
+import ./highlight { Highlight }
 import ./lights
-import ./marks { Mark }
 import ./motes
 import ./people
 import ./shapes { Shape }
@@ -64,7 +64,7 @@ pub fn draw(
   view: Camera2d,
   edit scenery: Scenery,
   world: World,
-  mark: Mark,
+  highlight: Highlight,
   followed: Livery?,
 ) {
   var frame = Frame.new(canvas)
@@ -97,7 +97,7 @@ pub fn draw(
       pixel => develop(pixel.sample(paint, pixel.uv).rgb(), pixel.sample(light, pixel.uv).rgb())
     )
     shot.shine(edit pass, restaurant)
-    shot.cover(edit pass, mark.shapes(restaurant.house.building))
+    shot.cover(edit pass, highlight.shapes(restaurant.house.building))
   })
 }
 

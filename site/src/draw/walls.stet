@@ -103,7 +103,7 @@ fn add_passage(edit strips: List<Strip>, passage: Passage) {
   from = door_number(passage.from, points[1])
   to = door_number(passage.to, points[points.size - 2])
   (first_porch_ends, last_porch_begins) =
-    (track.marks[1] + porch_length, track.marks[points.size - 2] - porch_length)
+    (track.distances[1] + porch_length, track.distances[points.size - 2] - porch_length)
   layers: [(Layer, F32, Rgb)] = [
     (:footing, passage_radius + wall_width + 0.3, footing),
     (:wall, passage_radius + wall_width * 0.7, colors.stone * 0.7),
@@ -116,8 +116,8 @@ fn add_passage(edit strips: List<Strip>, passage: Passage) {
       k = lead - lag * depth
       if not (1 <= k < points.size) { continue }
       doors = vec2(
-        if track.marks[k - 1] < first_porch_ends { from } else { 0 },
-        if track.marks[k] > last_porch_begins { to } else { 0 },
+        if track.distances[k - 1] < first_porch_ends { from } else { 0 },
+        if track.distances[k] > last_porch_begins { to } else { 0 },
       )
 
       strips.push(Strip {

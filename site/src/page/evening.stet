@@ -134,7 +134,7 @@ pub fn order_dessert(party: Party) {
   }
 }
 
-pub fn open_passages(passages: [Passage]) { act(passages.map(passage => Deed.draw(passage))) }
+pub fn draw_passages(passages: [Passage]) { act(passages.map(passage => Deed.draw(passage))) }
 pub fn close_passage(id: PassageId) { act([:close(id)]) }
 
 pub live can_reopen = @timeline.world.allows(:reopen)

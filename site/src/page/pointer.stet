@@ -4,7 +4,7 @@
 import shading { Vec2, vec2 }
 import extra/gestures { Motion }
 import ../camera { Camera }
-import ../draw/marks { Mark }
+import ../draw/highlight { Highlight }
 import ../rooms { grounds_reach }
 import ../sketch { Sketch }
 import ../target
@@ -29,7 +29,7 @@ live pointed_at = @ring else @hover.map(pixel => @camera.to_place(pixel))
 // From any closer, the hall can fill the canvas, and there'd be no lawn left to drag.
 pub live can_draw = @camera.zoom <= 2.5
 
-pub live mark: Mark = if @sketch is some(sketch) {
+pub live highlight: Highlight = if @sketch is some(sketch) {
   :sketch(sketch)
 } else if @pointed_at is some(place)
     and target.at(place, evening.timeline.world.restaurant.house.building) is some(found) {
@@ -71,7 +71,7 @@ pub fn move(event: PointerEvent) {
 }
 
 fn draw_to(place: Vec2) {
-  if edit @sketch is some(drawing) { evening.open_passages(drawing.draw_to(place)) }
+  if edit @sketch is some(drawing) { evening.draw_passages(drawing.draw_to(place)) }
 }
 
 // Forgets every pointer that's down, and whatever was being drawn.

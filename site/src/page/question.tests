@@ -91,7 +91,7 @@ test "what changes nothing forgets nothing, and asks nothing" {
   expect not tab.is_visible(question) and ends(tab) == [0, 60] and clock(tab) == 30
 }
 
-test "a finger's passage is built once the player agrees, and the next touch starts afresh" {
+test "a finger's passage is drawn once the player agrees, and the next touch starts afresh" {
   set_time_limit(32m)
   tab = open_before_a_drawing()
   (from, to) = (pixel_of(tab, Room.sauces.center()), pixel_of(tab, Room.confectionery.center()))
@@ -106,7 +106,7 @@ test "a finger's passage is built once the player agrees, and the next touch sta
   expect tab.count(css(".banquet")) == 1
 }
 
-test "a stroke through two rooms at once is asked about once, and both passages are built" {
+test "a stroke through two rooms at once is asked about once, and both passages are drawn" {
   set_time_limit(32m)
   tab = open_before_a_drawing()
   draw_passage(tab, :hall, :confectionery)

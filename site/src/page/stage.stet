@@ -4,7 +4,7 @@ import gpu
 import graphics
 import shading { vec2 }
 import extra/gestures
-import ../draw/marks { Mark }
+import ../draw/highlight { Highlight }
 import ../draw/scene { Scenery }
 import ./evening
 import ./keys
@@ -44,7 +44,7 @@ task play {
       pointer.camera.view(),
       edit scenery,
       evening.timeline.world,
-      pointer.mark,
+      pointer.highlight,
       evening.followed,
     )
   }
@@ -55,8 +55,8 @@ fn take_focus() {
   if not Window.find("canvas:focus-visible", "role").is_empty() { pointer.show_ring() }
 }
 
-fn hint(mark: Mark, can_draw: Bool) -> Text {
-  match mark {
+fn hint(highlight: Highlight, can_draw: Bool) -> Text {
+  match highlight {
     :nothing | :target(:room(_)) if not can_draw =>
       "Drag to look around. Zoom out to draw passages."
     :nothing => "Click a room to launch a banquet. Drag between rooms to draw a passage."
@@ -66,8 +66,8 @@ fn hint(mark: Mark, can_draw: Bool) -> Text {
   }
 }
 
-fn ring_hint(mark: Mark) -> Text {
-  match mark {
+fn ring_hint(highlight: Highlight) -> Text {
+  match highlight {
     :nothing => "Take the ring to a room or a passage with the arrow keys."
     :target(:room(room)) =>
       "{room.title}: press Enter to launch a banquet, or Space to draw a passage."
@@ -82,9 +82,9 @@ pub view Stage() {
       <p class="hint">
         {
           if pointer.ring is none {
-            hint(pointer.mark, pointer.can_draw)
+            hint(pointer.highlight, pointer.can_draw)
           } else {
-            ring_hint(pointer.mark)
+            ring_hint(pointer.highlight)
           }
         }
       </p>
@@ -99,7 +99,7 @@ view Picture() {
       role="img"
       aria-label="A restaurant seen from above. Errands carry gold between its workstations, and back to the head waiter in the hall."
       tabindex="0"
-      class.pointing={pointer.mark is :target(_)}
+      class.pointing={pointer.highlight is :target(_)}
       on.mount={@screen = element}
       on.pointerdown={pointer.press(event)}
       on.pointermove={pointer.move(event)}

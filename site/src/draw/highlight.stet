@@ -1,19 +1,19 @@
 // What shows under the pointer: the thing that a touch would act on, or a passage being drawn.
 import shading { srgb }
 import ../building { Building }
+import ../rooms
 import ../sketch { Sketch }
 import ../target { Target }
 import ./colors
 import ./shapes { Shape, disc, ring }
 import ./walls
-import ../rooms
 
-pub type Mark = nothing | target(Target) | sketch(Sketch)
+pub type Highlight = nothing | target(Target) | sketch(Sketch)
 
 const chalk = srgb(0xbfe3ff)
 const warning = srgb(0xff5030)
 
-pub fn Mark.shapes(self, building: Building) -> List<Shape> {
+pub fn Highlight.shapes(self, building: Building) -> List<Shape> {
   match self {
     :nothing => []
     :target(:room(room)) => [Shape { ..walls.outline(room, 1, colors.gold), line: 0.35 }]

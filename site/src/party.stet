@@ -124,6 +124,13 @@ spec fn is_fair(verdict: Verdict, banquet: Banquet) -> Bool {
   }
 }
 
+// When the rival spoke too soon, if he did. The specs each say that in their own words.
+pub fn Party.blunder_at(self) -> Tick? {
+  if @announcement is some(said) and said.verdict is :too_soon(_) { said.at } else { none }
+}
+
+pub fn Party.has_blunder(self) -> Bool { @blunder_at() is not none }
+
 // Whether all that the waiters have said was said by this time.
 pub spec fn Party.has_heard_all_by(self, now: Tick) -> Bool {
   (@declared_at else now) <= now and (@announcement?.at else now) <= now

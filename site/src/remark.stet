@@ -42,8 +42,8 @@ pub fn just_made(restaurant: Restaurant) -> List<Remark> {
 
     livery = party.livery
     if party.declared_at == at { remarks.push(Remark { at, livery, kind: :declaration }) }
-    if party.announcement is some(said) and said.at == at {
-      kind: Kind = if said.verdict is :too_soon(_) { :blunder } else { :announcement }
+    if party.announcement?.at == at {
+      kind: Kind = if party.has_blunder() { :blunder } else { :announcement }
       remarks.push(Remark { at, livery, kind })
     }
   }
@@ -59,9 +59,5 @@ pub fn first_just_wronged(restaurant: Restaurant) -> read Party? {
 
   claim result?.livery == wronged.first()?.livery
 
-  restaurant.parties.first_where(party => {
-    party.announcement is some(said)
-      and said.at == restaurant.house.now
-      and said.verdict is :too_soon(_)
-  })
+  restaurant.parties.first_where(party => party.blunder_at() == restaurant.house.now)
 }

@@ -144,11 +144,9 @@ pub fn rival_says(restaurant: Restaurant) -> List<Text> {
   if parties.size > most_one_by_one { return joint_boasts(parties) }
 
   parties.sorted_by(it => it.announcement?.at else panic("it has been announced")).map(party => {
-    "Not a sound. {party.livery.title} is finished!{if is_blunder(party) { " …Oh." } else { "" }}"
+    "Not a sound. {party.livery.title} is finished!{if party.has_blunder() { " …Oh." } else { "" }}"
   })
 }
-
-fn is_blunder(party: Party) -> Bool { party.announcement?.verdict is some(:too_soon(_)) }
 
 // He owns up just when he spoke too soon of the party that he names.
 spec fn boast_of(party: Party) -> Text {
@@ -164,7 +162,8 @@ fn joint_boasts(parties: [Party]) -> List<Text> {
   claim others.is_empty() or result.first() == "Not a sound. {are_finished(others)}!"
   claim too_soon.is_empty() or result.last() == "Not a sound. {are_finished(too_soon)}! …Oh."
 
-  (wrong, right) = (parties.filter(it => is_blunder(it)), parties.filter(it => not is_blunder(it)))
+  (wrong, right) =
+    (parties.filter(it => it.has_blunder()), parties.filter(it => not it.has_blunder()))
   var boasts = List<Text>()
   if not right.is_empty() { boasts.push("Not a sound. {are_finished(right)}!") }
   if not wrong.is_empty() { boasts.push("Not a sound. {are_finished(wrong)}! …Oh.") }

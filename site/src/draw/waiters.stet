@@ -67,9 +67,8 @@ fn rival(time: F32, is_ashamed: Bool) -> List<Shape> {
 
 // How many seconds ago the rival spoke too soon, if that was lately.
 pub fn since_blunder(party: Party, now: Tick) -> F32? {
-  said = try party.announcement
-  age = seconds(now - said.at)
-  if said.verdict is :too_soon(_) and age < shame_seconds { age } else { none }
+  age = seconds(now - try party.blunder_at())
+  if age < shame_seconds { age } else { none }
 }
 
 // Rings of sound spread from each cook, and from whichever waiter has just spoken. When the rival

@@ -105,8 +105,6 @@ view Card(party: Party) {
     >
       "Dessert"
     </button>
-    <p class="hearsay" class.blunder={party.announcement?.verdict is some(:too_soon(_))}>
-      {report.rival_view(party)}
-    </p>
+    <p class="hearsay" class.blunder={party.has_blunder()}>{report.rival_view(party)}</p>
   </li>
 }

@@ -24,8 +24,6 @@ pub type Banquet {
 }
   // No job is dropped or done twice.
   claim @jobs_done + gold.work_in(@ledger.shares) == @menu.work
-  // So the guests are never told that it's over while any of the menu is still to be cooked.
-  claim if @ledger.is_declared { @jobs_done == @menu.work }
   // Each dessert is a job until it has been cooked, and it's cooked just once.
   claim every id, times_cooked in @desserts {
     0 <= id < @ledger.next_id
@@ -34,7 +32,8 @@ pub type Banquet {
   claim every id, share in @ledger.shares {
     if share.errand.is_dessert() { @desserts.has(id) }
   }
-  // So they're never told that it's over while they're waiting for one.
+  // So the guests are never told that it's over while a dessert, or any of the menu, is still to
+  // be cooked.
   claim if @ledger.is_declared { @is_all_cooked() }
   // A dessert is bound for the Pastry, and is cooked nowhere else.
   claim every _, share in @ledger.shares {

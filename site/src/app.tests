@@ -1,10 +1,33 @@
-import test_tabs { css }
+import test_tabs { becomes_true, css, wait }
 import ./helpers/looking { watch_until }
-import ./helpers/opening { open_restaurant }
+import ./helpers/opening { open_paused_at, open_restaurant, play_to }
+import ./helpers/reading { clock_says, hearsay, patience }
 import ./helpers/windows { is_inside, resize, window_of, windows }
 import ./report
 
 with test_tabs
+
+test "the first visit goes as README.md says" {
+  set_time_limit(32m)
+  tab = open_paused_at(2308)
+  expect clock_says(tab) == "0:38.46"
+  expect tab.texts(css(".speech")) == ["Rival: Not a sound. Ruby is finished! …Oh."]
+  play_to(tab, 2850)
+  expect clock_says(tab) == "0:47.50"
+  expect tab.texts(css(".speech")) == ["Head waiter: All 256 grains are home. Ruby is finished."]
+
+  tab.click("1×")
+  wait(1s)
+  for _ in 0..2 { tab.click("Previous mark") }
+  expect clock_says(tab) == "0:38.46"
+  tab.click("Step back")
+  for _ in 0..6 { tab.press_in(patience, "right") }
+  expect tab.texts(css(".patience b")) == ["6.0 s"]
+
+  tab.click("Play")
+  expect becomes_true(9s, () => hearsay(tab, "ruby") == "Rival was right, and spoke first")
+  expect tab.name_of(css(".mark")) == "At 0:46.66, the rival is right about Ruby"
+}
 
 test "the controls, the waiters' words and the guide's title are whole in a window of any shape" {
   set_time_limit(8m)

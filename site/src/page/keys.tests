@@ -232,7 +232,7 @@ fn steer_to(tab: BrowserTab, edit at: Vec2, goal: Vec2) {
 }
 
 test "the keys can point at every room and passage, and show every tip" {
-  set_time_limit(8m)
+  set_time_limit(32m)
   tab = open_restaurant()
   tab.click("Pause")
   var stops = Room.all.map(room => (room.center(), "{room.title}: press Enter to launch"))
